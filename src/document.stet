@@ -1,0 +1,61 @@
+// The find bar's own copy of the caller's text.
+
+import ./places { Edit, Position, Span }
+
+// Says why a position or a span that a caller gave was refused.
+pub type BadPlace = outside_document(Position) | inside_character(Position) | backward_span(Span)
+
+pub BadPlace is Shown {
+  fn text(self) -> Text {
+    match self {
+      :outside_document(at) => "the document has no offset {at.offset} in block {at.block}"
+      :inside_character(at) => "offset {at.offset} in block {at.block} is inside a character"
+      :backward_span(_) => "the span ends before it starts"
+    }
+  }
+}
+
+pub type Document { pub readonly blocks: List<Text> } where blocks.size >= 1
+
+// An empty document has one empty block, so that it has a place to start from and to insert at.
+pub fn Document.new(take blocks: List<Text>) -> Document {
+  if blocks.is_empty() { Document { blocks: [""] } } else { Document { blocks } }
+}
+
+pub const first_position = Position(0, 0)
+
+pub fn Document.end(self) -> Position { @end_of(@blocks.size - 1) }
+
+pub fn Document.end_of(self, block: Size) -> Position { Position(block, @blocks[block].size) }
+
+// A search goes a byte at a time, so this allows a position inside a character.
+pub fn Document.has(self, position: Position) -> Bool {
+  position.block < @blocks.size and position.offset <= @blocks[position.block].size
+}
+
+pub fn Document.check_position(self, position: Position) fails BadPlace {
+  if not @has(position) { fail :outside_document(position) }
+  if not @blocks[position.block].is_boundary(position.offset) { fail :inside_character(position) }
+}
+
+pub fn Document.check_span(self, span: Span) fails BadPlace {
+  @check_position(span.start)
+  @check_position(span.end)
+  if span.end < span.start { fail :backward_span(span) }
+}
+
+// Makes an edit whose span has been checked.
+pub fn Document.apply(edit self, change: Edit) {
+  Span { start, end } = change.span
+
+  // Most edits stay inside a block, and needn't copy it.
+  if start.block == end.block and change.blocks.size == 1 {
+    @blocks[start.block].replace_range(start.offset, end.offset, change.blocks[0])
+    return
+  }
+
+  var joined = copy change.blocks
+  joined[0].insert(0, @blocks[start.block][..start.offset])
+  joined[joined.size - 1].add(@blocks[end.block][end.offset..])
+  @blocks.replace_range(start.block, end.block + 1, joined)
+}
