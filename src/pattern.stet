@@ -1,0 +1,48 @@
+// Decides whether a query matches at one place in a block.
+
+import unicode
+
+// The characters have already had their case folded, unless case matters.
+pub type Pattern { chars: List<Char>, match_case: Bool } where chars.size >= 1
+
+// The size is how many bytes agreed with the query, which is what the attempt cost. A match's size
+// needn't be the query's, since the two cases of a letter can differ in size.
+pub data Attempt { is_match: Bool, size: Size }
+
+const longest_char = 4
+
+pub fn Pattern.new(query: Str, match_case: Bool) -> Pattern {
+  require not query.is_empty()
+
+  Pattern { chars: query.char_list().map(c => comparable(c, match_case)), match_case }
+}
+
+// No match is longer than this, so an edit can't change one that starts further back.
+pub fn Pattern.reach(self) -> Int { @chars.size * longest_char }
+
+// Rules out most places by their first byte, far faster than an attempt would.
+pub fn Pattern.may_start_with(self, byte: u8) -> Bool {
+  if byte >= 0x80 { return byte >= 0xc0 }
+  comparable(Char(byte), @match_case) == @chars[0]
+}
+
+pub fn Pattern.attempt(self, text: [u8], offset: Size) -> Attempt {
+  require offset <= text.size
+
+  @compare(text[offset..].first_items(@reach()))
+}
+
+fn Pattern.compare(self, text: [u8]) -> Attempt {
+  var size = 0
+  for wanted in @chars {
+    (c, width) = text.decode_char(size) else return Attempt { is_match: false, size }
+    if comparable(c, @match_case) != wanted { return Attempt { is_match: false, size } }
+    size += width
+  }
+
+  Attempt { is_match: true, size }
+}
+
+fn comparable(c: Char, match_case: Bool) -> Char {
+  if match_case { c } else if Int(c) < 0x80 { c.lower_ascii() } else { unicode.fold_char(c) }
+}

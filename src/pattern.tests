@@ -1,0 +1,21 @@
+fn match_size(query: Str, text: Str, match_case: Bool) -> Size? {
+  pattern = Pattern(query, match_case)
+  attempt = pattern.attempt(text.bytes, 0)
+  if attempt.is_match and pattern.may_start_with(text.bytes[0]) { attempt.size } else { none }
+}
+
+test match_size {
+  "cat", "Cats", false            => 3
+  "cat", "Cats", true             => none
+  "Cat", "Cats", true             => 3
+  "cat", "ca", false              => none
+  "éT", "Été", false              => 3
+  "ete", "été", false             => none
+  "οδοσ", "ΟΔΟΣ", false           => 8
+  "οδοσ", "οδος", false           => 8
+  "ß", "ẞ", false                 => 3
+  "k", "\u{212a}", false          => 3
+  "\u{212a}", "K", false          => 1
+  "\u{10428}", "\u{10400}", false => 4
+  "a.c", "abc", false             => none
+}

@@ -1,0 +1,86 @@
+// Moves a cursor through the document to the next match, for as long as an allowance lasts.
+//
+// The cursor passes over the places where a match could start, so it may stop inside a character or
+// inside a match. Each place and each break between blocks costs one unit, and so does each byte
+// that agrees with the query. An attempt is never cut short, so the allowance can end up below 0.
+
+import ./document { Document }
+import ./pattern { Pattern }
+import ./places { Position, Span }
+
+// Returns the first match that starts between the cursor and the limit, and leaves the cursor just
+// past its start. If it returns none before the cursor has reached the limit, the allowance ran
+// out.
+pub fn forward(
+  document: Document,
+  pattern: Pattern,
+  edit cursor: Position,
+  limit: Position,
+  edit allowance: Int,
+) -> Span? {
+  while cursor < limit and allowance > 0 {
+    Position { block, offset } = cursor
+    text = document.blocks[block].bytes
+    if offset == text.size {
+      cursor = Position(block + 1, 0)
+      allowance -= 1
+      continue
+    }
+
+    end = if block == limit.block { limit.offset } else { text.size }
+    slice = text[offset..end].first_items(allowance)
+    skipped = slice.find_where(byte => pattern.may_start_with(byte))
+    passed = if skipped is some(size) { size + 1 } else { slice.size }
+    cursor.offset += passed
+    allowance -= passed
+    if skipped is none { continue }
+
+    start = Position(block, cursor.offset - 1)
+    if match_at(document, pattern, start, edit allowance) is some(found) { return found }
+  }
+
+  none
+}
+
+// The same, toward the start of the document. It leaves the cursor at the match's start.
+pub fn backward(
+  document: Document,
+  pattern: Pattern,
+  edit cursor: Position,
+  limit: Position,
+  edit allowance: Int,
+) -> Span? {
+  while cursor > limit and allowance > 0 {
+    Position { block, offset } = cursor
+    if offset == 0 {
+      cursor = document.end_of(block - 1)
+      allowance -= 1
+      continue
+    }
+
+    start = if block == limit.block { limit.offset } else { 0 }
+    slice = document.blocks[block].bytes[start..offset].last_items(allowance)
+    candidate = slice.find_last_where(byte => pattern.may_start_with(byte))
+    passed = slice.size - (candidate else 0)
+    cursor.offset -= passed
+    allowance -= passed
+    if candidate is none { continue }
+
+    if match_at(document, pattern, cursor, edit allowance) is some(found) { return found }
+  }
+
+  none
+}
+
+// Returns the match that starts exactly at a position, even if no allowance is left.
+pub fn match_at(
+  document: Document,
+  pattern: Pattern,
+  start: Position,
+  edit allowance: Int,
+) -> Span? {
+  attempt = pattern.attempt(document.blocks[start.block].bytes, start.offset)
+  allowance -= attempt.size
+  if not attempt.is_match { return none }
+  Span(start, Position(start.block, start.offset + attempt.size))
+}
