@@ -1,0 +1,78 @@
+// Counts a query's matches outward from the reading position, and numbers the current one.
+//
+// It stores no matches. It keeps three markers, and each counts the matches that it walks past, so
+// the difference between two markers' ranks is the number of matches that start between them.
+
+import ./document { Document, first_position }
+import ./pattern { Pattern }
+import ./places { Position }
+import ./scan
+
+// A provisional count is of the matches that have been found so far, and there may be more.
+pub type Count = provisional(Int) | final(Int)
+
+type Marker { at: Position, rank: Int }
+
+// The low marker heads for the document's start, the high one for its end, and the pivot for the
+// current match.
+pub type Tally { low: Marker, pivot: Marker, high: Marker }
+
+pub fn Tally.new(origin: Position) -> Tally {
+  marker = Marker { at: origin, rank: 0 }
+  Tally { low: marker, pivot: marker, high: marker }
+}
+
+pub fn Tally.count(self, document: Document) -> Count {
+  found = @high.rank - @low.rank
+  is_complete = @low.at == first_position and @high.at == document.end()
+  if is_complete { :final(found) } else { :provisional(found) }
+}
+
+// Returns how many matches start before a position, if that's known yet.
+pub fn Tally.matches_before(self, position: Position) -> Int? {
+  if @low.at == first_position and @pivot.at == position { @pivot.rank - @low.rank } else { none }
+}
+
+// Counts further in both directions. What one direction doesn't need goes to the other.
+pub fn Tally.widen(edit self, document: Document, pattern: Pattern, edit allowance: Int) {
+  held_back = allowance / 2
+  allowance -= held_back
+  @high.walk_to(document.end(), document, pattern, edit allowance)
+  allowance += held_back
+  @low.walk_to(first_position, document, pattern, edit allowance)
+  @high.walk_to(document.end(), document, pattern, edit allowance)
+}
+
+// Works toward knowing how many matches start before the target.
+pub fn Tally.locate(
+  edit self,
+  target: Position,
+  document: Document,
+  pattern: Pattern,
+  edit allowance: Int,
+) {
+  // After a wrap, this saves the pivot a walk across the whole document.
+  if distance(@low.at, target) < distance(@pivot.at, target) { @pivot = @low }
+  if distance(@high.at, target) < distance(@pivot.at, target) { @pivot = @high }
+  @pivot.walk_to(target, document, pattern, edit allowance)
+}
+
+// Returns a rough distance, in blocks and then bytes. It must never grow as a marker walks toward
+// the target, or the pivot could be sent back again and again.
+fn distance(from: Position, to: Position) -> (Int, Int) {
+  bytes = if from.block == to.block { (to.offset - from.offset).abs() } else { 0 }
+  ((to.block - from.block).abs(), bytes)
+}
+
+fn Marker.walk_to(
+  edit self,
+  target: Position,
+  document: Document,
+  pattern: Pattern,
+  edit allowance: Int,
+) {
+  while scan.forward(document, pattern, edit @at, target, edit allowance) is not none { @rank += 1 }
+  while scan.backward(document, pattern, edit @at, target, edit allowance) is not none {
+    @rank -= 1
+  }
+}
