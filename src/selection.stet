@@ -1,0 +1,81 @@
+// The match that the reader is on, or the search for the one that they've asked for.
+
+import ./document { Document }
+import ./pattern { Pattern }
+import ./places { Position, Span }
+import ./scan
+import ./sweep { Direction, Sweep }
+
+// Says that the search ran off one end of the document, and where it went on from.
+pub type Wrap = to_start | to_end
+
+// If there's no match at all, the state is a sweep that's done.
+type State = on(Span) | seeking(Sweep)
+
+pub type Selection {
+  // Where the current match starts. Without one, it's where the reader last was.
+  pub readonly place: Position,
+  state: State,
+
+  // The steps that were asked for during a sweep, which follow it. Those that go back are negative.
+  queued_steps: Int = 0,
+  pub readonly wrap: Wrap?,
+}
+
+// Selects the first match at or after a place. One that's right there is found with no allowance,
+// so the highlight doesn't blink while the reader types the word that they're on.
+pub fn Selection.new(
+  place: Position,
+  wrap: Wrap?,
+  document: Document,
+  pattern: Pattern,
+  edit allowance: Int,
+) -> Selection {
+  state: State = match scan.match_at(document, pattern, place, edit allowance) {
+    some(found) => :on(found)
+    none => :seeking(Sweep(place, :forward))
+  }
+
+  Selection { place, state, wrap }
+}
+
+pub fn Selection.current(self) -> Span? {
+  if @state is :on(found) { found } else { none }
+}
+
+pub fn Selection.is_seeking(self) -> Bool { @state is :seeking(sweep) and not sweep.is_done() }
+
+pub fn Selection.step(edit self, direction: Direction) {
+  if @state is :on(_) {
+    @wrap = none
+    @leave(direction)
+  } else if @is_seeking() {
+    @queued_steps += if direction == :forward { 1 } else { -1 }
+  }
+}
+
+pub fn Selection.advance(edit self, document: Document, pattern: Pattern, edit allowance: Int) {
+  while edit @state is :seeking(sweep) {
+    found = sweep.advance(document, pattern, edit allowance) else {
+      if sweep.is_done() { @queued_steps = 0 }
+      return
+    }
+
+    if sweep.has_wrapped {
+      @wrap = if sweep.direction == :forward { :to_start } else { :to_end }
+    }
+
+    @place = found.start
+    @state = :on(found)
+    if @queued_steps != 0 {
+      @leave(if @queued_steps > 0 { :forward } else { :backward })
+      @queued_steps -= @queued_steps.sign()
+    }
+  }
+}
+
+// Starts a sweep that reaches the current match last.
+fn Selection.leave(edit self, direction: Direction) {
+  origin = if direction == :forward { Position(@place.block, @place.offset + 1) } else { @place }
+  @state = :seeking(Sweep(origin, direction))
+}

@@ -1,0 +1,59 @@
+// One trip around the document in search of the nearest match.
+
+import ./document { Document, first_position }
+import ./pattern { Pattern }
+import ./places { Position, Span }
+import ./scan
+
+pub type Direction = forward | backward
+
+// The cursor goes from the origin to one end of the document, and then from the other end back to
+// the origin. No match starts in the text that it has crossed.
+pub type Sweep {
+  pub readonly direction: Direction,
+  origin: Position,
+  cursor: Position,
+  pub readonly has_wrapped: Bool = false,
+}
+
+// A forward sweep tries its origin first, and a backward one tries it last.
+pub fn Sweep.new(origin: Position, direction: Direction) -> Sweep {
+  Sweep { direction, origin, cursor: origin }
+}
+
+pub fn Sweep.is_done(self) -> Bool { @has_wrapped and @cursor == @origin }
+
+// Returns the nearest match, or none if the sweep is done or the allowance has run out.
+pub fn Sweep.advance(
+  edit self,
+  document: Document,
+  pattern: Pattern,
+  edit allowance: Int,
+) -> Span? {
+  if not @has_wrapped {
+    (edge, other_edge) = match @direction {
+      :forward => (document.end(), first_position)
+      :backward => (first_position, document.end())
+    }
+
+    if @scan_to(edge, document, pattern, edit allowance) is some(found) { return found }
+    if @cursor != edge { return none }
+    @cursor = other_edge
+    @has_wrapped = true
+  }
+
+  @scan_to(@origin, document, pattern, edit allowance)
+}
+
+fn Sweep.scan_to(
+  edit self,
+  limit: Position,
+  document: Document,
+  pattern: Pattern,
+  edit allowance: Int,
+) -> Span? {
+  match @direction {
+    :forward => scan.forward(document, pattern, edit @cursor, limit, edit allowance)
+    :backward => scan.backward(document, pattern, edit @cursor, limit, edit allowance)
+  }
+}
