@@ -1,0 +1,19 @@
+import findbar { FindBar, Span }
+
+// Types a letter at a time, after what's already in the query.
+pub fn type_in(edit bar: FindBar, letters: Str) {
+  for letter in letters.chars { bar.set_query("{bar.query()}{letter}") }
+}
+
+pub fn at(block: Size, start: Size, end: Size) -> Span { Span.in_block(block, start, end) }
+
+// Returns how many calls it took.
+pub fn finish(edit bar: FindBar, allowance: Int) -> ignorable Int {
+  var calls = 0
+  while bar.is_busy() {
+    bar.resume(allowance)
+    calls += 1
+  }
+
+  calls
+}
