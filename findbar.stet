@@ -1,5 +1,5 @@
-// The state behind a find bar. It moves to a match as the query is typed, and backs up as it's
-// erased.
+// The state behind a find bar. It moves to a match as the query is typed, backs up as it's erased,
+// and keeps its place while the document changes.
 //
 // A call that may search takes an allowance, and stops when that's spent. While `is_busy` is true,
 // call `resume`, say once for each frame. Read what to show after any call.
@@ -15,6 +15,7 @@ import ./src/tally
 
 pub type Position = places.Position
 pub type Span = places.Span
+pub type Edit = places.Edit
 pub type BadPlace = document.BadPlace
 pub type Count = tally.Count
 pub type Wrap = selection.Wrap
@@ -100,6 +101,27 @@ pub fn FindBar.move_to(edit self, position: Position, allowance: Allowance = def
   @starting_place = position
   @trail.clear()
   @set_query(query, allowance)
+}
+
+// Tells the bar of an edit that the caller has made to the document.
+pub fn FindBar.apply(edit self, change: Edit, allowance: Allowance = default_allowance)
+    fails BadPlace {
+  @document.check_span(change.span)
+  var left: Int = allowance
+  @make_edit(change, edit left)
+  @work(left)
+}
+
+fn FindBar.make_edit(edit self, change: Edit, edit allowance: Int) {
+  @starting_place = change.follow(@starting_place)
+  var latest = @trail.pop() else {
+    @document.apply(change)
+    return
+  }
+
+  latest.apply(change, edit @document, edit allowance)
+  for edit search in @trail { search.restart(change, @document, edit allowance) }
+  @trail.push(latest)
 }
 
 // Goes on with the work that earlier calls had no allowance for.

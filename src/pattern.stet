@@ -1,6 +1,7 @@
 // Decides whether a query matches at one place in a block.
 
 import unicode
+import ./places { Position }
 
 // The characters have already had their case folded, unless case matters.
 pub type Pattern { chars: List<Char>, match_case: Bool } where chars.size >= 1
@@ -17,8 +18,13 @@ pub fn Pattern.new(query: Str, match_case: Bool) -> Pattern {
   Pattern { chars: query.char_list().map(c => comparable(c, match_case)), match_case }
 }
 
-// No match is longer than this, so an edit can't change one that starts further back.
-pub fn Pattern.reach(self) -> Int { @chars.size * longest_char }
+// No match is longer than this.
+fn Pattern.reach(self) -> Int { @chars.size * longest_char }
+
+// An edit that starts at a position can't make or break a match that starts before this.
+pub fn Pattern.first_affected(self, position: Position) -> Position {
+  Position(position.block, max(0, position.offset - @reach()))
+}
 
 // Rules out most places by their first byte, far faster than an attempt would.
 pub fn Pattern.may_start_with(self, byte: u8) -> Bool {

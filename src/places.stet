@@ -18,6 +18,11 @@ pub fn Span.in_block(block: Size, start: Size, end: Size) -> Span {
 
 pub fn Span.is_empty(self) -> Bool { @end <= @start }
 
+// Returns the text that's in both spans, which is empty if there's none.
+internal fn Span.intersection(self, other: Span) -> Span {
+  Span(max(@start, other.start), min(@end, other.end))
+}
+
 // Replaces a span with new text. The first of the new blocks is joined to the text before the span,
 // and the last to the text after it. So one empty block deletes the span, and two split a block.
 pub data Edit { span: Span, blocks: List<Text> } where blocks.size >= 1
@@ -33,11 +38,11 @@ pub fn Edit.new_end(self) -> Position {
 }
 
 // A side of an edit's new text.
-pub type Side = before | after
+internal type Side = before | after
 
 // Returns where a position is once the edit is made. The side only matters if the edit leaves that
 // open, which it does when it inserts at the position, or replaces the text on both sides of it.
-pub fn Edit.carry(self, position: Position, side: Side) -> Position {
+internal fn Edit.carry(self, position: Position, side: Side) -> Position {
   Span { start, end } = @span
   if position < start { return position }
   if position > end { return @shift(position) }

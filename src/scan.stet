@@ -72,6 +72,13 @@ pub fn backward(
   none
 }
 
+// Returns how many matches start in a span, or none if the allowance runs out first.
+pub fn count(document: Document, pattern: Pattern, span: Span, edit allowance: Int) -> Int? {
+  var cursor = span.start, found = 0
+  while forward(document, pattern, edit cursor, span.end, edit allowance) is not none { found += 1 }
+  if cursor < span.end { none } else { found }
+}
+
 // Returns the match that starts exactly at a position, even if no allowance is left.
 pub fn match_at(
   document: Document,

@@ -2,7 +2,7 @@
 
 import ./document { Document }
 import ./pattern { Pattern }
-import ./places { Position, Span }
+import ./places { Edit, Position, Span }
 import ./selection { Selection, Wrap }
 import ./sweep { Direction }
 import ./tally { Count, Tally }
@@ -57,4 +57,18 @@ pub fn Search.advance(edit self, document: Document, edit allowance: Int) {
   if @current() is some(current) {
     @tally.locate(current.start, document, @pattern, edit allowance)
   }
+}
+
+// Makes an edit to the document, and keeps what's still known.
+pub fn Search.apply(edit self, change: Edit, edit document: Document, edit allowance: Int) {
+  @tally.apply(change, edit document, @pattern, edit allowance)
+  @selection.follow(change, document, @pattern, edit allowance)
+}
+
+// Call this after an edit, for a query that the reader may yet erase back to. It keeps only the
+// place, so that an edit isn't searched once for every letter of the query.
+pub fn Search.restart(edit self, change: Edit, document: Document, edit allowance: Int) {
+  place = change.follow(@place())
+  @selection = Selection(place, none, document, @pattern, edit allowance)
+  @tally = Tally(place)
 }

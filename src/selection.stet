@@ -2,7 +2,7 @@
 
 import ./document { Document }
 import ./pattern { Pattern }
-import ./places { Position, Span }
+import ./places { Edit, Position, Span }
 import ./scan
 import ./sweep { Direction, Sweep }
 
@@ -71,6 +71,23 @@ pub fn Selection.advance(edit self, document: Document, pattern: Pattern, edit a
       @leave(if @queued_steps > 0 { :forward } else { :backward })
       @queued_steps -= @queued_steps.sign()
     }
+  }
+}
+
+// Call this after an edit. If that broke the current match, the reader goes on to the next one.
+pub fn Selection.follow(
+  edit self,
+  change: Edit,
+  document: Document,
+  pattern: Pattern,
+  edit allowance: Int,
+) {
+  @place = change.follow(@place)
+  if edit @state is :seeking(sweep) {
+    sweep.follow(change, document, pattern, edit allowance)
+  } else {
+    self = Selection(@place, @wrap, document, pattern, edit allowance)
+    if @current() is none { @wrap = none }
   }
 }
 

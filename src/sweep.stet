@@ -2,7 +2,7 @@
 
 import ./document { Document, first_position }
 import ./pattern { Pattern }
-import ./places { Position, Span }
+import ./places { Edit, Position, Span }
 import ./scan
 
 pub type Direction = forward | backward
@@ -55,5 +55,34 @@ fn Sweep.scan_to(
   match @direction {
     :forward => scan.forward(document, pattern, edit @cursor, limit, edit allowance)
     :backward => scan.backward(document, pattern, edit @cursor, limit, edit allowance)
+  }
+}
+
+// Call this after an edit. The sweep only starts over if the edit may have put a match behind the
+// cursor, or a document that changed in every frame would never be searched to its end.
+pub fn Sweep.follow(
+  edit self,
+  change: Edit,
+  document: Document,
+  pattern: Pattern,
+  edit allowance: Int,
+) {
+  @origin = change.follow(@origin)
+  @cursor = change.follow(@cursor)
+  affected = Span(pattern.first_affected(change.span.start), change.new_end())
+  for span in @crossed(document) {
+    if scan.count(document, pattern, span.intersection(affected), edit allowance) != 0 {
+      self = Sweep(@origin, @direction)
+      return
+    }
+  }
+}
+
+fn Sweep.crossed(self, document: Document) -> List<Span> {
+  (from, to) = if @direction == :forward { (@origin, @cursor) } else { (@cursor, @origin) }
+  if @has_wrapped {
+    [Span(from, document.end()), Span(first_position, to)]
+  } else {
+    [Span(from, to)]
   }
 }

@@ -5,7 +5,7 @@
 
 import ./document { Document, first_position }
 import ./pattern { Pattern }
-import ./places { Position }
+import ./places { Edit, Position, Span }
 import ./scan
 
 // A provisional count is of the matches that have been found so far, and there may be more.
@@ -57,6 +57,32 @@ pub fn Tally.locate(
   @pivot.walk_to(target, document, pattern, edit allowance)
 }
 
+// Makes an edit to the document, and recounts just the text that it affects, both before and after.
+// If the allowance doesn't cover that, the count starts over.
+pub fn Tally.apply(
+  edit self,
+  change: Edit,
+  edit document: Document,
+  pattern: Pattern,
+  edit allowance: Int,
+) {
+  affected = Span(pattern.first_affected(change.span.start), change.span.end)
+  is_clear = @low.leave(affected, document, pattern, edit allowance)
+    and @pivot.leave(affected, document, pattern, edit allowance)
+    and @high.leave(affected, document, pattern, edit allowance)
+
+  before = scan.count(document, pattern, affected, edit allowance)
+  document.apply(change)
+  after = scan.count(document, pattern, Span(affected.start, change.new_end()), edit allowance)
+  if is_clear and before is some(lost) and after is some(gained) {
+    @low.follow(change, affected.start, gained - lost)
+    @pivot.follow(change, affected.start, gained - lost)
+    @high.follow(change, affected.start, gained - lost)
+  } else {
+    self = Tally(change.follow(@pivot.at))
+  }
+}
+
 // Returns a rough distance, in blocks and then bytes. It must never grow as a marker walks toward
 // the target, or the pivot could be sent back again and again.
 fn distance(from: Position, to: Position) -> (Int, Int) {
@@ -75,4 +101,24 @@ fn Marker.walk_to(
   while scan.backward(document, pattern, edit @at, target, edit allowance) is not none {
     @rank -= 1
   }
+}
+
+// Walks back out of a span, and returns false if the allowance runs out first.
+fn Marker.leave(
+  edit self,
+  span: Span,
+  document: Document,
+  pattern: Pattern,
+  edit allowance: Int,
+) -> Bool {
+  if not span.start < @at < span.end { return true }
+  @walk_to(span.start, document, pattern, edit allowance)
+  @at == span.start
+}
+
+// Keeps a marker right after an edit, given that it has left the text that the edit affects.
+fn Marker.follow(edit self, change: Edit, first_affected: Position, more_matches: Int) {
+  if @at <= first_affected { return }
+  @at = change.follow(@at)
+  @rank += more_matches
 }
