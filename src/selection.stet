@@ -57,7 +57,12 @@ pub fn Selection.step(edit self, direction: Direction) {
 pub fn Selection.advance(edit self, document: Document, pattern: Pattern, edit allowance: Int) {
   while edit @state is :seeking(sweep) {
     found = sweep.advance(document, pattern, edit allowance) else {
-      if sweep.is_done() { @queued_steps = 0 }
+      // A match that an edit makes later has nothing to do with these steps or this wrap.
+      if sweep.is_done() {
+        @queued_steps = 0
+        @wrap = none
+      }
+
       return
     }
 

@@ -1,6 +1,7 @@
 // Takes all of the steps before it does any work, and then works one unit at a time.
 fn after_steps(text: Str, offset: Size, steps: [Direction]) -> Selection {
   document = Document([text])
+  document.check_position(Position(0, offset))
   pattern = Pattern("a", false)
   var allowance = 0
   var selection = Selection(Position(0, offset), none, document, pattern, edit allowance)

@@ -81,3 +81,12 @@ test "a match that appears behind a search isn't missed" {
   finish(edit bar, 100)
   expect bar.current() == at(2, 0, 3)
 }
+
+test "a match that an edit makes doesn't inherit a shorter query's wrap notice" {
+  var bar = FindBar(["cow cow"])
+  type_in(edit bar, "c")
+  bar.previous()
+  type_in(edit bar, "a")
+  bar.apply(Edit(at(0, 5, 6), "a"))
+  expect bar.current() == at(0, 4, 6) and bar.wrap_notice() is none
+}
