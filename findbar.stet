@@ -7,6 +7,7 @@
 pub module
 
 import ./src/document { Document }
+import ./src/folds { Folds }
 import ./src/places
 import ./src/search { Search }
 import ./src/selection
@@ -17,6 +18,7 @@ pub type Position = places.Position
 pub type Span = places.Span
 pub type Edit = places.Edit
 pub type BadPlace = document.BadPlace
+pub type SectionId = folds.SectionId
 pub type Count = tally.Count
 pub type Wrap = selection.Wrap
 
@@ -27,6 +29,7 @@ pub const default_allowance: Allowance = 500_000
 
 pub type FindBar {
   document: Document,
+  folded: Folds = Folds(),
   pub readonly starting_place: Position,
   pub readonly match_case: Bool = false,
 
@@ -114,6 +117,7 @@ pub fn FindBar.apply(edit self, change: Edit, allowance: Allowance = default_all
 
 fn FindBar.make_edit(edit self, change: Edit, edit allowance: Int) {
   @starting_place = change.follow(@starting_place)
+  @folded.follow(change)
   var latest = @trail.pop() else {
     @document.apply(change)
     return
@@ -123,6 +127,15 @@ fn FindBar.make_edit(edit self, change: Edit, edit allowance: Int) {
   for edit search in @trail { search.restart(change, @document, edit allowance) }
   @trail.push(latest)
 }
+
+// Tells the bar that a section is folded, and which text that hides. Sections may be nested, and
+// their spans follow the document's edits. Hidden text is still searched and counted.
+pub fn FindBar.fold(edit self, section: SectionId, hidden: Span) fails BadPlace {
+  @document.check_span(hidden)
+  @folded.fold(section, hidden)
+}
+
+pub fn FindBar.unfold(edit self, section: SectionId) { @folded.unfold(section) }
 
 // Goes on with the work that earlier calls had no allowance for.
 pub fn FindBar.resume(edit self, allowance: Allowance = default_allowance) { @work(allowance) }
@@ -138,8 +151,10 @@ pub fn FindBar.cancel(edit self) -> Position {
   @starting_place
 }
 
-// Clears the query, and returns where the reader is, which becomes the starting place.
+// Clears the query, and returns where the reader is, which becomes the starting place. The
+// sections that were unfolded to show it stay open.
 pub fn FindBar.accept(edit self) -> Position {
+  for section in @sections_to_unfold() { @folded.unfold(section) }
   @starting_place = @place()
   @cancel()
 }
@@ -168,4 +183,20 @@ pub fn FindBar.match_number(self) -> Int? { @trail.last()?.match_number() }
 // Says whether the search wrapped on its way to the current match. It lasts until the next step.
 pub fn FindBar.wrap_notice(self) -> Wrap? {
   if @current() is none { none } else { @trail.last()?.wrap() }
+}
+
+// Returns the folded sections that hide the current match, outermost first, or without a match,
+// those that hide `place`. Draw them open for as long as they're listed, and don't call `unfold`,
+// so that they close again when the search moves on or is canceled.
+pub fn FindBar.sections_to_unfold(self) -> List<SectionId> {
+  if @trail.is_empty() { return [] }
+  @folded.hiding(@current() else Span(@place(), @place()))
+}
+
+// Returns the matches that can be seen in a viewport, in order, including any that are partly in
+// sight. They're all there even while the bar is busy, so pass only the text that's on screen.
+pub fn FindBar.highlights(self, viewport: Span) -> List<Span> fails BadPlace {
+  @document.check_span(viewport)
+  search = @trail.last() else return []
+  search.matches_in(@folded.visible_parts(viewport, Set.of(@sections_to_unfold())), @document)
 }

@@ -18,6 +18,9 @@ pub fn Span.in_block(block: Size, start: Size, end: Size) -> Span {
 
 pub fn Span.is_empty(self) -> Bool { @end <= @start }
 
+// An empty span overlaps one that has text on both sides of it.
+pub fn Span.overlaps(self, other: Span) -> Bool { @start < other.end and other.start < @end }
+
 // Returns the text that's in both spans, which is empty if there's none.
 internal fn Span.intersection(self, other: Span) -> Span {
   Span(max(@start, other.start), min(@end, other.end))

@@ -1,8 +1,9 @@
 // Everything that's known about one query: its current match and its count.
 
-import ./document { Document }
+import ./document { Document, first_position }
 import ./pattern { Pattern }
 import ./places { Edit, Position, Span }
+import ./scan
 import ./selection { Selection, Wrap }
 import ./sweep { Direction }
 import ./tally { Count, Tally }
@@ -46,6 +47,20 @@ pub fn Search.is_busy(self, document: Document) -> Bool {
   @selection.is_seeking()
     or @tally.count(document) is :provisional(_)
     or (@current() is not none and @match_number() is none)
+}
+
+// Returns the matches that reach into any of some spans, which are in order. It takes as long as
+// the spans are, so that what's on screen never waits for the count.
+pub fn Search.matches_in(self, spans: [Span], document: Document) -> List<Span> {
+  var matches = List<Span>(), cursor = first_position, unlimited = Int.max_value()
+  for span in spans {
+    cursor = max(cursor, @pattern.first_affected(span.start))
+    while scan.forward(document, @pattern, edit cursor, span.end, edit unlimited) is some(found) {
+      if found.overlaps(span) { matches.push(found) }
+    }
+  }
+
+  matches
 }
 
 pub fn Search.step(edit self, direction: Direction) { @selection.step(direction) }
