@@ -1,5 +1,5 @@
 // The state behind a find bar. It moves to a match as the query is typed, backs up as it's erased,
-// and keeps its place while the document changes.
+// keeps its place while the document changes, and replaces matches one by one.
 //
 // A call that may search takes an allowance, and stops when that's spent. While `is_busy` is true,
 // call `resume`, say once for each frame. Read what to show after any call.
@@ -8,6 +8,7 @@ pub module
 
 import ./src/document { Document }
 import ./src/folds { Folds }
+import ./src/pass
 import ./src/places
 import ./src/search { Search }
 import ./src/selection
@@ -20,6 +21,7 @@ pub type Edit = places.Edit
 pub type BadPlace = document.BadPlace
 pub type SectionId = folds.SectionId
 pub type Count = tally.Count
+pub type PassStatus = pass.PassStatus
 pub type Wrap = selection.Wrap
 
 // How much searching one call may do. A unit is about one byte of the document.
@@ -82,11 +84,12 @@ pub fn FindBar.set_match_case(
 }
 
 // Steps to the next match, and from the last to the first. If the bar is still looking for the
-// current match, the step waits its turn.
+// current match, the step waits its turn. In a replacement pass, this skips the current match.
 pub fn FindBar.next(edit self, allowance: Allowance = default_allowance) {
   @step(:forward, allowance)
 }
 
+// Steps to the previous match, and from the first to the last. This ends a replacement pass.
 pub fn FindBar.previous(edit self, allowance: Allowance = default_allowance) {
   @step(:backward, allowance)
 }
@@ -113,6 +116,21 @@ pub fn FindBar.apply(edit self, change: Edit, allowance: Allowance = default_all
   var left: Int = allowance
   @make_edit(change, edit left)
   @work(left)
+}
+
+// Replaces the current match, and returns the edit for the caller to make to its own document. The
+// bar has already made it, so don't pass it to `apply`. Without a current match, this does nothing.
+//
+// The first replacement begins a pass, which offers each of the other matches in turn as the
+// current one. Once it's back where it began, there's no current match until the reader steps or
+// types.
+pub fn FindBar.replace(edit self, text: Str, allowance: Allowance = default_allowance) -> Edit? {
+  edit search = try @trail.last()
+  change = Edit(try search.take_for_replacing(), text)
+  var left: Int = allowance
+  @make_edit(change, edit left)
+  @work(left)
+  change
 }
 
 fn FindBar.make_edit(edit self, change: Edit, edit allowance: Int) {
@@ -184,6 +202,9 @@ pub fn FindBar.match_number(self) -> Int? { @trail.last()?.match_number() }
 pub fn FindBar.wrap_notice(self) -> Wrap? {
   if @current() is none { none } else { @trail.last()?.wrap() }
 }
+
+// Returns how far the replacement pass has got, if there is one.
+pub fn FindBar.pass_status(self) -> PassStatus? { @trail.last()?.pass_status() }
 
 // Returns the folded sections that hide the current match, outermost first, or without a match,
 // those that hide `place`. Draw them open for as long as they're listed, and don't call `unfold`,

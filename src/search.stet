@@ -1,6 +1,7 @@
 // Everything that's known about one query: its current match and its count.
 
 import ./document { Document, first_position }
+import ./pass { Pass, PassStatus }
 import ./pattern { Pattern }
 import ./places { Edit, Position, Span }
 import ./scan
@@ -8,7 +9,10 @@ import ./selection { Selection, Wrap }
 import ./sweep { Direction }
 import ./tally { Count, Tally }
 
-pub type Search { pub readonly query: Text, pattern: Pattern, selection: Selection, tally: Tally }
+// What decides the current match.
+type Mode = finding(Selection) | replacing(Pass)
+
+pub type Search { pub readonly query: Text, pattern: Pattern, mode: Mode, tally: Tally }
 
 // Starts a search at a place. The wrap is one that the reader took to get there.
 pub fn Search.new(
@@ -21,14 +25,33 @@ pub fn Search.new(
 ) -> Search {
   pattern = Pattern(query, match_case)
   selection = Selection(place, wrap, document, pattern, edit allowance)
-  Search { query, pattern, selection, tally: Tally(place) }
+  Search { query, pattern, mode: :finding(selection), tally: Tally(place) }
 }
 
-pub fn Search.place(self) -> Position { @selection.place }
+pub fn Search.place(self) -> Position {
+  match @mode {
+    :finding(selection) => selection.place
+    :replacing(pass) => pass.place
+  }
+}
 
-pub fn Search.current(self) -> Span? { @selection.current() }
+pub fn Search.current(self) -> Span? {
+  match @mode {
+    :finding(selection) => selection.current()
+    :replacing(pass) => pass.offer
+  }
+}
 
-pub fn Search.wrap(self) -> Wrap? { @selection.wrap }
+pub fn Search.wrap(self) -> Wrap? {
+  match @mode {
+    :finding(selection) => selection.wrap
+    :replacing(pass) => if pass.wrapped_since_answer { :to_start } else { none }
+  }
+}
+
+pub fn Search.pass_status(self) -> PassStatus? {
+  if @mode is :replacing(pass) { pass.status() } else { none }
+}
 
 pub fn Search.count(self, document: Document) -> Count {
   match @tally.count(document) {
@@ -44,7 +67,12 @@ pub fn Search.match_number(self) -> Int? {
 }
 
 pub fn Search.is_busy(self, document: Document) -> Bool {
-  @selection.is_seeking()
+  is_seeking = match @mode {
+    :finding(selection) => selection.is_seeking()
+    :replacing(pass) => pass.is_seeking()
+  }
+
+  is_seeking
     or @tally.count(document) is :provisional(_)
     or (@current() is not none and @match_number() is none)
 }
@@ -63,11 +91,30 @@ pub fn Search.matches_in(self, spans: [Span], document: Document) -> List<Span> 
   matches
 }
 
-pub fn Search.step(edit self, direction: Direction) { @selection.step(direction) }
+// A pass only goes forward, so a step back ends it, and so does a step on from its end.
+pub fn Search.step(edit self, direction: Direction) {
+  match edit @mode {
+    :finding(selection) => selection.step(direction)
+    :replacing(pass) if direction == :forward and not pass.is_finished() => pass.answer(false)
+    :replacing(pass) => @mode = :finding(Selection.seeking(pass.place, direction))
+  }
+}
+
+// Returns the current match for the caller to replace, and begins a pass if there isn't one.
+pub fn Search.take_for_replacing(edit self) -> Span? {
+  current = try @current()
+  if @mode is :finding(_) { @mode = :replacing(Pass(current)) }
+  if edit @mode is :replacing(pass) { pass.answer(true) }
+  current
+}
 
 // Does the work in the order that the reader needs it.
 pub fn Search.advance(edit self, document: Document, edit allowance: Int) {
-  @selection.advance(document, @pattern, edit allowance)
+  match edit @mode {
+    :finding(selection) => selection.advance(document, @pattern, edit allowance)
+    :replacing(pass) => pass.advance(document, @pattern, edit allowance)
+  }
+
   @tally.widen(document, @pattern, edit allowance)
   if @current() is some(current) {
     @tally.locate(current.start, document, @pattern, edit allowance)
@@ -77,13 +124,16 @@ pub fn Search.advance(edit self, document: Document, edit allowance: Int) {
 // Makes an edit to the document, and keeps what's still known.
 pub fn Search.apply(edit self, change: Edit, edit document: Document, edit allowance: Int) {
   @tally.apply(change, edit document, @pattern, edit allowance)
-  @selection.follow(change, document, @pattern, edit allowance)
+  match edit @mode {
+    :finding(selection) => selection.follow(change, document, @pattern, edit allowance)
+    :replacing(pass) => pass.follow(change, document, @pattern, edit allowance)
+  }
 }
 
 // Call this after an edit, for a query that the reader may yet erase back to. It keeps only the
 // place, so that an edit isn't searched once for every letter of the query.
 pub fn Search.restart(edit self, change: Edit, document: Document, edit allowance: Int) {
   place = change.follow(@place())
-  @selection = Selection(place, none, document, @pattern, edit allowance)
+  @mode = :finding(Selection(place, none, document, @pattern, edit allowance))
   @tally = Tally(place)
 }

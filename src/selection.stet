@@ -39,6 +39,11 @@ pub fn Selection.new(
   Selection { place, state, wrap }
 }
 
+// Selects the nearest match on one side of a place that's between matches.
+pub fn Selection.seeking(place: Position, direction: Direction) -> Selection {
+  Selection { place, state: :seeking(Sweep(place, direction)), wrap: none }
+}
+
 pub fn Selection.current(self) -> Span? {
   if @state is :on(found) { found } else { none }
 }

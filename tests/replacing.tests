@@ -1,0 +1,182 @@
+import findbar { Edit, FindBar, PassStatus, Position, Span }
+import ../src/model { EditPick, Letter, Lines, Word }
+import ./helpers { at, finish, type_in }
+
+fn searching(text: Str, offset: Size, query: Str) -> FindBar {
+  var bar = FindBar([text], Position(0, offset))
+  bar.set_query(query)
+  bar
+}
+
+fn all_replaced(text: Str, offset: Size, query: Str, replacement: Str) -> Text {
+  var bar = searching(text, offset, query)
+  while bar.replace(replacement) is not none {}
+  bar.blocks()[0]
+}
+
+test all_replaced {
+  "cat Cat cat", 4, "cat", "dog"    => "dog dog dog"
+  "cat cat cat", 4, "cat", "catcat" => "catcat catcat catcat"
+  "cat cat cat", 4, "cat", "cat"    => "cat cat cat"
+  "cat cat", 5, "cat", "dog"        => "dog dog"
+  "abb", 0, "ab", "a"               => "ab"
+  "aab", 1, "ab", "b"               => "ab"
+  "aabb", 0, "ab", ""               => "ab"
+  "aaaa", 0, "aa", "b"              => "bb"
+  "dog", 0, "cat", "cow"            => "dog"
+}
+
+test "a pass replaces, skips, wraps once and stops" {
+  var bar = searching("cat cat cat", 4, "cat")
+  expect bar.pass_status() is none
+  expect bar.replace("bobcat") == Edit(at(0, 4, 7), "bobcat")
+  expect bar.current() == at(0, 11, 14) and bar.wrap_notice() is none
+  bar.next()
+  expect bar.current() == at(0, 0, 3) and bar.wrap_notice() == :to_start
+  expect bar.pass_status() == PassStatus { replaced: 1, is_finished: false }
+  expect bar.replace("bobcat") == Edit(at(0, 0, 3), "bobcat")
+  expect bar.pass_status() == PassStatus { replaced: 2, is_finished: true }
+  expect bar.current() is none and bar.replace("bobcat") is none and bar.count() == :final(3)
+  expect bar.blocks() == ["bobcat bobcat cat"] and bar.cancel() == Position(0, 7)
+}
+
+test "a step on from a finished pass, or a step back, goes back to finding" {
+  var bar = searching("cat cat", 0, "cat")
+  _ = bar.replace("cats")
+  bar.previous()
+  expect bar.pass_status() is none and bar.current() == at(0, 0, 3)
+  while bar.replace("cat") is not none {}
+  bar.next()
+  expect bar.pass_status() is none and bar.current() == at(0, 0, 3)
+}
+
+test "a letter that's typed and erased again doesn't lose the pass" {
+  var bar = searching("cat cat", 0, "cat")
+  _ = bar.replace("cats")
+  type_in(edit bar, "s")
+  expect bar.pass_status() is none and bar.current() == at(0, 0, 4)
+  bar.set_query("cat")
+  expect bar.pass_status()?.replaced == 1 and bar.current() == at(0, 5, 8)
+}
+
+test "nothing is replaced or skipped before the reader could see it" {
+  var bar = searching("cat {".".repeat(100)} cat", 0, "cat")
+  _ = bar.replace("dog", allowance: 1)
+  expect bar.replace("dog", allowance: 1) is none
+  bar.next(allowance: 1)
+  finish(edit bar, 1)
+  expect bar.current() == at(0, 105, 108)
+}
+
+test "the offer survives an edit elsewhere, and gives way if it's broken" {
+  var bar = searching("cat cat cat", 0, "cat")
+  _ = bar.replace("cow")
+  bar.apply(Edit(at(0, 4, 4), "big "))
+  expect bar.current() == at(0, 8, 11)
+  bar.apply(Edit(at(0, 9, 10), "u"))
+  expect bar.current() == at(0, 12, 15)
+}
+
+test "sending a whole block again doesn't reopen what the pass inserted" {
+  var bar = FindBar(["a cat, a cat", "a cat"])
+  type_in(edit bar, "cat")
+  _ = bar.replace("cats")
+  bar.apply(Edit(at(0, 0, 13), "a cats, a cat!"))
+  expect bar.current() == at(1, 2, 5)
+  bar.next()
+  expect bar.pass_status()?.is_finished == true
+}
+
+// Keeps a mark for each byte of the document, with a line for each block. A byte is used once the
+// pass has offered or inserted it.
+type Marks { is_used: List<Bool> }
+
+fn Marks.apply(edit self, blocks: [Text], change: Edit, is_used: Bool) {
+  start = model.flat_offset(blocks, change.span.start)
+  end = model.flat_offset(blocks, change.span.end)
+  @is_used.replace_range(start, end, List.filled(change.blocks.join("\n").size, is_used))
+}
+
+fn Marks.are_fresh(self, blocks: [Text], span: Span) -> Bool {
+  not @is_used[model.flat_offset(blocks, span.start)..model.flat_offset(blocks, span.end)].has(true)
+}
+
+type Answer = replace(Word) | skip | wait | change(EditPick)
+
+test "a pass offers no byte twice, and none that it inserted" (
+  lines: Lines,
+  start: u8,
+  first: Letter,
+  second: Letter?,
+  answers: List<(Answer, u8)>,
+) {
+  var blocks = model.blocks_of(lines)
+  var bar = FindBar(blocks, model.position_in(blocks, start))
+  var marks = Marks { is_used: List.filled(blocks.join("\n").size, false) }
+  bar.set_query(first.spelling + (second?.spelling else ""))
+  if bar.current() is none { return }
+
+  for (answer, slice) in [(Answer.replace([first, first]), start)].list() + answers {
+    allowance = Int(slice) + 1
+    current = bar.current()
+    match answer {
+      :replace(word) => if bar.replace(model.spelled(word), allowance) is some(change) {
+        expect change.span == current
+        marks.apply(blocks, change, is_used: true)
+        blocks = model.edited(blocks, change)
+      }
+      :skip => if current is some(span) {
+        bar.next(allowance)
+        unchanged = blocks[span.start.block][span.start.offset..span.end.offset]
+        marks.apply(blocks, Edit(span, unchanged), is_used: true)
+      }
+      :wait => bar.resume(allowance)
+      :change(pick) => {
+        change = model.edit_of(blocks, pick)
+        bar.apply(change, allowance)
+        marks.apply(blocks, change, is_used: false)
+        blocks = model.edited(blocks, change)
+      }
+    }
+
+    all = model.matches(blocks, bar.query())
+    expect bar.blocks() == blocks and bar.pass_status() is not none
+    if bar.current() is some(offer) { expect all.has(offer) and marks.are_fresh(blocks, offer) }
+    if bar.count() is :final(count) { expect count == all.size }
+    if bar.match_number() is some(number) { expect all[number - 1] == bar.current() }
+  }
+}
+
+test "a pass replaces every match that it began with, apart from those that overlap" (
+  lines: Lines,
+  start: u8,
+  first: Letter,
+  rest: Word,
+  replacement: Word,
+  slice: u8,
+) {
+  blocks = model.blocks_of(lines)
+  place = model.position_in(blocks, start)
+  query = first.spelling + model.spelled(rest)
+  text = model.spelled(replacement)
+
+  all = model.matches(blocks, query)
+  var chosen = List<Span>()
+  for span in all.filter(span => span.start >= place) + all.filter(span => span.start < place) {
+    if chosen.all(other => other.end <= span.start or span.end <= other.start) { chosen.push(span) }
+  }
+
+  var expected = copy blocks
+  for span in reverse chosen.sorted_by(span => span.start) {
+    expected = model.edited(expected, Edit(span, text))
+  }
+
+  var bar = FindBar(blocks, place)
+  allowance = Int(slice) + 1
+  bar.set_query(query, allowance)
+  while bar.current() is not none or bar.is_busy() {
+    if bar.replace(text, allowance) is none { bar.resume(allowance) }
+  }
+
+  expect bar.blocks() == expected and (bar.pass_status()?.replaced else 0) == chosen.size
+}
