@@ -1,0 +1,59 @@
+// Finds and replaces in large documents, checks the answers, and prints how long the calls took.
+
+import findbar { Count, FindBar, Position }
+
+const english = "It was the best of times, it was the worst of times, it was the age of wisdom. "
+const russian = "Все счастливые семьи похожи друг на друга, каждая несчастлива по-своему. "
+
+data WrongAnswer { job: Text }
+
+type Timer { calls: Int = 0, total: Duration = 0s, longest: Duration = 0s }
+
+fn Timer.time(edit self, call: fn()) {
+  start = Clock.monotonic()
+  call()
+  taken = Clock.monotonic() - start
+  @calls += 1
+  @total += taken
+  @longest = max(@longest, taken)
+}
+
+fn Timer.report(self, job: Str) {
+  Console.print("{job}: {@calls} calls in {@total}, and the longest took {@longest}")
+}
+
+fn find(job: Str, take blocks: List<Text>, query: Str, expected: Int) {
+  middle = Position(blocks.size / 2, 0)
+  var bar = FindBar(blocks, middle), timer = Timer {}
+  timer.time(() => bar.set_query(query))
+  while bar.is_busy() { timer.time(() => bar.resume()) }
+  if bar.count() != Count.final(expected) { fail WrongAnswer { job } }
+  timer.report(job)
+}
+
+fn replace_all(job: Str, take blocks: List<Text>, expected: Int) {
+  middle = Position(blocks.size / 2, 0)
+  var bar = FindBar(blocks, middle), timer = Timer {}
+  bar.set_query("wisdom")
+  while bar.current() is not none or bar.is_busy() {
+    timer.time(() => if bar.replace("wisdom and wisdom") is none { bar.resume() })
+  }
+
+  is_right = bar.pass_status()?.replaced == expected and bar.count() == Count.final(2 * expected)
+  if not is_right { fail WrongAnswer { job } }
+  timer.report(job)
+}
+
+fn lines(count: Size, line: Str) -> List<Text> { List<Text>.filled(count, line) }
+
+fn main() {
+  find("80 MB, a common letter", lines(1_000_000, english), "T", 10_000_000)
+  find("80 MB, a word", lines(1_000_000, english), "wisdom", 1_000_000)
+  find("80 MB, no match", lines(1_000_000, english), "foolishness", 0)
+  find("80 MB in one block", [english.repeat(1_000_000)], "wisdom", 1_000_000)
+  find("27 MB of Russian", lines(200_000, russian), "ДРУГ", 400_000)
+  find("a million empty blocks", lines(1_000_000, ""), "a", 0)
+  find("a near miss at every byte", ["a".repeat(100_000)], "a".repeat(200) + "b", 0)
+  replace_all("200,000 replacements", lines(200_000, english), 200_000)
+  replace_all("20,000 replacements in one block", [english.repeat(20_000)], 20_000)
+}
