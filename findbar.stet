@@ -39,6 +39,8 @@ pub type FindBar {
   // each as the reader left it, so that erasing can go back to them.
   trail: List<Search> = [],
 }
+  // This is what makes a final count exact, after any calls at all.
+  claim every search in @trail { search.is_sound(@document, @match_case) }
 
 // Opens a find bar on its own copy of a document. A match never runs from one block into the next.
 pub fn FindBar.new(take blocks: List<Text>, reading_position: Position = Position(0, 0)) -> FindBar
@@ -142,7 +144,13 @@ fn FindBar.make_edit(edit self, change: Edit, edit allowance: Int) {
   }
 
   latest.apply(change, edit @document, edit allowance)
-  for edit search in @trail { search.restart(change, @document, edit allowance) }
+  for index in 0..@trail.size {
+    invariant every search in @trail { search.is_for(@match_case) }
+    invariant every search in @trail[..index] { search.is_sound(@document, @match_case) }
+
+    @trail[index].restart(change, @document, edit allowance)
+  }
+
   @trail.push(latest)
 }
 
@@ -193,7 +201,11 @@ pub fn FindBar.current(self) -> Span? { @trail.last()?.current() }
 pub fn FindBar.place(self) -> Position { @trail.last()?.place() else @starting_place }
 
 // Counts every place where a match starts, so matches may overlap.
-pub fn FindBar.count(self) -> Count { @trail.last()?.count(@document) else :final(0) }
+pub fn FindBar.count(self) -> Count {
+  claim if result is :final(count) { count == (@trail.last()?.true_count(@document) else 0) }
+
+  @trail.last()?.count(@document) else :final(0)
+}
 
 // Returns the 3 of "3 of 17", once the matches before the current one have been counted.
 pub fn FindBar.match_number(self) -> Int? { @trail.last()?.match_number() }

@@ -46,6 +46,9 @@ pub fn Document.check_span(self, span: Span) fails BadPlace {
 
 // Makes an edit whose span has been checked.
 pub fn Document.apply(edit self, change: Edit) {
+  require @has(change.span.start) and @has(change.span.end) and change.span.start <= change.span.end
+  claim @is_result_of(change, old self)
+
   Span { start, end } = change.span
 
   // Most edits stay inside a block, and needn't copy it.
@@ -58,4 +61,23 @@ pub fn Document.apply(edit self, change: Edit) {
   joined[0].insert(0, @blocks[start.block][..start.offset])
   joined[joined.size - 1].add(@blocks[end.block][end.offset..])
   @blocks.replace_range(start.block, end.block + 1, joined)
+}
+
+// Says that the text on each side of an edit is as it was in the original, and where it now is.
+pub spec fn Document.is_result_of(self, change: Edit, original: Document) -> Bool {
+  Span { start, end } = change.span
+  last = start.block + change.blocks.size - 1
+  tail_start = change.blocks[change.blocks.size - 1].size
+    + if last == start.block { start.offset } else { 0 }
+  original.has(start)
+    and original.has(end)
+    and start <= end
+    and @has(start)
+    and last < @blocks.size
+    and tail_start <= @blocks[last].size
+    and @blocks[..start.block] == original.blocks[..start.block]
+    and @blocks[start.block].bytes[..start.offset]
+      == original.blocks[start.block].bytes[..start.offset]
+    and @blocks[last].bytes[tail_start..] == original.blocks[end.block].bytes[end.offset..]
+    and @blocks[last + 1..] == original.blocks[end.block + 1..]
 }

@@ -14,12 +14,18 @@ const longest_char = 4
 
 pub fn Pattern.new(query: Str, match_case: Bool) -> Pattern {
   require not query.is_empty()
+  claim result.is_for(query, match_case)
 
   Pattern { chars: query.char_list().map(c => comparable(c, match_case)), match_case }
 }
 
+pub spec fn Pattern.is_for(self, query: Str, match_case: Bool) -> Bool {
+  @match_case == match_case
+    and @chars == query.chars.remaining().map(c => comparable(c, match_case))
+}
+
 // No match is longer than this.
-fn Pattern.reach(self) -> Int { @chars.size * longest_char }
+pub fn Pattern.reach(self) -> Int { @chars.size * longest_char }
 
 // An edit that starts at a position can't make or break a match that starts before this.
 pub fn Pattern.first_affected(self, position: Position) -> Position {
@@ -34,13 +40,26 @@ pub fn Pattern.may_start_with(self, byte: u8) -> Bool {
 
 pub fn Pattern.attempt(self, text: [u8], offset: Size) -> Attempt {
   require offset <= text.size
+  claim result.is_match == @matches_at(text, offset)
+  claim if result.is_match { 1 <= result.size <= text.size - offset }
 
   @compare(text[offset..].first_items(@reach()))
 }
 
+pub spec fn Pattern.matches_at(self, text: [u8], offset: Int) -> Bool {
+  0 <= offset < text.size and @compare(text[offset..min(text.size, offset + @reach())]).is_match
+}
+
 fn Pattern.compare(self, text: [u8]) -> Attempt {
+  claim never panics
+  claim terminates
+  claim if result.is_match { 1 <= result.size <= text.size and @may_start_with(text[0]) }
+
   var size = 0
-  for wanted in @chars {
+  for index, wanted in @chars {
+    invariant index <= size <= text.size
+      and if index > 0 { @may_start_with(text[0]) } else { size == 0 }
+
     (c, width) = text.decode_char(size) else return Attempt { is_match: false, size }
     if comparable(c, @match_case) != wanted { return Attempt { is_match: false, size } }
     size += width

@@ -7,6 +7,7 @@
 import ./document { Document }
 import ./pattern { Pattern }
 import ./places { Position, Span }
+import ./ranks { rank }
 
 // Returns the first match that starts between the cursor and the limit, and leaves the cursor just
 // past its start. If it returns none before the cursor has reached the limit, the allowance ran
@@ -18,10 +19,19 @@ pub fn forward(
   limit: Position,
   edit allowance: Int,
 ) -> Span? {
+  require document.has(cursor) and document.has(limit)
+  claim document.has(cursor) and old cursor <= cursor <= max(old cursor, limit)
+  claim rank(document, pattern, cursor)
+    == rank(document, pattern, old cursor) + if result is none { 0 } else { 1 }
+
   while cursor < limit and allowance > 0 {
+    invariant document.has(cursor) and old cursor <= cursor <= max(old cursor, limit)
+    invariant rank(document, pattern, cursor) == rank(document, pattern, old cursor)
+
     Position { block, offset } = cursor
     text = document.blocks[block].bytes
     if offset == text.size {
+      proof ranks.passing_break(document, pattern, block)
       cursor = Position(block + 1, 0)
       allowance -= 1
       continue
@@ -31,6 +41,7 @@ pub fn forward(
     slice = text[offset..end].first_items(allowance)
     skipped = slice.find_where(byte => pattern.may_start_with(byte))
     passed = if skipped is some(size) { size + 1 } else { slice.size }
+    proof ranks.passing_no_match(text, pattern, offset, offset + (skipped else passed))
     cursor.offset += passed
     allowance -= passed
     if skipped is none { continue }
@@ -50,18 +61,30 @@ pub fn backward(
   limit: Position,
   edit allowance: Int,
 ) -> Span? {
+  require document.has(cursor) and document.has(limit)
+  claim document.has(cursor) and min(old cursor, limit) <= cursor <= old cursor
+  claim rank(document, pattern, cursor)
+    == rank(document, pattern, old cursor) - if result is none { 0 } else { 1 }
+
   while cursor > limit and allowance > 0 {
+    invariant document.has(cursor) and min(old cursor, limit) <= cursor <= old cursor
+    invariant rank(document, pattern, cursor) == rank(document, pattern, old cursor)
+
     Position { block, offset } = cursor
     if offset == 0 {
+      proof ranks.passing_break(document, pattern, block - 1)
       cursor = document.end_of(block - 1)
       allowance -= 1
       continue
     }
 
     start = if block == limit.block { limit.offset } else { 0 }
-    slice = document.blocks[block].bytes[start..offset].last_items(allowance)
+    text = document.blocks[block].bytes
+    slice = text[start..offset].last_items(allowance)
     candidate = slice.find_last_where(byte => pattern.may_start_with(byte))
     passed = slice.size - (candidate else 0)
+    spec after_candidate = offset - passed + if candidate is none { 0 } else { 1 }
+    proof ranks.passing_no_match(text, pattern, after_candidate, offset)
     cursor.offset -= passed
     allowance -= passed
     if candidate is none { continue }
@@ -74,8 +97,19 @@ pub fn backward(
 
 // Returns how many matches start in a span, or none if the allowance runs out first.
 pub fn count(document: Document, pattern: Pattern, span: Span, edit allowance: Int) -> Int? {
+  require document.has(span.start) and document.has(span.end)
+  claim if result is some(found) and span.start <= span.end {
+    found == rank(document, pattern, span.end) - rank(document, pattern, span.start)
+  }
+
   var cursor = span.start, found = 0
-  while forward(document, pattern, edit cursor, span.end, edit allowance) is not none { found += 1 }
+  while forward(document, pattern, edit cursor, span.end, edit allowance) is not none {
+    invariant document.has(span.start) and span.start <= cursor <= max(span.start, span.end)
+    invariant found == rank(document, pattern, cursor) - rank(document, pattern, span.start)
+
+    found += 1
+  }
+
   if cursor < span.end { none } else { found }
 }
 

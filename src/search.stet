@@ -4,6 +4,7 @@ import ./document { Document, first_position }
 import ./pass { Pass, PassStatus }
 import ./pattern { Pattern }
 import ./places { Edit, Position, Span }
+import ./ranks { total }
 import ./scan
 import ./selection { Selection, Wrap }
 import ./sweep { Direction }
@@ -14,6 +15,15 @@ type Mode = finding(Selection) | replacing(Pass)
 
 pub type Search { pub readonly query: Text, pattern: Pattern, mode: Mode, tally: Tally }
 
+pub spec fn Search.is_for(self, match_case: Bool) -> Bool { @pattern.is_for(@query, match_case) }
+
+pub spec fn Search.is_sound(self, document: Document, match_case: Bool) -> Bool {
+  @is_for(match_case) and @tally.is_sound(document, @pattern)
+}
+
+// How many matches the whole document has.
+pub spec fn Search.true_count(self, document: Document) -> Int { total(document.blocks, @pattern) }
+
 // Starts a search at a place. The wrap is one that the reader took to get there.
 pub fn Search.new(
   query: Str,
@@ -23,6 +33,8 @@ pub fn Search.new(
   document: Document,
   edit allowance: Int,
 ) -> Search {
+  claim result.query == query and result.is_sound(document, match_case)
+
   pattern = Pattern(query, match_case)
   selection = Selection(place, wrap, document, pattern, edit allowance)
   Search { query, pattern, mode: :finding(selection), tally: Tally(place) }
@@ -54,6 +66,10 @@ pub fn Search.pass_status(self) -> PassStatus? {
 }
 
 pub fn Search.count(self, document: Document) -> Count {
+  claim if @tally.is_sound(document, @pattern) and result is :final(count) {
+    count == @true_count(document)
+  }
+
   match @tally.count(document) {
     // The current match can be found before the count gets to it.
     :provisional(0) if @current() is not none => :provisional(1)
@@ -123,6 +139,9 @@ pub fn Search.advance(edit self, document: Document, edit allowance: Int) {
 
 // Makes an edit to the document, and keeps what's still known.
 pub fn Search.apply(edit self, change: Edit, edit document: Document, edit allowance: Int) {
+  claim @query == old @query and @pattern == old @pattern
+  claim if (old @tally).is_sound(old document, @pattern) { @tally.is_sound(document, @pattern) }
+
   @tally.apply(change, edit document, @pattern, edit allowance)
   match edit @mode {
     :finding(selection) => selection.follow(change, document, @pattern, edit allowance)
@@ -133,6 +152,8 @@ pub fn Search.apply(edit self, change: Edit, edit document: Document, edit allow
 // Call this after an edit, for a query that the reader may yet erase back to. It keeps only the
 // place, so that an edit isn't searched once for every letter of the query.
 pub fn Search.restart(edit self, change: Edit, document: Document, edit allowance: Int) {
+  claim @query == old @query and @pattern == old @pattern and @tally.is_sound(document, @pattern)
+
   place = change.follow(@place())
   @mode = :finding(Selection(place, none, document, @pattern, edit allowance))
   @tally = Tally(place)

@@ -6,6 +6,7 @@
 import ./document { Document, first_position }
 import ./pattern { Pattern }
 import ./places { Edit, Position, Span }
+import ./ranks { rank, total }
 import ./scan
 
 // A provisional count is of the matches that have been found so far, and there may be more.
@@ -16,6 +17,19 @@ type Marker { at: Position, rank: Int }
 // The low marker heads for the document's start, the high one for its end, and the pivot for the
 // current match.
 pub type Tally { low: Marker, pivot: Marker, high: Marker }
+
+// A marker's rank starts at 0 wherever it is, and so stays the same distance from the true one.
+spec fn Marker.drift(self, document: Document, pattern: Pattern) -> Int {
+  rank(document, pattern, @at) - @rank
+}
+
+pub spec fn Tally.is_sound(self, document: Document, pattern: Pattern) -> Bool {
+  document.has(@low.at)
+    and document.has(@pivot.at)
+    and document.has(@high.at)
+    and @pivot.drift(document, pattern) == @low.drift(document, pattern)
+    and @high.drift(document, pattern) == @low.drift(document, pattern)
+}
 
 pub fn Tally.new(origin: Position) -> Tally {
   marker = Marker { at: origin, rank: 0 }
@@ -35,6 +49,8 @@ pub fn Tally.matches_before(self, position: Position) -> Int? {
 
 // Counts further in both directions. What one direction doesn't need goes to the other.
 pub fn Tally.widen(edit self, document: Document, pattern: Pattern, edit allowance: Int) {
+  claim if (old self).is_sound(document, pattern) { @is_sound(document, pattern) }
+
   held_back = allowance / 2
   allowance -= held_back
   @high.walk_to(document.end(), document, pattern, edit allowance)
@@ -51,6 +67,8 @@ pub fn Tally.locate(
   pattern: Pattern,
   edit allowance: Int,
 ) {
+  claim if (old self).is_sound(document, pattern) { @is_sound(document, pattern) }
+
   // After a wrap, this saves the pivot a walk across the whole document.
   if distance(@low.at, target) < distance(@pivot.at, target) { @pivot = @low }
   if distance(@high.at, target) < distance(@pivot.at, target) { @pivot = @high }
@@ -66,13 +84,21 @@ pub fn Tally.apply(
   pattern: Pattern,
   edit allowance: Int,
 ) {
+  claim document.is_result_of(change, old document)
+  claim if (old self).is_sound(old document, pattern) { @is_sound(document, pattern) }
+
   affected = Span(pattern.first_affected(change.span.start), change.span.end)
   is_clear = @low.leave(affected, document, pattern, edit allowance)
     and @pivot.leave(affected, document, pattern, edit allowance)
     and @high.leave(affected, document, pattern, edit allowance)
 
   before = scan.count(document, pattern, affected, edit allowance)
+  spec original = document
   document.apply(change)
+  proof ranks.across_edit(original, document, change, pattern, affected.start)
+  proof ranks.across_edit(original, document, change, pattern, @low.at)
+  proof ranks.across_edit(original, document, change, pattern, @pivot.at)
+  proof ranks.across_edit(original, document, change, pattern, @high.at)
   after = scan.count(document, pattern, Span(affected.start, change.new_end()), edit allowance)
   if is_clear and before is some(lost) and after is some(gained) {
     @low.follow(change, affected.start, gained - lost)
@@ -97,6 +123,8 @@ fn Marker.walk_to(
   pattern: Pattern,
   edit allowance: Int,
 ) {
+  claim document.has(@at) and @drift(document, pattern) == (old self).drift(document, pattern)
+
   while scan.forward(document, pattern, edit @at, target, edit allowance) is not none { @rank += 1 }
   while scan.backward(document, pattern, edit @at, target, edit allowance) is not none {
     @rank -= 1

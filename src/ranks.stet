@@ -1,0 +1,120 @@
+// What the proofs mean by a count of matches, and the lemmas about it. None of this is compiled.
+
+import ./document { Document }
+import ./pattern { Pattern }
+import ./places { Edit, Position, Span }
+
+// How many matches start before an offset in one block.
+pub spec fn rank_in(text: [u8], pattern: Pattern, offset: Int) -> Int {
+  claim result >= 0
+
+  if offset <= 0 { return 0 }
+  rank_in(text, pattern, offset - 1) + if pattern.matches_at(text, offset - 1) { 1 } else { 0 }
+}
+
+// How many matches some blocks hold.
+pub spec fn total(blocks: [Text], pattern: Pattern) -> Int {
+  blocks.sum(text => rank_in(text.bytes, pattern, text.size))
+}
+
+// How many matches start before a position in the document.
+pub spec fn rank(document: Document, pattern: Pattern, position: Position) -> Int {
+  if not document.has(position) { return 0 }
+  total(document.blocks[..position.block], pattern)
+    + rank_in(document.blocks[position.block].bytes, pattern, position.offset)
+}
+
+pub proof fn passing_no_match(text: [u8], pattern: Pattern, from: Int, to: Int) {
+  require 0 <= from <= to <= text.size
+  require every offset in from..to { not pattern.may_start_with(text[offset]) }
+  claim rank_in(text, pattern, to) == rank_in(text, pattern, from)
+
+  if from < to { passing_no_match(text, pattern, from, to - 1) }
+}
+
+pub proof fn passing_break(document: Document, pattern: Pattern, block: Size) {
+  require block + 1 < document.blocks.size
+  claim rank(document, pattern, Position(block + 1, 0))
+    == rank(document, pattern, document.end_of(block))
+}
+
+// An edit doesn't change the matches that are out of its reach, on either side.
+pub proof fn across_edit(
+  original: Document,
+  edited: Document,
+  change: Edit,
+  pattern: Pattern,
+  position: Position,
+) {
+  require edited.is_result_of(change, original)
+  claim if original.has(position) { edited.has(change.follow(position)) }
+  claim if original.has(position) and position <= pattern.first_affected(change.span.start) {
+    edited.has(position) and rank(edited, pattern, position) == rank(original, pattern, position)
+  }
+
+  claim if original.has(position) and position >= change.span.end {
+    rank(edited, pattern, change.follow(position)) - rank(edited, pattern, change.new_end())
+      == rank(original, pattern, position) - rank(original, pattern, change.span.end)
+  }
+
+  Span { start, end } = change.span
+  new_end = change.new_end()
+  if not original.has(position) { return }
+  if position.block == start.block and position <= pattern.first_affected(start) {
+    same_head(
+      original.blocks[start.block].bytes,
+      edited.blocks[start.block].bytes,
+      pattern,
+      start.offset,
+      position.offset,
+    )
+  }
+
+  if position >= end {
+    old_text = original.blocks[end.block].bytes
+    tail_end = if position.block == end.block { position.offset } else { old_text.size }
+    size = tail_end - end.offset
+    same_tail(
+      old_text,
+      edited.blocks[new_end.block].bytes,
+      pattern,
+      end.offset,
+      new_end.offset,
+      size,
+    )
+  }
+}
+
+proof fn same_head(one: [u8], other: [u8], pattern: Pattern, shared: Int, offset: Int) {
+  require 0 <= shared <= min(one.size, other.size) and one[..shared] == other[..shared]
+  require offset <= max(0, shared - pattern.reach())
+  claim rank_in(one, pattern, offset) == rank_in(other, pattern, offset)
+
+  if offset > 0 {
+    same_head(one, other, pattern, shared, offset - 1)
+    prove one[offset - 1..offset - 1 + pattern.reach()]
+      == other[offset - 1..offset - 1 + pattern.reach()]
+  }
+}
+
+proof fn same_tail(
+  one: [u8],
+  other: [u8],
+  pattern: Pattern,
+  from: Int,
+  other_from: Int,
+  size: Int,
+) {
+  require 0 <= from <= one.size and 0 <= other_from <= other.size
+  require one[from..] == other[other_from..] and 0 <= size <= one.size - from
+  claim rank_in(one, pattern, from + size) - rank_in(one, pattern, from)
+    == rank_in(other, pattern, other_from + size) - rank_in(other, pattern, other_from)
+
+  if size > 0 {
+    same_tail(one, other, pattern, from, other_from, size - 1)
+    at = from + size - 1
+    other_at = other_from + size - 1
+    prove one[at..min(one.size, at + pattern.reach())]
+      == other[other_at..min(other.size, other_at + pattern.reach())]
+  }
+}
