@@ -8,7 +8,7 @@ pub module
 
 import ./src/document { Document }
 import ./src/folds { Folds }
-import ./src/pass
+import ./src/pass { has_closed, stays_closed, stays_closed_through }
 import ./src/places
 import ./src/search { Search }
 import ./src/selection
@@ -127,6 +127,11 @@ pub fn FindBar.apply(edit self, change: Edit, allowance: Allowance = default_all
 // current one. Once it's back where it began, there's no current match until the reader steps or
 // types.
 pub fn FindBar.replace(edit self, text: Str, allowance: Allowance = default_allowance) -> Edit? {
+  claim (result is none) == ((old self).current() is none)
+  claim if result is some(change) {
+    change.span == (old self).current() and change.blocks == [text]
+  }
+
   edit search = try @trail.last()
   change = Edit(try search.take_for_replacing(), text)
   var left: Int = allowance
@@ -136,6 +141,8 @@ pub fn FindBar.replace(edit self, text: Str, allowance: Allowance = default_allo
 }
 
 fn FindBar.make_edit(edit self, change: Edit, edit allowance: Int) {
+  claim stays_closed_through(change, (old self).pass(), @pass())
+
   @starting_place = change.follow(@starting_place)
   @folded.follow(change)
   var latest = @trail.pop() else {
@@ -167,6 +174,8 @@ pub fn FindBar.unfold(edit self, section: SectionId) { @folded.unfold(section) }
 pub fn FindBar.resume(edit self, allowance: Allowance = default_allowance) { @work(allowance) }
 
 fn FindBar.work(edit self, allowance: Int) {
+  claim stays_closed((old self).pass(), @pass())
+
   var left = allowance
   if edit @trail.last() is some(search) { search.advance(@document, edit left) }
 }
@@ -195,7 +204,13 @@ pub fn FindBar.query(self) -> Str {
 pub fn FindBar.is_busy(self) -> Bool { @trail.last()?.is_busy(@document) else false }
 
 // Returns none if there's no match, or if the bar is still looking for it.
-pub fn FindBar.current(self) -> Span? { @trail.last()?.current() }
+pub fn FindBar.current(self) -> Span? {
+  claim if result is some(current) {
+    every byte: Position { not (current.has(byte) and has_closed(@pass(), byte)) }
+  }
+
+  @trail.last()?.current()
+}
 
 // Returns the place to keep on screen: the current match, or else where the reader last was.
 pub fn FindBar.place(self) -> Position { @trail.last()?.place() else @starting_place }
@@ -232,4 +247,9 @@ pub fn FindBar.highlights(self, viewport: Span) -> List<Span> fails BadPlace {
   @document.check_span(viewport)
   search = @trail.last() else return []
   search.matches_in(@folded.visible_parts(viewport, Set.of(@sections_to_unfold())), @document)
+}
+
+// The replacement pass, for the proofs. `pass.has_closed` says which bytes it's done with.
+internal spec fn FindBar.pass(self) -> pass.Pass? {
+  if @trail.last() is some(search) { search.pass() } else { none }
 }

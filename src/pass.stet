@@ -23,8 +23,16 @@ pub type Pass {
   pub readonly wrapped_since_answer: Bool = false,
   replaced: Int = 0,
 }
+  claim @has_wrapped or @stop <= @cursor
+
+  // All of an offer is open.
+  claim if @offer is some(offer) {
+    offer.start == @cursor and offer.start < offer.end and (not @has_wrapped or offer.end <= @stop)
+  }
 
 pub fn Pass.new(first: Span) -> Pass {
+  require not first.is_empty()
+
   Pass { stop: first.start, cursor: first.start, offer: first, place: first.start }
 }
 
@@ -39,6 +47,9 @@ pub fn Pass.status(self) -> PassStatus {
 // Closes all of the offered match, so that one which overlaps it can't change what was declined.
 // To replace it, the caller then makes the edit like any other.
 pub fn Pass.answer(edit self, is_replaced: Bool) {
+  claim stays_closed(old self, self)
+  claim if old @offer is some(offer) { has_just_closed(self, offer) }
+
   offer = @offer.take() else return
   @cursor = offer.end
   @place = offer.end
@@ -48,7 +59,11 @@ pub fn Pass.answer(edit self, is_replaced: Bool) {
 
 // Looks for the next match to offer.
 pub fn Pass.advance(edit self, document: Document, pattern: Pattern, edit allowance: Int) {
+  claim stays_closed(old self, self)
+
   while @is_seeking() {
+    invariant stays_closed(old self, self)
+
     limit = if @has_wrapped { @stop } else { document.end() }
     if scan.forward(document, pattern, edit @cursor, limit, edit allowance) is some(found) {
       @offer_if_open(found)
@@ -71,6 +86,10 @@ pub fn Pass.follow(
   pattern: Pattern,
   edit allowance: Int,
 ) {
+  require change.span.start <= change.span.end
+
+  claim stays_closed_through(change, old self, self)
+
   @stop = change.carry(@stop, :before)
   @cursor = change.carry(@cursor, :after)
   @place = change.follow(@place)
@@ -81,8 +100,51 @@ pub fn Pass.follow(
 }
 
 fn Pass.offer_if_open(edit self, found: Span) {
+  proved require found.start < found.end and (@has_wrapped or @stop <= found.start)
+
   if @has_wrapped and found.end > @stop { return }
   @cursor = found.start
   @place = found.start
   @offer = found
+}
+
+// The claims are written in these terms, which are never compiled.
+
+// Says whether there's a pass that's done with the byte at a position.
+pub spec fn has_closed(running: Pass?, byte: Position) -> Bool {
+  pass = running else return false
+  if pass.has_wrapped {
+    byte < pass.cursor or pass.stop <= byte
+  } else {
+    pass.stop <= byte < pass.cursor
+  }
+}
+
+pub spec fn has_just_closed(running: Pass?, span: Span) -> Bool {
+  pass = running else return false
+  span.start < span.end
+    and span.end == pass.cursor
+    and (pass.has_wrapped or pass.stop <= span.start)
+}
+
+pub spec fn stays_closed(before: Pass?, after: Pass?) -> Bool {
+  every byte: Position {
+    if has_closed(before, byte) { has_closed(after, byte) }
+  }
+}
+
+// Closed text stays closed wherever an edit moves it, and what replaces a match is closed too.
+pub spec fn stays_closed_through(change: Edit, before: Pass?, after: Pass?) -> Bool {
+  every byte: Position {
+    (if has_closed(before, byte)
+        and not change.span.has(byte)
+        and change.follow(byte) returns moved {
+      has_closed(after, moved)
+    })
+      and (if has_just_closed(before, change.span)
+          and change.new_end() returns end
+          and change.span.start <= byte < end {
+            has_closed(after, byte)
+          })
+  }
 }

@@ -18,6 +18,9 @@ pub fn Span.in_block(block: Size, start: Size, end: Size) -> Span {
 
 pub fn Span.is_empty(self) -> Bool { @end <= @start }
 
+// Says whether the byte at a position is in the span.
+pub fn Span.has(self, byte: Position) -> Bool { @start <= byte < @end }
+
 // An empty span overlaps one that has text on both sides of it.
 pub fn Span.overlaps(self, other: Span) -> Bool { @start < other.end and other.start < @end }
 

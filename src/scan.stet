@@ -24,6 +24,8 @@ pub fn forward(
   claim rank(document, pattern, cursor)
     == rank(document, pattern, old cursor) + if result is none { 0 } else { 1 }
 
+  claim if result is some(found) { old cursor <= found.start < cursor and cursor <= found.end }
+
   while cursor < limit and allowance > 0 {
     invariant document.has(cursor) and old cursor <= cursor <= max(old cursor, limit)
     invariant rank(document, pattern, cursor) == rank(document, pattern, old cursor)

@@ -1,7 +1,7 @@
 // Everything that's known about one query: its current match and its count.
 
 import ./document { Document, first_position }
-import ./pass { Pass, PassStatus }
+import ./pass { Pass, PassStatus, has_just_closed, stays_closed, stays_closed_through }
 import ./pattern { Pattern }
 import ./places { Edit, Position, Span }
 import ./ranks { total }
@@ -19,6 +19,10 @@ pub spec fn Search.is_for(self, match_case: Bool) -> Bool { @pattern.is_for(@que
 
 pub spec fn Search.is_sound(self, document: Document, match_case: Bool) -> Bool {
   @is_for(match_case) and @tally.is_sound(document, @pattern)
+}
+
+pub spec fn Search.pass(self) -> Pass? {
+  if @mode is :replacing(pass) { pass } else { none }
 }
 
 // How many matches the whole document has.
@@ -109,6 +113,11 @@ pub fn Search.matches_in(self, spans: [Span], document: Document) -> List<Span> 
 
 // A pass only goes forward, so a step back ends it, and so does a step on from its end.
 pub fn Search.step(edit self, direction: Direction) {
+  claim if direction == :forward and (old self).pass_status()?.is_finished == false {
+    stays_closed((old self).pass(), @pass())
+      and if (old self).current() is some(skipped) { has_just_closed(@pass(), skipped) }
+  }
+
   match edit @mode {
     :finding(selection) => selection.step(direction)
     :replacing(pass) if direction == :forward and not pass.is_finished() => pass.answer(false)
@@ -118,6 +127,9 @@ pub fn Search.step(edit self, direction: Direction) {
 
 // Returns the current match for the caller to replace, and begins a pass if there isn't one.
 pub fn Search.take_for_replacing(edit self) -> Span? {
+  claim result == (old self).current() and stays_closed((old self).pass(), @pass())
+  claim if result is some(taken) { has_just_closed(@pass(), taken) }
+
   current = try @current()
   if @mode is :finding(_) { @mode = :replacing(Pass(current)) }
   if edit @mode is :replacing(pass) { pass.answer(true) }
@@ -126,6 +138,8 @@ pub fn Search.take_for_replacing(edit self) -> Span? {
 
 // Does the work in the order that the reader needs it.
 pub fn Search.advance(edit self, document: Document, edit allowance: Int) {
+  claim stays_closed((old self).pass(), @pass())
+
   match edit @mode {
     :finding(selection) => selection.advance(document, @pattern, edit allowance)
     :replacing(pass) => pass.advance(document, @pattern, edit allowance)
@@ -141,6 +155,7 @@ pub fn Search.advance(edit self, document: Document, edit allowance: Int) {
 pub fn Search.apply(edit self, change: Edit, edit document: Document, edit allowance: Int) {
   claim @query == old @query and @pattern == old @pattern
   claim if (old @tally).is_sound(old document, @pattern) { @tally.is_sound(document, @pattern) }
+  claim stays_closed_through(change, (old self).pass(), @pass())
 
   @tally.apply(change, edit document, @pattern, edit allowance)
   match edit @mode {
