@@ -42,9 +42,20 @@ pub type FindBar {
   // This is what makes a final count exact, after any calls at all.
   claim every search in @trail { search.is_sound(@document, @match_case) }
 
+  claim every later in 0..@trail.size {
+    every earlier in 0..later { @trail[earlier].query.size < @trail[later].query.size }
+  }
+
+  // Searching never moves the starting place.
+  claim every pub method except [move_to, accept, apply, replace] {
+    @starting_place == old @starting_place
+  }
+
 // Opens a find bar on its own copy of a document. A match never runs from one block into the next.
 pub fn FindBar.new(take blocks: List<Text>, reading_position: Position = Position(0, 0)) -> FindBar
     fails BadPlace {
+  claim if succeeds { result.starting_place == reading_position }
+
   text = Document(blocks)
   text.check_position(reading_position)
   FindBar { document: text, starting_place: reading_position }
@@ -52,8 +63,24 @@ pub fn FindBar.new(take blocks: List<Text>, reading_position: Position = Positio
 
 // Call this with the whole query each time that it changes.
 pub fn FindBar.set_query(edit self, query: Str, allowance: Allowance = default_allowance) {
+  claim @query() == query
+
+  // A longer query leaves the earlier ones as they are, and going back to one finds its match.
+  claim every depth, earlier in old @trail {
+    if earlier.query.size < query.size { depth < @trail.size and @trail[depth] == earlier }
+  }
+
+  claim every earlier in old @trail {
+    if earlier.query == query and earlier.current() is not none { @current() == earlier.current() }
+  }
+
   var left: Int = allowance
   while @trail.last() is some(last) and last.query.size >= query.size and last.query != query {
+    invariant @trail.is_prefix_of(old @trail)
+    invariant every dropped in (old @trail)[@trail.size..] {
+      dropped.query.size >= query.size and dropped.query != query
+    }
+
     @trail.pop()
   }
 
@@ -114,6 +141,12 @@ pub fn FindBar.move_to(edit self, position: Position, allowance: Allowance = def
 // Tells the bar of an edit that the caller has made to the document.
 pub fn FindBar.apply(edit self, change: Edit, allowance: Allowance = default_allowance)
     fails BadPlace {
+  claim if succeeds {
+    @starting_place == change.follow(old @starting_place)
+  } else {
+    identical(self, old self)
+  }
+
   @document.check_span(change.span)
   var left: Int = allowance
   @make_edit(change, edit left)
@@ -132,6 +165,9 @@ pub fn FindBar.replace(edit self, text: Str, allowance: Allowance = default_allo
     change.span == (old self).current() and change.blocks == [text]
   }
 
+  claim @starting_place
+    == if result is some(change) { change.follow(old @starting_place) } else { old @starting_place }
+
   edit search = try @trail.last()
   change = Edit(try search.take_for_replacing(), text)
   var left: Int = allowance
@@ -141,6 +177,7 @@ pub fn FindBar.replace(edit self, text: Str, allowance: Allowance = default_allo
 }
 
 fn FindBar.make_edit(edit self, change: Edit, edit allowance: Int) {
+  claim @starting_place == change.follow(old @starting_place)
   claim stays_closed_through(change, (old self).pass(), @pass())
 
   @starting_place = change.follow(@starting_place)
@@ -175,6 +212,9 @@ pub fn FindBar.resume(edit self, allowance: Allowance = default_allowance) { @wo
 
 fn FindBar.work(edit self, allowance: Int) {
   claim stays_closed((old self).pass(), @pass())
+  claim @trail.size == old @trail.size and @query() == (old self).query()
+  claim every index in 0..@trail.size - 1 { @trail[index] == (old @trail)[index] }
+  claim if (old self).current() is not none { @current() == (old self).current() }
 
   var left = allowance
   if edit @trail.last() is some(search) { search.advance(@document, edit left) }
@@ -182,6 +222,8 @@ fn FindBar.work(edit self, allowance: Int) {
 
 // Clears the query, and returns the starting place for the reader to go back to.
 pub fn FindBar.cancel(edit self) -> Position {
+  claim result == old @starting_place and @place() == result and @current() is none
+
   @trail.clear()
   @starting_place
 }
@@ -252,4 +294,9 @@ pub fn FindBar.highlights(self, viewport: Span) -> List<Span> fails BadPlace {
 // The replacement pass, for the proofs. `pass.has_closed` says which bytes it's done with.
 internal spec fn FindBar.pass(self) -> pass.Pass? {
   if @trail.last() is some(search) { search.pass() } else { none }
+}
+
+// Says whether erasing back to a query would find the reader on a match.
+internal spec fn FindBar.remembers(self, query: Str, found: Span) -> Bool {
+  any search in @trail { search.query == query and search.current() == found }
 }

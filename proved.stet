@@ -1,7 +1,54 @@
 // Laws about several calls. This file is only here for its proofs, and users can't import it.
 
 import ./findbar { Allowance, Edit, FindBar, Position, Span }
+import ./src/document { Document }
 import ./src/pass { has_closed }
+
+// What a reader can do between typing a letter and erasing it.
+pub type FindAction = set_query(Text) | next | previous | resume
+
+// With the document unchanged, erasing returns to the match that the reader was on. In between,
+// they may step, and type or erase any letters, as long as the query stays longer than it was.
+pub fn type_and_erase(
+  edit bar: FindBar,
+  longer: Str,
+  actions: [(FindAction, Allowance)],
+  allowance: Allowance,
+) {
+  require longer.size > bar.query().size
+  claim if (old bar).current() is not none { bar.current() == (old bar).current() }
+
+  query = copy bar.query()
+  found = bar.current() else return
+  bar.set_query(longer, allowance)
+  for (action, slice) in actions {
+    invariant bar.remembers(query, found) and bar.query().size > query.size
+
+    match action {
+      :set_query(text) => if text.size > query.size { bar.set_query(text, slice) }
+      :next => bar.next(slice)
+      :previous => bar.previous(slice)
+      :resume => bar.resume(slice)
+    }
+  }
+
+  bar.set_query(query, allowance)
+}
+
+// A place that follows an edit, as the starting place does, is still before the same text.
+pub proof fn place_keeps_its_text(
+  original: Document,
+  edited: Document,
+  change: Edit,
+  place: Position,
+) {
+  require edited.is_result_of(change, original) and original.has(place)
+  require place.offset < original.blocks[place.block].size and not change.span.has(place)
+
+  spec moved = change.follow(place)
+  claim edited.blocks[moved.block].bytes[moved.offset]
+    == original.blocks[place.block].bytes[place.offset]
+}
 
 // What can happen while a replacement pass goes on.
 pub type PassAction = replace(Text) | skip | resume | apply(Edit)

@@ -139,6 +139,7 @@ pub fn Search.take_for_replacing(edit self) -> Span? {
 // Does the work in the order that the reader needs it.
 pub fn Search.advance(edit self, document: Document, edit allowance: Int) {
   claim stays_closed((old self).pass(), @pass())
+  claim if (old self).current() is not none { @current() == (old self).current() }
 
   match edit @mode {
     :finding(selection) => selection.advance(document, @pattern, edit allowance)
