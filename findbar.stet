@@ -39,7 +39,7 @@ pub type FindBar {
   // each as the reader left it, so that erasing can go back to them.
   trail: List<Search> = [],
 }
-  // This is what makes a final count exact, after any calls at all.
+  // After any calls at all, the current match is a real one, and the count agrees with the text.
   claim every search in @trail { search.is_sound(@document, @match_case) }
 
   claim every later in 0..@trail.size {

@@ -6,6 +6,7 @@
 import ./document { Document, first_position }
 import ./pattern { Pattern }
 import ./places { Edit, Position, Span }
+import ./ranks { is_true_match }
 import ./scan
 
 pub data PassStatus { replaced: Int, is_finished: Bool }
@@ -60,9 +61,15 @@ pub fn Pass.answer(edit self, is_replaced: Bool) {
 // Looks for the next match to offer.
 pub fn Pass.advance(edit self, document: Document, pattern: Pattern, edit allowance: Int) {
   claim stays_closed(old self, self)
+  claim if old @offer is none { is_true_match(document, pattern, @offer) } else { self == old self }
 
   while @is_seeking() {
     invariant stays_closed(old self, self)
+    invariant if old @offer is none {
+      is_true_match(document, pattern, @offer)
+    } else {
+      self == old self
+    }
 
     limit = if @has_wrapped { @stop } else { document.end() }
     if scan.forward(document, pattern, edit @cursor, limit, edit allowance) is some(found) {

@@ -42,12 +42,18 @@ pub fn Pattern.attempt(self, text: [u8], offset: Size) -> Attempt {
   require offset <= text.size
   claim result.is_match == @matches_at(text, offset)
   claim if result.is_match { 1 <= result.size <= text.size - offset }
+  claim result.size == @size_at(text, offset)
 
   @compare(text[offset..].first_items(@reach()))
 }
 
 pub spec fn Pattern.matches_at(self, text: [u8], offset: Int) -> Bool {
   0 <= offset < text.size and @compare(text[offset..min(text.size, offset + @reach())]).is_match
+}
+
+pub spec fn Pattern.size_at(self, text: [u8], offset: Int) -> Int {
+  if not 0 <= offset <= text.size { return 0 }
+  @compare(text[offset..min(text.size, offset + @reach())]).size
 }
 
 fn Pattern.compare(self, text: [u8]) -> Attempt {

@@ -4,6 +4,15 @@ import ./document { Document }
 import ./pattern { Pattern }
 import ./places { Edit, Position, Span }
 
+// Says that a span, if there is one, is exactly a match.
+pub spec fn is_true_match(document: Document, pattern: Pattern, found: Span?) -> Bool {
+  Span { start, end } = found else return true
+  if not document.has(start) or end.block != start.block { return false }
+  text = document.blocks[start.block].bytes
+  pattern.matches_at(text, start.offset)
+    and end.offset - start.offset == pattern.size_at(text, start.offset)
+}
+
 // How many matches start before an offset in one block.
 pub spec fn rank_in(text: [u8], pattern: Pattern, offset: Int) -> Int {
   claim result >= 0

@@ -7,7 +7,7 @@
 import ./document { Document }
 import ./pattern { Pattern }
 import ./places { Position, Span }
-import ./ranks { rank }
+import ./ranks { is_true_match, rank }
 
 // Returns the first match that starts between the cursor and the limit, and leaves the cursor just
 // past its start. If it returns none before the cursor has reached the limit, the allowance ran
@@ -20,6 +20,7 @@ pub fn forward(
   edit allowance: Int,
 ) -> Span? {
   require document.has(cursor) and document.has(limit)
+  claim is_true_match(document, pattern, result)
   claim document.has(cursor) and old cursor <= cursor <= max(old cursor, limit)
   claim rank(document, pattern, cursor)
     == rank(document, pattern, old cursor) + if result is none { 0 } else { 1 }
@@ -64,6 +65,7 @@ pub fn backward(
   edit allowance: Int,
 ) -> Span? {
   require document.has(cursor) and document.has(limit)
+  claim is_true_match(document, pattern, result)
   claim document.has(cursor) and min(old cursor, limit) <= cursor <= old cursor
   claim rank(document, pattern, cursor)
     == rank(document, pattern, old cursor) - if result is none { 0 } else { 1 }
@@ -122,6 +124,8 @@ pub fn match_at(
   start: Position,
   edit allowance: Int,
 ) -> Span? {
+  claim is_true_match(document, pattern, result)
+
   attempt = pattern.attempt(document.blocks[start.block].bytes, start.offset)
   allowance -= attempt.size
   if not attempt.is_match { return none }

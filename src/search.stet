@@ -4,7 +4,7 @@ import ./document { Document, first_position }
 import ./pass { Pass, PassStatus, has_just_closed, stays_closed, stays_closed_through }
 import ./pattern { Pattern }
 import ./places { Edit, Position, Span }
-import ./ranks { total }
+import ./ranks { is_true_match, total }
 import ./scan
 import ./selection { Selection, Wrap }
 import ./sweep { Direction }
@@ -18,7 +18,9 @@ pub type Search { pub readonly query: Text, pattern: Pattern, mode: Mode, tally:
 pub spec fn Search.is_for(self, match_case: Bool) -> Bool { @pattern.is_for(@query, match_case) }
 
 pub spec fn Search.is_sound(self, document: Document, match_case: Bool) -> Bool {
-  @is_for(match_case) and @tally.is_sound(document, @pattern)
+  @is_for(match_case)
+    and @tally.is_sound(document, @pattern)
+    and is_true_match(document, @pattern, @current())
 }
 
 pub spec fn Search.pass(self) -> Pass? {
@@ -140,6 +142,7 @@ pub fn Search.take_for_replacing(edit self) -> Span? {
 pub fn Search.advance(edit self, document: Document, edit allowance: Int) {
   claim stays_closed((old self).pass(), @pass())
   claim if (old self).current() is not none { @current() == (old self).current() }
+  claim if (old self).current() is none { is_true_match(document, @pattern, @current()) }
 
   match edit @mode {
     :finding(selection) => selection.advance(document, @pattern, edit allowance)
@@ -156,6 +159,7 @@ pub fn Search.advance(edit self, document: Document, edit allowance: Int) {
 pub fn Search.apply(edit self, change: Edit, edit document: Document, edit allowance: Int) {
   claim @query == old @query and @pattern == old @pattern
   claim if (old @tally).is_sound(old document, @pattern) { @tally.is_sound(document, @pattern) }
+  claim is_true_match(document, @pattern, @current())
   claim stays_closed_through(change, (old self).pass(), @pass())
 
   @tally.apply(change, edit document, @pattern, edit allowance)
@@ -169,6 +173,7 @@ pub fn Search.apply(edit self, change: Edit, edit document: Document, edit allow
 // place, so that an edit isn't searched once for every letter of the query.
 pub fn Search.restart(edit self, change: Edit, document: Document, edit allowance: Int) {
   claim @query == old @query and @pattern == old @pattern and @tally.is_sound(document, @pattern)
+  claim is_true_match(document, @pattern, @current())
 
   place = change.follow(@place())
   @mode = :finding(Selection(place, none, document, @pattern, edit allowance))

@@ -3,6 +3,7 @@
 import ./document { Document }
 import ./pattern { Pattern }
 import ./places { Edit, Position, Span }
+import ./ranks { is_true_match }
 import ./scan
 import ./sweep { Direction, Sweep }
 
@@ -60,7 +61,19 @@ pub fn Selection.step(edit self, direction: Direction) {
 }
 
 pub fn Selection.advance(edit self, document: Document, pattern: Pattern, edit allowance: Int) {
+  claim if (old self).current() is none {
+    is_true_match(document, pattern, @current())
+  } else {
+    self == old self
+  }
+
   while edit @state is :seeking(sweep) {
+    invariant if (old self).current() is none {
+      is_true_match(document, pattern, @current())
+    } else {
+      self == old self
+    }
+
     found = sweep.advance(document, pattern, edit allowance) else {
       // A match that an edit makes later has nothing to do with these steps or this wrap.
       if sweep.is_done() {

@@ -3,6 +3,7 @@
 import ./document { Document, first_position }
 import ./pattern { Pattern }
 import ./places { Edit, Position, Span }
+import ./ranks { is_true_match }
 import ./scan
 
 pub type Direction = forward | backward
@@ -30,6 +31,8 @@ pub fn Sweep.advance(
   pattern: Pattern,
   edit allowance: Int,
 ) -> Span? {
+  claim is_true_match(document, pattern, result)
+
   if not @has_wrapped {
     (edge, other_edge) = match @direction {
       :forward => (document.end(), first_position)
