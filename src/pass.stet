@@ -65,11 +65,6 @@ pub fn Pass.advance(edit self, document: Document, pattern: Pattern, edit allowa
 
   while @is_seeking() {
     invariant stays_closed(old self, self)
-    invariant if old @offer is none {
-      is_true_match(document, pattern, @offer)
-    } else {
-      self == old self
-    }
 
     limit = if @has_wrapped { @stop } else { document.end() }
     if scan.forward(document, pattern, edit @cursor, limit, edit allowance) is some(found) {

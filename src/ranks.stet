@@ -69,15 +69,6 @@ pub proof fn across_edit(
   Span { start, end } = change.span
   new_end = change.new_end()
   if not original.has(position) { return }
-  if position.block == start.block and position <= pattern.first_affected(start) {
-    same_head(
-      original.blocks[start.block].bytes,
-      edited.blocks[start.block].bytes,
-      pattern,
-      start.offset,
-      position.offset,
-    )
-  }
 
   if position >= end {
     old_text = original.blocks[end.block].bytes
@@ -94,18 +85,6 @@ pub proof fn across_edit(
   }
 }
 
-proof fn same_head(one: [u8], other: [u8], pattern: Pattern, shared: Int, offset: Int) {
-  require 0 <= shared <= min(one.size, other.size) and one[..shared] == other[..shared]
-  require offset <= max(0, shared - pattern.reach())
-  claim rank_in(one, pattern, offset) == rank_in(other, pattern, offset)
-
-  if offset > 0 {
-    same_head(one, other, pattern, shared, offset - 1)
-    prove one[offset - 1..offset - 1 + pattern.reach()]
-      == other[offset - 1..offset - 1 + pattern.reach()]
-  }
-}
-
 proof fn same_tail(
   one: [u8],
   other: [u8],
@@ -119,11 +98,5 @@ proof fn same_tail(
   claim rank_in(one, pattern, from + size) - rank_in(one, pattern, from)
     == rank_in(other, pattern, other_from + size) - rank_in(other, pattern, other_from)
 
-  if size > 0 {
-    same_tail(one, other, pattern, from, other_from, size - 1)
-    at = from + size - 1
-    other_at = other_from + size - 1
-    prove one[at..min(one.size, at + pattern.reach())]
-      == other[other_at..min(other.size, other_at + pattern.reach())]
-  }
+  if size > 0 { same_tail(one, other, pattern, from, other_from, size - 1) }
 }

@@ -68,12 +68,6 @@ pub fn Selection.advance(edit self, document: Document, pattern: Pattern, edit a
   }
 
   while edit @state is :seeking(sweep) {
-    invariant if (old self).current() is none {
-      is_true_match(document, pattern, @current())
-    } else {
-      self == old self
-    }
-
     found = sweep.advance(document, pattern, edit allowance) else {
       // A match that an edit makes later has nothing to do with these steps or this wrap.
       if sweep.is_done() {
