@@ -12,3 +12,16 @@
 4. A replacement pass never offers me text that it inserted, and never goes around twice.
 5. The match that I'm on is really there, and an edit somewhere else doesn't take me off it.
 6. A search never freezes my program: each call stops when its allowance is spent, and calling again finishes the job.
+
+## Other rules
+- A new query is searched from the match of the longest earlier query that it starts with, or else from the starting place. So an unrelated query starts from the starting place, and so does erasing from a pasted one.
+- When nothing matches, the reader stays at the last match that they were on, and its section stays open.
+- Steps that are taken while the bar is still looking for a match are queued. A letter that's typed meanwhile goes on from the last match that was reached.
+- If an edit or a change of case breaks the current match, the next one becomes current. If there was no match and an edit makes one, it becomes current.
+- A place whose text is removed goes to the start of what replaces it.
+- An edit that's too large to recount within its call's allowance makes the count provisional again.
+- In a pass, `next` skips the current match, along with any that overlap it. Neither `next` nor `replace` does anything while the pass is still looking.
+- A pass is ended by `previous`, by `next` once it has finished, and by `move_to`, `cancel`, `accept` or a change of case or query. Typing a letter and erasing it, with no edit in between, goes back to the pass. A new pass can match what an earlier one inserted.
+- A pass doesn't go back for matches that edits make behind it. If an edit spans the point that it has reached, it passes over all of that edit's new text.
+- Folded text is searched and counted. Text that's inserted at a fold's edge isn't hidden, and a fold is forgotten when its text is removed.
+- An empty query has no matches, and its count is a final 0. An empty document has one empty block.

@@ -42,6 +42,7 @@ pub type FindBar {
   // After any calls at all, the current match is a real one, and the count agrees with the text.
   claim every search in @trail { search.is_sound(@document, @match_case) }
 
+  // Each query is longer than the one before it, so none is in the trail twice.
   claim every later in 0..@trail.size {
     every earlier in 0..later { @trail[earlier].query.size < @trail[later].query.size }
   }
