@@ -21,6 +21,7 @@
 - A place whose text is removed goes to the start of what replaces it.
 - An edit that's too large to recount within its call's allowance makes the count provisional again.
 - In a pass, `next` skips the current match, along with any that overlap it. Neither `next` nor `replace` does anything while the pass is still looking.
+- A pass shows its wrap notice from the first offer after the wrap until the reader answers. While it has no offer, the reader's place is after the text that they last replaced or skipped, or at an offer that an edit broke.
 - A pass is ended by `previous`, by `next` once it has finished, and by `move_to`, `cancel`, `accept` or a change of case or query. Typing a letter and erasing it, with no edit in between, goes back to the pass. A new pass can match what an earlier one inserted.
 - A pass doesn't go back for matches that edits make behind it. If an edit spans the point that it has reached, it passes over all of that edit's new text.
 - Folded text is searched and counted. Text that's inserted at a fold's edge isn't hidden, and a fold is forgotten when its text is removed.

@@ -63,7 +63,9 @@ pub fn Search.current(self) -> Span? {
 pub fn Search.wrap(self) -> Wrap? {
   match @mode {
     :finding(selection) => selection.wrap
-    :replacing(pass) => if pass.wrapped_since_answer { :to_start } else { none }
+    // Without an offer, the reader's place hasn't wrapped, even if the pass has.
+    :replacing(pass) if pass.offer is not none and pass.wrapped_since_answer => :to_start
+    :replacing(_) => none
   }
 }
 

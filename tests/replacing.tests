@@ -1,4 +1,4 @@
-import findbar { Edit, FindBar, PassStatus, Position, Span }
+import findbar { Edit, FindBar, PassStatus, Position, Span, Wrap }
 import ../src/model { EditPick, Letter, Lines, Word }
 import ./helpers { at, finish, type_in }
 
@@ -85,6 +85,38 @@ test "sending a whole block again doesn't reopen what the pass inserted" {
   expect bar.current() == at(1, 2, 5)
   bar.next()
   expect bar.pass_status()?.is_finished == true
+}
+
+test "only the first offer after the wrap has a wrap notice" {
+  is_replaced = each(true, false)
+  var bar = searching("cat cat cat cat", 12, "cat")
+  _ = bar.replace("cow")
+  var shown = List<(Span, Wrap?)>()
+  while bar.current() is some(offer) {
+    shown.push((offer, bar.wrap_notice()))
+    if is_replaced { _ = bar.replace("cow") } else { bar.next() }
+  }
+
+  expect shown == [(at(0, 0, 3), :to_start), (at(0, 4, 7), none), (at(0, 8, 11), none)]
+}
+
+test "with no offer, the place is after the text that was last dealt with, and moves with it" {
+  allowance = each(1, 1000)
+  var bar = searching("a cat {".".repeat(100)}", 0, "cat")
+  _ = bar.replace("bobcat", allowance)
+  expect bar.place() == Position(0, 8) and bar.pass_status()?.is_finished == (allowance == 1000)
+  bar.apply(Edit(at(0, 0, 1), "one"), allowance)
+  expect bar.place() == Position(0, 10)
+  bar.apply(Edit { span: at(0, 3, 4), blocks: ["", ""] }, allowance)
+  expect bar.place() == Position(1, 6) and bar.accept() == Position(1, 6)
+}
+
+test "a letter typed after a pass has finished doesn't inherit its wrap" {
+  var bar = searching("cat.", 0, "cat")
+  _ = bar.replace("dog")
+  bar.apply(Edit(at(0, 4, 4), "cats"))
+  type_in(edit bar, "s")
+  expect bar.current() == at(0, 4, 8) and bar.wrap_notice() is none
 }
 
 // Keeps a mark for each byte of the document, with a line for each block. A byte is used once the
