@@ -69,10 +69,10 @@ pub fn Selection.advance(edit self, document: Document, pattern: Pattern, edit a
 
   while edit @state is :seeking(sweep) {
     found = sweep.advance(document, pattern, edit allowance) else {
-      // A match that an edit makes later has nothing to do with these steps or this wrap.
+      // A match that an edit makes later has nothing to do with these steps, their direction or
+      // this wrap.
       if sweep.is_done() {
-        @queued_steps = 0
-        @wrap = none
+        self = Selection { place: @place, state: :seeking(Sweep.done(@place)), wrap: none }
       }
 
       return

@@ -22,6 +22,11 @@ pub fn Sweep.new(origin: Position, direction: Direction) -> Sweep {
   Sweep { direction, origin, cursor: origin }
 }
 
+// A forward sweep that has been all the way around, for a document that has no match.
+pub fn Sweep.done(origin: Position) -> Sweep {
+  Sweep { direction: :forward, origin, cursor: origin, has_wrapped: true }
+}
+
 pub fn Sweep.is_done(self) -> Bool { @has_wrapped and @cursor == @origin }
 
 // Returns the nearest match, or none if the sweep is done or the allowance has run out.

@@ -90,3 +90,12 @@ test "a match that an edit makes doesn't inherit a shorter query's wrap notice" 
   bar.apply(Edit(at(0, 5, 6), "a"))
   expect bar.current() == at(0, 4, 6) and bar.wrap_notice() is none
 }
+
+test "a match that an edit makes isn't looked for backward, after a step that found nothing" {
+  var bar = FindBar(["cat."])
+  type_in(edit bar, "cat")
+  _ = bar.replace("dog")
+  bar.previous()
+  bar.apply(Edit(at(0, 4, 4), "cat cat"))
+  expect bar.current() == at(0, 4, 7) and bar.wrap_notice() is none
+}

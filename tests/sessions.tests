@@ -1,113 +1,28 @@
-// Runs generated sessions against a model that searches the whole document afresh each time.
+// Runs generated sessions against the model in reader.tests.
 
-import findbar { FindBar, Position, Span, Wrap }
-import ../src/model { EditPick, Letter, Lines }
+import findbar { Edit, FindBar, Position }
+import ../src/model { EditPick, Letter, Lines, Word }
 import ./helpers { finish }
+import ./reader { Action, Reader, erased }
 
-type Action =
-  | type_letter(Letter)
-  | erase
-  | next
-  | previous
-  | toggle_case
-  | click(u8)
-  | change(EditPick)
-  | cancel
-
-// Where the reader was when the query had some number of letters.
-type Stop { place: Position, wrap: Wrap? = none }
-
-// There's a stop for the empty query, which is the starting place, and one for each letter.
-type Model {
-  blocks: List<Text>,
-  stops: List<Stop>,
-  letters: List<Letter> = [],
-  match_case: Bool = false,
-}
-
-fn Model.matches(self) -> List<Span> {
-  model.matches(@blocks, model.spelled(@letters), @match_case)
-}
-
-fn Model.stop(self) -> Stop { @stops[@letters.size] }
-
-fn Model.current(self) -> Span? { @matches().first_where(span => span.start == @stop().place) }
-
-fn Model.land(edit self) {
-  all = @matches()
-  first = all.first() else {
-    @stops[@letters.size].wrap = none
-    return
-  }
-
-  Stop { place, wrap } = @stop()
-  @stops[@letters.size] = match all.first_where(span => span.start >= place) {
-    some(span) => Stop { place: span.start, wrap }
-    none => Stop { place: first.start, wrap: :to_start }
-  }
-}
-
-fn Model.step(edit self, by: Int) {
-  all = @matches()
-  index = all.find(@current() else return) else return
-  wrap: Wrap? = if index + by < 0 {
-    :to_end
-  } else if index + by == all.size {
-    :to_start
-  } else {
-    none
-  }
-
-  @stops[@letters.size] = Stop { place: all[(index + by).floor_mod(all.size)].start, wrap }
-}
-
-fn Model.act(edit self, action: Action) {
-  match action {
-    :type_letter(letter) => {
-      @stops.push(@stop())
-      @letters.push(letter)
-    }
-    :erase => if @letters.pop() is not none { @stops.pop() }
-    :next => @step(1)
-    :previous => @step(-1)
-    :toggle_case => {
-      @match_case = not @match_case
-      for edit stop in @stops { stop.wrap = none }
-    }
-    :click(pick) => for edit stop in @stops {
-      stop = Stop { place: model.position_in(@blocks, pick) }
-    }
-    :change(pick) => {
-      change = model.edit_of(@blocks, pick)
-      for edit stop in @stops { stop.place = model.moved(@blocks, change, stop.place) }
-      @blocks = model.edited(@blocks, change)
-
-      // A wrap notice only survives with the match that it's about.
-      for index in 0..@stops.size {
-        if index < @letters.size or @current() is none { @stops[index].wrap = none }
-      }
-    }
-    :cancel => {
-      @stops.truncate(1)
-      @letters.clear()
-    }
-  }
-
-  @land()
-}
-
-fn act(edit bar: FindBar, action: Action, allowance: Int) {
+// Returns the edit that a replacement made.
+fn act(edit bar: FindBar, action: Action, allowance: Int) -> ignorable Edit? {
   query = copy bar.query()
   match action {
     :type_letter(letter) => bar.set_query(query + letter.spelling, allowance)
-    :erase => bar.set_query(query.first_chars(max(0, query.char_count() - 1)), allowance)
+    :erase => bar.set_query(erased(query), allowance)
+    :paste(word) => bar.set_query(model.spelled(word), allowance)
     :next => bar.next(allowance)
     :previous => bar.previous(allowance)
+    :replace(word) => return bar.replace(model.spelled(word), allowance)
     :toggle_case => bar.set_match_case(not bar.match_case, allowance)
     :click(pick) => bar.move_to(model.position_in(bar.blocks(), pick), allowance)
     :change(pick) => bar.apply(model.edit_of(bar.blocks(), pick), allowance)
-    :cancel => _ = bar.cancel()
+    :cancel => expect bar.starting_place == bar.cancel()
+    :accept => expect bar.place() == bar.accept()
   }
+
+  none
 }
 
 // What has to hold after every call, whether or not there's work left.
@@ -120,38 +35,90 @@ fn expect_honest(bar: FindBar) {
 
   if bar.current() is some(current) { expect all.has(current) and bar.place() == current.start }
   if bar.match_number() is some(number) { expect all[number - 1] == bar.current() }
-  if not bar.is_busy() { expect (bar.match_number() is none) == all.is_empty() }
+  if not bar.is_busy() {
+    has_ended = bar.pass_status()?.is_finished == true
+    expect (bar.match_number() is none) == (all.is_empty() or has_ended)
+  }
 }
+
+// Takes an action in both, and waits for the bar.
+fn expect_agreement(edit bar: FindBar, edit expected: Reader, action: Action, allowance: Int) {
+  expect act(edit bar, action, allowance) == expected.act(action)
+  finish(edit bar, allowance)
+  expect_honest(bar)
+  expect bar.blocks() == expected.blocks and bar.starting_place == expected.starting_place()
+  expect bar.query() == expected.query() and bar.pass_status() == expected.pass_status()
+  expect bar.current() == expected.current() and bar.place() == expected.place()
+  expect bar.wrap_notice() == expected.wrap_notice()
+}
+
+// Begins with a query, and perhaps with some replacements, so that many sessions are in a pass.
+fn session(first: Letter, slice: u8, replacements: Replacements, rest: Actions) -> Actions {
+  opening = [Action.type_letter(first)].list() + replacements.map(word => Action.replace(word))
+  opening.map(action => (action, slice)) + rest
+}
+
+type Replacements = List<Word> where it.size <= 2
+type Actions = List<(Action, u8)>
 
 test "a reader who waits for each answer sees what the model does" (
   lines: Lines,
   start: u8,
   first: Letter,
-  actions: List<(Action, u8)>,
+  replacements: Replacements,
+  actions: Actions,
 ) {
   blocks = model.blocks_of(lines)
   place = model.position_in(blocks, start)
-  var bar = FindBar(blocks, place), expected = Model { blocks, stops: [Stop { place }] }
-  for (action, slice) in [(Action.type_letter(first), start)].list() + actions {
-    act(edit bar, action, Int(slice) + 1)
-    finish(edit bar, Int(slice) + 1)
-    expected.act(action)
-    expect_honest(bar)
-    expect bar.blocks() == expected.blocks and bar.starting_place == expected.stops[0].place
-    expect bar.current() == expected.current() and bar.place() == expected.stop().place
-    if bar.current() is not none { expect bar.wrap_notice() == expected.stop().wrap }
+  var bar = FindBar(blocks, place), expected = Reader(blocks, place)
+  for (action, slice) in session(first, start, replacements, actions) {
+    expect_agreement(edit bar, edit expected, action, Int(slice) + 1)
   }
+}
+
+fn expect_every_session(bar: FindBar, expected: Reader, choices: [Action], length: Int) {
+  if length == 0 { return }
+  for action in choices {
+    var next_bar = copy bar, next_expected = copy expected
+    expect_agreement(edit next_bar, edit next_expected, action, 3)
+    expect_every_session(next_bar, next_expected, choices, length - 1)
+  }
+}
+
+// Generated sessions seldom take one particular path out of a pass and back, so this takes them
+// all.
+test "every short session that begins in a pass agrees with the model" {
+  blocks: List<Text> = ["ak", "aAk"]
+  place = Position(1, 0)
+  var bar = FindBar(blocks, place), expected = Reader(blocks, place)
+  for action in [Action.type_letter(:a), :replace([:a, :k])] {
+    expect_agreement(edit bar, edit expected, action, 3)
+  }
+
+  choices: List<Action> = [
+    :type_letter(:k),
+    :erase,
+    :next,
+    :previous,
+    :replace([:k, :a]),
+    :toggle_case,
+    :change(EditPick { from: 2, to: none, blocks: [[:a, :k]] }),
+    :change(EditPick { from: 1, to: 6, blocks: [[:a]] }),
+  ]
+
+  expect_every_session(bar, expected, choices, 4)
 }
 
 test "a reader who doesn't wait is never told anything false" (
   lines: Lines,
   start: u8,
   first: Letter,
-  actions: List<(Action, u8)>,
+  replacements: Replacements,
+  actions: Actions,
 ) {
   blocks = model.blocks_of(lines)
   var bar = FindBar(blocks, model.position_in(blocks, start))
-  for (action, slice) in [(Action.type_letter(first), start)].list() + actions {
+  for (action, slice) in session(first, start, replacements, actions) {
     act(edit bar, action, Int(slice) + 1)
     expect_honest(bar)
 
@@ -164,7 +131,7 @@ test "a reader who doesn't wait is never told anything false" (
 test "typing and then stepping end on the same match, whatever the allowance" (
   lines: Lines,
   start: u8,
-  query: model.Word,
+  query: Word,
   steps_are_forward: List<Bool>,
 ) {
   blocks = model.blocks_of(lines)

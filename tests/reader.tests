@@ -1,0 +1,182 @@
+// What a reader should see, worked out by searching the whole document afresh after each action.
+
+import findbar { Edit, PassStatus, Position, Span, Wrap }
+import ../src/model { EditPick, Letter, Word }
+
+pub type Action =
+  | type_letter(Letter)
+  | erase
+  | paste(Word)
+  | next
+  | previous
+  | replace(Word)
+  | toggle_case
+  | click(u8)
+  | change(EditPick)
+  | cancel
+  | accept
+
+// A replacement pass is done with the text from where it began around to the point it has reached.
+type Round {
+  began: Position,
+  reached: Position,
+  has_wrapped: Bool = false,
+  status: PassStatus = PassStatus { replaced: 0, is_finished: false },
+}
+
+// Where the reader was when they last had some query.
+type Stop { query: Text, place: Position, wrap: Wrap? = none, round: Round? = none }
+
+// The first stop is for the empty query, and is the starting place. The last is for the query.
+pub type Reader { pub readonly blocks: List<Text>, stops: List<Stop>, match_case: Bool = false }
+
+pub fn Reader.new(take blocks: List<Text>, place: Position) -> Reader {
+  Reader { blocks, stops: [Stop { query: "", place }] }
+}
+
+fn Reader.stop(self) -> edit Stop { @stops[@stops.size - 1] }
+
+fn Reader.matches(self) -> List<Span> { model.matches(@blocks, @query(), @match_case) }
+
+pub fn Reader.query(self) -> Str { @stop().query }
+
+pub fn Reader.starting_place(self) -> Position { @stops[0].place }
+
+pub fn Reader.place(self) -> Position { @stop().place }
+
+pub fn Reader.pass_status(self) -> PassStatus? { @stop().round?.status }
+
+pub fn Reader.current(self) -> Span? {
+  if @pass_status()?.is_finished == true { return none }
+  @matches().first_where(span => span.start == @place())
+}
+
+pub fn Reader.wrap_notice(self) -> Wrap? {
+  if @current() is none { none } else { @stop().wrap }
+}
+
+// Returns the edit that a replacement made.
+pub fn Reader.act(edit self, action: Action) -> Edit? {
+  var replacement: Edit? = none
+  match action {
+    :type_letter(letter) => @set_query(@query() + letter.spelling)
+    :erase => @set_query(copy erased(@query()))
+    :paste(word) => @set_query(model.spelled(word))
+    :next => if @pass_status()?.is_finished == false { @answer(0) } else { @step(:to_start) }
+    :previous => @step(:to_end)
+    :replace(word) => if @current() is some(offer) {
+      change = Edit(offer, model.spelled(word))
+      @answer(1)
+      @make_edit(change)
+      replacement = change
+    }
+    :toggle_case => {
+      @match_case = not @match_case
+      for edit stop in @stops { stop = Stop { query: stop.query, place: stop.place } }
+    }
+    :click(pick) => {
+      query = copy @query()
+      @start_at(model.position_in(@blocks, pick))
+      @set_query(query)
+    }
+    :change(pick) => @make_edit(model.edit_of(@blocks, pick))
+    :cancel => @start_at(@starting_place())
+    :accept => @start_at(@place())
+  }
+
+  if @pass_status() is none { @land() } else { @offer_next() }
+  replacement
+}
+
+pub fn erased(query: Str) -> Str { query.first_chars(max(0, query.char_count() - 1)) }
+
+fn Reader.start_at(edit self, place: Position) { @stops = [Stop { query: "", place }] }
+
+fn Reader.set_query(edit self, take query: Text) {
+  @stops.retain(stop => stop.query.size < query.size or stop.query == query)
+  if @query() == query { return }
+  Stop { place, wrap, .. } = @stops.last_where(stop => query.starts_with(stop.query)) else never
+  @stops.push(Stop { query, place, wrap })
+}
+
+// Goes to the first match at or after the reader's place.
+fn Reader.land(edit self) {
+  all = @matches()
+  edit stop = @stop()
+  if all.first_where(span => span.start >= stop.place) is some(span) {
+    stop.place = span.start
+  } else if all.first() is some(span) {
+    stop.place = span.start
+    stop.wrap = :to_start
+  } else {
+    stop.wrap = none
+  }
+}
+
+// Steps in the direction that would end in this wrap, and leaves any pass.
+fn Reader.step(edit self, wrap: Wrap) {
+  all = @matches()
+  current = @current()
+  edit stop = @stop()
+  (near, far) = match wrap {
+    :to_start =>
+      (all.first_where(span => span.start >= stop.place and span != current), all.first())
+    :to_end => (all.last_where(span => span.start < stop.place), all.last())
+  }
+
+  stop.round = none
+  stop.wrap = if near is none { wrap } else { none }
+  stop.place = (near else far)?.start else stop.place
+}
+
+fn Reader.answer(edit self, replaced: Int) {
+  offer = @current() else never
+  edit stop = @stop()
+  var round = stop.round else Round { began: offer.start, reached: offer.start }
+  round.reached = offer.end
+  round.status.replaced += replaced
+  stop = Stop { query: stop.query, place: offer.end, round }
+}
+
+fn Reader.offer_next(edit self) {
+  all = @matches()
+  edit stop = @stop()
+  edit round = stop.round else never
+  if round.status.is_finished { return }
+  if not round.has_wrapped and all.all(span => span.start < round.reached) {
+    round.has_wrapped = true
+    round.reached = Position(0, 0)
+    stop.wrap = :to_start
+  }
+
+  open = all.filter(span => not round.has_wrapped or span.end <= round.began)
+  if open.first_where(span => span.start >= round.reached) is some(offer) {
+    round.reached = offer.start
+    stop.place = offer.start
+  } else {
+    round.status.is_finished = true
+    stop.wrap = none
+  }
+}
+
+fn Reader.make_edit(edit self, change: Edit) {
+  Span { start, end } = change.span
+  for edit stop in @stops { stop.place = model.moved(@blocks, change, stop.place) }
+
+  for edit stop in @stops[..@stops.size - 1] {
+    stop = Stop { query: stop.query, place: stop.place }
+  }
+
+  // Where an edit leaves it open, its new text is on the side that the pass is done with.
+  if @stop().round is some(was) {
+    began = if start == was.began { start } else { model.moved(@blocks, change, was.began) }
+    reached =
+      model.moved(@blocks, change, if start < was.reached < end { end } else { was.reached })
+    @stop().round = Round { ..was, began, reached }
+  }
+
+  @blocks = model.edited(@blocks, change)
+
+  // Outside a pass, a wrap notice only survives with the match that it's about.
+  if @pass_status() is none and @current() is none { @stop().wrap = none }
+}
