@@ -46,6 +46,11 @@ pub fn position_in(blocks: [Text], pick: u8) -> Position {
   all[Int(pick) % all.size]
 }
 
+pub fn span_of(blocks: [Text], ends: (u8, u8)) -> Span {
+  (one, other) = (position_in(blocks, ends.0), position_in(blocks, ends.1))
+  Span(min(one, other), max(one, other))
+}
+
 pub type NewBlocks = List<Word> where 1 <= it.size <= 3
 pub data EditPick { from: u8, to: u8?, blocks: NewBlocks }
 

@@ -1,6 +1,6 @@
 // What a reader should see, worked out by searching the whole document afresh after each action.
 
-import findbar { Edit, PassStatus, Position, Span, Wrap }
+import findbar { Edit, PassStatus, Position, SectionId, Span, Wrap }
 import ../src/model { EditPick, Letter, Word }
 
 pub type Action =
@@ -15,6 +15,10 @@ pub type Action =
   | change(EditPick)
   | cancel
   | accept
+  | fold(Section, u8, u8)
+  | unfold(Section)
+
+pub type Section = SectionId where 0 <= it <= 2
 
 // A replacement pass is done with the text from where it began around to the point it has reached.
 type Round {
@@ -28,7 +32,15 @@ type Round {
 type Stop { query: Text, place: Position, wrap: Wrap? = none, round: Round? = none }
 
 // The first stop is for the empty query, and is the starting place. The last is for the query.
-pub type Reader { pub readonly blocks: List<Text>, stops: List<Stop>, match_case: Bool = false }
+pub type Reader {
+  pub readonly blocks: List<Text>,
+  stops: List<Stop>,
+  match_case: Bool = false,
+
+  // For each folded section, whether it hides each byte of the document, with a line for each
+  // block.
+  folds: Map<SectionId, List<Bool>> = Map(),
+}
 
 pub fn Reader.new(take blocks: List<Text>, place: Position) -> Reader {
   Reader { blocks, stops: [Stop { query: "", place }] }
@@ -53,6 +65,38 @@ pub fn Reader.current(self) -> Span? {
 
 pub fn Reader.wrap_notice(self) -> Wrap? {
   if @current() is none { none } else { @stop().wrap }
+}
+
+pub fn Reader.sections_to_unfold(self) -> List<SectionId> {
+  if @query().is_empty() { return [] }
+  place = model.flat_offset(@blocks, @place())
+  hiding = @folds.keys().filter(section => match @current() {
+    some(span) => @marks(section, span).has(true)
+    none => is_inside(@folds[section], place)
+  })
+
+  hiding.sorted_by(section => {
+    marks = @folds[section]
+    (marks.find(true) else never, -marks.count(is_hidden => is_hidden), section)
+  })
+}
+
+pub fn Reader.highlights(self) -> List<Span> {
+  closed = @folds.keys().filter(section => not @sections_to_unfold().has(section))
+  @matches().filter(span => {
+    any byte in 0..span.end.offset - span.start.offset {
+      closed.all(section => not @marks(section, span)[byte])
+    }
+  })
+}
+
+fn Reader.marks(self, section: SectionId, span: Span) -> [Bool] {
+  @folds[section][model.flat_offset(@blocks, span.start)..model.flat_offset(@blocks, span.end)]
+}
+
+// Says whether the bytes on both sides of a place are hidden.
+fn is_inside(marks: [Bool], place: Int) -> Bool {
+  marks.get(place - 1) == true and marks.get(place) == true
 }
 
 // Returns the edit that a replacement made.
@@ -81,7 +125,16 @@ pub fn Reader.act(edit self, action: Action) -> Edit? {
     }
     :change(pick) => @make_edit(model.edit_of(@blocks, pick))
     :cancel => @start_at(@starting_place())
-    :accept => @start_at(@place())
+    :accept => {
+      for section in @sections_to_unfold() { _ = @folds.swap_remove(section) }
+      @start_at(@place())
+    }
+    :fold(section, one, other) => {
+      span = model.span_of(@blocks, (one, other))
+      (start, end) = (model.flat_offset(@blocks, span.start), model.flat_offset(@blocks, span.end))
+      @folds[section] = List.filled_by(@blocks.join("\n").size, byte => start <= byte < end)
+    }
+    :unfold(section) => _ = @folds.swap_remove(section)
   }
 
   if @pass_status() is none { @land() } else { @offer_next() }
@@ -173,6 +226,13 @@ fn Reader.make_edit(edit self, change: Edit) {
     reached =
       model.moved(@blocks, change, if start < was.reached < end { end } else { was.reached })
     @stop().round = Round { ..was, began, reached }
+  }
+
+  // New text is hidden if it replaces only hidden text, or is inserted in the middle of some.
+  (from, to) = (model.flat_offset(@blocks, start), model.flat_offset(@blocks, end))
+  for _, edit marks in @folds {
+    is_hidden = if from == to { is_inside(marks, from) } else { not marks[from..to].has(false) }
+    marks.replace_range(from, to, List.filled(change.blocks.join("\n").size, is_hidden))
   }
 
   @blocks = model.edited(@blocks, change)

@@ -1,6 +1,6 @@
 // Runs generated sessions against the model in reader.tests.
 
-import findbar { Edit, FindBar, Position }
+import findbar { Edit, FindBar, Position, Span }
 import ../src/model { EditPick, Letter, Lines, Word }
 import ./helpers { finish }
 import ./reader { Action, Reader, erased }
@@ -20,6 +20,8 @@ fn act(edit bar: FindBar, action: Action, allowance: Int) -> ignorable Edit? {
     :change(pick) => bar.apply(model.edit_of(bar.blocks(), pick), allowance)
     :cancel => expect bar.starting_place == bar.cancel()
     :accept => expect bar.place() == bar.accept()
+    :fold(section, one, other) => bar.fold(section, model.span_of(bar.blocks(), (one, other)))
+    :unfold(section) => bar.unfold(section)
   }
 
   none
@@ -50,6 +52,11 @@ fn expect_agreement(edit bar: FindBar, edit expected: Reader, action: Action, al
   expect bar.query() == expected.query() and bar.pass_status() == expected.pass_status()
   expect bar.current() == expected.current() and bar.place() == expected.place()
   expect bar.wrap_notice() == expected.wrap_notice()
+
+  last = expected.blocks.size - 1
+  everything = Span(Position(0, 0), Position(last, expected.blocks[last].size))
+  expect bar.sections_to_unfold() == expected.sections_to_unfold()
+  expect bar.highlights(everything) == expected.highlights()
 }
 
 // Begins with a query, and perhaps with some replacements, so that many sessions are in a pass.
@@ -91,7 +98,7 @@ test "every short session that begins in a pass agrees with the model" {
   blocks: List<Text> = ["ak", "aAk"]
   place = Position(1, 0)
   var bar = FindBar(blocks, place), expected = Reader(blocks, place)
-  for action in [Action.type_letter(:a), :replace([:a, :k])] {
+  for action in [Action.fold(0, 1, 5), :fold(1, 1, 2), :type_letter(:a), :replace([:a, :k])] {
     expect_agreement(edit bar, edit expected, action, 3)
   }
 
@@ -102,6 +109,7 @@ test "every short session that begins in a pass agrees with the model" {
     :previous,
     :replace([:k, :a]),
     :toggle_case,
+    :accept,
     :change(EditPick { from: 2, to: none, blocks: [[:a, :k]] }),
     :change(EditPick { from: 1, to: 6, blocks: [[:a]] }),
   ]

@@ -73,11 +73,6 @@ test "a viewport or a fold outside the document is refused" {
   expect bar.fold(3, at(0, 0, 4)) fails :outside_document(_)
 }
 
-fn span_of(blocks: [Text], ends: (u8, u8)) -> Span {
-  (one, other) = (model.position_in(blocks, ends.0), model.position_in(blocks, ends.1))
-  Span(min(one, other), max(one, other))
-}
-
 fn bytes_of(found: Span) -> List<Position> {
   List.filled_by(
     found.end.offset - found.start.offset,
@@ -95,8 +90,8 @@ test "a match is highlighted exactly when some of it is in sight" (
   fold_ends: List<(u8, u8)>,
 ) {
   blocks = model.blocks_of(lines)
-  viewport = span_of(blocks, viewport_ends)
-  folds = fold_ends.map(ends => span_of(blocks, ends))
+  viewport = model.span_of(blocks, viewport_ends)
+  folds = fold_ends.map(ends => model.span_of(blocks, ends))
   var bar = FindBar(blocks), closed = List<Span>()
   for section, span in folds { bar.fold(section, span) }
   bar.set_query(first.spelling + model.spelled(rest))
