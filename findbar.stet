@@ -52,10 +52,14 @@ pub type FindBar {
     @starting_place == old @starting_place
   }
 
+  // Only edits change the bar's copy of the document.
+  claim every pub method except [apply, replace] { @document == old @document }
+
 // Opens a find bar on its own copy of a document. A match never runs from one block into the next.
 pub fn FindBar.new(take blocks: List<Text>, reading_position: Position = Position(0, 0)) -> FindBar
     fails BadPlace {
   claim if succeeds { result.starting_place == reading_position }
+  claim if succeeds and not (old blocks).is_empty() { result.blocks() == old blocks }
 
   text = Document(blocks)
   text.check_position(reading_position)
@@ -143,6 +147,7 @@ pub fn FindBar.apply(edit self, change: Edit, allowance: Allowance = default_all
     fails BadPlace {
   claim if succeeds {
     @starting_place == change.follow(old @starting_place)
+      and @document.is_result_of(change, old @document)
   } else {
     identical(self, old self)
   }
@@ -162,7 +167,11 @@ pub fn FindBar.apply(edit self, change: Edit, allowance: Allowance = default_all
 pub fn FindBar.replace(edit self, text: Str, allowance: Allowance = default_allowance) -> Edit? {
   claim (result is none) == ((old self).current() is none)
   claim if result is some(change) {
-    change.span == (old self).current() and change.blocks == [text]
+    change.span == (old self).current()
+      and change.blocks == [text]
+      and @document.is_result_of(change, old @document)
+  } else {
+    @document == old @document
   }
 
   claim @starting_place
@@ -178,6 +187,7 @@ pub fn FindBar.replace(edit self, text: Str, allowance: Allowance = default_allo
 
 fn FindBar.make_edit(edit self, change: Edit, edit allowance: Int) {
   claim @starting_place == change.follow(old @starting_place)
+  claim @document.is_result_of(change, old @document)
   claim stays_closed_through(change, (old self).pass(), @pass())
 
   @starting_place = change.follow(@starting_place)

@@ -63,8 +63,30 @@ pub fn Document.apply(edit self, change: Edit) {
   @blocks.replace_range(start.block, end.block + 1, joined)
 }
 
-// Says that the text on each side of an edit is as it was in the original, and where it now is.
+// Says that this is exactly the original with an edit made.
 pub spec fn Document.is_result_of(self, change: Edit, original: Document) -> Bool {
+  @keeps_text_around(change, original) and @has_new_text(change)
+}
+
+spec fn Document.has_new_text(self, change: Edit) -> Bool {
+  opaque
+
+  start = change.span.start
+  every index, text in change.blocks {
+    start.block + index < @blocks.size
+      and appears_at(
+        @blocks[start.block + index].bytes,
+        text.bytes,
+        if index == 0 { start.offset } else { 0 },
+      )
+      and (index == change.blocks.size - 1
+        or @blocks[start.block + index].size
+          == text.size + if index == 0 { start.offset } else { 0 })
+  }
+}
+
+// Says that the text on each side of an edit is as it was in the original, and where it now is.
+spec fn Document.keeps_text_around(self, change: Edit, original: Document) -> Bool {
   Span { start, end } = change.span
   last = start.block + change.blocks.size - 1
   tail_start = change.blocks[change.blocks.size - 1].size

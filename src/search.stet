@@ -160,6 +160,7 @@ pub fn Search.advance(edit self, document: Document, edit allowance: Int) {
 // Makes an edit to the document, and keeps what's still known.
 pub fn Search.apply(edit self, change: Edit, edit document: Document, edit allowance: Int) {
   claim @query == old @query and @pattern == old @pattern
+  claim document.is_result_of(change, old document)
   claim if (old @tally).is_sound(old document, @pattern) { @tally.is_sound(document, @pattern) }
   claim is_true_match(document, @pattern, @current())
   claim stays_closed_through(change, (old self).pass(), @pass())
