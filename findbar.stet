@@ -8,6 +8,7 @@ pub module
 
 import ./src/document { Document }
 import ./src/folds { Folds }
+import ./src/meaning { is_occurrence, occurrences }
 import ./src/pass { has_closed, stays_closed, stays_closed_through }
 import ./src/places
 import ./src/search { Search }
@@ -257,10 +258,12 @@ pub fn FindBar.is_busy(self) -> Bool { @trail.last()?.is_busy(@document) else fa
 
 // Returns none if there's no match, or if the bar is still looking for it.
 pub fn FindBar.current(self) -> Span? {
+  claim if result is some(current) { is_occurrence(@blocks(), current, @query(), @match_case) }
   claim if result is some(current) {
     every byte: Position { not (current.has(byte) and has_closed(@pass(), byte)) }
   }
 
+  proof @means_what_it_says()
   @trail.last()?.current()
 }
 
@@ -269,8 +272,9 @@ pub fn FindBar.place(self) -> Position { @trail.last()?.place() else @starting_p
 
 // Counts every place where a match starts, so matches may overlap.
 pub fn FindBar.count(self) -> Count {
-  claim if result is :final(count) { count == (@trail.last()?.true_count(@document) else 0) }
+  claim if result is :final(count) { count == occurrences(@blocks(), @query(), @match_case) }
 
+  proof @means_what_it_says()
   @trail.last()?.count(@document) else :final(0)
 }
 
@@ -304,6 +308,17 @@ pub fn FindBar.highlights(self, viewport: Span) -> List<Span> fails BadPlace {
 // The replacement pass, for the proofs. `pass.has_closed` says which bytes it's done with.
 internal spec fn FindBar.pass(self) -> pass.Pass? {
   if @trail.last() is some(search) { search.pass() } else { none }
+}
+
+proof fn FindBar.means_what_it_says(self) {
+  claim if @trail.last() is some(search) {
+    search.true_count(@document) == occurrences(@blocks(), @query(), @match_case)
+      and if search.current() is some(found) {
+        is_occurrence(@blocks(), found, @query(), @match_case)
+      }
+  }
+
+  if @trail.last() is some(search) { search.means_what_it_says(@document, @match_case) }
 }
 
 // Says whether erasing back to a query would find the reader on a match.

@@ -1,6 +1,9 @@
 // Decides whether a query matches at one place in a block.
 
+part proofs/pattern
+
 import unicode
+import ./meaning { folded, occurs_at, spells }
 import ./places { Position }
 
 // The characters have already had their case folded, unless case matters.
@@ -60,13 +63,18 @@ fn Pattern.compare(self, text: [u8]) -> Attempt {
   claim never panics
   claim terminates
   claim if result.is_match { 1 <= result.size <= text.size and @may_start_with(text[0]) }
+  claim @agreed_size(text, @chars.size) == if result.is_match { result.size } else { -1 }
 
   var size = 0
   for index, wanted in @chars {
     invariant index <= size <= text.size
       and if index > 0 { @may_start_with(text[0]) } else { size == 0 }
+    invariant @agreed_size(text, index) == size
 
+    proof @stays_in_disagreement(text, index + 1, @chars.size)
     (c, width) = text.decode_char(size) else return Attempt { is_match: false, size }
+    prove Int(c) == utf8_point(text, size) and wanted == @chars[index]
+    prove (@agreed_size(text, index + 1) >= 0) == (key(Int(c), @match_case) == Int(wanted))
     if comparable(c, @match_case) != wanted { return Attempt { is_match: false, size } }
     size += width
   }
@@ -75,5 +83,7 @@ fn Pattern.compare(self, text: [u8]) -> Attempt {
 }
 
 fn comparable(c: Char, match_case: Bool) -> Char {
+  claim Int(result) == key(Int(c), match_case)
+
   if match_case { c } else if Int(c) < 0x80 { c.lower_ascii() } else { unicode.fold_char(c) }
 }

@@ -1,6 +1,7 @@
 // What the proofs mean by a count of matches, and the lemmas about it. None of this is compiled.
 
 import ./document { Document }
+import ./meaning { is_occurrence, occurrences, occurs_at }
 import ./pattern { Pattern }
 import ./places { Edit, Position, Span }
 
@@ -99,4 +100,53 @@ proof fn same_tail(
     == rank_in(other, pattern, other_from + size) - rank_in(other, pattern, other_from)
 
   if size > 0 { same_tail(one, other, pattern, from, other_from, size - 1) }
+}
+
+proof fn rank_in_counts_occurrences(
+  text: [u8],
+  pattern: Pattern,
+  query: Str,
+  match_case: Bool,
+  end: Int,
+) {
+  require pattern.is_for(query, match_case) and 0 <= end <= text.size
+  claim rank_in(text, pattern, end)
+    == range_list(0, end).count(offset => occurs_at(text, offset, query, match_case))
+
+  if end > 0 {
+    rank_in_counts_occurrences(text, pattern, query, match_case, end - 1)
+    pattern.matches_where_it_occurs(query, match_case, text, end - 1)
+  }
+}
+
+pub proof fn total_counts_occurrences(
+  blocks: [Text],
+  pattern: Pattern,
+  query: Str,
+  match_case: Bool,
+) {
+  require pattern.is_for(query, match_case)
+  claim total(blocks, pattern) == occurrences(blocks, query, match_case)
+
+  prove every text in blocks {
+    rank_in(text.bytes, pattern, text.size)
+      == range_list(0, text.size).count(offset => occurs_at(text.bytes, offset, query, match_case))
+  } by {
+    rank_in_counts_occurrences(text.bytes, pattern, query, match_case, text.size)
+  }
+}
+
+pub proof fn true_match_spells(
+  document: Document,
+  pattern: Pattern,
+  query: Str,
+  match_case: Bool,
+  found: Span,
+) {
+  require pattern.is_for(query, match_case) and is_true_match(document, pattern, found)
+  claim is_occurrence(document.blocks, found, query, match_case)
+
+  Span { start, end } = found
+  text = document.blocks[start.block].bytes
+  pattern.matches_what_is_spelled(query, match_case, text, start.offset, end.offset)
 }

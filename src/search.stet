@@ -1,6 +1,7 @@
 // Everything that's known about one query: its current match and its count.
 
 import ./document { Document, first_position }
+import ./meaning { is_occurrence, occurrences }
 import ./pass { Pass, PassStatus, has_just_closed, stays_closed, stays_closed_through }
 import ./pattern { Pattern }
 import ./places { Edit, Position, Span }
@@ -29,6 +30,18 @@ pub spec fn Search.pass(self) -> Pass? {
 
 // How many matches the whole document has.
 pub spec fn Search.true_count(self, document: Document) -> Int { total(document.blocks, @pattern) }
+
+// What a sound search knows is true of the query's plain meaning too.
+pub proof fn Search.means_what_it_says(self, document: Document, match_case: Bool) {
+  require @is_sound(document, match_case)
+  claim @true_count(document) == occurrences(document.blocks, @query, match_case)
+  claim if @current() is some(found) { is_occurrence(document.blocks, found, @query, match_case) }
+
+  ranks.total_counts_occurrences(document.blocks, @pattern, @query, match_case)
+  if @current() is some(found) {
+    ranks.true_match_spells(document, @pattern, @query, match_case, found)
+  }
+}
 
 // Starts a search at a place. The wrap is one that the reader took to get there.
 pub fn Search.new(

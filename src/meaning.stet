@@ -1,0 +1,41 @@
+// What the proofs mean by a match, in terms of whole texts. It shares nothing with the code that
+// searches, and none of it is compiled.
+
+import unicode
+import ./places { Span }
+
+// Says that a piece of text is the query, or is the query apart from the case of each character.
+pub spec fn spells(piece: [u8], query: Str, match_case: Bool) -> Bool {
+  opaque
+
+  if match_case { return piece == query.bytes }
+  is_utf8(piece) and utf8_chars(piece).map(folded) == utf8_chars(query.bytes).map(folded)
+}
+
+pub spec fn folded(code: Int) -> Int {
+  if 0 <= code <= 0x10_ffff and Char.of(u32(code)) is some(c) {
+    Int(unicode.fold_char(c))
+  } else {
+    code
+  }
+}
+
+// Says that a span is inside one block, and that its text spells the query.
+pub spec fn is_occurrence(blocks: [Text], span: Span, query: Str, match_case: Bool) -> Bool {
+  Span { start, end } = span
+  start.block == end.block < blocks.size
+    and start.offset < end.offset <= blocks[start.block].size
+    and spells(blocks[start.block].bytes[start.offset..end.offset], query, match_case)
+}
+
+pub spec fn occurs_at(text: [u8], offset: Int, query: Str, match_case: Bool) -> Bool {
+  0 <= offset and any end in offset..=text.size { spells(text[offset..end], query, match_case) }
+}
+
+// How many places in some blocks have the query.
+pub spec fn occurrences(blocks: [Text], query: Str, match_case: Bool) -> Int {
+  if query.is_empty() { return 0 }
+  blocks.sum(text => {
+    range_list(0, text.size).count(offset => occurs_at(text.bytes, offset, query, match_case))
+  })
+}

@@ -1,0 +1,155 @@
+// Shows that `Pattern.compare` finds what meaning.stet calls a match.
+
+part of pattern
+
+spec fn key(code: Int, match_case: Bool) -> Int {
+  if match_case { code } else { folded(code) }
+}
+
+spec fn keys(text: [u8], match_case: Bool) -> List<Int> {
+  utf8_chars(text).map(code => key(code, match_case))
+}
+
+// How many bytes at the start of a text agree with some of the characters, or -1 if they don't.
+spec fn Pattern.agreed_size(self, text: [u8], count: Int) -> Int {
+  claim -1 <= result <= text.size and result <= longest_char * max(count, 0)
+
+  if not 0 < count <= @chars.size { return 0 }
+  size = @agreed_size(text, count - 1)
+  if not 0 <= size < text.size or not utf8_whole(text, size) { return -1 }
+  if key(utf8_point(text, size), @match_case) != Int(@chars[count - 1]) { return -1 }
+  size + utf8_width(text[size])
+}
+
+proof fn Pattern.stays_in_disagreement(self, text: [u8], fewer: Int, more: Int) {
+  require 0 <= fewer <= more <= @chars.size
+  claim if @agreed_size(text, fewer) < 0 { @agreed_size(text, more) < 0 }
+
+  if fewer < more { @stays_in_disagreement(text, fewer, more - 1) }
+}
+
+// Agreement depends on nothing past the bytes that agree.
+proof fn Pattern.agrees_in_prefix(self, text: [u8], end: Int, count: Int) {
+  require 0 <= end <= text.size and 0 <= count <= @chars.size
+  claim @agreed_size(text[..end], count)
+    == if @agreed_size(text, count) <= end { @agreed_size(text, count) } else { -1 }
+
+  if count > 0 { @agrees_in_prefix(text, end, count - 1) }
+}
+
+proof fn one_character(text: [u8], at: Int) {
+  require 0 <= at < text.size and utf8_whole(text, at) and is_utf8(text[..at])
+
+  spec end = at + utf8_width(text[at])
+  claim end <= text.size and is_utf8(text[..end])
+  claim utf8_chars(text[..end]) == utf8_chars(text[..at]) + [utf8_point(text, at)]
+
+  prove is_utf8(text[at..end])
+  prove text[..end] == text[..at] + text[at..end]
+  utf8_join(text[..at], text[at..end])
+  utf8_chars_join(text[..at], text[at..end])
+  prove utf8_chars(text[at..end]) == [utf8_point(text, at)]
+}
+
+proof fn Pattern.agreed_text_is_spelled(self, text: [u8], count: Int) {
+  require 0 <= count <= @chars.size and @agreed_size(text, count) >= 0
+
+  spec piece = text[..@agreed_size(text, count)]
+  claim is_utf8(piece) and keys(piece, @match_case) == @chars[..count].map(c => Int(c))
+
+  if count > 0 {
+    @agreed_text_is_spelled(text, count - 1)
+    one_character(text, @agreed_size(text, count - 1))
+  }
+}
+
+proof fn Pattern.spelled_text_agrees(self, piece: [u8], count: Int) {
+  require is_utf8(piece) and keys(piece, @match_case) == @chars.map(c => Int(c))
+  require 0 <= count <= @chars.size
+
+  spec size = @agreed_size(piece, count)
+  claim size >= 0
+    and is_utf8(piece[size..])
+    and utf8_chars(piece[size..]) == utf8_chars(piece)[count..]
+  claim if count == @chars.size { size == piece.size }
+
+  if count > 0 {
+    @spelled_text_agrees(piece, count - 1)
+    rest = piece[@agreed_size(piece, count - 1)..]
+    prove rest.size > 0
+    utf8_rest(rest)
+    prove utf8_chars(rest) == [utf8_point(rest, 0)] + utf8_chars(rest[utf8_width(rest[0])..])
+    prove keys(piece, @match_case)[count - 1] == Int(@chars[count - 1])
+    prove size == @agreed_size(piece, count - 1) + utf8_width(rest[0])
+    prove piece[size..] == rest[utf8_width(rest[0])..]
+  }
+
+  if size < piece.size { utf8_rest(piece[size..]) }
+}
+
+proof fn Pattern.spelled_by_keys(self, query: Str, match_case: Bool, piece: [u8]) {
+  require @is_for(query, match_case)
+  claim spells(piece, query, match_case)
+    == (is_utf8(piece) and keys(piece, match_case) == @chars.map(c => Int(c)))
+
+  prove query.chars.remaining().map(c => Int(u32(c))) == utf8_chars(query.bytes) by {
+    prove query.char_list() == query.chars.remaining()
+  }
+
+  prove every i in 0..@chars.size { Int(@chars[i]) == keys(query.bytes, match_case)[i] } by {
+    prove utf8_chars(query.bytes)[i] == Int(query.chars.remaining()[i])
+    prove @chars[i] == comparable(query.chars.remaining()[i], match_case)
+  }
+
+  prove @chars.map(c => Int(c)) == keys(query.bytes, match_case)
+
+  if is_utf8(piece) { utf8_back(piece, query.bytes) }
+}
+
+// A pattern matches exactly the pieces of text that spell its query.
+pub proof fn Pattern.matches_what_is_spelled(
+  self,
+  query: Str,
+  match_case: Bool,
+  text: [u8],
+  offset: Int,
+  end: Int,
+) {
+  require @is_for(query, match_case) and 0 <= offset <= end <= text.size
+  claim spells(text[offset..end], query, match_case)
+    == (@matches_at(text, offset) and end == offset + @size_at(text, offset))
+
+  rest = text[offset..]
+  window = min(rest.size, @reach())
+  prove text[offset..min(text.size, offset + @reach())] == rest[..window]
+  prove text[offset..end] == rest[..end - offset]
+  @spelled_by_keys(query, match_case, text[offset..end])
+  @agrees_in_prefix(rest, window, @chars.size)
+  @agrees_in_prefix(rest, end - offset, @chars.size)
+  if spells(text[offset..end], query, match_case) {
+    @spelled_text_agrees(text[offset..end], @chars.size)
+  } else if @matches_at(text, offset) {
+    @agreed_text_is_spelled(rest, @chars.size)
+  }
+}
+
+pub proof fn Pattern.matches_where_it_occurs(
+  self,
+  query: Str,
+  match_case: Bool,
+  text: [u8],
+  offset: Int,
+) {
+  require @is_for(query, match_case) and 0 <= offset <= text.size
+  claim @matches_at(text, offset) == occurs_at(text, offset, query, match_case)
+
+  prove every end in offset..=text.size {
+    if spells(text[offset..end], query, match_case) { @matches_at(text, offset) }
+  } by {
+    @matches_what_is_spelled(query, match_case, text, offset, end)
+  }
+
+  if @matches_at(text, offset) {
+    @matches_what_is_spelled(query, match_case, text, offset, offset + @size_at(text, offset))
+  }
+}
