@@ -6,6 +6,8 @@
 
 pub module
 
+must only panic explicitly
+
 import ./src/document { Document }
 import ./src/folds { Folds }
 import ./src/meaning { is_occurrence, occurrences }
@@ -42,6 +44,8 @@ pub type FindBar {
 }
   // After any calls at all, the current match is a real one, and the count agrees with the text.
   claim every search in @trail { search.is_sound(@document, @match_case) }
+
+  claim @document.has(@starting_place) and @folded.fits(@document)
 
   // Each query is longer than the one before it, so none is in the trail twice.
   claim every later in 0..@trail.size {
@@ -95,6 +99,9 @@ pub fn FindBar.set_query(edit self, query: Str, allowance: Allowance = default_a
 
 // A query goes on from the last one that it starts with, since its matches are among that one's.
 fn FindBar.search_for(self, query: Str, edit allowance: Int) -> Search {
+  require not query.is_empty()
+  claim result.query == query and result.is_sound(@document, @match_case)
+
   shorter = @trail.last_where(search => query.starts_with(search.query))
   place = shorter?.place() else @starting_place
   Search(query, @match_case, place, shorter?.wrap(), @document, edit allowance)
@@ -129,7 +136,11 @@ pub fn FindBar.previous(edit self, allowance: Allowance = default_allowance) {
 }
 
 fn FindBar.step(edit self, direction: Direction, allowance: Allowance) {
-  if edit @trail.last() is some(search) { search.step(direction) }
+  claim if direction == :forward and (old self).pass_status()?.is_finished == false {
+    stays_closed((old self).pass(), @pass())
+  }
+
+  if edit @trail.last() is some(search) { search.step(direction, proof_only(@document)) }
   @work(allowance)
 }
 
@@ -149,6 +160,7 @@ pub fn FindBar.apply(edit self, change: Edit, allowance: Allowance = default_all
   claim if succeeds {
     @starting_place == change.follow(old @starting_place)
       and @document.is_result_of(change, old @document)
+      and stays_closed_through(change, (old self).pass(), @pass())
   } else {
     identical(self, old self)
   }
@@ -172,14 +184,20 @@ pub fn FindBar.replace(edit self, text: Str, allowance: Allowance = default_allo
       and change.blocks == [text]
       and @document.is_result_of(change, old @document)
   } else {
-    @document == old @document
+    identical(self, old self)
+  }
+
+  claim if result is some(change) {
+    stays_closed_through(change, (old self).pass(), @pass()) and every byte: Position {
+      if change.span.start <= byte < change.new_end() { has_closed(@pass(), byte) }
+    }
   }
 
   claim @starting_place
     == if result is some(change) { change.follow(old @starting_place) } else { old @starting_place }
 
   edit search = try @trail.last()
-  change = Edit(try search.take_for_replacing(), text)
+  change = Edit(try search.take_for_replacing(proof_only(@document)), text)
   var left: Int = allowance
   @make_edit(change, edit left)
   @work(left)
@@ -187,26 +205,30 @@ pub fn FindBar.replace(edit self, text: Str, allowance: Allowance = default_allo
 }
 
 fn FindBar.make_edit(edit self, change: Edit, edit allowance: Int) {
+  proved require @document.can_replace(change.span)
   claim @starting_place == change.follow(old @starting_place)
   claim @document.is_result_of(change, old @document)
   claim stays_closed_through(change, (old self).pass(), @pass())
 
-  @starting_place = change.follow(@starting_place)
-  @folded.follow(change)
-  var latest = @trail.pop() else {
+  spec original = @document
+  if @trail.pop() is some(popped) {
+    var latest = popped
+    latest.apply(change, edit @document, edit allowance)
+    for index in 0..@trail.size {
+      invariant every search in @trail[..index] { search.is_sound(@document, @match_case) }
+      invariant every search in @trail[index..] { search.is_sound(original, @match_case) }
+
+      @trail[index].restart(change, proof_only(original), @document, edit allowance)
+    }
+
+    @trail.push(latest)
+  } else {
     @document.apply(change)
-    return
   }
 
-  latest.apply(change, edit @document, edit allowance)
-  for index in 0..@trail.size {
-    invariant every search in @trail { search.is_for(@match_case) }
-    invariant every search in @trail[..index] { search.is_sound(@document, @match_case) }
-
-    @trail[index].restart(change, @document, edit allowance)
-  }
-
-  @trail.push(latest)
+  proof @document.has_carried(change, original, @starting_place)
+  @starting_place = change.follow(@starting_place)
+  @folded.follow(change, proof_only(original), proof_only(@document))
 }
 
 // Tells the bar that a section is folded, and which text that hides. Sections may be nested, and

@@ -1,8 +1,57 @@
 // Laws about several calls. This file is only here for its proofs, and users can't import it.
 
-import ./findbar { Allowance, Edit, FindBar, Position, Span }
+import ./findbar { Allowance, Edit, FindBar, Position, SectionId, Span }
+import ./src/counts { count_overflows }
 import ./src/document { Document }
 import ./src/pass { has_closed }
+import ./src/places { position_overflows }
+
+// Everything that a caller can tell the bar.
+pub type Call =
+  | open(List<Text>, Position)
+  | set_query(Text)
+  | set_match_case(Bool)
+  | next
+  | previous
+  | move_to(Position)
+  | apply(Edit)
+  | replace(Text)
+  | fold(SectionId, Span)
+  | unfold(SectionId)
+  | resume
+  | cancel
+  | accept
+
+// Whatever the bar has been through, no call panics, in the bar's code or in a library's, unless a
+// number overflows.
+pub fn call(edit bar: FindBar, made: Call, allowance: Allowance) {
+  claim never panics except [count_overflows, position_overflows]
+
+  match made {
+    :open(blocks, position) => bar = FindBar(blocks, position)
+    :set_query(text) => bar.set_query(text, allowance)
+    :set_match_case(is_on) => bar.set_match_case(is_on, allowance)
+    :next => bar.next(allowance)
+    :previous => bar.previous(allowance)
+    :move_to(position) => bar.move_to(position, allowance)
+    :apply(change) => bar.apply(change, allowance)
+    :replace(text) => _ = bar.replace(text, allowance)
+    :fold(section, hidden) => bar.fold(section, hidden)
+    :unfold(section) => bar.unfold(section)
+    :resume => bar.resume(allowance)
+    :cancel => _ = bar.cancel()
+    :accept => _ = bar.accept()
+  }
+}
+
+// Nor does any question.
+pub fn ask(bar: FindBar, viewport: Span) {
+  claim never panics except [count_overflows]
+
+  _ = (bar.blocks(), bar.query(), bar.is_busy(), bar.current(), bar.place(), bar.count())
+  _ = (bar.match_number(), bar.wrap_notice(), bar.pass_status(), bar.sections_to_unfold())
+  _ = bar.highlights(viewport)
+}
 
 // What a reader can do between typing a letter and erasing it.
 pub type FindAction = set_query(Text) | next | previous | resume

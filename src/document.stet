@@ -26,11 +26,25 @@ pub const first_position = Position(0, 0)
 
 pub fn Document.end(self) -> Position { @end_of(@blocks.size - 1) }
 
-pub fn Document.end_of(self, block: Size) -> Position { Position(block, @blocks[block].size) }
+pub fn Document.end_of(self, block: Size) -> Position {
+  require block < @blocks.size
+
+  Position(block, @blocks[block].size)
+}
 
 // A search goes a byte at a time, so this allows a position inside a character.
 pub fn Document.has(self, position: Position) -> Bool {
   position.block < @blocks.size and position.offset <= @blocks[position.block].size
+}
+
+// Says whether a span is one that an edit can replace.
+pub fn Document.can_replace(self, span: Span) -> Bool {
+  Span { start, end } = span
+  @has(start)
+    and @has(end)
+    and start <= end
+    and @blocks[start.block].is_boundary(start.offset)
+    and @blocks[end.block].is_boundary(end.offset)
 }
 
 pub fn Document.check_position(self, position: Position) fails BadPlace {
@@ -39,6 +53,8 @@ pub fn Document.check_position(self, position: Position) fails BadPlace {
 }
 
 pub fn Document.check_span(self, span: Span) fails BadPlace {
+  claim succeeds == @can_replace(span)
+
   @check_position(span.start)
   @check_position(span.end)
   if span.end < span.start { fail :backward_span(span) }
@@ -46,7 +62,7 @@ pub fn Document.check_span(self, span: Span) fails BadPlace {
 
 // Makes an edit whose span has been checked.
 pub fn Document.apply(edit self, change: Edit) {
-  require @has(change.span.start) and @has(change.span.end) and change.span.start <= change.span.end
+  require @can_replace(change.span)
   claim @is_result_of(change, old self)
 
   Span { start, end } = change.span
@@ -65,6 +81,8 @@ pub fn Document.apply(edit self, change: Edit) {
 
 // Says that this is exactly the original with an edit made.
 pub spec fn Document.is_result_of(self, change: Edit, original: Document) -> Bool {
+  opaque
+
   @keeps_text_around(change, original) and @has_new_text(change)
 }
 
@@ -102,4 +120,12 @@ spec fn Document.keeps_text_around(self, change: Edit, original: Document) -> Bo
       == original.blocks[start.block].bytes[..start.offset]
     and @blocks[last].bytes[tail_start..] == original.blocks[end.block].bytes[end.offset..]
     and @blocks[last + 1..] == original.blocks[end.block + 1..]
+}
+
+// An edit takes each place in a document to a place in the edited one.
+pub proof fn Document.has_carried(self, change: Edit, original: Document, position: Position) {
+  require @is_result_of(change, original) and original.has(position)
+  claim @has(change.span.start) and change.new_end() returns _ and @has(change.new_end())
+  claim change.carry(position, :before) returns _ and @has(change.carry(position, :before))
+  claim change.carry(position, :after) returns _ and @has(change.carry(position, :after))
 }

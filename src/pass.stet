@@ -3,6 +3,7 @@
 // The text from the stop around to the cursor is closed, and only a match that's wholly outside it
 // is offered. A match is closed before it's replaced, so the text that replaces it is closed too.
 
+import ./counts { plus }
 import ./document { Document, first_position }
 import ./pattern { Pattern }
 import ./places { Edit, Position, Span }
@@ -31,6 +32,13 @@ pub type Pass {
     offer.start == @cursor and offer.start < offer.end and (not @has_wrapped or offer.end <= @stop)
   }
 
+pub spec fn Pass.fits(self, document: Document) -> Bool {
+  document.has(@stop)
+    and document.has(@cursor)
+    and document.has(@place)
+    and if @offer is some(offer) { document.has(offer.end) }
+}
+
 pub fn Pass.new(first: Span) -> Pass {
   require not first.is_empty()
 
@@ -55,16 +63,17 @@ pub fn Pass.answer(edit self, is_replaced: Bool) {
   @cursor = offer.end
   @place = offer.end
   @wrapped_since_answer = false
-  if is_replaced { @replaced += 1 }
+  if is_replaced { @replaced = plus(@replaced, 1) }
 }
 
 // Looks for the next match to offer.
 pub fn Pass.advance(edit self, document: Document, pattern: Pattern, edit allowance: Int) {
-  claim stays_closed(old self, self)
+  proved require @fits(document)
+  claim @fits(document) and stays_closed(old self, self)
   claim if old @offer is none { is_true_match(document, pattern, @offer) } else { self == old self }
 
   while @is_seeking() {
-    invariant stays_closed(old self, self)
+    invariant @fits(document) and stays_closed(old self, self)
 
     limit = if @has_wrapped { @stop } else { document.end() }
     if scan.forward(document, pattern, edit @cursor, limit, edit allowance) is some(found) {
@@ -84,14 +93,17 @@ pub fn Pass.advance(edit self, document: Document, pattern: Pattern, edit allowa
 pub fn Pass.follow(
   edit self,
   change: Edit,
+  original: ProofOnly<Document>,
   document: Document,
   pattern: Pattern,
   edit allowance: Int,
 ) {
-  require change.span.start <= change.span.end
+  proved require document.is_result_of(change, original) and @fits(original)
+  claim @fits(document) and stays_closed_through(change, old self, self)
 
-  claim stays_closed_through(change, old self, self)
-
+  proof document.has_carried(change, original, @stop)
+  proof document.has_carried(change, original, @cursor)
+  proof document.has_carried(change, original, @place)
   @stop = change.carry(@stop, :before)
   @cursor = change.carry(@cursor, :after)
   @place = change.follow(@place)

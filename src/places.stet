@@ -40,7 +40,7 @@ pub fn Edit.new(span: Span, text: Str) -> Edit { Edit { span, blocks: [text] } }
 pub fn Edit.new_end(self) -> Position {
   last = @blocks.size - 1
   kept = if last == 0 { @span.start.offset } else { 0 }
-  Position(@span.start.block + last, kept + @blocks[last].size)
+  moved_to(@span.start.block + last, kept + @blocks[last].size)
 }
 
 // A side of an edit's new text.
@@ -69,10 +69,19 @@ pub fn Edit.follow(self, position: Position) -> Position {
 
 // Moves a position that's in the text after the edit.
 fn Edit.shift(self, position: Position) -> Position {
+  require position > @span.end
+
   new_end = @new_end()
   if position.block == @span.end.block {
-    Position(new_end.block, new_end.offset + (position.offset - @span.end.offset))
+    moved_to(new_end.block, new_end.offset + (position.offset - @span.end.offset))
   } else {
-    Position(new_end.block + (position.block - @span.end.block), position.offset)
+    moved_to(new_end.block + (position.block - @span.end.block), position.offset)
   }
 }
+
+fn moved_to(block: Int, offset: Int) -> Position {
+  Position(Size.of(block) else position_overflows(), Size.of(offset) else position_overflows())
+}
+
+// This can't happen to a place in a document, as `Document.has_carried` shows.
+pub fn position_overflows() -> never { panic("an edit moves a position past 2^56") }

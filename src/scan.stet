@@ -2,8 +2,10 @@
 //
 // The cursor passes over the places where a match could start, so it may stop inside a character or
 // inside a match. Each place and each break between blocks costs one unit, and so does each byte
-// that agrees with the query. An attempt is never cut short, so the allowance can end up below 0.
+// that agrees with the query. An attempt is never cut short, so the allowance can end up below 0,
+// where it stays.
 
+import ./counts { plus }
 import ./document { Document }
 import ./pattern { Pattern }
 import ./places { Position, Span }
@@ -21,6 +23,8 @@ pub fn forward(
 ) -> Span? {
   require document.has(cursor) and document.has(limit)
   claim is_true_match(document, pattern, result)
+  claim is_spent_from(old allowance, allowance)
+  claim if result is not none { 0 < old allowance and allowance < old allowance }
   claim document.has(cursor) and old cursor <= cursor <= max(old cursor, limit)
   claim rank(document, pattern, cursor)
     == rank(document, pattern, old cursor) + if result is none { 0 } else { 1 }
@@ -28,6 +32,7 @@ pub fn forward(
   claim if result is some(found) { old cursor <= found.start < cursor and cursor <= found.end }
 
   while cursor < limit and allowance > 0 {
+    invariant is_spent_from(old allowance, allowance)
     invariant document.has(cursor) and old cursor <= cursor <= max(old cursor, limit)
     invariant rank(document, pattern, cursor) == rank(document, pattern, old cursor)
 
@@ -66,11 +71,14 @@ pub fn backward(
 ) -> Span? {
   require document.has(cursor) and document.has(limit)
   claim is_true_match(document, pattern, result)
+  claim is_spent_from(old allowance, allowance)
+  claim if result is not none { 0 < old allowance and allowance < old allowance }
   claim document.has(cursor) and min(old cursor, limit) <= cursor <= old cursor
   claim rank(document, pattern, cursor)
     == rank(document, pattern, old cursor) - if result is none { 0 } else { 1 }
 
   while cursor > limit and allowance > 0 {
+    invariant is_spent_from(old allowance, allowance)
     invariant document.has(cursor) and min(old cursor, limit) <= cursor <= old cursor
     invariant rank(document, pattern, cursor) == rank(document, pattern, old cursor)
 
@@ -102,6 +110,7 @@ pub fn backward(
 // Returns how many matches start in a span, or none if the allowance runs out first.
 pub fn count(document: Document, pattern: Pattern, span: Span, edit allowance: Int) -> Int? {
   require document.has(span.start) and document.has(span.end)
+  claim is_spent_from(old allowance, allowance) and if result is some(found) { found >= 0 }
   claim if result is some(found) and span.start <= span.end {
     found == rank(document, pattern, span.end) - rank(document, pattern, span.start)
   }
@@ -109,9 +118,10 @@ pub fn count(document: Document, pattern: Pattern, span: Span, edit allowance: I
   var cursor = span.start, found = 0
   while forward(document, pattern, edit cursor, span.end, edit allowance) is not none {
     invariant document.has(span.start) and span.start <= cursor <= max(span.start, span.end)
+    invariant is_spent_from(old allowance, allowance) and found >= 0
     invariant found == rank(document, pattern, cursor) - rank(document, pattern, span.start)
 
-    found += 1
+    found = plus(found, 1)
   }
 
   if cursor < span.end { none } else { found }
@@ -124,10 +134,16 @@ pub fn match_at(
   start: Position,
   edit allowance: Int,
 ) -> Span? {
+  require document.has(start)
   claim is_true_match(document, pattern, result)
 
   attempt = pattern.attempt(document.blocks[start.block].bytes, start.offset)
-  allowance -= attempt.size
+  if allowance >= 0 { allowance -= attempt.size }
   if not attempt.is_match { return none }
   Span(start, Position(start.block, start.offset + attempt.size))
+}
+
+// An allowance never grows, and a scan doesn't start on one that's used up.
+pub spec fn is_spent_from(before: Int, after: Int) -> Bool {
+  after <= before and (before > 0 or after == before)
 }

@@ -1,5 +1,6 @@
 // Everything that's known about one query: its current match and its count.
 
+import ./counts { plus }
 import ./document { Document, first_position }
 import ./meaning { is_occurrence, occurrences }
 import ./pass { Pass, PassStatus, has_just_closed, stays_closed, stays_closed_through }
@@ -19,9 +20,18 @@ pub type Search { pub readonly query: Text, pattern: Pattern, mode: Mode, tally:
 pub spec fn Search.is_for(self, match_case: Bool) -> Bool { @pattern.is_for(@query, match_case) }
 
 pub spec fn Search.is_sound(self, document: Document, match_case: Bool) -> Bool {
-  @is_for(match_case)
-    and @tally.is_sound(document, @pattern)
+  @is_for(match_case) and @fits(document)
+}
+
+pub spec fn Search.fits(self, document: Document) -> Bool {
+  opaque
+
+  @tally.is_sound(document, @pattern)
     and is_true_match(document, @pattern, @current())
+    and match @mode {
+      :finding(selection) => selection.fits(document)
+      :replacing(pass) => pass.fits(document)
+    }
 }
 
 pub spec fn Search.pass(self) -> Pass? {
@@ -52,6 +62,7 @@ pub fn Search.new(
   document: Document,
   edit allowance: Int,
 ) -> Search {
+  require not query.is_empty() and document.has(place)
   claim result.query == query and result.is_sound(document, match_case)
 
   pattern = Pattern(query, match_case)
@@ -100,7 +111,7 @@ pub fn Search.count(self, document: Document) -> Count {
 
 pub fn Search.match_number(self) -> Int? {
   current = try @current()
-  1 + try @tally.matches_before(current.start)
+  plus(try @tally.matches_before(current.start), 1)
 }
 
 pub fn Search.is_busy(self, document: Document) -> Bool {
@@ -117,6 +128,8 @@ pub fn Search.is_busy(self, document: Document) -> Bool {
 // Returns the matches that reach into any of some spans, which are in order. It takes as long as
 // the spans are, so that what's on screen never waits for the count.
 pub fn Search.matches_in(self, spans: [Span], document: Document) -> List<Span> {
+  proved require every span in spans { document.has(span.start) and document.has(span.end) }
+
   var matches = List<Span>(), cursor = first_position, unlimited = Int.max_value()
   for span in spans {
     cursor = max(cursor, @pattern.first_affected(span.start))
@@ -129,21 +142,25 @@ pub fn Search.matches_in(self, spans: [Span], document: Document) -> List<Span> 
 }
 
 // A pass only goes forward, so a step back ends it, and so does a step on from its end.
-pub fn Search.step(edit self, direction: Direction) {
+pub fn Search.step(edit self, direction: Direction, document: ProofOnly<Document>) {
+  proved require @fits(document)
+  claim @fits(document)
   claim if direction == :forward and (old self).pass_status()?.is_finished == false {
     stays_closed((old self).pass(), @pass())
       and if (old self).current() is some(skipped) { has_just_closed(@pass(), skipped) }
   }
 
   match edit @mode {
-    :finding(selection) => selection.step(direction)
+    :finding(selection) => selection.step(direction, document)
     :replacing(pass) if direction == :forward and not pass.is_finished() => pass.answer(false)
     :replacing(pass) => @mode = :finding(Selection.seeking(pass.place, direction))
   }
 }
 
 // Returns the current match for the caller to replace, and begins a pass if there isn't one.
-pub fn Search.take_for_replacing(edit self) -> Span? {
+pub fn Search.take_for_replacing(edit self, document: ProofOnly<Document>) -> Span? {
+  proved require @fits(document)
+  claim @fits(document)
   claim result == (old self).current() and stays_closed((old self).pass(), @pass())
   claim if result is some(taken) { has_just_closed(@pass(), taken) }
 
@@ -155,9 +172,9 @@ pub fn Search.take_for_replacing(edit self) -> Span? {
 
 // Does the work in the order that the reader needs it.
 pub fn Search.advance(edit self, document: Document, edit allowance: Int) {
-  claim stays_closed((old self).pass(), @pass())
+  proved require @fits(document)
+  claim @fits(document) and stays_closed((old self).pass(), @pass())
   claim if (old self).current() is not none { @current() == (old self).current() }
-  claim if (old self).current() is none { is_true_match(document, @pattern, @current()) }
 
   match edit @mode {
     :finding(selection) => selection.advance(document, @pattern, edit allowance)
@@ -172,25 +189,34 @@ pub fn Search.advance(edit self, document: Document, edit allowance: Int) {
 
 // Makes an edit to the document, and keeps what's still known.
 pub fn Search.apply(edit self, change: Edit, edit document: Document, edit allowance: Int) {
+  proved require @fits(document) and document.can_replace(change.span)
   claim @query == old @query and @pattern == old @pattern
-  claim document.is_result_of(change, old document)
-  claim if (old @tally).is_sound(old document, @pattern) { @tally.is_sound(document, @pattern) }
-  claim is_true_match(document, @pattern, @current())
+  claim document.is_result_of(change, old document) and @fits(document)
   claim stays_closed_through(change, (old self).pass(), @pass())
 
+  spec original = document
   @tally.apply(change, edit document, @pattern, edit allowance)
   match edit @mode {
-    :finding(selection) => selection.follow(change, document, @pattern, edit allowance)
-    :replacing(pass) => pass.follow(change, document, @pattern, edit allowance)
+    :finding(selection) =>
+      selection.follow(change, proof_only(original), document, @pattern, edit allowance)
+    :replacing(pass) =>
+      pass.follow(change, proof_only(original), document, @pattern, edit allowance)
   }
 }
 
 // Call this after an edit, for a query that the reader may yet erase back to. It keeps only the
 // place, so that an edit isn't searched once for every letter of the query.
-pub fn Search.restart(edit self, change: Edit, document: Document, edit allowance: Int) {
-  claim @query == old @query and @pattern == old @pattern and @tally.is_sound(document, @pattern)
-  claim is_true_match(document, @pattern, @current())
+pub fn Search.restart(
+  edit self,
+  change: Edit,
+  original: ProofOnly<Document>,
+  document: Document,
+  edit allowance: Int,
+) {
+  proved require document.is_result_of(change, original) and @fits(original)
+  claim @query == old @query and @pattern == old @pattern and @fits(document)
 
+  proof document.has_carried(change, original, @place())
   place = change.follow(@place())
   @mode = :finding(Selection(place, none, document, @pattern, edit allowance))
   @tally = Tally(place)

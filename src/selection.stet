@@ -1,5 +1,6 @@
 // The match that the reader is on, or the search for the one that they've asked for.
 
+import ./counts { plus }
 import ./document { Document }
 import ./pattern { Pattern }
 import ./places { Edit, Position, Span }
@@ -23,6 +24,13 @@ pub type Selection {
   pub readonly wrap: Wrap?,
 }
 
+pub spec fn Selection.fits(self, document: Document) -> Bool {
+  document.has(@place) and match @state {
+    :on(found) => found.start == @place and @place.offset < document.blocks[@place.block].size
+    :seeking(sweep) => sweep.fits(document)
+  }
+}
+
 // Selects the first match at or after a place. One that's right there is found with no allowance,
 // so the highlight doesn't blink while the reader types the word that they're on.
 pub fn Selection.new(
@@ -32,6 +40,9 @@ pub fn Selection.new(
   pattern: Pattern,
   edit allowance: Int,
 ) -> Selection {
+  require document.has(place)
+  claim result.fits(document)
+
   state: State = match scan.match_at(document, pattern, place, edit allowance) {
     some(found) => :on(found)
     none => :seeking(Sweep(place, :forward))
@@ -51,16 +62,21 @@ pub fn Selection.current(self) -> Span? {
 
 pub fn Selection.is_seeking(self) -> Bool { @state is :seeking(sweep) and not sweep.is_done() }
 
-pub fn Selection.step(edit self, direction: Direction) {
+pub fn Selection.step(edit self, direction: Direction, document: ProofOnly<Document>) {
+  proved require @fits(document)
+  claim @fits(document)
+
   if @state is :on(_) {
     @wrap = none
-    @leave(direction)
+    @leave(direction, document)
   } else if @is_seeking() {
-    @queued_steps += if direction == :forward { 1 } else { -1 }
+    @queued_steps = plus(@queued_steps, if direction == :forward { 1 } else { -1 })
   }
 }
 
 pub fn Selection.advance(edit self, document: Document, pattern: Pattern, edit allowance: Int) {
+  proved require @fits(document)
+  claim @fits(document)
   claim if (old self).current() is none {
     is_true_match(document, pattern, @current())
   } else {
@@ -68,6 +84,8 @@ pub fn Selection.advance(edit self, document: Document, pattern: Pattern, edit a
   }
 
   while edit @state is :seeking(sweep) {
+    invariant @fits(document)
+
     found = sweep.advance(document, pattern, edit allowance) else {
       // A match that an edit makes later has nothing to do with these steps, their direction or
       // this wrap.
@@ -85,7 +103,7 @@ pub fn Selection.advance(edit self, document: Document, pattern: Pattern, edit a
     @place = found.start
     @state = :on(found)
     if @queued_steps != 0 {
-      @leave(if @queued_steps > 0 { :forward } else { :backward })
+      @leave(if @queued_steps > 0 { :forward } else { :backward }, proof_only(document))
       @queued_steps -= @queued_steps.sign()
     }
   }
@@ -95,13 +113,18 @@ pub fn Selection.advance(edit self, document: Document, pattern: Pattern, edit a
 pub fn Selection.follow(
   edit self,
   change: Edit,
+  original: ProofOnly<Document>,
   document: Document,
   pattern: Pattern,
   edit allowance: Int,
 ) {
+  proved require document.is_result_of(change, original) and @fits(original)
+  claim @fits(document)
+
+  proof document.has_carried(change, original, @place)
   @place = change.follow(@place)
   if edit @state is :seeking(sweep) {
-    sweep.follow(change, document, pattern, edit allowance)
+    sweep.follow(change, original, document, pattern, edit allowance)
   } else {
     self = Selection(@place, @wrap, document, pattern, edit allowance)
     if @current() is none { @wrap = none }
@@ -109,7 +132,9 @@ pub fn Selection.follow(
 }
 
 // Starts a sweep that reaches the current match last.
-fn Selection.leave(edit self, direction: Direction) {
+fn Selection.leave(edit self, direction: Direction, document: ProofOnly<Document>) {
+  proved require @fits(document) and @state is :on(_)
+
   origin = if direction == :forward { Position(@place.block, @place.offset + 1) } else { @place }
   @state = :seeking(Sweep(origin, direction))
 }

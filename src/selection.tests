@@ -5,7 +5,7 @@ fn after_steps(text: Str, offset: Size, steps: [Direction]) -> Selection {
   pattern = Pattern("a", false)
   var allowance = 0
   var selection = Selection(Position(0, offset), none, document, pattern, edit allowance)
-  for direction in steps { selection.step(direction) }
+  for direction in steps { selection.step(direction, proof_only(document)) }
   while selection.is_seeking() {
     allowance = 1
     selection.advance(document, pattern, edit allowance)

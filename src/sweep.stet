@@ -17,6 +17,10 @@ pub type Sweep {
   pub readonly has_wrapped: Bool = false,
 }
 
+pub spec fn Sweep.fits(self, document: Document) -> Bool {
+  document.has(@origin) and document.has(@cursor)
+}
+
 // A forward sweep tries its origin first, and a backward one tries it last.
 pub fn Sweep.new(origin: Position, direction: Direction) -> Sweep {
   Sweep { direction, origin, cursor: origin }
@@ -36,7 +40,8 @@ pub fn Sweep.advance(
   pattern: Pattern,
   edit allowance: Int,
 ) -> Span? {
-  claim is_true_match(document, pattern, result)
+  proved require @fits(document)
+  claim @fits(document) and is_true_match(document, pattern, result)
 
   if not @has_wrapped {
     (edge, other_edge) = match @direction {
@@ -60,6 +65,8 @@ fn Sweep.scan_to(
   pattern: Pattern,
   edit allowance: Int,
 ) -> Span? {
+  proved require @fits(document) and document.has(limit)
+
   match @direction {
     :forward => scan.forward(document, pattern, edit @cursor, limit, edit allowance)
     :backward => scan.backward(document, pattern, edit @cursor, limit, edit allowance)
@@ -71,10 +78,16 @@ fn Sweep.scan_to(
 pub fn Sweep.follow(
   edit self,
   change: Edit,
+  original: ProofOnly<Document>,
   document: Document,
   pattern: Pattern,
   edit allowance: Int,
 ) {
+  proved require document.is_result_of(change, original) and @fits(original)
+  claim @fits(document)
+
+  proof document.has_carried(change, original, @origin)
+  proof document.has_carried(change, original, @cursor)
   @origin = change.follow(@origin)
   @cursor = change.follow(@cursor)
   affected = Span(pattern.first_affected(change.span.start), change.new_end())

@@ -3,11 +3,12 @@
 // It stores no matches. It keeps three markers, and each counts the matches that it walks past, so
 // the difference between two markers' ranks is the number of matches that start between them.
 
+import ./counts { minus, plus }
 import ./document { Document, first_position }
 import ./pattern { Pattern }
 import ./places { Edit, Position, Span }
 import ./ranks { rank, total }
-import ./scan
+import ./scan { is_spent_from }
 
 // A provisional count is of the matches that have been found so far, and there may be more.
 pub type Count = provisional(Int) | final(Int)
@@ -37,19 +38,24 @@ pub fn Tally.new(origin: Position) -> Tally {
 }
 
 pub fn Tally.count(self, document: Document) -> Count {
-  found = @high.rank - @low.rank
+  found = minus(@high.rank, @low.rank)
   is_complete = @low.at == first_position and @high.at == document.end()
   if is_complete { :final(found) } else { :provisional(found) }
 }
 
 // Returns how many matches start before a position, if that's known yet.
 pub fn Tally.matches_before(self, position: Position) -> Int? {
-  if @low.at == first_position and @pivot.at == position { @pivot.rank - @low.rank } else { none }
+  if @low.at == first_position and @pivot.at == position {
+    minus(@pivot.rank, @low.rank)
+  } else {
+    none
+  }
 }
 
 // Counts further in both directions. What one direction doesn't need goes to the other.
 pub fn Tally.widen(edit self, document: Document, pattern: Pattern, edit allowance: Int) {
-  claim if (old self).is_sound(document, pattern) { @is_sound(document, pattern) }
+  proved require @is_sound(document, pattern)
+  claim @is_sound(document, pattern)
 
   held_back = allowance / 2
   allowance -= held_back
@@ -67,7 +73,8 @@ pub fn Tally.locate(
   pattern: Pattern,
   edit allowance: Int,
 ) {
-  claim if (old self).is_sound(document, pattern) { @is_sound(document, pattern) }
+  proved require @is_sound(document, pattern) and document.has(target)
+  claim @is_sound(document, pattern)
 
   // After a wrap, this saves the pivot a walk across the whole document.
   if distance(@low.at, target) < distance(@pivot.at, target) { @pivot = @low }
@@ -84,8 +91,8 @@ pub fn Tally.apply(
   pattern: Pattern,
   edit allowance: Int,
 ) {
-  claim document.is_result_of(change, old document)
-  claim if (old self).is_sound(old document, pattern) { @is_sound(document, pattern) }
+  proved require @is_sound(document, pattern) and document.can_replace(change.span)
+  claim document.is_result_of(change, old document) and @is_sound(document, pattern)
 
   affected = Span(pattern.first_affected(change.span.start), change.span.end)
   is_clear = @low.leave(affected, document, pattern, edit allowance)
@@ -123,11 +130,16 @@ fn Marker.walk_to(
   pattern: Pattern,
   edit allowance: Int,
 ) {
+  proved require document.has(@at) and document.has(target)
+  claim is_spent_from(old allowance, allowance)
   claim document.has(@at) and @drift(document, pattern) == (old self).drift(document, pattern)
 
-  while scan.forward(document, pattern, edit @at, target, edit allowance) is not none { @rank += 1 }
+  while scan.forward(document, pattern, edit @at, target, edit allowance) is not none {
+    @rank = plus(@rank, 1)
+  }
+
   while scan.backward(document, pattern, edit @at, target, edit allowance) is not none {
-    @rank -= 1
+    @rank = minus(@rank, 1)
   }
 }
 
@@ -139,6 +151,8 @@ fn Marker.leave(
   pattern: Pattern,
   edit allowance: Int,
 ) -> Bool {
+  proved require document.has(@at) and document.has(span.start)
+
   if not span.start < @at < span.end { return true }
   @walk_to(span.start, document, pattern, edit allowance)
   @at == span.start
@@ -148,5 +162,5 @@ fn Marker.leave(
 fn Marker.follow(edit self, change: Edit, first_affected: Position, more_matches: Int) {
   if @at <= first_affected { return }
   @at = change.follow(@at)
-  @rank += more_matches
+  @rank = plus(@rank, more_matches)
 }
