@@ -23,9 +23,10 @@ pub type Call =
   | accept
 
 // Whatever the bar has been through, no call panics, in the bar's code or in a library's, unless a
-// number overflows.
+// number overflows. And every call ends.
 pub fn call(edit bar: FindBar, made: Call, allowance: Allowance) {
   claim never panics except [count_overflows, position_overflows]
+  claim terminates
 
   match made {
     :open(blocks, position) => bar = FindBar(blocks, position)
@@ -44,9 +45,10 @@ pub fn call(edit bar: FindBar, made: Call, allowance: Allowance) {
   }
 }
 
-// Nor does any question.
+// The same goes for each question.
 pub fn ask(bar: FindBar, viewport: Span) {
   claim never panics except [count_overflows]
+  claim terminates
 
   _ = (bar.blocks(), bar.query(), bar.is_busy(), bar.current(), bar.place(), bar.count())
   _ = (bar.match_number(), bar.wrap_notice(), bar.pass_status(), bar.sections_to_unfold())

@@ -73,14 +73,15 @@ pub fn Pass.advance(edit self, document: Document, pattern: Pattern, edit allowa
   claim if old @offer is none { is_true_match(document, pattern, @offer) } else { self == old self }
 
   while @is_seeking() {
+    decreases (if @has_wrapped { 0 } else { 1 }, allowance)
     invariant @fits(document) and stays_closed(old self, self)
 
     limit = if @has_wrapped { @stop } else { document.end() }
     if scan.forward(document, pattern, edit @cursor, limit, edit allowance) is some(found) {
       @offer_if_open(found)
-    } else if @cursor < limit {
+    } else if @cursor < limit or @has_wrapped {
       return
-    } else if not @has_wrapped {
+    } else {
       @cursor = first_position
       @has_wrapped = true
       @wrapped_since_answer = true

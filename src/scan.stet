@@ -32,6 +32,7 @@ pub fn forward(
   claim if result is some(found) { old cursor <= found.start < cursor and cursor <= found.end }
 
   while cursor < limit and allowance > 0 {
+    decreases allowance
     invariant is_spent_from(old allowance, allowance)
     invariant document.has(cursor) and old cursor <= cursor <= max(old cursor, limit)
     invariant rank(document, pattern, cursor) == rank(document, pattern, old cursor)
@@ -78,6 +79,7 @@ pub fn backward(
     == rank(document, pattern, old cursor) - if result is none { 0 } else { 1 }
 
   while cursor > limit and allowance > 0 {
+    decreases allowance
     invariant is_spent_from(old allowance, allowance)
     invariant document.has(cursor) and min(old cursor, limit) <= cursor <= old cursor
     invariant rank(document, pattern, cursor) == rank(document, pattern, old cursor)
@@ -117,6 +119,7 @@ pub fn count(document: Document, pattern: Pattern, span: Span, edit allowance: I
 
   var cursor = span.start, found = 0
   while forward(document, pattern, edit cursor, span.end, edit allowance) is not none {
+    decreases allowance
     invariant document.has(span.start) and span.start <= cursor <= max(span.start, span.end)
     invariant is_spent_from(old allowance, allowance) and found >= 0
     invariant found == rank(document, pattern, cursor) - rank(document, pattern, span.start)
@@ -135,6 +138,7 @@ pub fn match_at(
   edit allowance: Int,
 ) -> Span? {
   require document.has(start)
+  claim allowance <= old allowance
   claim is_true_match(document, pattern, result)
 
   attempt = pattern.attempt(document.blocks[start.block].bytes, start.offset)

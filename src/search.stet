@@ -134,6 +134,8 @@ pub fn Search.matches_in(self, spans: [Span], document: Document) -> List<Span> 
   for span in spans {
     cursor = max(cursor, @pattern.first_affected(span.start))
     while scan.forward(document, @pattern, edit cursor, span.end, edit unlimited) is some(found) {
+      decreases unlimited
+
       if found.overlaps(span) { matches.push(found) }
     }
   }

@@ -84,6 +84,7 @@ pub fn Selection.advance(edit self, document: Document, pattern: Pattern, edit a
   }
 
   while edit @state is :seeking(sweep) {
+    decreases max(@queued_steps, -@queued_steps)
     invariant @fits(document)
 
     found = sweep.advance(document, pattern, edit allowance) else {
@@ -102,10 +103,9 @@ pub fn Selection.advance(edit self, document: Document, pattern: Pattern, edit a
 
     @place = found.start
     @state = :on(found)
-    if @queued_steps != 0 {
-      @leave(if @queued_steps > 0 { :forward } else { :backward }, proof_only(document))
-      @queued_steps -= @queued_steps.sign()
-    }
+    if @queued_steps == 0 { return }
+    @leave(if @queued_steps > 0 { :forward } else { :backward }, proof_only(document))
+    @queued_steps -= @queued_steps.sign()
   }
 }
 

@@ -42,6 +42,7 @@ pub fn Sweep.advance(
 ) -> Span? {
   proved require @fits(document)
   claim @fits(document) and is_true_match(document, pattern, result)
+  claim if result is not none { 0 < old allowance and allowance < old allowance }
 
   if not @has_wrapped {
     (edge, other_edge) = match @direction {
@@ -66,6 +67,8 @@ fn Sweep.scan_to(
   edit allowance: Int,
 ) -> Span? {
   proved require @fits(document) and document.has(limit)
+  claim allowance <= old allowance
+  claim if result is not none { 0 < old allowance and allowance < old allowance }
 
   match @direction {
     :forward => scan.forward(document, pattern, edit @cursor, limit, edit allowance)

@@ -135,10 +135,14 @@ fn Marker.walk_to(
   claim document.has(@at) and @drift(document, pattern) == (old self).drift(document, pattern)
 
   while scan.forward(document, pattern, edit @at, target, edit allowance) is not none {
+    decreases allowance
+
     @rank = plus(@rank, 1)
   }
 
   while scan.backward(document, pattern, edit @at, target, edit allowance) is not none {
+    decreases allowance
+
     @rank = minus(@rank, 1)
   }
 }
