@@ -242,10 +242,15 @@ pub fn FindBar.fold(edit self, section: SectionId, hidden: Span) fails BadPlace 
 pub fn FindBar.unfold(edit self, section: SectionId) { @folded.unfold(section) }
 
 // Goes on with the work that earlier calls had no allowance for.
-pub fn FindBar.resume(edit self, allowance: Allowance = default_allowance) { @work(allowance) }
+pub fn FindBar.resume(edit self, allowance: Allowance = default_allowance) {
+  claim if (old self).is_busy() { @work_left() < (old self).work_left() }
+
+  @work(allowance)
+}
 
 fn FindBar.work(edit self, allowance: Int) {
   claim stays_closed((old self).pass(), @pass())
+  claim if (old self).is_busy() and allowance > 0 { @work_left() < (old self).work_left() }
   claim @trail.size == old @trail.size and @query() == (old self).query()
   claim every index in 0..@trail.size - 1 { @trail[index] == (old @trail)[index] }
   claim if (old self).current() is not none { @current() == (old self).current() }
@@ -331,6 +336,13 @@ pub fn FindBar.highlights(self, viewport: Span) -> List<Span> fails BadPlace {
 // The replacement pass, for the proofs. `pass.has_closed` says which bytes it's done with.
 internal spec fn FindBar.pass(self) -> pass.Pass? {
   if @trail.last() is some(search) { search.pass() } else { none }
+}
+
+// Three numbers that are never negative. They can't fall forever, in dictionary order.
+internal spec fn FindBar.work_left(self) -> (Int, Int, Int) {
+  claim result.0 >= 0 and result.1 >= 0 and result.2 >= 0
+
+  if @trail.last() is some(search) { search.work_left() } else { (0, 0, 0) }
 }
 
 proof fn FindBar.means_what_it_says(self) {

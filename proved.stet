@@ -1,6 +1,6 @@
 // Laws about several calls. This file is only here for its proofs, and users can't import it.
 
-import ./findbar { Allowance, Edit, FindBar, Position, SectionId, Span }
+import ./findbar { Allowance, Count, Edit, FindBar, Position, SectionId, Span }
 import ./src/counts { count_overflows }
 import ./src/document { Document }
 import ./src/pass { has_closed }
@@ -53,6 +53,20 @@ pub fn ask(bar: FindBar, viewport: Span) {
   _ = (bar.blocks(), bar.query(), bar.is_busy(), bar.current(), bar.place(), bar.count())
   _ = (bar.match_number(), bar.wrap_notice(), bar.pass_status(), bar.sections_to_unfold())
   _ = bar.highlights(viewport)
+}
+
+// Calling again finishes the job, however small the allowance is.
+pub fn finish(edit bar: FindBar, allowance: Allowance) -> (Count, Int?) {
+  claim terminates
+  claim result.0 is :final(_) and (result.1 is none) == (bar.current() is none)
+
+  while bar.is_busy() {
+    decreases (bar.work_left().0, bar.work_left().1, bar.work_left().2)
+
+    bar.resume(allowance)
+  }
+
+  (bar.count(), bar.match_number())
 }
 
 // What a reader can do between typing a letter and erasing it.

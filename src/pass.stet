@@ -6,7 +6,7 @@
 import ./counts { plus }
 import ./document { Document, first_position }
 import ./pattern { Pattern }
-import ./places { Edit, Position, Span }
+import ./places { Edit, Position, Span, beyond, ordinal }
 import ./ranks { is_true_match }
 import ./scan
 
@@ -37,6 +37,14 @@ pub spec fn Pass.fits(self, document: Document) -> Bool {
     and document.has(@cursor)
     and document.has(@place)
     and if @offer is some(offer) { document.has(offer.end) }
+}
+
+// A number that falls whenever the search for the next offer moves.
+pub spec fn Pass.way_left(self) -> Int {
+  claim result >= 0 and (result > 0) == @is_seeking()
+
+  if not @is_seeking() { return 0 }
+  beyond() - ordinal(@cursor) + if @has_wrapped { 0 } else { beyond() }
 }
 
 pub fn Pass.new(first: Span) -> Pass {
@@ -70,10 +78,19 @@ pub fn Pass.answer(edit self, is_replaced: Bool) {
 pub fn Pass.advance(edit self, document: Document, pattern: Pattern, edit allowance: Int) {
   proved require @fits(document)
   claim @fits(document) and stays_closed(old self, self)
+  claim @way_left() <= (old self).way_left()
+  claim if not (old self).is_seeking() {
+    self == old self and allowance == old allowance
+  } else if old allowance > 0 {
+    @way_left() < (old self).way_left()
+  }
+
   claim if old @offer is none { is_true_match(document, pattern, @offer) } else { self == old self }
 
   while @is_seeking() {
     decreases (if @has_wrapped { 0 } else { 1 }, allowance)
+    invariant (self == old self and allowance == old allowance)
+      or @way_left() < (old self).way_left()
     invariant @fits(document) and stays_closed(old self, self)
 
     limit = if @has_wrapped { @stop } else { document.end() }

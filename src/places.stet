@@ -85,3 +85,10 @@ fn moved_to(block: Int, offset: Int) -> Position {
 
 // This can't happen to a place in a document, as `Document.has_carried` shows.
 pub fn position_overflows() -> never { panic("an edit moves a position past 2^56") }
+
+// Numbers the positions in order, so that a proof can say that a cursor gets closer to its end.
+// The gap between blocks is wider than any two blocks together.
+pub spec fn ordinal(position: Position) -> Int { position.block * (1 << 58) + position.offset }
+
+// This is more than any ordinal.
+pub spec fn beyond() -> Int { 1 << 115 }

@@ -26,6 +26,12 @@ pub fn forward(
   claim is_spent_from(old allowance, allowance)
   claim if result is not none { 0 < old allowance and allowance < old allowance }
   claim document.has(cursor) and old cursor <= cursor <= max(old cursor, limit)
+  claim if old cursor < limit and old allowance > 0 {
+    cursor > old cursor
+  } else {
+    cursor == old cursor and allowance == old allowance
+  }
+
   claim rank(document, pattern, cursor)
     == rank(document, pattern, old cursor) + if result is none { 0 } else { 1 }
 
@@ -34,6 +40,7 @@ pub fn forward(
   while cursor < limit and allowance > 0 {
     decreases allowance
     invariant is_spent_from(old allowance, allowance)
+    invariant if cursor == old cursor { allowance == old allowance } else { old allowance > 0 }
     invariant document.has(cursor) and old cursor <= cursor <= max(old cursor, limit)
     invariant rank(document, pattern, cursor) == rank(document, pattern, old cursor)
 
@@ -75,12 +82,19 @@ pub fn backward(
   claim is_spent_from(old allowance, allowance)
   claim if result is not none { 0 < old allowance and allowance < old allowance }
   claim document.has(cursor) and min(old cursor, limit) <= cursor <= old cursor
+  claim if old cursor > limit and old allowance > 0 {
+    cursor < old cursor
+  } else {
+    cursor == old cursor and allowance == old allowance
+  }
+
   claim rank(document, pattern, cursor)
     == rank(document, pattern, old cursor) - if result is none { 0 } else { 1 }
 
   while cursor > limit and allowance > 0 {
     decreases allowance
     invariant is_spent_from(old allowance, allowance)
+    invariant if cursor == old cursor { allowance == old allowance } else { old allowance > 0 }
     invariant document.has(cursor) and min(old cursor, limit) <= cursor <= old cursor
     invariant rank(document, pattern, cursor) == rank(document, pattern, old cursor)
 

@@ -38,6 +38,22 @@ pub spec fn Search.pass(self) -> Pass? {
   if @mode is :replacing(pass) { pass } else { none }
 }
 
+// The work that's left: finding the current match, then counting, and then numbering the match.
+pub spec fn Search.work_left(self) -> (Int, Int, Int) {
+  claim result.0 >= 0 and result.1 >= 0 and result.2 >= 0
+
+  seeking = match @mode {
+    :finding(selection) => selection.way_left()
+    :replacing(pass) => pass.way_left()
+  }
+
+  (
+    seeking,
+    @tally.way_left(),
+    if @current() is some(current) { @tally.way_to(current.start) } else { 0 },
+  )
+}
+
 // How many matches the whole document has.
 pub spec fn Search.true_count(self, document: Document) -> Int { total(document.blocks, @pattern) }
 
@@ -121,8 +137,8 @@ pub fn Search.is_busy(self, document: Document) -> Bool {
   }
 
   is_seeking
-    or @tally.count(document) is :provisional(_)
-    or (@current() is not none and @match_number() is none)
+    or not @tally.is_complete(document)
+    or (@current() is some(current) and not @tally.has_located(current.start))
 }
 
 // Returns the matches that reach into any of some spans, which are in order. It takes as long as
@@ -177,6 +193,9 @@ pub fn Search.advance(edit self, document: Document, edit allowance: Int) {
   proved require @fits(document)
   claim @fits(document) and stays_closed((old self).pass(), @pass())
   claim if (old self).current() is not none { @current() == (old self).current() }
+  claim if (old self).is_busy(document) and old allowance > 0 {
+    @work_left() < (old self).work_left()
+  }
 
   match edit @mode {
     :finding(selection) => selection.advance(document, @pattern, edit allowance)

@@ -3,7 +3,7 @@
 import ./counts { plus }
 import ./document { Document }
 import ./pattern { Pattern }
-import ./places { Edit, Position, Span }
+import ./places { Edit, Position, Span, beyond }
 import ./ranks { is_true_match }
 import ./scan
 import ./sweep { Direction, Sweep }
@@ -29,6 +29,15 @@ pub spec fn Selection.fits(self, document: Document) -> Bool {
     :on(found) => found.start == @place and @place.offset < document.blocks[@place.block].size
     :seeking(sweep) => sweep.fits(document)
   }
+}
+
+// A number that falls whenever the search moves. Each queued step is more than a whole sweep.
+pub spec fn Selection.way_left(self) -> Int {
+  claim result >= 0 and (result > 0) == @is_seeking()
+
+  :seeking(sweep) = @state else return 0
+  if sweep.is_done() { return 0 }
+  1 + sweep.way_left() + max(@queued_steps, -@queued_steps) * 3 * beyond()
 }
 
 // Selects the first match at or after a place. One that's right there is found with no allowance,
@@ -77,6 +86,13 @@ pub fn Selection.step(edit self, direction: Direction, document: ProofOnly<Docum
 pub fn Selection.advance(edit self, document: Document, pattern: Pattern, edit allowance: Int) {
   proved require @fits(document)
   claim @fits(document)
+  claim @way_left() <= (old self).way_left()
+  claim if not (old self).is_seeking() {
+    allowance == old allowance and @current() == (old self).current() and @place == old @place
+  } else if old allowance > 0 {
+    @way_left() < (old self).way_left()
+  }
+
   claim if (old self).current() is none {
     is_true_match(document, pattern, @current())
   } else {
@@ -86,6 +102,8 @@ pub fn Selection.advance(edit self, document: Document, pattern: Pattern, edit a
   while edit @state is :seeking(sweep) {
     decreases max(@queued_steps, -@queued_steps)
     invariant @fits(document)
+    invariant (self == old self and allowance == old allowance)
+      or @way_left() < (old self).way_left()
 
     found = sweep.advance(document, pattern, edit allowance) else {
       // A match that an edit makes later has nothing to do with these steps, their direction or

@@ -2,7 +2,7 @@
 
 import ./document { Document, first_position }
 import ./pattern { Pattern }
-import ./places { Edit, Position, Span }
+import ./places { Edit, Position, Span, beyond, ordinal }
 import ./ranks { is_true_match }
 import ./scan
 
@@ -16,9 +16,26 @@ pub type Sweep {
   cursor: Position,
   pub readonly has_wrapped: Bool = false,
 }
+  claim if (@direction == :forward) == @has_wrapped {
+    @cursor <= @origin
+  } else {
+    @origin <= @cursor
+  }
 
 pub spec fn Sweep.fits(self, document: Document) -> Bool {
   document.has(@origin) and document.has(@cursor)
+}
+
+// A number that falls whenever the sweep moves.
+pub spec fn Sweep.way_left(self) -> Int {
+  claim 0 <= result <= 2 * beyond()
+
+  to_edge = if @direction == :forward { beyond() - ordinal(@cursor) } else { ordinal(@cursor) }
+  if @has_wrapped {
+    to_edge
+  } else {
+    to_edge + beyond() + if @direction == :forward { 0 } else { 1 }
+  }
 }
 
 // A forward sweep tries its origin first, and a backward one tries it last.
@@ -43,6 +60,12 @@ pub fn Sweep.advance(
   proved require @fits(document)
   claim @fits(document) and is_true_match(document, pattern, result)
   claim if result is not none { 0 < old allowance and allowance < old allowance }
+  claim @way_left() <= (old self).way_left()
+  claim if (old self).is_done() {
+    self == old self and allowance == old allowance and result is none
+  } else if old allowance > 0 {
+    @way_left() < (old self).way_left()
+  }
 
   if not @has_wrapped {
     (edge, other_edge) = match @direction {
@@ -67,6 +90,7 @@ fn Sweep.scan_to(
   edit allowance: Int,
 ) -> Span? {
   proved require @fits(document) and document.has(limit)
+  proved require if @has_wrapped { limit == @origin } else { true }
   claim allowance <= old allowance
   claim if result is not none { 0 < old allowance and allowance < old allowance }
 

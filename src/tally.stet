@@ -6,7 +6,7 @@
 import ./counts { minus, plus }
 import ./document { Document, first_position }
 import ./pattern { Pattern }
-import ./places { Edit, Position, Span }
+import ./places { Edit, Position, Span, beyond, ordinal }
 import ./ranks { rank, total }
 import ./scan { is_spent_from }
 
@@ -32,6 +32,16 @@ pub spec fn Tally.is_sound(self, document: Document, pattern: Pattern) -> Bool {
     and @high.drift(document, pattern) == @low.drift(document, pattern)
 }
 
+// A number that falls whenever the count spreads.
+pub spec fn Tally.way_left(self) -> Int { ordinal(@low.at) + beyond() - ordinal(@high.at) }
+
+// A number that falls whenever the pivot gets closer to a target.
+pub spec fn Tally.way_to(self, target: Position) -> Int { gap(@pivot.at, target) }
+
+spec fn gap(from: Position, to: Position) -> Int {
+  max(ordinal(to) - ordinal(from), ordinal(from) - ordinal(to))
+}
+
 pub fn Tally.new(origin: Position) -> Tally {
   marker = Marker { at: origin, rank: 0 }
   Tally { low: marker, pivot: marker, high: marker }
@@ -39,23 +49,31 @@ pub fn Tally.new(origin: Position) -> Tally {
 
 pub fn Tally.count(self, document: Document) -> Count {
   found = minus(@high.rank, @low.rank)
-  is_complete = @low.at == first_position and @high.at == document.end()
-  if is_complete { :final(found) } else { :provisional(found) }
+  if @is_complete(document) { :final(found) } else { :provisional(found) }
+}
+
+pub fn Tally.is_complete(self, document: Document) -> Bool {
+  @low.at == first_position and @high.at == document.end()
+}
+
+pub fn Tally.has_located(self, position: Position) -> Bool {
+  @low.at == first_position and @pivot.at == position
 }
 
 // Returns how many matches start before a position, if that's known yet.
 pub fn Tally.matches_before(self, position: Position) -> Int? {
-  if @low.at == first_position and @pivot.at == position {
-    minus(@pivot.rank, @low.rank)
-  } else {
-    none
-  }
+  if @has_located(position) { minus(@pivot.rank, @low.rank) } else { none }
 }
 
 // Counts further in both directions. What one direction doesn't need goes to the other.
 pub fn Tally.widen(edit self, document: Document, pattern: Pattern, edit allowance: Int) {
   proved require @is_sound(document, pattern)
-  claim @is_sound(document, pattern)
+  claim @is_sound(document, pattern) and @way_left() <= (old self).way_left()
+  claim if (old self).is_complete(document) {
+    self == old self and allowance == old allowance
+  } else if old allowance > 0 {
+    @way_left() < (old self).way_left()
+  }
 
   held_back = allowance / 2
   allowance -= held_back
@@ -74,7 +92,12 @@ pub fn Tally.locate(
   edit allowance: Int,
 ) {
   proved require @is_sound(document, pattern) and document.has(target)
-  claim @is_sound(document, pattern)
+  claim @is_sound(document, pattern) and @low == old @low and @high == old @high
+  claim if old @pivot.at == target {
+    self == old self
+  } else if old allowance > 0 {
+    @way_to(target) < (old self).way_to(target)
+  }
 
   // After a wrap, this saves the pivot a walk across the whole document.
   if distance(@low.at, target) < distance(@pivot.at, target) { @pivot = @low }
@@ -132,16 +155,41 @@ fn Marker.walk_to(
 ) {
   proved require document.has(@at) and document.has(target)
   claim is_spent_from(old allowance, allowance)
+  claim min(old @at, target) <= @at <= max(old @at, target)
+  claim if old @at != target and old allowance > 0 {
+    @at != old @at
+  } else {
+    self == old self and allowance == old allowance
+  }
+
   claim document.has(@at) and @drift(document, pattern) == (old self).drift(document, pattern)
 
   while scan.forward(document, pattern, edit @at, target, edit allowance) is not none {
     decreases allowance
+    invariant document.has(@at) and @drift(document, pattern) == (old self).drift(document, pattern)
+    invariant is_spent_from(old allowance, allowance)
+    invariant min(old @at, target) <= @at <= max(old @at, target)
+    invariant if @at == old @at {
+      self == old self and allowance == old allowance
+    } else {
+      old allowance > 0
+    }
 
     @rank = plus(@rank, 1)
   }
 
   while scan.backward(document, pattern, edit @at, target, edit allowance) is not none {
     decreases allowance
+    invariant document.has(@at) and @drift(document, pattern) == (old self).drift(document, pattern)
+    invariant is_spent_from(old allowance, allowance)
+    invariant min(old @at, target) <= @at <= max(old @at, target)
+    invariant if @at == old @at {
+      self == old self and allowance == old allowance
+    } else {
+      old allowance > 0
+    }
+
+    invariant if old @at < target and old allowance > 0 { old @at < @at }
 
     @rank = minus(@rank, 1)
   }
