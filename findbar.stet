@@ -12,7 +12,7 @@ must terminate
 import ./src/document { Document }
 import ./src/folds { Folds }
 import ./src/meaning { is_occurrence, occurrences }
-import ./src/pass { has_closed, stays_closed, stays_closed_through }
+import ./src/pass { has_closed, has_just_closed, stays_closed, stays_closed_through }
 import ./src/places
 import ./src/search { Search }
 import ./src/selection
@@ -138,7 +138,10 @@ pub fn FindBar.previous(edit self, allowance: Allowance = default_allowance) {
 
 fn FindBar.step(edit self, direction: Direction, allowance: Allowance) {
   claim if direction == :forward and (old self).pass_status()?.is_finished == false {
-    stays_closed((old self).pass(), @pass())
+    @pass() is not none
+      and stays_closed((old self).pass(), @pass())
+      and @open_bytes() + (if (old self).current() is none { 0 } else { 1 })
+        <= (old self).open_bytes()
   }
 
   if edit @trail.last() is some(search) { search.step(direction, proof_only(@document)) }
@@ -188,6 +191,10 @@ pub fn FindBar.replace(edit self, text: Str, allowance: Allowance = default_allo
     identical(self, old self)
   }
 
+  claim if result is not none {
+    @pass() is not none and @open_bytes() < (old self).open_bytes()
+  }
+
   claim if result is some(change) {
     stays_closed_through(change, (old self).pass(), @pass()) and every byte: Position {
       if change.span.start <= byte < change.new_end() { has_closed(@pass(), byte) }
@@ -210,6 +217,10 @@ fn FindBar.make_edit(edit self, change: Edit, edit allowance: Int) {
   claim @starting_place == change.follow(old @starting_place)
   claim @document.is_result_of(change, old @document)
   claim stays_closed_through(change, (old self).pass(), @pass())
+  claim (@pass() is none) == ((old self).pass() is none)
+  claim if has_just_closed((old self).pass(), change.span) {
+    @open_bytes() == (old self).open_bytes()
+  }
 
   spec original = @document
   if @trail.pop() is some(popped) {
@@ -249,7 +260,8 @@ pub fn FindBar.resume(edit self, allowance: Allowance = default_allowance) {
 }
 
 fn FindBar.work(edit self, allowance: Int) {
-  claim stays_closed((old self).pass(), @pass())
+  claim stays_closed((old self).pass(), @pass()) and @open_bytes() <= (old self).open_bytes()
+  claim (@pass() is none) == ((old self).pass() is none)
   claim if (old self).is_busy() and allowance > 0 { @work_left() < (old self).work_left() }
   claim @trail.size == old @trail.size and @query() == (old self).query()
   claim every index in 0..@trail.size - 1 { @trail[index] == (old @trail)[index] }
@@ -336,6 +348,13 @@ pub fn FindBar.highlights(self, viewport: Span) -> List<Span> fails BadPlace {
 // The replacement pass, for the proofs. `pass.has_closed` says which bytes it's done with.
 internal spec fn FindBar.pass(self) -> pass.Pass? {
   if @trail.last() is some(search) { search.pass() } else { none }
+}
+
+// How many bytes the replacement pass may still offer.
+internal spec fn FindBar.open_bytes(self) -> Int {
+  claim 0 <= result
+
+  if @trail.last() is some(search) { search.open_bytes(@document) } else { @document.size() }
 }
 
 // Three numbers that are never negative. They can't fall forever, in dictionary order.

@@ -185,3 +185,42 @@ pub fn skipped_byte_is_offered(
   bar.next(allowance)
   skipped.has(byte) and is_offered_again(edit bar, byte, actions)
 }
+
+// Returns how many offers the reader replaced or skipped. A pass comes to an end, whatever it
+// inserts: it makes no more offers than the document had bytes when it began.
+pub fn offers_answered(
+  edit bar: FindBar,
+  first: Text,
+  allowance: Allowance,
+  actions: [(PassAction, Allowance)],
+) -> Int {
+  require bar.pass_status() is none
+
+  spec size = (old bar).blocks().sum(text => text.size)
+  claim result <= size
+
+  prove bar.open_bytes() == size
+  if bar.replace(first, allowance) is none { return 0 }
+  var answered = 1
+  for (action, slice) in actions {
+    invariant bar.pass() is not none and answered + bar.open_bytes() <= size
+
+    if action is :apply(_) { continue }  // The caller's own edits can add matches without end.
+    if action is not :resume and bar.current() is not none { answered += 1 }
+    _ = act(edit bar, action, slice)
+  }
+
+  answered
+}
+
+// The README's loop for replacing every match ends, and leaves no pass unfinished.
+pub fn replace_all(edit bar: FindBar, text: Str, allowance: Allowance) {
+  claim terminates
+  claim bar.pass_status()?.is_finished != false
+
+  while bar.current() is not none or bar.is_busy() {
+    decreases (bar.open_bytes(), bar.work_left().0, bar.work_left().1, bar.work_left().2)
+
+    if bar.replace(text, allowance) is none { bar.resume(allowance) }
+  }
+}

@@ -36,7 +36,15 @@ pub spec fn Pass.fits(self, document: Document) -> Bool {
   document.has(@stop)
     and document.has(@cursor)
     and document.has(@place)
-    and if @offer is some(offer) { document.has(offer.end) }
+    and if @offer is some(offer) {
+      document.has(offer.end) and offer.end.block == offer.start.block
+    }
+}
+
+// How many bytes the pass may still offer.
+pub spec fn Pass.open_bytes(self, document: Document) -> Int {
+  to_stop = document.bytes_before(@stop) - document.bytes_before(@cursor)
+  max(0, if @has_wrapped { to_stop } else { to_stop + document.size() })
 }
 
 // A number that falls whenever the search for the next offer moves.
@@ -63,11 +71,21 @@ pub fn Pass.status(self) -> PassStatus {
 
 // Closes all of the offered match, so that one which overlaps it can't change what was declined.
 // To replace it, the caller then makes the edit like any other.
-pub fn Pass.answer(edit self, is_replaced: Bool) {
+pub fn Pass.answer(edit self, is_replaced: Bool, document: ProofOnly<Document>) {
+  proved require @fits(document)
+  claim @fits(document)
+  claim if old @offer is none {
+    self == old self
+  } else {
+    @open_bytes(document) < (old self).open_bytes(document)
+  }
+
   claim stays_closed(old self, self)
   claim if old @offer is some(offer) { has_just_closed(self, offer) }
 
   offer = @offer.take() else return
+  proof document.bytes_are_in_order(offer.start, offer.end)
+  proof document.bytes_are_in_order(min(offer.end, @stop), max(offer.end, @stop))
   @cursor = offer.end
   @place = offer.end
   @wrapped_since_answer = false
@@ -79,6 +97,7 @@ pub fn Pass.advance(edit self, document: Document, pattern: Pattern, edit allowa
   proved require @fits(document)
   claim @fits(document) and stays_closed(old self, self)
   claim @way_left() <= (old self).way_left()
+  claim @open_bytes(document) <= (old self).open_bytes(document)
   claim if not (old self).is_seeking() {
     self == old self and allowance == old allowance
   } else if old allowance > 0 {
@@ -91,10 +110,15 @@ pub fn Pass.advance(edit self, document: Document, pattern: Pattern, edit allowa
     decreases (if @has_wrapped { 0 } else { 1 }, allowance)
     invariant (self == old self and allowance == old allowance)
       or @way_left() < (old self).way_left()
+    invariant @open_bytes(document) <= (old self).open_bytes(document)
     invariant @fits(document) and stays_closed(old self, self)
 
     limit = if @has_wrapped { @stop } else { document.end() }
-    if scan.forward(document, pattern, edit @cursor, limit, edit allowance) is some(found) {
+    spec from = @cursor
+    next_match = scan.forward(document, pattern, edit @cursor, limit, edit allowance)
+    proof document.bytes_are_in_order(from, @cursor)
+    if next_match is some(found) {
+      proof document.bytes_are_in_order(from, found.start)
       @offer_if_open(found)
     } else if @cursor < limit or @has_wrapped {
       return
@@ -118,6 +142,12 @@ pub fn Pass.follow(
 ) {
   proved require document.is_result_of(change, original) and @fits(original)
   claim @fits(document) and stays_closed_through(change, old self, self)
+  claim if has_just_closed(old self, change.span) {
+    @open_bytes(document) == (old self).open_bytes(original)
+  } by {
+    document.keeps_bytes_around(change, original, old @stop, :before)
+    document.keeps_bytes_around(change, original, old @cursor, :after)
+  }
 
   proof document.has_carried(change, original, @stop)
   proof document.has_carried(change, original, @cursor)

@@ -38,6 +38,11 @@ pub spec fn Search.pass(self) -> Pass? {
   if @mode is :replacing(pass) { pass } else { none }
 }
 
+// How many bytes the pass may still offer. One that hasn't begun may offer them all.
+pub spec fn Search.open_bytes(self, document: Document) -> Int {
+  if @mode is :replacing(pass) { pass.open_bytes(document) } else { document.size() }
+}
+
 // The work that's left: finding the current match, then counting, and then numbering the match.
 pub spec fn Search.work_left(self) -> (Int, Int, Int) {
   claim result.0 >= 0 and result.1 >= 0 and result.2 >= 0
@@ -166,11 +171,14 @@ pub fn Search.step(edit self, direction: Direction, document: ProofOnly<Document
   claim if direction == :forward and (old self).pass_status()?.is_finished == false {
     stays_closed((old self).pass(), @pass())
       and if (old self).current() is some(skipped) { has_just_closed(@pass(), skipped) }
+      and @open_bytes(document) + (if (old self).current() is none { 0 } else { 1 })
+        <= (old self).open_bytes(document)
   }
 
   match edit @mode {
     :finding(selection) => selection.step(direction, document)
-    :replacing(pass) if direction == :forward and not pass.is_finished() => pass.answer(false)
+    :replacing(pass) if direction == :forward and not pass.is_finished() =>
+      pass.answer(false, document)
     :replacing(pass) => @mode = :finding(Selection.seeking(pass.place, direction))
   }
 }
@@ -180,11 +188,13 @@ pub fn Search.take_for_replacing(edit self, document: ProofOnly<Document>) -> Sp
   proved require @fits(document)
   claim @fits(document)
   claim result == (old self).current() and stays_closed((old self).pass(), @pass())
-  claim if result is some(taken) { has_just_closed(@pass(), taken) }
+  claim if result is some(taken) {
+    has_just_closed(@pass(), taken) and @open_bytes(document) < (old self).open_bytes(document)
+  }
 
   current = try @current()
   if @mode is :finding(_) { @mode = :replacing(Pass(current)) }
-  if edit @mode is :replacing(pass) { pass.answer(true) }
+  if edit @mode is :replacing(pass) { pass.answer(true, document) }
   current
 }
 
@@ -193,6 +203,8 @@ pub fn Search.advance(edit self, document: Document, edit allowance: Int) {
   proved require @fits(document)
   claim @fits(document) and stays_closed((old self).pass(), @pass())
   claim if (old self).current() is not none { @current() == (old self).current() }
+  claim @open_bytes(document) <= (old self).open_bytes(document)
+  claim (@pass() is none) == ((old self).pass() is none)
   claim if (old self).is_busy(document) and old allowance > 0 {
     @work_left() < (old self).work_left()
   }
@@ -214,6 +226,10 @@ pub fn Search.apply(edit self, change: Edit, edit document: Document, edit allow
   claim @query == old @query and @pattern == old @pattern
   claim document.is_result_of(change, old document) and @fits(document)
   claim stays_closed_through(change, (old self).pass(), @pass())
+  claim (@pass() is none) == ((old self).pass() is none)
+  claim if has_just_closed((old self).pass(), change.span) {
+    @open_bytes(document) == (old self).open_bytes(old document)
+  }
 
   spec original = document
   @tally.apply(change, edit document, @pattern, edit allowance)
