@@ -85,6 +85,18 @@ pub fn FindBar.set_query(edit self, query: Str, allowance: Allowance = default_a
     if earlier.query == query and earlier.current() is not none { @current() == earlier.current() }
   }
 
+  claim every earlier: FindBar {
+    if (old self).goes_on_from(earlier) and earlier.query() == query {
+      identical(self, earlier.resumed(allowance))
+    }
+  }
+
+  claim every earlier: FindBar {
+    if (old self).goes_on_from(earlier) and earlier.query() == query and not earlier.is_busy() {
+      @current() == earlier.current() and @place() == earlier.place()
+    }
+  }
+
   var left: Int = allowance
   while @trail.last() is some(last) and last.query.size >= query.size and last.query != query {
     invariant every dropped in (old @trail)[@trail.size..] {
@@ -92,6 +104,12 @@ pub fn FindBar.set_query(edit self, query: Str, allowance: Allowance = default_a
     }
 
     @trail.pop()
+  }
+
+  prove every earlier: FindBar {
+    if (old self).goes_on_from(earlier) and earlier.query() == query {
+      @trail.size == earlier.trail.size and identical(self, earlier)
+    }
   }
 
   if query != @query() { @trail.push(@search_for(query, edit left)) }
@@ -266,6 +284,9 @@ fn FindBar.work(edit self, allowance: Int) {
   claim @trail.size == old @trail.size and @query() == (old self).query()
   claim every index in 0..@trail.size - 1 { @trail[index] == (old @trail)[index] }
   claim if (old self).current() is not none { @current() == (old self).current() }
+  claim if not (old self).is_busy() {
+    @current() == (old self).current() and @place() == (old self).place()
+  }
 
   var left = allowance
   if edit @trail.last() is some(search) { search.advance(@document, edit left) }
@@ -375,7 +396,18 @@ proof fn FindBar.means_what_it_says(self) {
   if @trail.last() is some(search) { search.means_what_it_says(@document, @match_case) }
 }
 
-// Says whether erasing back to a query would find the reader on a match.
-internal spec fn FindBar.remembers(self, query: Str, found: Span) -> Bool {
-  any search in @trail { search.query == query and search.current() == found }
+// Says whether the reader has only typed and stepped since, without erasing the earlier query.
+internal spec fn FindBar.goes_on_from(self, earlier: FindBar) -> Bool {
+  @document == earlier.document
+    and identical(@folded, earlier.folded)
+    and @starting_place == earlier.starting_place
+    and @match_case == earlier.match_case
+    and earlier.trail.is_prefix_of(@trail)
+}
+
+// The bar as it would be after `resume`, for claims, which can't call that.
+internal fn FindBar.resumed(self, allowance: Allowance) -> FindBar {
+  var later = copy self
+  later.work(allowance)
+  later
 }

@@ -83,11 +83,18 @@ pub fn type_and_erase(
   require longer.size > bar.query().size
   claim if (old bar).current() is not none { bar.current() == (old bar).current() }
 
+  // If they had no query, or one that matches nothing, they're back at the place that they had.
+  claim if not (old bar).is_busy() {
+    bar.current() == (old bar).current() and bar.place() == (old bar).place()
+  }
+
+  // Even if the bar was still searching, the letters leave no trace.
+  claim identical(bar, (old bar).resumed(allowance))
+
   query = copy bar.query()
-  found = bar.current() else return
   bar.set_query(longer, allowance)
   for (action, slice) in actions {
-    invariant bar.remembers(query, found) and bar.query().size > query.size
+    invariant bar.goes_on_from(old bar) and bar.query().size > query.size
 
     match action {
       :set_query(text) => if text.size > query.size { bar.set_query(text, slice) }

@@ -203,6 +203,10 @@ pub fn Search.advance(edit self, document: Document, edit allowance: Int) {
   proved require @fits(document)
   claim @fits(document) and stays_closed((old self).pass(), @pass())
   claim if (old self).current() is not none { @current() == (old self).current() }
+  claim if not (old self).is_busy(document) {
+    @current() == (old self).current() and @place() == (old self).place()
+  }
+
   claim @open_bytes(document) <= (old self).open_bytes(document)
   claim (@pass() is none) == ((old self).pass() is none)
   claim if (old self).is_busy(document) and old allowance > 0 {
