@@ -14,6 +14,7 @@ import ./src/folds { Folds }
 import ./src/meaning { is_occurrence, occurrences }
 import ./src/pass { has_closed, has_just_closed, stays_closed, stays_closed_through }
 import ./src/places
+import ./src/ranks { stays_on_match }
 import ./src/search { Search }
 import ./src/selection
 import ./src/sweep { Direction }
@@ -179,9 +180,11 @@ pub fn FindBar.move_to(edit self, position: Position, allowance: Allowance = def
 // Tells the bar of an edit that the caller has made to the document.
 pub fn FindBar.apply(edit self, change: Edit, allowance: Allowance = default_allowance)
     fails BadPlace {
+  claim succeeds == (old @document).can_replace(change.span)
   claim if succeeds {
     @starting_place == change.follow(old @starting_place)
       and @document.is_result_of(change, old @document)
+      and stays_on_match(change, (old self).current(), @current())
       and stays_closed_through(change, (old self).pass(), @pass())
   } else {
     identical(self, old self)
@@ -234,6 +237,7 @@ fn FindBar.make_edit(edit self, change: Edit, edit allowance: Int) {
   proved require @document.can_replace(change.span)
   claim @starting_place == change.follow(old @starting_place)
   claim @document.is_result_of(change, old @document)
+  claim stays_on_match(change, (old self).current(), @current())
   claim stays_closed_through(change, (old self).pass(), @pass())
   claim (@pass() is none) == ((old self).pass() is none)
   claim if has_just_closed((old self).pass(), change.span) {

@@ -7,7 +7,7 @@ import ./counts { plus }
 import ./document { Document, first_position }
 import ./pattern { Pattern }
 import ./places { Edit, Position, Span, beyond, ordinal }
-import ./ranks { is_true_match }
+import ./ranks { is_true_match, stays_on_match }
 import ./scan
 
 pub data PassStatus { replaced: Int, is_finished: Bool }
@@ -141,6 +141,8 @@ pub fn Pass.follow(
   edit allowance: Int,
 ) {
   proved require document.is_result_of(change, original) and @fits(original)
+  proved require is_true_match(original, pattern, @offer)
+  claim stays_on_match(change, old @offer, @offer)
   claim @fits(document) and stays_closed_through(change, old self, self)
   claim if has_just_closed(old self, change.span) {
     @open_bytes(document) == (old self).open_bytes(original)
@@ -149,6 +151,7 @@ pub fn Pass.follow(
     document.keeps_bytes_around(change, original, old @cursor, :after)
   }
 
+  proof ranks.match_survives_edit(original, document, change, pattern, @offer)
   proof document.has_carried(change, original, @stop)
   proof document.has_carried(change, original, @cursor)
   proof document.has_carried(change, original, @place)

@@ -150,3 +150,40 @@ pub proof fn true_match_spells(
   text = document.blocks[start.block].bytes
   pattern.matches_what_is_spelled(query, match_case, text, start.offset, end.offset)
 }
+
+// Says that the reader is still on the same text after an edit, unless the edit touched it.
+pub spec fn stays_on_match(change: Edit, before: Span?, after: Span?) -> Bool {
+  was = before else return true
+  change.span.overlaps(was)
+    or (after is some(now)
+      and now.start == change.follow(was.start)
+      and now.end.offset - now.start.offset == was.end.offset - was.start.offset)
+}
+
+pub proof fn match_survives_edit(
+  original: Document,
+  edited: Document,
+  change: Edit,
+  pattern: Pattern,
+  current: Span?,
+) {
+  require edited.is_result_of(change, original) and is_true_match(original, pattern, current)
+  claim if current is some(found) and not change.span.overlaps(found) {
+    start = change.follow(found.start)
+    edited.has(start)
+      and pattern.matches_at(edited.blocks[start.block].bytes, start.offset)
+      and pattern.size_at(edited.blocks[start.block].bytes, start.offset)
+        == found.end.offset - found.start.offset
+  }
+
+  found = current else return
+  if change.span.overlaps(found) { return }
+  start = change.follow(found.start)
+  edited.has_carried(change, original, found.start)
+  text = original.blocks[found.start.block].bytes
+  other = edited.blocks[start.block].bytes
+  size = found.end.offset - found.start.offset
+  prove start.offset + size <= other.size
+    and other[start.offset..start.offset + size] == text[found.start.offset..found.end.offset]
+  pattern.matches_a_copy(text, found.start.offset, other, start.offset)
+}

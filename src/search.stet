@@ -6,7 +6,7 @@ import ./meaning { is_occurrence, occurrences }
 import ./pass { Pass, PassStatus, has_just_closed, stays_closed, stays_closed_through }
 import ./pattern { Pattern }
 import ./places { Edit, Position, Span }
-import ./ranks { is_true_match, total }
+import ./ranks { is_true_match, stays_on_match, total }
 import ./scan
 import ./selection { Selection, Wrap }
 import ./sweep { Direction }
@@ -229,6 +229,7 @@ pub fn Search.apply(edit self, change: Edit, edit document: Document, edit allow
   proved require @fits(document) and document.can_replace(change.span)
   claim @query == old @query and @pattern == old @pattern
   claim document.is_result_of(change, old document) and @fits(document)
+  claim stays_on_match(change, (old self).current(), @current())
   claim stays_closed_through(change, (old self).pass(), @pass())
   claim (@pass() is none) == ((old self).pass() is none)
   claim if has_just_closed((old self).pass(), change.span) {

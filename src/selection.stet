@@ -4,7 +4,7 @@ import ./counts { plus }
 import ./document { Document }
 import ./pattern { Pattern }
 import ./places { Edit, Position, Span, beyond }
-import ./ranks { is_true_match }
+import ./ranks { is_true_match, stays_on_match }
 import ./scan
 import ./sweep { Direction, Sweep }
 
@@ -137,8 +137,10 @@ pub fn Selection.follow(
   edit allowance: Int,
 ) {
   proved require document.is_result_of(change, original) and @fits(original)
-  claim @fits(document)
+  proved require is_true_match(original, pattern, @current())
+  claim @fits(document) and stays_on_match(change, (old self).current(), @current())
 
+  proof ranks.match_survives_edit(original, document, change, pattern, @current())
   proof document.has_carried(change, original, @place)
   @place = change.follow(@place)
   if edit @state is :seeking(sweep) {

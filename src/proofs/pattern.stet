@@ -153,3 +153,22 @@ pub proof fn Pattern.matches_where_it_occurs(
     @matches_what_is_spelled(query, match_case, text, offset, offset + @size_at(text, offset))
   }
 }
+
+// A match is still one wherever its bytes are copied to.
+pub proof fn Pattern.matches_a_copy(self, text: [u8], offset: Int, other: [u8], other_offset: Int) {
+  require @matches_at(text, offset)
+
+  spec size = @size_at(text, offset)
+
+  require 0 <= other_offset <= other.size - size
+  require other[other_offset..other_offset + size] == text[offset..offset + size]
+
+  claim @matches_at(other, other_offset) and @size_at(other, other_offset) == size
+
+  window = text[offset..min(text.size, offset + @reach())]
+  other_window = other[other_offset..min(other.size, other_offset + @reach())]
+  prove @agreed_size(window, @chars.size) == size
+  prove window[..size] == other_window[..size]
+  @agrees_in_prefix(window, size, @chars.size)
+  @agrees_in_prefix(other_window, size, @chars.size)
+}
