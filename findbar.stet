@@ -9,6 +9,7 @@ pub module
 must only panic explicitly
 must terminate
 
+import cost
 import ./src/document { Document }
 import ./src/folds { Folds }
 import ./src/meaning { is_occurrence, occurrences }
@@ -76,6 +77,8 @@ pub fn FindBar.new(take blocks: List<Text>, reading_position: Position = Positio
 // Call this with the whole query each time that it changes.
 pub fn FindBar.set_query(edit self, query: Str, allowance: Allowance = default_allowance) {
   claim @query() == query
+  claim cost.steps()
+    <= search_limit(allowance, query.size) + trail_limit(max(query.size, (old self).query().size))
 
   // A longer query leaves the earlier ones as they are, and going back to one finds its match.
   claim every depth, earlier in old @trail {
@@ -98,8 +101,10 @@ pub fn FindBar.set_query(edit self, query: Str, allowance: Allowance = default_a
     }
   }
 
+  proof @trail_is_short()
   var left: Int = allowance
   while @trail.last() is some(last) and last.query.size >= query.size and last.query != query {
+    invariant cost.steps() <= (old @trail.size - @trail.size) * 10 * (query.size + 1)
     invariant every dropped in (old @trail)[@trail.size..] {
       dropped.query.size >= query.size and dropped.query != query
     }
@@ -120,11 +125,27 @@ pub fn FindBar.set_query(edit self, query: Str, allowance: Allowance = default_a
 // A query goes on from the last one that it starts with, since its matches are among that one's.
 fn FindBar.search_for(self, query: Str, edit allowance: Int) -> Search {
   require not query.is_empty()
+  proved require every search in @trail { search.query.size < query.size }
+  claim allowance <= old allowance
+  claim cost.steps() <= 200 * query.size + 2 * @trail.size * (query.size + 1)
   claim result.query == query and result.is_sound(@document, @match_case)
 
-  shorter = @trail.last_where(search => query.starts_with(search.query))
+  shorter = @longest_start_of(query)
   place = shorter?.place() else @starting_place
   Search(query, @match_case, place, shorter?.wrap(), @document, edit allowance)
+}
+
+fn FindBar.longest_start_of(self, query: Str) -> read Search? {
+  proved require every search in @trail { search.query.size < query.size }
+  claim cost.steps() <= 2 * @trail.size * (query.size + 1)
+
+  for index, search in reverse @trail {
+    invariant cost.steps() <= 2 * (@trail.size - index) * (query.size + 1)
+
+    if query.starts_with(search.query) { return search }
+  }
+
+  none
 }
 
 // The reader stays on the current match if it still is one, and otherwise goes to the next.
@@ -133,10 +154,17 @@ pub fn FindBar.set_match_case(
   match_case: Bool,
   allowance: Allowance = default_allowance,
 ) {
+  claim cost.steps() <= search_limit(allowance, @query().size) + trail_limit(@query().size)
+
+  proof @trail_is_short()
   var left: Int = allowance
   if match_case != @match_case {
     @match_case = match_case
-    for edit search in @trail {
+    for index, edit search in @trail {
+      invariant left <= allowance and @trail.size == old @trail.size
+      invariant every at in 0..@trail.size { @trail[at].query == (old @trail)[at].query }
+      invariant cost.steps() <= index * 210 * (old self).query().size
+
       search = Search(search.query, match_case, search.place(), none, @document, edit left)
     }
   }
@@ -147,11 +175,15 @@ pub fn FindBar.set_match_case(
 // Steps to the next match, and from the last to the first. If the bar is still looking for the
 // current match, the step waits its turn. In a replacement pass, this skips the current match.
 pub fn FindBar.next(edit self, allowance: Allowance = default_allowance) {
+  claim cost.steps() <= search_limit(allowance, @query().size)
+
   @step(:forward, allowance)
 }
 
 // Steps to the previous match, and from the first to the last. This ends a replacement pass.
 pub fn FindBar.previous(edit self, allowance: Allowance = default_allowance) {
+  claim cost.steps() <= search_limit(allowance, @query().size)
+
   @step(:backward, allowance)
 }
 
@@ -170,6 +202,9 @@ fn FindBar.step(edit self, direction: Direction, allowance: Allowance) {
 // Makes a position the new starting place, as when the reader clicks there, and searches from it.
 pub fn FindBar.move_to(edit self, position: Position, allowance: Allowance = default_allowance)
     fails BadPlace {
+  claim cost.steps() <= search_limit(allowance, @query().size) + 2 * trail_limit(@query().size)
+
+  proof @trail_is_short()
   @document.check_position(position)
   query = copy @query()
   @starting_place = position
@@ -276,6 +311,7 @@ pub fn FindBar.unfold(edit self, section: SectionId) { @folded.unfold(section) }
 
 // Goes on with the work that earlier calls had no allowance for.
 pub fn FindBar.resume(edit self, allowance: Allowance = default_allowance) {
+  claim cost.steps() <= search_limit(allowance, @query().size)
   claim if (old self).is_busy() { @work_left() < (old self).work_left() }
 
   @work(allowance)
@@ -285,6 +321,7 @@ fn FindBar.work(edit self, allowance: Int) {
   claim stays_closed((old self).pass(), @pass()) and @open_bytes() <= (old self).open_bytes()
   claim (@pass() is none) == ((old self).pass() is none)
   claim if (old self).is_busy() and allowance > 0 { @work_left() < (old self).work_left() }
+  claim cost.steps() <= 41 * (max(allowance, 0) + 4 * @query().size) + 10
   claim @trail.size == old @trail.size and @query() == (old self).query()
   claim every index in 0..@trail.size - 1 { @trail[index] == (old @trail)[index] }
   claim if (old self).current() is not none { @current() == (old self).current() }
@@ -368,6 +405,21 @@ pub fn FindBar.highlights(self, viewport: Span) -> List<Span> fails BadPlace {
   @document.check_span(viewport)
   search = @trail.last() else return []
   search.matches_in(@folded.visible_parts(viewport, Set.of(@sections_to_unfold())), @document)
+}
+
+// The most steps that a call may take, where a step is about one turn of a loop. The document's
+// size doesn't come into it.
+spec fn search_limit(allowance: Int, query_size: Int) -> Int { 50 * allowance + 200 * query_size }
+
+// What a call may take beyond that if it goes over the trail, which can have a search for each
+// letter.
+spec fn trail_limit(query_size: Int) -> Int { 250 * (query_size + 1) * (query_size + 1) }
+
+proof fn FindBar.trail_is_short(self) {
+  claim @trail.size <= @query().size
+  claim every search in @trail { search.query.size <= @query().size }
+
+  prove every index in 0..@trail.size { index < @trail[index].query.size }
 }
 
 // The replacement pass, for the proofs. `pass.has_closed` says which bytes it's done with.

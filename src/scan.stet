@@ -5,6 +5,7 @@
 // that agrees with the query. An attempt is never cut short, so the allowance can end up below 0,
 // where it stays.
 
+import cost
 import ./counts { plus }
 import ./document { Document }
 import ./pattern { Pattern }
@@ -23,8 +24,9 @@ pub fn forward(
 ) -> Span? {
   require document.has(cursor) and document.has(limit)
   claim is_true_match(document, pattern, result)
-  claim is_spent_from(old allowance, allowance)
+  claim is_spent_from(old allowance, allowance, pattern)
   claim if result is not none { 0 < old allowance and allowance < old allowance }
+  claim cost.steps() <= 40 * (old allowance - allowance)
   claim document.has(cursor) and old cursor <= cursor <= max(old cursor, limit)
   claim if old cursor < limit and old allowance > 0 {
     cursor > old cursor
@@ -39,7 +41,8 @@ pub fn forward(
 
   while cursor < limit and allowance > 0 {
     decreases allowance
-    invariant is_spent_from(old allowance, allowance)
+    invariant is_spent_from(old allowance, allowance, pattern)
+    invariant cost.steps() <= 40 * (old allowance - allowance)
     invariant if cursor == old cursor { allowance == old allowance } else { old allowance > 0 }
     invariant document.has(cursor) and old cursor <= cursor <= max(old cursor, limit)
     invariant rank(document, pattern, cursor) == rank(document, pattern, old cursor)
@@ -79,8 +82,9 @@ pub fn backward(
 ) -> Span? {
   require document.has(cursor) and document.has(limit)
   claim is_true_match(document, pattern, result)
-  claim is_spent_from(old allowance, allowance)
+  claim is_spent_from(old allowance, allowance, pattern)
   claim if result is not none { 0 < old allowance and allowance < old allowance }
+  claim cost.steps() <= 40 * (old allowance - allowance)
   claim document.has(cursor) and min(old cursor, limit) <= cursor <= old cursor
   claim if old cursor > limit and old allowance > 0 {
     cursor < old cursor
@@ -93,7 +97,8 @@ pub fn backward(
 
   while cursor > limit and allowance > 0 {
     decreases allowance
-    invariant is_spent_from(old allowance, allowance)
+    invariant is_spent_from(old allowance, allowance, pattern)
+    invariant cost.steps() <= 40 * (old allowance - allowance)
     invariant if cursor == old cursor { allowance == old allowance } else { old allowance > 0 }
     invariant document.has(cursor) and min(old cursor, limit) <= cursor <= old cursor
     invariant rank(document, pattern, cursor) == rank(document, pattern, old cursor)
@@ -126,7 +131,7 @@ pub fn backward(
 // Returns how many matches start in a span, or none if the allowance runs out first.
 pub fn count(document: Document, pattern: Pattern, span: Span, edit allowance: Int) -> Int? {
   require document.has(span.start) and document.has(span.end)
-  claim is_spent_from(old allowance, allowance) and if result is some(found) { found >= 0 }
+  claim is_spent_from(old allowance, allowance, pattern) and if result is some(found) { found >= 0 }
   claim if result is some(found) and span.start <= span.end {
     found == rank(document, pattern, span.end) - rank(document, pattern, span.start)
   }
@@ -135,7 +140,7 @@ pub fn count(document: Document, pattern: Pattern, span: Span, edit allowance: I
   while forward(document, pattern, edit cursor, span.end, edit allowance) is not none {
     decreases allowance
     invariant document.has(span.start) and span.start <= cursor <= max(span.start, span.end)
-    invariant is_spent_from(old allowance, allowance) and found >= 0
+    invariant is_spent_from(old allowance, allowance, pattern) and found >= 0
     invariant found == rank(document, pattern, cursor) - rank(document, pattern, span.start)
 
     found = plus(found, 1)
@@ -152,7 +157,9 @@ pub fn match_at(
   edit allowance: Int,
 ) -> Span? {
   require document.has(start)
-  claim allowance <= old allowance
+  claim allowance <= old allowance and allowance >= min(old allowance, -pattern.reach())
+  claim cost.steps()
+    <= 20 * (if old allowance >= 0 { old allowance - allowance } else { pattern.reach() }) + 20
   claim is_true_match(document, pattern, result)
 
   attempt = pattern.attempt(document.blocks[start.block].bytes, start.offset)
@@ -161,7 +168,7 @@ pub fn match_at(
   Span(start, Position(start.block, start.offset + attempt.size))
 }
 
-// An allowance never grows, and a scan doesn't start on one that's used up.
-pub spec fn is_spent_from(before: Int, after: Int) -> Bool {
-  after <= before and (before > 0 or after == before)
+// A scan overspends by one attempt at most, and doesn't start on an allowance that's used up.
+pub spec fn is_spent_from(before: Int, after: Int, pattern: Pattern) -> Bool {
+  if before > 0 { -pattern.reach() <= after <= before } else { after == before }
 }

@@ -1,5 +1,6 @@
 // Everything that's known about one query: its current match and its count.
 
+import cost
 import ./counts { plus }
 import ./document { Document, first_position }
 import ./meaning { is_occurrence, occurrences }
@@ -33,6 +34,9 @@ pub spec fn Search.fits(self, document: Document) -> Bool {
       :replacing(pass) => pass.fits(document)
     }
 }
+
+// No match is longer than this.
+pub spec fn Search.reach(self) -> Int { @pattern.reach() }
 
 pub spec fn Search.pass(self) -> Pass? {
   if @mode is :replacing(pass) { pass } else { none }
@@ -85,6 +89,8 @@ pub fn Search.new(
 ) -> Search {
   require not query.is_empty() and document.has(place)
   claim result.query == query and result.is_sound(document, match_case)
+  claim allowance <= old allowance
+  claim cost.steps() <= 200 * query.size
 
   pattern = Pattern(query, match_case)
   selection = Selection(place, wrap, document, pattern, edit allowance)
@@ -207,6 +213,7 @@ pub fn Search.advance(edit self, document: Document, edit allowance: Int) {
     @current() == (old self).current() and @place() == (old self).place()
   }
 
+  claim cost.steps() <= 41 * (max(old allowance, 0) + @reach()) + 10
   claim @open_bytes(document) <= (old self).open_bytes(document)
   claim (@pass() is none) == ((old self).pass() is none)
   claim if (old self).is_busy(document) and old allowance > 0 {

@@ -1,11 +1,12 @@
 // The match that the reader is on, or the search for the one that they've asked for.
 
+import cost
 import ./counts { plus }
 import ./document { Document }
 import ./pattern { Pattern }
 import ./places { Edit, Position, Span, beyond }
 import ./ranks { is_true_match, stays_on_match }
-import ./scan
+import ./scan { is_spent_from }
 import ./sweep { Direction, Sweep }
 
 // Says that the search ran off one end of the document, and where it went on from.
@@ -86,6 +87,8 @@ pub fn Selection.step(edit self, direction: Direction, document: ProofOnly<Docum
 pub fn Selection.advance(edit self, document: Document, pattern: Pattern, edit allowance: Int) {
   proved require @fits(document)
   claim @fits(document)
+  claim is_spent_from(old allowance, allowance, pattern)
+  claim cost.steps() <= 41 * (old allowance - allowance) + 1
   claim @way_left() <= (old self).way_left()
   claim if not (old self).is_seeking() {
     allowance == old allowance and @current() == (old self).current() and @place == old @place
@@ -102,6 +105,8 @@ pub fn Selection.advance(edit self, document: Document, pattern: Pattern, edit a
   while edit @state is :seeking(sweep) {
     decreases max(@queued_steps, -@queued_steps)
     invariant @fits(document)
+    invariant is_spent_from(old allowance, allowance, pattern)
+    invariant cost.steps() <= 41 * (old allowance - allowance)
     invariant (self == old self and allowance == old allowance)
       or @way_left() < (old self).way_left()
 

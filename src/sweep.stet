@@ -1,10 +1,11 @@
 // One trip around the document in search of the nearest match.
 
+import cost
 import ./document { Document, first_position }
 import ./pattern { Pattern }
 import ./places { Edit, Position, Span, beyond, ordinal }
 import ./ranks { is_true_match }
-import ./scan
+import ./scan { is_spent_from }
 
 pub type Direction = forward | backward
 
@@ -60,6 +61,8 @@ pub fn Sweep.advance(
   proved require @fits(document)
   claim @fits(document) and is_true_match(document, pattern, result)
   claim if result is not none { 0 < old allowance and allowance < old allowance }
+  claim is_spent_from(old allowance, allowance, pattern)
+  claim cost.steps() <= 40 * (old allowance - allowance)
   claim @way_left() <= (old self).way_left()
   claim if (old self).is_done() {
     self == old self and allowance == old allowance and result is none
