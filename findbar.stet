@@ -215,6 +215,10 @@ pub fn FindBar.move_to(edit self, position: Position, allowance: Allowance = def
 // Tells the bar of an edit that the caller has made to the document.
 pub fn FindBar.apply(edit self, change: Edit, allowance: Allowance = default_allowance)
     fails BadPlace {
+  claim cost.steps()
+    <= search_limit(allowance, @query().size)
+      + trail_limit(@query().size)
+      + (old self).edit_limit(change)
   claim succeeds == (old @document).can_replace(change.span)
   claim if succeeds {
     @starting_place == change.follow(old @starting_place)
@@ -238,6 +242,10 @@ pub fn FindBar.apply(edit self, change: Edit, allowance: Allowance = default_all
 // current one. Once it's back where it began, there's no current match until the reader steps or
 // types.
 pub fn FindBar.replace(edit self, text: Str, allowance: Allowance = default_allowance) -> Edit? {
+  claim cost.steps()
+    <= search_limit(allowance, @query().size)
+      + trail_limit(@query().size)
+      + if result is some(change) { (old self).edit_limit(change) + text.size } else { 0 }
   claim (result is none) == ((old self).current() is none)
   claim if result is some(change) {
     change.span == (old self).current()
@@ -273,17 +281,32 @@ fn FindBar.make_edit(edit self, change: Edit, edit allowance: Int) {
   claim @starting_place == change.follow(old @starting_place)
   claim @document.is_result_of(change, old @document)
   claim stays_on_match(change, (old self).current(), @current())
+  claim allowance <= old allowance and @query() == (old self).query()
+  claim cost.steps()
+    <= 41 * (max(old allowance, 0) - max(allowance, 0))
+      + trail_limit(@query().size)
+      + (old self).edit_limit(change)
   claim stays_closed_through(change, (old self).pass(), @pass())
   claim (@pass() is none) == ((old self).pass() is none)
   claim if has_just_closed((old self).pass(), change.span) {
     @open_bytes() == (old self).open_bytes()
   }
 
+  proof @trail_is_short()
   spec original = @document
   if @trail.pop() is some(popped) {
     var latest = popped
     latest.apply(change, edit @document, edit allowance)
+    spec left = allowance
     for index in 0..@trail.size {
+      invariant allowance <= left
+        and every search in @trail { search.query.size <= latest.query.size }
+      invariant cost.steps()
+        <= 41 * (max(old allowance, 0) - max(left, 0))
+          + 250 * latest.query.size
+          + 40
+          + original.steps_to_make(change)
+          + index * (80 * latest.query.size + 21)
       invariant every search in @trail[..index] { search.is_sound(@document, @match_case) }
       invariant every search in @trail[index..] { search.is_sound(original, @match_case) }
 
@@ -414,6 +437,11 @@ spec fn search_limit(allowance: Int, query_size: Int) -> Int { 50 * allowance + 
 // What a call may take beyond that if it goes over the trail, which can have a search for each
 // letter.
 spec fn trail_limit(query_size: Int) -> Int { 250 * (query_size + 1) * (query_size + 1) }
+
+// What an edit may take beyond that, to change the text and update each fold.
+spec fn FindBar.edit_limit(self, change: Edit) -> Int {
+  @document.steps_to_make(change) + 20 * (@folded.size() + 1)
+}
 
 proof fn FindBar.trail_is_short(self) {
   claim @trail.size <= @query().size

@@ -148,6 +148,8 @@ pub fn Pass.follow(
   proved require document.is_result_of(change, original) and @fits(original)
   proved require is_true_match(original, pattern, @offer)
   claim stays_on_match(change, old @offer, @offer)
+  claim min(old allowance, -pattern.reach()) <= allowance <= old allowance
+  claim cost.steps() <= 41 * (old allowance - allowance) + 20 * pattern.reach() + 20
   claim @fits(document) and stays_closed_through(change, old self, self)
   claim if has_just_closed(old self, change.span) {
     @open_bytes(document) == (old self).open_bytes(original)

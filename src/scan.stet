@@ -132,6 +132,7 @@ pub fn backward(
 pub fn count(document: Document, pattern: Pattern, span: Span, edit allowance: Int) -> Int? {
   require document.has(span.start) and document.has(span.end)
   claim is_spent_from(old allowance, allowance, pattern) and if result is some(found) { found >= 0 }
+  claim cost.steps() <= 41 * (old allowance - allowance) + 1
   claim if result is some(found) and span.start <= span.end {
     found == rank(document, pattern, span.end) - rank(document, pattern, span.start)
   }
@@ -141,6 +142,7 @@ pub fn count(document: Document, pattern: Pattern, span: Span, edit allowance: I
     decreases allowance
     invariant document.has(span.start) and span.start <= cursor <= max(span.start, span.end)
     invariant is_spent_from(old allowance, allowance, pattern) and found >= 0
+    invariant cost.steps() <= 41 * (old allowance - allowance)
     invariant found == rank(document, pattern, cursor) - rank(document, pattern, span.start)
 
     found = plus(found, 1)

@@ -236,6 +236,9 @@ pub fn Search.apply(edit self, change: Edit, edit document: Document, edit allow
   proved require @fits(document) and document.can_replace(change.span)
   claim @query == old @query and @pattern == old @pattern
   claim document.is_result_of(change, old document) and @fits(document)
+  claim min(old allowance, -@reach()) <= allowance <= old allowance
+  claim cost.steps()
+    <= 41 * (old allowance - allowance) + 20 * @reach() + (old document).steps_to_make(change) + 30
   claim stays_on_match(change, (old self).current(), @current())
   claim stays_closed_through(change, (old self).pass(), @pass())
   claim (@pass() is none) == ((old self).pass() is none)
@@ -264,6 +267,8 @@ pub fn Search.restart(
 ) {
   proved require document.is_result_of(change, original) and @fits(original)
   claim @query == old @query and @pattern == old @pattern and @fits(document)
+  claim allowance <= old allowance
+  claim cost.steps() <= 20 * @reach() + 20
 
   proof document.has_carried(change, original, @place())
   place = change.follow(@place())

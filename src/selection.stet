@@ -144,6 +144,8 @@ pub fn Selection.follow(
   proved require document.is_result_of(change, original) and @fits(original)
   proved require is_true_match(original, pattern, @current())
   claim @fits(document) and stays_on_match(change, (old self).current(), @current())
+  claim min(old allowance, -pattern.reach()) <= allowance <= old allowance
+  claim cost.steps() <= 41 * (old allowance - allowance) + 20 * pattern.reach() + 20
 
   proof ranks.match_survives_edit(original, document, change, pattern, @current())
   proof document.has_carried(change, original, @place)

@@ -115,13 +115,18 @@ pub fn Sweep.follow(
 ) {
   proved require document.is_result_of(change, original) and @fits(original)
   claim @fits(document)
+  claim is_spent_from(old allowance, allowance, pattern)
+  claim cost.steps() <= 41 * (old allowance - allowance) + 20
 
   proof document.has_carried(change, original, @origin)
   proof document.has_carried(change, original, @cursor)
   @origin = change.follow(@origin)
   @cursor = change.follow(@cursor)
   affected = Span(pattern.first_affected(change.span.start), change.new_end())
-  for span in @crossed(document) {
+  for index, span in @crossed(document) {
+    invariant is_spent_from(old allowance, allowance, pattern)
+    invariant cost.steps() <= 41 * (old allowance - allowance) + 10 + 2 * index
+
     if scan.count(document, pattern, span.intersection(affected), edit allowance) != 0 {
       self = Sweep(@origin, @direction)
       return

@@ -121,6 +121,8 @@ pub fn Tally.apply(
 ) {
   proved require @is_sound(document, pattern) and document.can_replace(change.span)
   claim document.is_result_of(change, old document) and @is_sound(document, pattern)
+  claim is_spent_from(old allowance, allowance, pattern)
+  claim cost.steps() <= 41 * (old allowance - allowance) + (old document).steps_to_make(change) + 10
 
   affected = Span(pattern.first_affected(change.span.start), change.span.end)
   is_clear = @low.leave(affected, document, pattern, edit allowance)
