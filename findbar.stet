@@ -379,7 +379,15 @@ pub fn FindBar.query(self) -> Str {
 }
 
 // Says whether `resume` has work to do.
-pub fn FindBar.is_busy(self) -> Bool { @trail.last()?.is_busy(@document) else false }
+pub fn FindBar.is_busy(self) -> Bool {
+  // It doesn't give up while there's a match to be found.
+  claim if not result and @current() is none and @pass() is none {
+    occurrences(@blocks(), @query(), @match_case) == 0
+  }
+
+  proof @means_what_it_says()
+  @trail.last()?.is_busy(@document) else false
+}
 
 // Returns none if there's no match, or if the bar is still looking for it.
 pub fn FindBar.current(self) -> Span? {
@@ -472,6 +480,10 @@ internal spec fn FindBar.work_left(self) -> (Int, Int, Int) {
 proof fn FindBar.means_what_it_says(self) {
   claim if @trail.last() is some(search) {
     search.true_count(@document) == occurrences(@blocks(), @query(), @match_case)
+      and (search.current() is not none
+        or search.pass() is not none
+        or search.is_busy(@document)
+        or search.true_count(@document) == 0)
       and if search.current() is some(found) {
         is_occurrence(@blocks(), found, @query(), @match_case)
       }

@@ -1,6 +1,6 @@
 // What the proofs mean by a count of matches, and the lemmas about it. None of this is compiled.
 
-import ./document { Document }
+import ./document { Document, first_position }
 import ./meaning { is_occurrence, occurrences, occurs_at }
 import ./pattern { Pattern }
 import ./places { Edit, Position, Span }
@@ -186,4 +186,62 @@ pub proof fn match_survives_edit(
   prove start.offset + size <= other.size
     and other[start.offset..start.offset + size] == text[found.start.offset..found.end.offset]
   pattern.matches_a_copy(text, found.start.offset, other, start.offset)
+}
+
+// Says that no match starts in a span.
+pub spec fn is_clear(document: Document, pattern: Pattern, span: Span) -> Bool {
+  span.is_empty() or rank(document, pattern, span.start) == rank(document, pattern, span.end)
+}
+
+proof fn rank_in_rises(text: [u8], pattern: Pattern, from: Int, to: Int) {
+  require from <= to
+  decreases to - from
+  claim rank_in(text, pattern, from) <= rank_in(text, pattern, to)
+
+  if from < to { rank_in_rises(text, pattern, from, to - 1) }
+}
+
+pub proof fn rank_rises(document: Document, pattern: Pattern, from: Position, to: Position) {
+  require document.has(from) and document.has(to)
+  claim if from <= to { rank(document, pattern, from) <= rank(document, pattern, to) }
+
+  text = document.blocks[from.block].bytes
+  if from <= to {
+    rank_in_rises(
+      text,
+      pattern,
+      from.offset,
+      if from.block == to.block { to.offset } else { text.size },
+    )
+  }
+}
+
+// An edit can only put a match in clear text within the part that it affects.
+pub proof fn stays_clear(
+  original: Document,
+  edited: Document,
+  change: Edit,
+  pattern: Pattern,
+  was: Span,
+  now: Span,
+) {
+  require edited.is_result_of(change, original)
+    and original.has(was.start)
+    and original.has(was.end)
+  require now.start == change.follow(was.start) or now.start == was.start == first_position
+  require now.end == change.follow(was.end)
+
+  spec affected = Span(pattern.first_affected(change.span.start), change.new_end())
+  claim if is_clear(original, pattern, was)
+      and is_clear(edited, pattern, now.intersection(affected)) {
+    is_clear(edited, pattern, now)
+  }
+
+  across_edit(original, edited, change, pattern, was.start)
+  across_edit(original, edited, change, pattern, was.end)
+  across_edit(original, edited, change, pattern, affected.start)
+  rank_rises(original, pattern, was.start, affected.start)
+  rank_rises(original, pattern, affected.start, was.end)
+  rank_rises(original, pattern, was.start, change.span.end)
+  rank_rises(original, pattern, change.span.end, was.end)
 }

@@ -30,7 +30,8 @@ pub spec fn Search.fits(self, document: Document) -> Bool {
   @tally.is_sound(document, @pattern)
     and is_true_match(document, @pattern, @current())
     and match @mode {
-      :finding(selection) => selection.fits(document)
+      :finding(selection) =>
+        selection.fits(document) and selection.has_missed_nothing(document, @pattern)
       :replacing(pass) => pass.fits(document)
     }
 }
@@ -71,7 +72,11 @@ pub proof fn Search.means_what_it_says(self, document: Document, match_case: Boo
   require @is_sound(document, match_case)
   claim @true_count(document) == occurrences(document.blocks, @query, match_case)
   claim if @current() is some(found) { is_occurrence(document.blocks, found, @query, match_case) }
+  claim if @current() is none and @pass() is none and not @is_busy(document) {
+    @true_count(document) == 0
+  }
 
+  if @mode is :finding(selection) { selection.gives_up_only_without_matches(document, @pattern) }
   ranks.total_counts_occurrences(document.blocks, @pattern, @query, match_case)
   if @current() is some(found) {
     ranks.true_match_spells(document, @pattern, @query, match_case, found)

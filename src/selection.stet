@@ -5,7 +5,7 @@ import ./counts { plus }
 import ./document { Document }
 import ./pattern { Pattern }
 import ./places { Edit, Position, Span, beyond }
-import ./ranks { is_true_match, stays_on_match }
+import ./ranks { is_true_match, stays_on_match, total }
 import ./scan { is_spent_from }
 import ./sweep { Direction, Sweep }
 
@@ -32,6 +32,17 @@ pub spec fn Selection.fits(self, document: Document) -> Bool {
   }
 }
 
+pub spec fn Selection.has_missed_nothing(self, document: Document, pattern: Pattern) -> Bool {
+  if @state is :seeking(sweep) { sweep.has_missed_nothing(document, pattern) } else { true }
+}
+
+pub proof fn Selection.gives_up_only_without_matches(self, document: Document, pattern: Pattern) {
+  require @fits(document) and @has_missed_nothing(document, pattern)
+  claim if @current() is none and not @is_seeking() { total(document.blocks, pattern) == 0 }
+
+  if @state is :seeking(sweep) { sweep.is_done_only_without_matches(document, pattern) }
+}
+
 // A number that falls whenever the search moves. Each queued step is more than a whole sweep.
 pub spec fn Selection.way_left(self) -> Int {
   claim result >= 0 and (result > 0) == @is_seeking()
@@ -51,7 +62,7 @@ pub fn Selection.new(
   edit allowance: Int,
 ) -> Selection {
   require document.has(place)
-  claim result.fits(document)
+  claim result.fits(document) and result.has_missed_nothing(document, pattern)
 
   state: State = match scan.match_at(document, pattern, place, edit allowance) {
     some(found) => :on(found)
@@ -85,8 +96,8 @@ pub fn Selection.step(edit self, direction: Direction, document: ProofOnly<Docum
 }
 
 pub fn Selection.advance(edit self, document: Document, pattern: Pattern, edit allowance: Int) {
-  proved require @fits(document)
-  claim @fits(document)
+  proved require @fits(document) and @has_missed_nothing(document, pattern)
+  claim @fits(document) and @has_missed_nothing(document, pattern)
   claim is_spent_from(old allowance, allowance, pattern)
   claim cost.steps() <= 41 * (old allowance - allowance) + 1
   claim @way_left() <= (old self).way_left()
@@ -104,7 +115,7 @@ pub fn Selection.advance(edit self, document: Document, pattern: Pattern, edit a
 
   while edit @state is :seeking(sweep) {
     decreases max(@queued_steps, -@queued_steps)
-    invariant @fits(document)
+    invariant @fits(document) and @has_missed_nothing(document, pattern)
     invariant is_spent_from(old allowance, allowance, pattern)
     invariant cost.steps() <= 41 * (old allowance - allowance)
     invariant (self == old self and allowance == old allowance)
@@ -114,6 +125,8 @@ pub fn Selection.advance(edit self, document: Document, pattern: Pattern, edit a
       // A match that an edit makes later has nothing to do with these steps, their direction or
       // this wrap.
       if sweep.is_done() {
+        proof sweep.is_done_only_without_matches(document, pattern)
+        proof Sweep.done(@place).is_done_only_without_matches(document, pattern)
         self = Selection { place: @place, state: :seeking(Sweep.done(@place)), wrap: none }
       }
 
@@ -143,6 +156,8 @@ pub fn Selection.follow(
 ) {
   proved require document.is_result_of(change, original) and @fits(original)
   proved require is_true_match(original, pattern, @current())
+    and @has_missed_nothing(original, pattern)
+  claim @has_missed_nothing(document, pattern)
   claim @fits(document) and stays_on_match(change, (old self).current(), @current())
   claim min(old allowance, -pattern.reach()) <= allowance <= old allowance
   claim cost.steps() <= 41 * (old allowance - allowance) + 20 * pattern.reach() + 20

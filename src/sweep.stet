@@ -4,7 +4,7 @@ import cost
 import ./document { Document, first_position }
 import ./pattern { Pattern }
 import ./places { Edit, Position, Span, beyond, ordinal }
-import ./ranks { is_true_match }
+import ./ranks { is_clear, is_true_match, total }
 import ./scan { is_spent_from }
 
 pub type Direction = forward | backward
@@ -25,6 +25,26 @@ pub type Sweep {
 
 pub spec fn Sweep.fits(self, document: Document) -> Bool {
   document.has(@origin) and document.has(@cursor)
+}
+
+pub spec fn Sweep.has_missed_nothing(self, document: Document, pattern: Pattern) -> Bool {
+  (from, to) = if @direction == :forward { (@origin, @cursor) } else { (@cursor, @origin) }
+  if @has_wrapped {
+    is_clear(document, pattern, Span(from, document.end()))
+      and is_clear(document, pattern, Span(first_position, to))
+  } else {
+    is_clear(document, pattern, Span(from, to))
+  }
+}
+
+pub proof fn Sweep.is_done_only_without_matches(self, document: Document, pattern: Pattern) {
+  require @fits(document)
+  claim if @is_done() {
+    @has_missed_nothing(document, pattern) == (total(document.blocks, pattern) == 0)
+  }
+
+  ranks.rank_rises(document, pattern, first_position, @origin)
+  ranks.rank_rises(document, pattern, @origin, document.end())
 }
 
 // A number that falls whenever the sweep moves.
@@ -63,6 +83,10 @@ pub fn Sweep.advance(
   claim if result is not none { 0 < old allowance and allowance < old allowance }
   claim is_spent_from(old allowance, allowance, pattern)
   claim cost.steps() <= 40 * (old allowance - allowance)
+  claim if result is none and (old self).has_missed_nothing(document, pattern) {
+    @has_missed_nothing(document, pattern)
+  }
+
   claim @way_left() <= (old self).way_left()
   claim if (old self).is_done() {
     self == old self and allowance == old allowance and result is none
@@ -115,6 +139,10 @@ pub fn Sweep.follow(
 ) {
   proved require document.is_result_of(change, original) and @fits(original)
   claim @fits(document)
+  claim if (old self).has_missed_nothing(original, pattern) {
+    @has_missed_nothing(document, pattern)
+  }
+
   claim is_spent_from(old allowance, allowance, pattern)
   claim cost.steps() <= 41 * (old allowance - allowance) + 20
 
@@ -123,7 +151,34 @@ pub fn Sweep.follow(
   @origin = change.follow(@origin)
   @cursor = change.follow(@cursor)
   affected = Span(pattern.first_affected(change.span.start), change.new_end())
+  proof ranks.stays_clear(
+    original,
+    document,
+    change,
+    pattern,
+    (old self).crossed(original)[0],
+    @crossed(document)[0],
+  )
+  prove if @has_wrapped
+      and (old self).has_missed_nothing(original, pattern)
+      and is_clear(document, pattern, @crossed(document)[1].intersection(affected)) {
+    is_clear(document, pattern, @crossed(document)[1])
+  } by {
+    ranks.stays_clear(
+      original,
+      document,
+      change,
+      pattern,
+      (old self).crossed(original)[1],
+      @crossed(document)[1],
+    )
+  }
+
   for index, span in @crossed(document) {
+    invariant every done in @crossed(document)[..index] {
+      is_clear(document, pattern, done.intersection(affected))
+    }
+
     invariant is_spent_from(old allowance, allowance, pattern)
     invariant cost.steps() <= 41 * (old allowance - allowance) + 10 + 2 * index
 
