@@ -60,6 +60,10 @@ pub type FindBar {
     @starting_place == old @starting_place
   }
 
+  // The query and the option, which the other claims go by, are the ones that the caller last set.
+  claim every pub method except [set_query, cancel, accept] { @query() == (old self).query() }
+  claim every pub method except [set_match_case] { @match_case == old @match_case }
+
   // Only edits change the bar's copy of the document.
   claim every pub method except [apply, replace] { @document == old @document }
 
@@ -154,6 +158,7 @@ pub fn FindBar.set_match_case(
   match_case: Bool,
   allowance: Allowance = default_allowance,
 ) {
+  claim @match_case == match_case
   claim cost.steps() <= search_limit(allowance, @query().size) + trail_limit(@query().size)
 
   proof @trail_is_short()
@@ -202,6 +207,7 @@ fn FindBar.step(edit self, direction: Direction, allowance: Allowance) {
 // Makes a position the new starting place, as when the reader clicks there, and searches from it.
 pub fn FindBar.move_to(edit self, position: Position, allowance: Allowance = default_allowance)
     fails BadPlace {
+  claim if succeeds { @starting_place == position } else { identical(self, old self) }
   claim cost.steps() <= search_limit(allowance, @query().size) + 2 * trail_limit(@query().size)
 
   proof @trail_is_short()
@@ -367,6 +373,8 @@ pub fn FindBar.cancel(edit self) -> Position {
 // Clears the query, and returns where the reader is, which becomes the starting place. The
 // sections that were unfolded to show it stay open.
 pub fn FindBar.accept(edit self) -> Position {
+  claim result == (old self).place() and @starting_place == result and @current() is none
+
   for section in @sections_to_unfold() { @folded.unfold(section) }
   @starting_place = @place()
   @cancel()
