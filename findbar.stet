@@ -48,6 +48,7 @@ pub type FindBar {
   // After any calls at all, the current match is a real one, and the count agrees with the text.
   claim every search in @trail { search.is_sound(@document, @match_case) }
 
+  // No edit leaves the starting place or a fold outside the document.
   claim @document.has(@starting_place) and @folded.fits(@document)
 
   // Each query is longer than the one before it, so none is in the trail twice.
@@ -93,6 +94,7 @@ pub fn FindBar.set_query(edit self, query: Str, allowance: Allowance = default_a
     if earlier.query == query and earlier.current() is not none { @current() == earlier.current() }
   }
 
+  // Erasing back to a query, whether or not it had a match, leaves no trace of the longer ones.
   claim every earlier: FindBar {
     if (old self).goes_on_from(earlier) and earlier.query() == query {
       identical(self, earlier.resumed(allowance))
@@ -210,7 +212,6 @@ pub fn FindBar.move_to(edit self, position: Position, allowance: Allowance = def
   claim if succeeds { @starting_place == position } else { identical(self, old self) }
   claim cost.steps() <= search_limit(allowance, @query().size) + 2 * trail_limit(@query().size)
 
-  proof @trail_is_short()
   @document.check_position(position)
   query = copy @query()
   @starting_place = position
@@ -261,6 +262,7 @@ pub fn FindBar.replace(edit self, text: Str, allowance: Allowance = default_allo
     identical(self, old self)
   }
 
+  // The pass has less left to offer, and none of that is the new text.
   claim if result is not none {
     @pass() is not none and @open_bytes() < (old self).open_bytes()
   }

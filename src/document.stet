@@ -161,14 +161,6 @@ pub spec fn Document.bytes_before(self, position: Position) -> Int {
 
 pub spec fn Document.size(self) -> Int { @blocks.sum(text => text.size) }
 
-pub proof fn Document.bytes_are_in_order(self, earlier: Position, later: Position) {
-  require @has(earlier) and @has(later) and earlier <= later
-  claim 0 <= @bytes_before(earlier) <= @bytes_before(later) <= @size()
-  claim if earlier.block == later.block and earlier < later {
-    @bytes_before(earlier) < @bytes_before(later)
-  }
-}
-
 // An edit that replaces some text leaves as many bytes on each side of it as there were.
 pub proof fn Document.keeps_bytes_around(
   self,

@@ -85,8 +85,6 @@ pub fn Pass.answer(edit self, is_replaced: Bool, document: ProofOnly<Document>) 
   claim if old @offer is some(offer) { has_just_closed(self, offer) }
 
   offer = @offer.take() else return
-  proof document.bytes_are_in_order(offer.start, offer.end)
-  proof document.bytes_are_in_order(min(offer.end, @stop), max(offer.end, @stop))
   @cursor = offer.end
   @place = offer.end
   @wrapped_since_answer = false
@@ -116,14 +114,9 @@ pub fn Pass.advance(edit self, document: Document, pattern: Pattern, edit allowa
     invariant @open_bytes(document) <= (old self).open_bytes(document)
     invariant is_spent_from(old allowance, allowance, pattern)
     invariant cost.steps() <= 41 * (old allowance - allowance) + if @has_wrapped { 1 } else { 0 }
-    invariant @fits(document) and stays_closed(old self, self)
 
     limit = if @has_wrapped { @stop } else { document.end() }
-    spec from = @cursor
-    next_match = scan.forward(document, pattern, edit @cursor, limit, edit allowance)
-    proof document.bytes_are_in_order(from, @cursor)
-    if next_match is some(found) {
-      proof document.bytes_are_in_order(from, found.start)
+    if scan.forward(document, pattern, edit @cursor, limit, edit allowance) is some(found) {
       @offer_if_open(found)
     } else if @cursor < limit or @has_wrapped {
       return

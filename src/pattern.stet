@@ -78,10 +78,8 @@ fn Pattern.compare(self, text: [u8]) -> Attempt {
       and if index > 0 { @may_start_with(text[0]) } else { size == 0 }
     invariant @agreed_size(text, index) == size
 
-    proof @stays_in_disagreement(text, index + 1, @chars.size)
     (c, width) = text.decode_char(size) else return Attempt { is_match: false, size }
     prove Int(c) == utf8_point(text, size) and wanted == @chars[index]
-    prove (@agreed_size(text, index + 1) >= 0) == (key(Int(c), @match_case) == Int(wanted))
     if comparable(c, @match_case) != wanted { return Attempt { is_match: false, size } }
     size += width
   }

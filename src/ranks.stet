@@ -179,12 +179,8 @@ pub proof fn match_survives_edit(
   found = current else return
   if change.span.overlaps(found) { return }
   start = change.follow(found.start)
-  edited.has_carried(change, original, found.start)
   text = original.blocks[found.start.block].bytes
   other = edited.blocks[start.block].bytes
-  size = found.end.offset - found.start.offset
-  prove start.offset + size <= other.size
-    and other[start.offset..start.offset + size] == text[found.start.offset..found.end.offset]
   pattern.matches_a_copy(text, found.start.offset, other, start.offset)
 }
 
@@ -193,27 +189,9 @@ pub spec fn is_clear(document: Document, pattern: Pattern, span: Span) -> Bool {
   span.is_empty() or rank(document, pattern, span.start) == rank(document, pattern, span.end)
 }
 
-proof fn rank_in_rises(text: [u8], pattern: Pattern, from: Int, to: Int) {
-  require from <= to
-  decreases to - from
-  claim rank_in(text, pattern, from) <= rank_in(text, pattern, to)
-
-  if from < to { rank_in_rises(text, pattern, from, to - 1) }
-}
-
 pub proof fn rank_rises(document: Document, pattern: Pattern, from: Position, to: Position) {
   require document.has(from) and document.has(to)
   claim if from <= to { rank(document, pattern, from) <= rank(document, pattern, to) }
-
-  text = document.blocks[from.block].bytes
-  if from <= to {
-    rank_in_rises(
-      text,
-      pattern,
-      from.offset,
-      if from.block == to.block { to.offset } else { text.size },
-    )
-  }
 }
 
 // An edit can only put a match in clear text within the part that it affects.

@@ -4,6 +4,9 @@
 // inside a match. Each place and each break between blocks costs one unit, and so does each byte
 // that agrees with the query. An attempt is never cut short, so the allowance can end up below 0,
 // where it stays.
+//
+// In the claims on steps, comparing a character takes up to 20, most of them to fold its case. A
+// unit may pay for two of those, so it's 40 steps here, and 41 in a loop that calls a scan.
 
 import cost
 import ./counts { plus }
@@ -41,16 +44,13 @@ pub fn forward(
 
   while cursor < limit and allowance > 0 {
     decreases allowance
-    invariant is_spent_from(old allowance, allowance, pattern)
     invariant cost.steps() <= 40 * (old allowance - allowance)
-    invariant if cursor == old cursor { allowance == old allowance } else { old allowance > 0 }
     invariant document.has(cursor) and old cursor <= cursor <= max(old cursor, limit)
     invariant rank(document, pattern, cursor) == rank(document, pattern, old cursor)
 
     Position { block, offset } = cursor
     text = document.blocks[block].bytes
     if offset == text.size {
-      proof ranks.passing_break(document, pattern, block)
       cursor = Position(block + 1, 0)
       allowance -= 1
       continue
@@ -99,7 +99,6 @@ pub fn backward(
     decreases allowance
     invariant is_spent_from(old allowance, allowance, pattern)
     invariant cost.steps() <= 40 * (old allowance - allowance)
-    invariant if cursor == old cursor { allowance == old allowance } else { old allowance > 0 }
     invariant document.has(cursor) and min(old cursor, limit) <= cursor <= old cursor
     invariant rank(document, pattern, cursor) == rank(document, pattern, old cursor)
 

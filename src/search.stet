@@ -76,7 +76,6 @@ pub proof fn Search.means_what_it_says(self, document: Document, match_case: Boo
     @true_count(document) == 0
   }
 
-  if @mode is :finding(selection) { selection.gives_up_only_without_matches(document, @pattern) }
   ranks.total_counts_occurrences(document.blocks, @pattern, @query, match_case)
   if @current() is some(found) {
     ranks.true_match_spells(document, @pattern, @query, match_case, found)
@@ -275,7 +274,6 @@ pub fn Search.restart(
   claim allowance <= old allowance
   claim cost.steps() <= 20 * @reach() + 20
 
-  proof document.has_carried(change, original, @place())
   place = change.follow(@place())
   @mode = :finding(Selection(place, none, document, @pattern, edit allowance))
   @tally = Tally(place)

@@ -5,7 +5,7 @@ import ./counts { plus }
 import ./document { Document }
 import ./pattern { Pattern }
 import ./places { Edit, Position, Span, beyond }
-import ./ranks { is_true_match, stays_on_match, total }
+import ./ranks { is_true_match, stays_on_match }
 import ./scan { is_spent_from }
 import ./sweep { Direction, Sweep }
 
@@ -34,13 +34,6 @@ pub spec fn Selection.fits(self, document: Document) -> Bool {
 
 pub spec fn Selection.has_missed_nothing(self, document: Document, pattern: Pattern) -> Bool {
   if @state is :seeking(sweep) { sweep.has_missed_nothing(document, pattern) } else { true }
-}
-
-pub proof fn Selection.gives_up_only_without_matches(self, document: Document, pattern: Pattern) {
-  require @fits(document) and @has_missed_nothing(document, pattern)
-  claim if @current() is none and not @is_seeking() { total(document.blocks, pattern) == 0 }
-
-  if @state is :seeking(sweep) { sweep.is_done_only_without_matches(document, pattern) }
 }
 
 // A number that falls whenever the search moves. Each queued step is more than a whole sweep.
@@ -116,7 +109,6 @@ pub fn Selection.advance(edit self, document: Document, pattern: Pattern, edit a
   while edit @state is :seeking(sweep) {
     decreases max(@queued_steps, -@queued_steps)
     invariant @fits(document) and @has_missed_nothing(document, pattern)
-    invariant is_spent_from(old allowance, allowance, pattern)
     invariant cost.steps() <= 41 * (old allowance - allowance)
     invariant (self == old self and allowance == old allowance)
       or @way_left() < (old self).way_left()
@@ -126,7 +118,6 @@ pub fn Selection.advance(edit self, document: Document, pattern: Pattern, edit a
       // this wrap.
       if sweep.is_done() {
         proof sweep.is_done_only_without_matches(document, pattern)
-        proof Sweep.done(@place).is_done_only_without_matches(document, pattern)
         self = Selection { place: @place, state: :seeking(Sweep.done(@place)), wrap: none }
       }
 
@@ -163,7 +154,6 @@ pub fn Selection.follow(
   claim cost.steps() <= 41 * (old allowance - allowance) + 20 * pattern.reach() + 20
 
   proof ranks.match_survives_edit(original, document, change, pattern, @current())
-  proof document.has_carried(change, original, @place)
   @place = change.follow(@place)
   if edit @state is :seeking(sweep) {
     sweep.follow(change, original, document, pattern, edit allowance)

@@ -43,7 +43,6 @@ pub proof fn Sweep.is_done_only_without_matches(self, document: Document, patter
     @has_missed_nothing(document, pattern) == (total(document.blocks, pattern) == 0)
   }
 
-  ranks.rank_rises(document, pattern, first_position, @origin)
   ranks.rank_rises(document, pattern, @origin, document.end())
 }
 
@@ -52,11 +51,7 @@ pub spec fn Sweep.way_left(self) -> Int {
   claim 0 <= result <= 2 * beyond()
 
   to_edge = if @direction == :forward { beyond() - ordinal(@cursor) } else { ordinal(@cursor) }
-  if @has_wrapped {
-    to_edge
-  } else {
-    to_edge + beyond() + if @direction == :forward { 0 } else { 1 }
-  }
+  if @has_wrapped { to_edge } else { to_edge + beyond() }
 }
 
 // A forward sweep tries its origin first, and a backward one tries it last.
@@ -117,7 +112,7 @@ fn Sweep.scan_to(
   edit allowance: Int,
 ) -> Span? {
   proved require @fits(document) and document.has(limit)
-  proved require if @has_wrapped { limit == @origin } else { true }
+  proved require not @has_wrapped or limit == @origin
   claim allowance <= old allowance
   claim if result is not none { 0 < old allowance and allowance < old allowance }
 

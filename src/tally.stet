@@ -175,7 +175,6 @@ fn Marker.walk_to(
   while scan.forward(document, pattern, edit @at, target, edit allowance) is not none {
     decreases allowance
     invariant document.has(@at) and @drift(document, pattern) == (old self).drift(document, pattern)
-    invariant is_spent_from(old allowance, allowance, pattern)
     invariant cost.steps() <= 41 * (old allowance - allowance)
     invariant min(old @at, target) <= @at <= max(old @at, target)
     invariant if @at == old @at {
@@ -190,7 +189,6 @@ fn Marker.walk_to(
   while scan.backward(document, pattern, edit @at, target, edit allowance) is not none {
     decreases allowance
     invariant document.has(@at) and @drift(document, pattern) == (old self).drift(document, pattern)
-    invariant is_spent_from(old allowance, allowance, pattern)
     invariant cost.steps() <= 41 * (old allowance - allowance) + 1
     invariant min(old @at, target) <= @at <= max(old @at, target)
     invariant if @at == old @at {

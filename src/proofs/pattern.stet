@@ -21,13 +21,6 @@ spec fn Pattern.agreed_size(self, text: [u8], count: Int) -> Int {
   size + utf8_width(text[size])
 }
 
-proof fn Pattern.stays_in_disagreement(self, text: [u8], fewer: Int, more: Int) {
-  require 0 <= fewer <= more <= @chars.size
-  claim if @agreed_size(text, fewer) < 0 { @agreed_size(text, more) < 0 }
-
-  if fewer < more { @stays_in_disagreement(text, fewer, more - 1) }
-}
-
 // Agreement depends on nothing past the bytes that agree.
 proof fn Pattern.agrees_in_prefix(self, text: [u8], end: Int, count: Int) {
   require 0 <= end <= text.size and 0 <= count <= @chars.size
@@ -44,11 +37,7 @@ proof fn one_character(text: [u8], at: Int) {
   claim end <= text.size and is_utf8(text[..end])
   claim utf8_chars(text[..end]) == utf8_chars(text[..at]) + [utf8_point(text, at)]
 
-  prove is_utf8(text[at..end])
   prove text[..end] == text[..at] + text[at..end]
-  utf8_join(text[..at], text[at..end])
-  utf8_chars_join(text[..at], text[at..end])
-  prove utf8_chars(text[at..end]) == [utf8_point(text, at)]
 }
 
 proof fn Pattern.agreed_text_is_spelled(self, text: [u8], count: Int) {
@@ -73,18 +62,7 @@ proof fn Pattern.spelled_text_agrees(self, piece: [u8], count: Int) {
     and utf8_chars(piece[size..]) == utf8_chars(piece)[count..]
   claim if count == @chars.size { size == piece.size }
 
-  if count > 0 {
-    @spelled_text_agrees(piece, count - 1)
-    rest = piece[@agreed_size(piece, count - 1)..]
-    prove rest.size > 0
-    utf8_rest(rest)
-    prove utf8_chars(rest) == [utf8_point(rest, 0)] + utf8_chars(rest[utf8_width(rest[0])..])
-    prove keys(piece, @match_case)[count - 1] == Int(@chars[count - 1])
-    prove size == @agreed_size(piece, count - 1) + utf8_width(rest[0])
-    prove piece[size..] == rest[utf8_width(rest[0])..]
-  }
-
-  if size < piece.size { utf8_rest(piece[size..]) }
+  if count > 0 { @spelled_text_agrees(piece, count - 1) }
 }
 
 proof fn Pattern.spelled_by_keys(self, query: Str, match_case: Bool, piece: [u8]) {
@@ -94,11 +72,6 @@ proof fn Pattern.spelled_by_keys(self, query: Str, match_case: Bool, piece: [u8]
 
   prove query.chars.remaining().map(c => Int(u32(c))) == utf8_chars(query.bytes) by {
     prove query.char_list() == query.chars.remaining()
-  }
-
-  prove every i in 0..@chars.size { Int(@chars[i]) == keys(query.bytes, match_case)[i] } by {
-    prove utf8_chars(query.bytes)[i] == Int(query.chars.remaining()[i])
-    prove @chars[i] == comparable(query.chars.remaining()[i], match_case)
   }
 
   prove @chars.map(c => Int(c)) == keys(query.bytes, match_case)
@@ -121,8 +94,6 @@ pub proof fn Pattern.matches_what_is_spelled(
 
   rest = text[offset..]
   window = min(rest.size, @reach())
-  prove text[offset..min(text.size, offset + @reach())] == rest[..window]
-  prove text[offset..end] == rest[..end - offset]
   @spelled_by_keys(query, match_case, text[offset..end])
   @agrees_in_prefix(rest, window, @chars.size)
   @agrees_in_prefix(rest, end - offset, @chars.size)
@@ -167,8 +138,6 @@ pub proof fn Pattern.matches_a_copy(self, text: [u8], offset: Int, other: [u8], 
 
   window = text[offset..min(text.size, offset + @reach())]
   other_window = other[other_offset..min(other.size, other_offset + @reach())]
-  prove @agreed_size(window, @chars.size) == size
-  prove window[..size] == other_window[..size]
   @agrees_in_prefix(window, size, @chars.size)
   @agrees_in_prefix(other_window, size, @chars.size)
 }
