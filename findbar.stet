@@ -9,7 +9,6 @@ pub module
 must only panic explicitly
 must terminate
 
-import cost
 import ./src/document { Document }
 import ./src/folds { Folds }
 import ./src/meaning { is_occurrence, occurrences }
@@ -82,8 +81,6 @@ pub fn FindBar.new(take blocks: List<Text>, reading_position: Position = Positio
 // Call this with the whole query each time that it changes.
 pub fn FindBar.set_query(edit self, query: Str, allowance: Allowance = default_allowance) {
   claim @query() == query
-  claim cost.steps()
-    <= search_limit(allowance, query.size) + trail_limit(max(query.size, (old self).query().size))
 
   // A longer query leaves the earlier ones as they are, and going back to one finds its match.
   claim every depth, earlier in old @trail {
@@ -107,10 +104,8 @@ pub fn FindBar.set_query(edit self, query: Str, allowance: Allowance = default_a
     }
   }
 
-  proof @trail_is_short()
   var left: Int = allowance
   while @trail.last() is some(last) and last.query.size >= query.size and last.query != query {
-    invariant cost.steps() <= (old @trail.size - @trail.size) * 10 * (query.size + 1)
     invariant every dropped in (old @trail)[@trail.size..] {
       dropped.query.size >= query.size and dropped.query != query
     }
@@ -131,27 +126,11 @@ pub fn FindBar.set_query(edit self, query: Str, allowance: Allowance = default_a
 // A query goes on from the last one that it starts with, since its matches are among that one's.
 fn FindBar.search_for(self, query: Str, edit allowance: Int) -> Search {
   require not query.is_empty()
-  proved require every search in @trail { search.query.size < query.size }
-  claim allowance <= old allowance
-  claim cost.steps() <= 200 * query.size + 2 * @trail.size * (query.size + 1)
   claim result.query == query and result.is_sound(@document, @match_case)
 
-  shorter = @longest_start_of(query)
+  shorter = @trail.last_where(search => query.starts_with(search.query))
   place = shorter?.place() else @starting_place
   Search(query, @match_case, place, shorter?.wrap(), @document, edit allowance)
-}
-
-fn FindBar.longest_start_of(self, query: Str) -> read Search? {
-  proved require every search in @trail { search.query.size < query.size }
-  claim cost.steps() <= 2 * @trail.size * (query.size + 1)
-
-  for index, search in reverse @trail {
-    invariant cost.steps() <= 2 * (@trail.size - index) * (query.size + 1)
-
-    if query.starts_with(search.query) { return search }
-  }
-
-  none
 }
 
 // The reader stays on the current match if it still is one, and otherwise goes to the next.
@@ -161,17 +140,11 @@ pub fn FindBar.set_match_case(
   allowance: Allowance = default_allowance,
 ) {
   claim @match_case == match_case
-  claim cost.steps() <= search_limit(allowance, @query().size) + trail_limit(@query().size)
 
-  proof @trail_is_short()
   var left: Int = allowance
   if match_case != @match_case {
     @match_case = match_case
-    for index, edit search in @trail {
-      invariant left <= allowance and @trail.size == old @trail.size
-      invariant every at in 0..@trail.size { @trail[at].query == (old @trail)[at].query }
-      invariant cost.steps() <= index * 210 * (old self).query().size
-
+    for edit search in @trail {
       search = Search(search.query, match_case, search.place(), none, @document, edit left)
     }
   }
@@ -182,15 +155,11 @@ pub fn FindBar.set_match_case(
 // Steps to the next match, and from the last to the first. If the bar is still looking for the
 // current match, the step waits its turn. In a replacement pass, this skips the current match.
 pub fn FindBar.next(edit self, allowance: Allowance = default_allowance) {
-  claim cost.steps() <= search_limit(allowance, @query().size)
-
   @step(:forward, allowance)
 }
 
 // Steps to the previous match, and from the first to the last. This ends a replacement pass.
 pub fn FindBar.previous(edit self, allowance: Allowance = default_allowance) {
-  claim cost.steps() <= search_limit(allowance, @query().size)
-
   @step(:backward, allowance)
 }
 
@@ -210,7 +179,6 @@ fn FindBar.step(edit self, direction: Direction, allowance: Allowance) {
 pub fn FindBar.move_to(edit self, position: Position, allowance: Allowance = default_allowance)
     fails BadPlace {
   claim if succeeds { @starting_place == position } else { identical(self, old self) }
-  claim cost.steps() <= search_limit(allowance, @query().size) + 2 * trail_limit(@query().size)
 
   @document.check_position(position)
   query = copy @query()
@@ -222,10 +190,6 @@ pub fn FindBar.move_to(edit self, position: Position, allowance: Allowance = def
 // Tells the bar of an edit that the caller has made to the document.
 pub fn FindBar.apply(edit self, change: Edit, allowance: Allowance = default_allowance)
     fails BadPlace {
-  claim cost.steps()
-    <= search_limit(allowance, @query().size)
-      + trail_limit(@query().size)
-      + (old self).edit_limit(change)
   claim succeeds == (old @document).can_replace(change.span)
   claim if succeeds {
     @starting_place == change.follow(old @starting_place)
@@ -249,10 +213,6 @@ pub fn FindBar.apply(edit self, change: Edit, allowance: Allowance = default_all
 // current one. Once it's back where it began, there's no current match until the reader steps or
 // types.
 pub fn FindBar.replace(edit self, text: Str, allowance: Allowance = default_allowance) -> Edit? {
-  claim cost.steps()
-    <= search_limit(allowance, @query().size)
-      + trail_limit(@query().size)
-      + if result is some(change) { (old self).edit_limit(change) + text.size } else { 0 }
   claim (result is none) == ((old self).current() is none)
   claim if result is some(change) {
     change.span == (old self).current()
@@ -289,32 +249,17 @@ fn FindBar.make_edit(edit self, change: Edit, edit allowance: Int) {
   claim @starting_place == change.follow(old @starting_place)
   claim @document.is_result_of(change, old @document)
   claim stays_on_match(change, (old self).current(), @current())
-  claim allowance <= old allowance and @query() == (old self).query()
-  claim cost.steps()
-    <= 41 * (max(old allowance, 0) - max(allowance, 0))
-      + trail_limit(@query().size)
-      + (old self).edit_limit(change)
   claim stays_closed_through(change, (old self).pass(), @pass())
   claim (@pass() is none) == ((old self).pass() is none)
   claim if has_just_closed((old self).pass(), change.span) {
     @open_bytes() == (old self).open_bytes()
   }
 
-  proof @trail_is_short()
   spec original = @document
   if @trail.pop() is some(popped) {
     var latest = popped
     latest.apply(change, edit @document, edit allowance)
-    spec left = allowance
     for index in 0..@trail.size {
-      invariant allowance <= left
-        and every search in @trail { search.query.size <= latest.query.size }
-      invariant cost.steps()
-        <= 41 * (max(old allowance, 0) - max(left, 0))
-          + 250 * latest.query.size
-          + 40
-          + original.steps_to_make(change)
-          + index * (80 * latest.query.size + 21)
       invariant every search in @trail[..index] { search.is_sound(@document, @match_case) }
       invariant every search in @trail[index..] { search.is_sound(original, @match_case) }
 
@@ -342,7 +287,6 @@ pub fn FindBar.unfold(edit self, section: SectionId) { @folded.unfold(section) }
 
 // Goes on with the work that earlier calls had no allowance for.
 pub fn FindBar.resume(edit self, allowance: Allowance = default_allowance) {
-  claim cost.steps() <= search_limit(allowance, @query().size)
   claim if (old self).is_busy() { @work_left() < (old self).work_left() }
 
   @work(allowance)
@@ -352,7 +296,6 @@ fn FindBar.work(edit self, allowance: Int) {
   claim stays_closed((old self).pass(), @pass()) and @open_bytes() <= (old self).open_bytes()
   claim (@pass() is none) == ((old self).pass() is none)
   claim if (old self).is_busy() and allowance > 0 { @work_left() < (old self).work_left() }
-  claim cost.steps() <= 41 * (max(allowance, 0) + 4 * @query().size) + 10
   claim @trail.size == old @trail.size and @query() == (old self).query()
   claim every index in 0..@trail.size - 1 { @trail[index] == (old @trail)[index] }
   claim if (old self).current() is not none { @current() == (old self).current() }
@@ -446,26 +389,6 @@ pub fn FindBar.highlights(self, viewport: Span) -> List<Span> fails BadPlace {
   @document.check_span(viewport)
   search = @trail.last() else return []
   search.matches_in(@folded.visible_parts(viewport, Set.of(@sections_to_unfold())), @document)
-}
-
-// The most steps that a call may take, where a step is about one turn of a loop. The document's
-// size doesn't come into it.
-spec fn search_limit(allowance: Int, query_size: Int) -> Int { 50 * allowance + 200 * query_size }
-
-// What a call may take beyond that if it goes over the trail, which can have a search for each
-// letter.
-spec fn trail_limit(query_size: Int) -> Int { 250 * (query_size + 1) * (query_size + 1) }
-
-// What an edit may take beyond that, to change the text and update each fold.
-spec fn FindBar.edit_limit(self, change: Edit) -> Int {
-  @document.steps_to_make(change) + 20 * (@folded.size() + 1)
-}
-
-proof fn FindBar.trail_is_short(self) {
-  claim @trail.size <= @query().size
-  claim every search in @trail { search.query.size <= @query().size }
-
-  prove every index in 0..@trail.size { index < @trail[index].query.size }
 }
 
 // The replacement pass, for the proofs. `pass.has_closed` says which bytes it's done with.

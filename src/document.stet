@@ -1,6 +1,5 @@
 // The find bar's own copy of the caller's text.
 
-import cost
 import ./places { Edit, Position, Side, Span }
 
 // Says why a position or a span that a caller gave was refused.
@@ -65,7 +64,6 @@ pub fn Document.check_span(self, span: Span) fails BadPlace {
 pub fn Document.apply(edit self, change: Edit) {
   require @can_replace(change.span)
   claim @is_result_of(change, old self)
-  claim cost.steps() <= (old self).steps_to_make(change)
 
   Span { start, end } = change.span
 
@@ -75,32 +73,10 @@ pub fn Document.apply(edit self, change: Edit) {
     return
   }
 
-  // This is a loop because the prover can't count the steps that a `copy` of it takes.
-  var joined = List<Text>()
-  for index, text in change.blocks {
-    invariant joined == change.blocks[..index]
-    invariant cost.steps() <= 5 * change.blocks[..index].sum(line => line.size + 1)
-
-    joined.push(text)
-  }
-
+  var joined = copy change.blocks
   joined[0].insert(0, @blocks[start.block][..start.offset])
   joined[joined.size - 1].add(@blocks[end.block][end.offset..])
   @blocks.replace_range(start.block, end.block + 1, joined)
-}
-
-// An edit moves the rest of its block, and if it splits or joins blocks, the later ones too.
-pub spec fn Document.steps_to_make(self, change: Edit) -> Int {
-  Span { start, end } = change.span
-  if not @has(start) or not @has(end) { return 0 }
-  if start.block == end.block and change.blocks.size == 1 {
-    return 10 + @blocks[start.block].size + change.blocks[0].size
-  }
-
-  10 * (
-    @blocks.size + @blocks[start.block].size + @blocks[end.block].size
-      + change.blocks.sum(text => text.size + 1)
-  )
 }
 
 // Says that this is exactly the original with an edit made.

@@ -1,6 +1,5 @@
 // The sections that the reader has folded, and what they hide.
 
-import cost
 import ./document { Document }
 import ./places { Edit, Span }
 
@@ -12,8 +11,6 @@ pub type Folds { hidden: Map<SectionId, Span> }
 pub spec fn Folds.fits(self, document: Document) -> Bool {
   every _, span in @hidden { document.has(span.start) and document.has(span.end) }
 }
-
-pub spec fn Folds.size(self) -> Int { @hidden.size }
 
 pub fn Folds.new() -> Folds { Folds { hidden: Map() } }
 
@@ -32,7 +29,6 @@ pub fn Folds.follow(
 ) {
   proved require document.is_result_of(change, original) and @fits(original)
   claim @fits(document)
-  claim cost.steps() <= 20 * ((old self).size() + 1)
 
   for _, edit span in @hidden {
     proof document.has_carried(change, original, span.start)

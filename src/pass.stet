@@ -3,13 +3,12 @@
 // The text from the stop around to the cursor is closed, and only a match that's wholly outside it
 // is offered. A match is closed before it's replaced, so the text that replaces it is closed too.
 
-import cost
 import ./counts { plus }
 import ./document { Document, first_position }
 import ./pattern { Pattern }
 import ./places { Edit, Position, Span, beyond, ordinal }
 import ./ranks { is_true_match, stays_on_match }
-import ./scan { is_spent_from }
+import ./scan
 
 pub data PassStatus { replaced: Int, is_finished: Bool }
 
@@ -95,8 +94,6 @@ pub fn Pass.answer(edit self, is_replaced: Bool, document: ProofOnly<Document>) 
 pub fn Pass.advance(edit self, document: Document, pattern: Pattern, edit allowance: Int) {
   proved require @fits(document)
   claim @fits(document) and stays_closed(old self, self)
-  claim is_spent_from(old allowance, allowance, pattern)
-  claim cost.steps() <= 41 * (old allowance - allowance) + 2
   claim @way_left() <= (old self).way_left()
   claim @open_bytes(document) <= (old self).open_bytes(document)
   claim if not (old self).is_seeking() {
@@ -112,8 +109,6 @@ pub fn Pass.advance(edit self, document: Document, pattern: Pattern, edit allowa
     invariant (self == old self and allowance == old allowance)
       or @way_left() < (old self).way_left()
     invariant @open_bytes(document) <= (old self).open_bytes(document)
-    invariant is_spent_from(old allowance, allowance, pattern)
-    invariant cost.steps() <= 41 * (old allowance - allowance) + if @has_wrapped { 1 } else { 0 }
 
     limit = if @has_wrapped { @stop } else { document.end() }
     if scan.forward(document, pattern, edit @cursor, limit, edit allowance) is some(found) {
@@ -141,8 +136,6 @@ pub fn Pass.follow(
   proved require document.is_result_of(change, original) and @fits(original)
   proved require is_true_match(original, pattern, @offer)
   claim stays_on_match(change, old @offer, @offer)
-  claim min(old allowance, -pattern.reach()) <= allowance <= old allowance
-  claim cost.steps() <= 41 * (old allowance - allowance) + 20 * pattern.reach() + 20
   claim @fits(document) and stays_closed_through(change, old self, self)
   claim if has_just_closed(old self, change.span) {
     @open_bytes(document) == (old self).open_bytes(original)

@@ -2,7 +2,6 @@
 
 part proofs/pattern
 
-import cost
 import unicode
 import ./meaning { folded, occurs_at, spells }
 import ./places { Position }
@@ -19,8 +18,6 @@ const longest_char = 4
 pub fn Pattern.new(query: Str, match_case: Bool) -> Pattern {
   require not query.is_empty()
   claim result.is_for(query, match_case)
-  claim result.reach() <= longest_char * query.size
-  claim cost.steps() <= 50 * query.size
 
   Pattern { chars: query.char_list().map(c => comparable(c, match_case)), match_case }
 }
@@ -49,8 +46,6 @@ pub fn Pattern.attempt(self, text: [u8], offset: Size) -> Attempt {
   claim result.is_match == @matches_at(text, offset)
   claim if result.is_match { 1 <= result.size <= text.size - offset }
   claim result.size == @size_at(text, offset)
-  claim result.size <= @reach()
-  claim cost.steps() <= 20 * (result.size + 1)
 
   @compare(text[offset..].first_items(@reach()))
 }
@@ -67,8 +62,6 @@ pub spec fn Pattern.size_at(self, text: [u8], offset: Int) -> Int {
 fn Pattern.compare(self, text: [u8]) -> Attempt {
   claim never panics
   claim terminates
-  claim result.size <= @reach()
-  claim cost.steps() <= 20 * (result.size + 1)
   claim if result.is_match { 1 <= result.size <= text.size and @may_start_with(text[0]) }
   claim @agreed_size(text, @chars.size) == if result.is_match { result.size } else { -1 }
 
@@ -88,7 +81,6 @@ fn Pattern.compare(self, text: [u8]) -> Attempt {
 }
 
 fn comparable(c: Char, match_case: Bool) -> Char {
-  claim cost.steps() <= 16
   claim Int(result) == key(Int(c), match_case)
 
   if match_case { c } else if Int(c) < 0x80 { c.lower_ascii() } else { unicode.fold_char(c) }

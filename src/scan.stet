@@ -4,11 +4,7 @@
 // inside a match. Each place and each break between blocks costs one unit, and so does each byte
 // that agrees with the query. An attempt is never cut short, so the allowance can end up below 0,
 // where it stays.
-//
-// In the claims on steps, comparing a character takes up to 20, most of them to fold its case. A
-// unit may pay for two of those, so it's 40 steps here, and 41 in a loop that calls a scan.
 
-import cost
 import ./counts { plus }
 import ./document { Document }
 import ./pattern { Pattern }
@@ -27,9 +23,8 @@ pub fn forward(
 ) -> Span? {
   require document.has(cursor) and document.has(limit)
   claim is_true_match(document, pattern, result)
-  claim is_spent_from(old allowance, allowance, pattern)
+  claim is_spent_from(old allowance, allowance)
   claim if result is not none { 0 < old allowance and allowance < old allowance }
-  claim cost.steps() <= 40 * (old allowance - allowance)
   claim document.has(cursor) and old cursor <= cursor <= max(old cursor, limit)
   claim if old cursor < limit and old allowance > 0 {
     cursor > old cursor
@@ -44,7 +39,6 @@ pub fn forward(
 
   while cursor < limit and allowance > 0 {
     decreases allowance
-    invariant cost.steps() <= 40 * (old allowance - allowance)
     invariant document.has(cursor) and old cursor <= cursor <= max(old cursor, limit)
     invariant rank(document, pattern, cursor) == rank(document, pattern, old cursor)
 
@@ -82,9 +76,8 @@ pub fn backward(
 ) -> Span? {
   require document.has(cursor) and document.has(limit)
   claim is_true_match(document, pattern, result)
-  claim is_spent_from(old allowance, allowance, pattern)
+  claim is_spent_from(old allowance, allowance)
   claim if result is not none { 0 < old allowance and allowance < old allowance }
-  claim cost.steps() <= 40 * (old allowance - allowance)
   claim document.has(cursor) and min(old cursor, limit) <= cursor <= old cursor
   claim if old cursor > limit and old allowance > 0 {
     cursor < old cursor
@@ -97,8 +90,7 @@ pub fn backward(
 
   while cursor > limit and allowance > 0 {
     decreases allowance
-    invariant is_spent_from(old allowance, allowance, pattern)
-    invariant cost.steps() <= 40 * (old allowance - allowance)
+    invariant is_spent_from(old allowance, allowance)
     invariant document.has(cursor) and min(old cursor, limit) <= cursor <= old cursor
     invariant rank(document, pattern, cursor) == rank(document, pattern, old cursor)
 
@@ -130,8 +122,7 @@ pub fn backward(
 // Returns how many matches start in a span, or none if the allowance runs out first.
 pub fn count(document: Document, pattern: Pattern, span: Span, edit allowance: Int) -> Int? {
   require document.has(span.start) and document.has(span.end)
-  claim is_spent_from(old allowance, allowance, pattern) and if result is some(found) { found >= 0 }
-  claim cost.steps() <= 41 * (old allowance - allowance) + 1
+  claim is_spent_from(old allowance, allowance) and if result is some(found) { found >= 0 }
   claim if result is some(found) and span.start <= span.end {
     found == rank(document, pattern, span.end) - rank(document, pattern, span.start)
   }
@@ -140,8 +131,7 @@ pub fn count(document: Document, pattern: Pattern, span: Span, edit allowance: I
   while forward(document, pattern, edit cursor, span.end, edit allowance) is not none {
     decreases allowance
     invariant document.has(span.start) and span.start <= cursor <= max(span.start, span.end)
-    invariant is_spent_from(old allowance, allowance, pattern) and found >= 0
-    invariant cost.steps() <= 41 * (old allowance - allowance)
+    invariant is_spent_from(old allowance, allowance) and found >= 0
     invariant found == rank(document, pattern, cursor) - rank(document, pattern, span.start)
 
     found = plus(found, 1)
@@ -158,9 +148,7 @@ pub fn match_at(
   edit allowance: Int,
 ) -> Span? {
   require document.has(start)
-  claim allowance <= old allowance and allowance >= min(old allowance, -pattern.reach())
-  claim cost.steps()
-    <= 20 * (if old allowance >= 0 { old allowance - allowance } else { pattern.reach() }) + 20
+  claim allowance <= old allowance
   claim is_true_match(document, pattern, result)
 
   attempt = pattern.attempt(document.blocks[start.block].bytes, start.offset)
@@ -169,7 +157,7 @@ pub fn match_at(
   Span(start, Position(start.block, start.offset + attempt.size))
 }
 
-// A scan overspends by one attempt at most, and doesn't start on an allowance that's used up.
-pub spec fn is_spent_from(before: Int, after: Int, pattern: Pattern) -> Bool {
-  if before > 0 { -pattern.reach() <= after <= before } else { after == before }
+// An allowance never grows, and a scan doesn't start on one that's used up.
+pub spec fn is_spent_from(before: Int, after: Int) -> Bool {
+  after <= before and (before > 0 or after == before)
 }

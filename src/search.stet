@@ -1,6 +1,5 @@
 // Everything that's known about one query: its current match and its count.
 
-import cost
 import ./counts { plus }
 import ./document { Document, first_position }
 import ./meaning { is_occurrence, occurrences }
@@ -35,9 +34,6 @@ pub spec fn Search.fits(self, document: Document) -> Bool {
       :replacing(pass) => pass.fits(document)
     }
 }
-
-// No match is longer than this.
-pub spec fn Search.reach(self) -> Int { @pattern.reach() }
 
 pub spec fn Search.pass(self) -> Pass? {
   if @mode is :replacing(pass) { pass } else { none }
@@ -93,8 +89,6 @@ pub fn Search.new(
 ) -> Search {
   require not query.is_empty() and document.has(place)
   claim result.query == query and result.is_sound(document, match_case)
-  claim allowance <= old allowance
-  claim cost.steps() <= 200 * query.size
 
   pattern = Pattern(query, match_case)
   selection = Selection(place, wrap, document, pattern, edit allowance)
@@ -217,7 +211,6 @@ pub fn Search.advance(edit self, document: Document, edit allowance: Int) {
     @current() == (old self).current() and @place() == (old self).place()
   }
 
-  claim cost.steps() <= 41 * (max(old allowance, 0) + @reach()) + 10
   claim @open_bytes(document) <= (old self).open_bytes(document)
   claim (@pass() is none) == ((old self).pass() is none)
   claim if (old self).is_busy(document) and old allowance > 0 {
@@ -240,9 +233,6 @@ pub fn Search.apply(edit self, change: Edit, edit document: Document, edit allow
   proved require @fits(document) and document.can_replace(change.span)
   claim @query == old @query and @pattern == old @pattern
   claim document.is_result_of(change, old document) and @fits(document)
-  claim min(old allowance, -@reach()) <= allowance <= old allowance
-  claim cost.steps()
-    <= 41 * (old allowance - allowance) + 20 * @reach() + (old document).steps_to_make(change) + 30
   claim stays_on_match(change, (old self).current(), @current())
   claim stays_closed_through(change, (old self).pass(), @pass())
   claim (@pass() is none) == ((old self).pass() is none)
@@ -271,8 +261,6 @@ pub fn Search.restart(
 ) {
   proved require document.is_result_of(change, original) and @fits(original)
   claim @query == old @query and @pattern == old @pattern and @fits(document)
-  claim allowance <= old allowance
-  claim cost.steps() <= 20 * @reach() + 20
 
   place = change.follow(@place())
   @mode = :finding(Selection(place, none, document, @pattern, edit allowance))

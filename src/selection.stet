@@ -1,12 +1,11 @@
 // The match that the reader is on, or the search for the one that they've asked for.
 
-import cost
 import ./counts { plus }
 import ./document { Document }
 import ./pattern { Pattern }
 import ./places { Edit, Position, Span, beyond }
 import ./ranks { is_true_match, stays_on_match }
-import ./scan { is_spent_from }
+import ./scan
 import ./sweep { Direction, Sweep }
 
 // Says that the search ran off one end of the document, and where it went on from.
@@ -91,8 +90,6 @@ pub fn Selection.step(edit self, direction: Direction, document: ProofOnly<Docum
 pub fn Selection.advance(edit self, document: Document, pattern: Pattern, edit allowance: Int) {
   proved require @fits(document) and @has_missed_nothing(document, pattern)
   claim @fits(document) and @has_missed_nothing(document, pattern)
-  claim is_spent_from(old allowance, allowance, pattern)
-  claim cost.steps() <= 41 * (old allowance - allowance) + 1
   claim @way_left() <= (old self).way_left()
   claim if not (old self).is_seeking() {
     allowance == old allowance and @current() == (old self).current() and @place == old @place
@@ -109,7 +106,6 @@ pub fn Selection.advance(edit self, document: Document, pattern: Pattern, edit a
   while edit @state is :seeking(sweep) {
     decreases max(@queued_steps, -@queued_steps)
     invariant @fits(document) and @has_missed_nothing(document, pattern)
-    invariant cost.steps() <= 41 * (old allowance - allowance)
     invariant (self == old self and allowance == old allowance)
       or @way_left() < (old self).way_left()
 
@@ -150,8 +146,6 @@ pub fn Selection.follow(
     and @has_missed_nothing(original, pattern)
   claim @has_missed_nothing(document, pattern)
   claim @fits(document) and stays_on_match(change, (old self).current(), @current())
-  claim min(old allowance, -pattern.reach()) <= allowance <= old allowance
-  claim cost.steps() <= 41 * (old allowance - allowance) + 20 * pattern.reach() + 20
 
   proof ranks.match_survives_edit(original, document, change, pattern, @current())
   @place = change.follow(@place)

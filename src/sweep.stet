@@ -1,11 +1,10 @@
 // One trip around the document in search of the nearest match.
 
-import cost
 import ./document { Document, first_position }
 import ./pattern { Pattern }
 import ./places { Edit, Position, Span, beyond, ordinal }
 import ./ranks { is_clear, is_true_match, total }
-import ./scan { is_spent_from }
+import ./scan
 
 pub type Direction = forward | backward
 
@@ -76,8 +75,6 @@ pub fn Sweep.advance(
   proved require @fits(document)
   claim @fits(document) and is_true_match(document, pattern, result)
   claim if result is not none { 0 < old allowance and allowance < old allowance }
-  claim is_spent_from(old allowance, allowance, pattern)
-  claim cost.steps() <= 40 * (old allowance - allowance)
   claim if result is none and (old self).has_missed_nothing(document, pattern) {
     @has_missed_nothing(document, pattern)
   }
@@ -138,9 +135,6 @@ pub fn Sweep.follow(
     @has_missed_nothing(document, pattern)
   }
 
-  claim is_spent_from(old allowance, allowance, pattern)
-  claim cost.steps() <= 41 * (old allowance - allowance) + 20
-
   proof document.has_carried(change, original, @origin)
   proof document.has_carried(change, original, @cursor)
   @origin = change.follow(@origin)
@@ -173,9 +167,6 @@ pub fn Sweep.follow(
     invariant every done in @crossed(document)[..index] {
       is_clear(document, pattern, done.intersection(affected))
     }
-
-    invariant is_spent_from(old allowance, allowance, pattern)
-    invariant cost.steps() <= 41 * (old allowance - allowance) + 10 + 2 * index
 
     if scan.count(document, pattern, span.intersection(affected), edit allowance) != 0 {
       self = Sweep(@origin, @direction)

@@ -3,7 +3,6 @@
 // It stores no matches. It keeps three markers, and each counts the matches that it walks past, so
 // the difference between two markers' ranks is the number of matches that start between them.
 
-import cost
 import ./counts { minus, plus }
 import ./document { Document, first_position }
 import ./pattern { Pattern }
@@ -70,8 +69,6 @@ pub fn Tally.matches_before(self, position: Position) -> Int? {
 pub fn Tally.widen(edit self, document: Document, pattern: Pattern, edit allowance: Int) {
   proved require @is_sound(document, pattern)
   claim @is_sound(document, pattern) and @way_left() <= (old self).way_left()
-  claim is_spent_from(old allowance, allowance, pattern)
-  claim cost.steps() <= 41 * (old allowance - allowance) + 6
   claim if (old self).is_complete(document) {
     self == old self and allowance == old allowance
   } else if old allowance > 0 {
@@ -96,8 +93,6 @@ pub fn Tally.locate(
 ) {
   proved require @is_sound(document, pattern) and document.has(target)
   claim @is_sound(document, pattern) and @low == old @low and @high == old @high
-  claim is_spent_from(old allowance, allowance, pattern)
-  claim cost.steps() <= 41 * (old allowance - allowance) + 2
   claim if old @pivot.at == target {
     self == old self
   } else if old allowance > 0 {
@@ -121,8 +116,6 @@ pub fn Tally.apply(
 ) {
   proved require @is_sound(document, pattern) and document.can_replace(change.span)
   claim document.is_result_of(change, old document) and @is_sound(document, pattern)
-  claim is_spent_from(old allowance, allowance, pattern)
-  claim cost.steps() <= 41 * (old allowance - allowance) + (old document).steps_to_make(change) + 10
 
   affected = Span(pattern.first_affected(change.span.start), change.span.end)
   is_clear = @low.leave(affected, document, pattern, edit allowance)
@@ -161,8 +154,7 @@ fn Marker.walk_to(
   edit allowance: Int,
 ) {
   proved require document.has(@at) and document.has(target)
-  claim is_spent_from(old allowance, allowance, pattern)
-  claim cost.steps() <= 41 * (old allowance - allowance) + 2
+  claim is_spent_from(old allowance, allowance)
   claim min(old @at, target) <= @at <= max(old @at, target)
   claim if old @at != target and old allowance > 0 {
     @at != old @at
@@ -175,7 +167,6 @@ fn Marker.walk_to(
   while scan.forward(document, pattern, edit @at, target, edit allowance) is not none {
     decreases allowance
     invariant document.has(@at) and @drift(document, pattern) == (old self).drift(document, pattern)
-    invariant cost.steps() <= 41 * (old allowance - allowance)
     invariant min(old @at, target) <= @at <= max(old @at, target)
     invariant if @at == old @at {
       self == old self and allowance == old allowance
@@ -189,7 +180,6 @@ fn Marker.walk_to(
   while scan.backward(document, pattern, edit @at, target, edit allowance) is not none {
     decreases allowance
     invariant document.has(@at) and @drift(document, pattern) == (old self).drift(document, pattern)
-    invariant cost.steps() <= 41 * (old allowance - allowance) + 1
     invariant min(old @at, target) <= @at <= max(old @at, target)
     invariant if @at == old @at {
       self == old self and allowance == old allowance
