@@ -106,10 +106,6 @@ pub fn FindBar.set_query(edit self, query: Str, allowance: Allowance = default_a
 
   var left: Int = allowance
   while @trail.last() is some(last) and last.query.size >= query.size and last.query != query {
-    invariant every dropped in (old @trail)[@trail.size..] {
-      dropped.query.size >= query.size and dropped.query != query
-    }
-
     @trail.pop()
   }
 

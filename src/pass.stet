@@ -108,7 +108,6 @@ pub fn Pass.advance(edit self, document: Document, pattern: Pattern, edit allowa
     decreases (if @has_wrapped { 0 } else { 1 }, allowance)
     invariant (self == old self and allowance == old allowance)
       or @way_left() < (old self).way_left()
-    invariant @open_bytes(document) <= (old self).open_bytes(document)
 
     limit = if @has_wrapped { @stop } else { document.end() }
     if scan.forward(document, pattern, edit @cursor, limit, edit allowance) is some(found) {

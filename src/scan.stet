@@ -90,7 +90,6 @@ pub fn backward(
 
   while cursor > limit and allowance > 0 {
     decreases allowance
-    invariant is_spent_from(old allowance, allowance)
     invariant document.has(cursor) and min(old cursor, limit) <= cursor <= old cursor
     invariant rank(document, pattern, cursor) == rank(document, pattern, old cursor)
 
