@@ -35,6 +35,21 @@ test "a mistyped letter doesn't close the section that the reader is in" {
   expect bar.sections_to_unfold() == [chapter]
 }
 
+test "a mistyped letter doesn't close a section that begins with the match, or inside it" {
+  var bar = FindBar(["Tips", "brown butter"])
+  bar.fold(chapter, at(1, each(0, 2), 12))
+  type_in(edit bar, "brownz")
+  expect bar.current() is none and bar.sections_to_unfold() == [chapter]
+}
+
+test "replacing a section's last word doesn't close it on the new text" {
+  var bar = FindBar(["Tips", "brown butter"])
+  bar.fold(chapter, at(1, 0, 12))
+  type_in(edit bar, "butter")
+  _ = bar.replace("oil")
+  expect bar.current() is none and bar.sections_to_unfold() == [chapter]
+}
+
 test "accepting leaves a section open, and canceling doesn't" {
   is_accepted = each(true, false)
   var bar = outline()
