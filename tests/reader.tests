@@ -28,8 +28,15 @@ type Round {
   status: PassStatus = PassStatus { replaced: 0, is_finished: false },
 }
 
-// Where the reader was when they last had some query.
-type Stop { query: Text, place: Position, wrap: Wrap? = none, round: Round? = none }
+// Where the reader was when they last had some query, and the match that they last saw there.
+type Stop { query: Text, place: Position, seen: Span, wrap: Wrap? = none, round: Round? = none }
+
+fn Stop.new(place: Position) -> Stop { Stop { query: "", place, seen: Span(place, place) } }
+
+fn Stop.go_to(edit self, found: Span) {
+  @place = found.start
+  @seen = found
+}
 
 // The first stop is for the empty query, and is the starting place. The last is for the query.
 pub type Reader {
@@ -43,7 +50,7 @@ pub type Reader {
 }
 
 pub fn Reader.new(take blocks: List<Text>, place: Position) -> Reader {
-  Reader { blocks, stops: [Stop { query: "", place }] }
+  Reader { blocks, stops: [Stop(place)] }
 }
 
 fn Reader.stop(self) -> edit Stop { @stops[@stops.size - 1] }
@@ -70,9 +77,8 @@ pub fn Reader.wrap_notice(self) -> Wrap? {
 pub fn Reader.sections_to_unfold(self) -> List<SectionId> {
   if @query().is_empty() { return [] }
   place = model.flat_offset(@blocks, @place())
-  hiding = @folds.keys().filter(section => match @current() {
-    some(span) => @marks(section, span).has(true)
-    none => is_inside(@folds[section], place)
+  hiding = @folds.keys().filter(section => {
+    @marks(section, @stop().seen).has(true) or is_inside(@folds[section], place)
   })
 
   hiding.sorted_by(section => {
@@ -116,7 +122,7 @@ pub fn Reader.act(edit self, action: Action) -> Edit? {
     }
     :toggle_case => {
       @match_case = not @match_case
-      for edit stop in @stops { stop = Stop { query: stop.query, place: stop.place } }
+      for edit stop in @stops { stop = Stop { ..stop, wrap: none, round: none } }
     }
     :click(pick) => {
       query = copy @query()
@@ -137,19 +143,30 @@ pub fn Reader.act(edit self, action: Action) -> Edit? {
     :unfold(section) => _ = @folds.swap_remove(section)
   }
 
+  @notice_earlier_matches()
   if @pass_status() is none { @land() } else { @offer_next() }
   replacement
 }
 
+// An earlier query isn't searched until the reader is back at it, but it has any match that's right
+// at its place.
+fn Reader.notice_earlier_matches(edit self) {
+  for edit stop in @stops[..@stops.size - 1] {
+    if stop.round is not none { continue }
+    all = model.matches(@blocks, stop.query, @match_case)
+    if all.first_where(span => span.start == stop.place) is some(span) { stop.go_to(span) }
+  }
+}
+
 pub fn erased(query: Str) -> Str { query.first_chars(max(0, query.char_count() - 1)) }
 
-fn Reader.start_at(edit self, place: Position) { @stops = [Stop { query: "", place }] }
+fn Reader.start_at(edit self, place: Position) { @stops = [Stop(place)] }
 
 fn Reader.set_query(edit self, take query: Text) {
   @stops.retain(stop => stop.query.size < query.size or stop.query == query)
   if @query() == query { return }
-  Stop { place, wrap, .. } = @stops.last_where(stop => query.starts_with(stop.query)) else never
-  @stops.push(Stop { query, place, wrap })
+  shorter = @stops.last_where(stop => query.starts_with(stop.query)) else never
+  @stops.push(Stop { ..shorter, query, round: none })
 }
 
 // Goes to the first match at or after the reader's place.
@@ -157,9 +174,9 @@ fn Reader.land(edit self) {
   all = @matches()
   edit stop = @stop()
   if all.first_where(span => span.start >= stop.place) is some(span) {
-    stop.place = span.start
+    stop.go_to(span)
   } else if all.first() is some(span) {
-    stop.place = span.start
+    stop.go_to(span)
     stop.wrap = :to_start
   } else {
     stop.wrap = none
@@ -179,7 +196,7 @@ fn Reader.step(edit self, wrap: Wrap) {
 
   stop.round = none
   stop.wrap = if near is none { wrap } else { none }
-  stop.place = (near else far)?.start else stop.place
+  if (near else far) is some(span) { stop.go_to(span) }
 }
 
 fn Reader.answer(edit self, replaced: Int) {
@@ -188,7 +205,7 @@ fn Reader.answer(edit self, replaced: Int) {
   var round = stop.round else Round { began: offer.start, reached: offer.start }
   round.reached = offer.end
   round.status.replaced += replaced
-  stop = Stop { query: stop.query, place: offer.end, round }
+  stop = Stop { query: stop.query, place: offer.end, seen: offer, round }
 }
 
 fn Reader.offer_next(edit self) {
@@ -205,7 +222,7 @@ fn Reader.offer_next(edit self) {
   open = all.filter(span => not round.has_wrapped or span.end <= round.began)
   if open.first_where(span => span.start >= round.reached) is some(offer) {
     round.reached = offer.start
-    stop.place = offer.start
+    stop.go_to(offer)
   } else {
     round.status.is_finished = true
     stop.wrap = none
@@ -214,11 +231,13 @@ fn Reader.offer_next(edit self) {
 
 fn Reader.make_edit(edit self, change: Edit) {
   Span { start, end } = change.span
-  for edit stop in @stops { stop.place = model.moved(@blocks, change, stop.place) }
-
-  for edit stop in @stops[..@stops.size - 1] {
-    stop = Stop { query: stop.query, place: stop.place }
+  for edit stop in @stops {
+    stop.place = model.moved(@blocks, change, stop.place)
+    stop.seen.start = model.moved(@blocks, change, stop.seen.start)
+    stop.seen.end = model.moved(@blocks, change, stop.seen.end)
   }
+
+  for edit stop in @stops[..@stops.size - 1] { stop = Stop { ..stop, wrap: none, round: none } }
 
   // Where an edit leaves it open, its new text is on the side that the pass is done with.
   if @stop().round is some(was) {

@@ -136,6 +136,33 @@ test "a reader who doesn't wait is never told anything false" (
   }
 }
 
+test "a section that's open for a match stays open until there's another to show" (
+  lines: Lines,
+  start: u8,
+  first: Letter,
+  fold_ends: List<(u8, u8)>,
+  actions: Actions,
+) {
+  blocks = model.blocks_of(lines)
+  var bar = FindBar(blocks, model.position_in(blocks, start))
+  for section, ends in fold_ends { bar.fold(section, model.span_of(blocks, ends)) }
+  for (action, slice) in session(first, start, [], actions) {
+    act(edit bar, action, Int(slice) + 1)
+    if bar.current() is none { continue }
+
+    // The smallest allowance leaves the bar looking, and the largest lets it find nothing.
+    for move in [Action.type_letter(:a), :type_letter(:k), :next, :previous, :toggle_case] {
+      for allowance in [1, 1_000_000] {
+        var later = copy bar
+        act(edit later, move, allowance)
+        if later.current() is none {
+          expect later.sections_to_unfold() == bar.sections_to_unfold()
+        }
+      }
+    }
+  }
+}
+
 test "typing and then stepping end on the same match, whatever the allowance" (
   lines: Lines,
   start: u8,
