@@ -10,6 +10,7 @@ must only panic explicitly
 must terminate
 
 import ./src/document { Document }
+import ./src/focus { Focus }
 import ./src/folds { Folds }
 import ./src/meaning { is_occurrence, occurrences }
 import ./src/pass { has_closed, has_just_closed, stays_closed, stays_closed_through }
@@ -125,8 +126,8 @@ fn FindBar.search_for(self, query: Str, edit allowance: Int) -> Search {
   claim result.query == query and result.is_sound(@document, @match_case)
 
   shorter = @trail.last_where(search => query.starts_with(search.query))
-  place = shorter?.place() else @starting_place
-  Search(query, @match_case, place, shorter?.wrap(), @document, edit allowance)
+  focus = shorter?.focus() else Focus.at(@starting_place)
+  Search(query, @match_case, focus, shorter?.wrap(), @document, edit allowance)
 }
 
 // The reader stays on the current match if it still is one, and otherwise goes to the next.
@@ -141,7 +142,7 @@ pub fn FindBar.set_match_case(
   if match_case != @match_case {
     @match_case = match_case
     for edit search in @trail {
-      search = Search(search.query, match_case, search.place(), none, @document, edit left)
+      search = Search(search.query, match_case, search.focus(), none, @document, edit left)
     }
   }
 
@@ -350,7 +351,7 @@ pub fn FindBar.current(self) -> Span? {
 }
 
 // Returns the place to keep on screen: the current match, or else where the reader last was.
-pub fn FindBar.place(self) -> Position { @trail.last()?.place() else @starting_place }
+pub fn FindBar.place(self) -> Position { @trail.last()?.focus().place else @starting_place }
 
 // Counts every place where a match starts, so matches may overlap.
 pub fn FindBar.count(self) -> Count {
@@ -371,12 +372,13 @@ pub fn FindBar.wrap_notice(self) -> Wrap? {
 // Returns how far the replacement pass has got, if there is one.
 pub fn FindBar.pass_status(self) -> PassStatus? { @trail.last()?.pass_status() }
 
-// Returns the folded sections that hide the current match, outermost first, or without a match,
-// those that hide `place`. Draw them open for as long as they're listed, and don't call `unfold`,
-// so that they close again when the search moves on or is canceled.
+// Returns the folded sections that hide the current match, outermost first. Without a match,
+// they're those that hide the last one, or what replaced it. Draw them open for as long as they're
+// listed, and don't call `unfold`, so that they close again when the search moves on or is
+// canceled.
 pub fn FindBar.sections_to_unfold(self) -> List<SectionId> {
-  if @trail.is_empty() { return [] }
-  @folded.hiding(@current() else Span(@place(), @place()))
+  search = @trail.last() else return []
+  @folded.hiding(search.focus().span())
 }
 
 // Returns the matches that can be seen in a viewport, in order, including any that are partly in

@@ -5,6 +5,7 @@
 
 import ./counts { plus }
 import ./document { Document, first_position }
+import ./focus { Focus }
 import ./pattern { Pattern }
 import ./places { Edit, Position, Span, beyond, ordinal }
 import ./ranks { is_true_match, stays_on_match }
@@ -20,8 +21,8 @@ pub type Pass {
   // The match that's waiting for the reader's answer. It starts at the cursor.
   pub readonly offer: Span?,
 
-  // The start of the offer, or without one, the end of the text that was last dealt with.
-  pub readonly place: Position,
+  // On the offer, or without one, after the text that was last dealt with.
+  pub readonly focus: Focus,
   pub readonly wrapped_since_answer: Bool = false,
   replaced: Int = 0,
 }
@@ -35,7 +36,7 @@ pub type Pass {
 pub spec fn Pass.fits(self, document: Document) -> Bool {
   document.has(@stop)
     and document.has(@cursor)
-    and document.has(@place)
+    and @focus.fits(document)
     and if @offer is some(offer) {
       document.has(offer.end) and offer.end.block == offer.start.block
     }
@@ -58,7 +59,7 @@ pub spec fn Pass.way_left(self) -> Int {
 pub fn Pass.new(first: Span) -> Pass {
   require not first.is_empty()
 
-  Pass { stop: first.start, cursor: first.start, offer: first, place: first.start }
+  Pass { stop: first.start, cursor: first.start, offer: first, focus: Focus.on(first) }
 }
 
 pub fn Pass.is_finished(self) -> Bool { @has_wrapped and @cursor >= @stop }
@@ -85,7 +86,7 @@ pub fn Pass.answer(edit self, is_replaced: Bool, document: ProofOnly<Document>) 
 
   offer = @offer.take() else return
   @cursor = offer.end
-  @place = offer.end
+  @focus = Focus.after(offer)
   @wrapped_since_answer = false
   if is_replaced { @replaced = plus(@replaced, 1) }
 }
@@ -146,10 +147,11 @@ pub fn Pass.follow(
   proof ranks.match_survives_edit(original, document, change, pattern, @offer)
   proof document.has_carried(change, original, @stop)
   proof document.has_carried(change, original, @cursor)
-  proof document.has_carried(change, original, @place)
+  proof document.has_carried(change, original, @focus.place)
+  proof document.has_carried(change, original, @focus.other_end)
   @stop = change.carry(@stop, :before)
   @cursor = change.carry(@cursor, :after)
-  @place = change.follow(@place)
+  @focus = @focus.after_edit(change)
   @offer = none
   if scan.match_at(document, pattern, @cursor, edit allowance) is some(found) {
     @offer_if_open(found)
@@ -161,7 +163,7 @@ fn Pass.offer_if_open(edit self, found: Span) {
 
   if @has_wrapped and found.end > @stop { return }
   @cursor = found.start
-  @place = found.start
+  @focus = Focus.on(found)
   @offer = found
 }
 

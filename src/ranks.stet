@@ -151,6 +151,14 @@ pub proof fn true_match_spells(
   pattern.matches_what_is_spelled(query, match_case, text, start.offset, end.offset)
 }
 
+// A match starts and ends between characters.
+pub proof fn true_match_can_be_replaced(document: Document, pattern: Pattern, found: Span) {
+  require is_true_match(document, pattern, found)
+  claim document.can_replace(found)
+
+  pattern.matches_whole_characters(document.blocks[found.start.block], found.start.offset)
+}
+
 // Says that the reader is still on the same text after an edit, unless the edit touched it.
 pub spec fn stays_on_match(change: Edit, before: Span?, after: Span?) -> Bool {
   was = before else return true

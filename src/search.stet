@@ -2,10 +2,11 @@
 
 import ./counts { plus }
 import ./document { Document, first_position }
+import ./focus { Focus }
 import ./meaning { is_occurrence, occurrences }
 import ./pass { Pass, PassStatus, has_just_closed, stays_closed, stays_closed_through }
 import ./pattern { Pattern }
-import ./places { Edit, Position, Span }
+import ./places { Edit, Span }
 import ./ranks { is_true_match, stays_on_match, total }
 import ./scan
 import ./selection { Selection, Wrap }
@@ -78,27 +79,27 @@ pub proof fn Search.means_what_it_says(self, document: Document, match_case: Boo
   }
 }
 
-// Starts a search at a place. The wrap is one that the reader took to get there.
+// Starts a search where the reader is. The wrap is one that they took to get there.
 pub fn Search.new(
   query: Str,
   match_case: Bool,
-  place: Position,
+  focus: Focus,
   wrap: Wrap?,
   document: Document,
   edit allowance: Int,
 ) -> Search {
-  require not query.is_empty() and document.has(place)
+  require not query.is_empty() and focus.fits(document)
   claim result.query == query and result.is_sound(document, match_case)
 
   pattern = Pattern(query, match_case)
-  selection = Selection(place, wrap, document, pattern, edit allowance)
-  Search { query, pattern, mode: :finding(selection), tally: Tally(place) }
+  selection = Selection(focus, wrap, document, pattern, edit allowance)
+  Search { query, pattern, mode: :finding(selection), tally: Tally(focus.place) }
 }
 
-pub fn Search.place(self) -> Position {
+pub fn Search.focus(self) -> Focus {
   match @mode {
-    :finding(selection) => selection.place
-    :replacing(pass) => pass.place
+    :finding(selection) => selection.focus
+    :replacing(pass) => pass.focus
   }
 }
 
@@ -183,7 +184,7 @@ pub fn Search.step(edit self, direction: Direction, document: ProofOnly<Document
     :finding(selection) => selection.step(direction, document)
     :replacing(pass) if direction == :forward and not pass.is_finished() =>
       pass.answer(false, document)
-    :replacing(pass) => @mode = :finding(Selection.seeking(pass.place, direction))
+    :replacing(pass) => @mode = :finding(Selection.seeking(pass.focus, direction))
   }
 }
 
@@ -192,11 +193,13 @@ pub fn Search.take_for_replacing(edit self, document: ProofOnly<Document>) -> Sp
   proved require @fits(document)
   claim @fits(document)
   claim result == (old self).current() and stays_closed((old self).pass(), @pass())
+  claim if result is some(taken) { document.can_replace(taken) }
   claim if result is some(taken) {
     has_just_closed(@pass(), taken) and @open_bytes(document) < (old self).open_bytes(document)
   }
 
   current = try @current()
+  proof ranks.true_match_can_be_replaced(document, @pattern, current)
   if @mode is :finding(_) { @mode = :replacing(Pass(current)) }
   if edit @mode is :replacing(pass) { pass.answer(true, document) }
   current
@@ -208,7 +211,7 @@ pub fn Search.advance(edit self, document: Document, edit allowance: Int) {
   claim @fits(document) and stays_closed((old self).pass(), @pass())
   claim if (old self).current() is not none { @current() == (old self).current() }
   claim if not (old self).is_busy(document) {
-    @current() == (old self).current() and @place() == (old self).place()
+    @current() == (old self).current() and @focus() == (old self).focus()
   }
 
   claim @open_bytes(document) <= (old self).open_bytes(document)
@@ -251,7 +254,7 @@ pub fn Search.apply(edit self, change: Edit, edit document: Document, edit allow
 }
 
 // Call this after an edit, for a query that the reader may yet erase back to. It keeps only the
-// place, so that an edit isn't searched once for every letter of the query.
+// focus, so that an edit isn't searched once for every letter of the query.
 pub fn Search.restart(
   edit self,
   change: Edit,
@@ -262,7 +265,7 @@ pub fn Search.restart(
   proved require document.is_result_of(change, original) and @fits(original)
   claim @query == old @query and @pattern == old @pattern and @fits(document)
 
-  place = change.follow(@place())
-  @mode = :finding(Selection(place, none, document, @pattern, edit allowance))
-  @tally = Tally(place)
+  focus = @focus().after_edit(change)
+  @mode = :finding(Selection(focus, none, document, @pattern, edit allowance))
+  @tally = Tally(focus.place)
 }

@@ -2,6 +2,7 @@
 
 import ./counts { plus }
 import ./document { Document }
+import ./focus { Focus }
 import ./pattern { Pattern }
 import ./places { Edit, Position, Span, beyond }
 import ./ranks { is_true_match, stays_on_match }
@@ -15,8 +16,8 @@ pub type Wrap = to_start | to_end
 type State = on(Span) | seeking(Sweep)
 
 pub type Selection {
-  // Where the current match starts. Without one, it's where the reader last was.
-  pub readonly place: Position,
+  // On the current match. Without one, it's where the reader last was.
+  pub readonly focus: Focus,
   state: State,
 
   // The steps that were asked for during a sweep, which follow it. Those that go back are negative.
@@ -25,8 +26,9 @@ pub type Selection {
 }
 
 pub spec fn Selection.fits(self, document: Document) -> Bool {
-  document.has(@place) and match @state {
-    :on(found) => found.start == @place and @place.offset < document.blocks[@place.block].size
+  @focus.fits(document) and match @state {
+    :on(found) =>
+      @focus == Focus.on(found) and found.start.offset < document.blocks[found.start.block].size
     :seeking(sweep) => sweep.fits(document)
   }
 }
@@ -44,29 +46,27 @@ pub spec fn Selection.way_left(self) -> Int {
   1 + sweep.way_left() + max(@queued_steps, -@queued_steps) * 3 * beyond()
 }
 
-// Selects the first match at or after a place. One that's right there is found with no allowance,
-// so the highlight doesn't blink while the reader types the word that they're on.
+// Selects the first match at or after the reader's place. One that's right there is found with no
+// allowance, so the highlight doesn't blink while the reader types the word that they're on.
 pub fn Selection.new(
-  place: Position,
+  focus: Focus,
   wrap: Wrap?,
   document: Document,
   pattern: Pattern,
   edit allowance: Int,
 ) -> Selection {
-  require document.has(place)
+  require focus.fits(document)
   claim result.fits(document) and result.has_missed_nothing(document, pattern)
 
-  state: State = match scan.match_at(document, pattern, place, edit allowance) {
-    some(found) => :on(found)
-    none => :seeking(Sweep(place, :forward))
+  match scan.match_at(document, pattern, focus.place, edit allowance) {
+    some(found) => Selection { focus: Focus.on(found), state: :on(found), wrap }
+    none => Selection { focus, state: :seeking(Sweep(focus.place, :forward)), wrap }
   }
-
-  Selection { place, state, wrap }
 }
 
 // Selects the nearest match on one side of a place that's between matches.
-pub fn Selection.seeking(place: Position, direction: Direction) -> Selection {
-  Selection { place, state: :seeking(Sweep(place, direction)), wrap: none }
+pub fn Selection.seeking(focus: Focus, direction: Direction) -> Selection {
+  Selection { focus, state: :seeking(Sweep(focus.place, direction)), wrap: none }
 }
 
 pub fn Selection.current(self) -> Span? {
@@ -92,7 +92,7 @@ pub fn Selection.advance(edit self, document: Document, pattern: Pattern, edit a
   claim @fits(document) and @has_missed_nothing(document, pattern)
   claim @way_left() <= (old self).way_left()
   claim if not (old self).is_seeking() {
-    allowance == old allowance and @current() == (old self).current() and @place == old @place
+    allowance == old allowance and @current() == (old self).current() and @focus == old @focus
   } else if old allowance > 0 {
     @way_left() < (old self).way_left()
   }
@@ -114,7 +114,7 @@ pub fn Selection.advance(edit self, document: Document, pattern: Pattern, edit a
       // this wrap.
       if sweep.is_done() {
         proof sweep.is_done_only_without_matches(document, pattern)
-        self = Selection { place: @place, state: :seeking(Sweep.done(@place)), wrap: none }
+        self = Selection { focus: @focus, state: :seeking(Sweep.done(@focus.place)), wrap: none }
       }
 
       return
@@ -124,7 +124,7 @@ pub fn Selection.advance(edit self, document: Document, pattern: Pattern, edit a
       @wrap = if sweep.direction == :forward { :to_start } else { :to_end }
     }
 
-    @place = found.start
+    @focus = Focus.on(found)
     @state = :on(found)
     if @queued_steps == 0 { return }
     @leave(if @queued_steps > 0 { :forward } else { :backward }, proof_only(document))
@@ -148,11 +148,11 @@ pub fn Selection.follow(
   claim @fits(document) and stays_on_match(change, (old self).current(), @current())
 
   proof ranks.match_survives_edit(original, document, change, pattern, @current())
-  @place = change.follow(@place)
+  @focus = @focus.after_edit(change)
   if edit @state is :seeking(sweep) {
     sweep.follow(change, original, document, pattern, edit allowance)
   } else {
-    self = Selection(@place, @wrap, document, pattern, edit allowance)
+    self = Selection(@focus, @wrap, document, pattern, edit allowance)
     if @current() is none { @wrap = none }
   }
 }
@@ -161,6 +161,7 @@ pub fn Selection.follow(
 fn Selection.leave(edit self, direction: Direction, document: ProofOnly<Document>) {
   proved require @fits(document) and @state is :on(_)
 
-  origin = if direction == :forward { Position(@place.block, @place.offset + 1) } else { @place }
+  place = @focus.place
+  origin = if direction == :forward { Position(place.block, place.offset + 1) } else { place }
   @state = :seeking(Sweep(origin, direction))
 }

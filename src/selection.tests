@@ -4,7 +4,7 @@ fn after_steps(text: Str, offset: Size, steps: [Direction]) -> Selection {
   document.check_position(Position(0, offset))
   pattern = Pattern("a", false)
   var allowance = 0
-  var selection = Selection(Position(0, offset), none, document, pattern, edit allowance)
+  var selection = Selection(Focus.at(Position(0, offset)), none, document, pattern, edit allowance)
   for direction in steps { selection.step(direction, proof_only(document)) }
   while selection.is_seeking() {
     allowance = 1
@@ -35,5 +35,5 @@ test landing {
 
 test "a search that finds nothing leaves the reader in place, with no steps to come" {
   selection = after_steps("......", 2, [:forward, :forward])
-  expect selection.place == Position(0, 2) and selection.queued_steps == 0
+  expect selection.focus.place == Position(0, 2) and selection.queued_steps == 0
 }

@@ -125,6 +125,23 @@ pub proof fn Pattern.matches_where_it_occurs(
   }
 }
 
+pub proof fn Pattern.matches_whole_characters(self, text: Str, offset: Int) {
+  require @matches_at(text.bytes, offset)
+  claim text.is_boundary(offset) and text.is_boundary(offset + @size_at(text.bytes, offset))
+
+  window = text.bytes[offset..min(text.size, offset + @reach())]
+  last = @agreed_size(window, @chars.size - 1)
+  prove utf8_whole(window, last) and @size_at(text.bytes, offset) == last + utf8_width(window[last])
+  character_ends_at_boundary(text, offset + last)
+}
+
+proof fn character_ends_at_boundary(text: Str, at: Int) {
+  require 0 <= at < text.size and utf8_whole(text.bytes, at)
+  claim text.is_boundary(at + utf8_width(text.bytes[at]))
+
+  prove is_utf8(text.bytes)
+}
+
 // A match is still one wherever its bytes are copied to.
 pub proof fn Pattern.matches_a_copy(self, text: [u8], offset: Int, other: [u8], other_offset: Int) {
   require @matches_at(text, offset)
