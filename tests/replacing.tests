@@ -40,6 +40,21 @@ test "a pass replaces, skips, wraps once and stops" {
   expect bar.blocks() == ["bobcat bobcat cat"] and bar.cancel() == Position(0, 7)
 }
 
+// Asks about each match as the README says to, and returns how many times it asked.
+fn questions_asked(answers: Str) -> Int {
+  var bar = searching("cat cat cat", 0, "cat"), asked = 0
+  while bar.current() is not none and asked < 100 {
+    if answers.get(asked) == 'y' { _ = bar.replace("dog") } else { bar.next() }
+    asked += 1
+  }
+
+  asked
+}
+
+test "a reader is asked about each match once, even if their first answer is no" {
+  expect questions_asked(each("ynn", "nyn", "nny", "nnn")) == 3
+}
+
 test "a step on from a finished pass, or a step back, goes back to finding" {
   var bar = searching("cat cat", 0, "cat")
   _ = bar.replace("cats")
