@@ -193,6 +193,20 @@ pub fn skipped_byte_is_offered(
   skipped.has(byte) and is_offered_again(edit bar, byte, actions)
 }
 
+// Nor is a match that they say no to, even if that's their first answer.
+pub fn declined_byte_is_offered(
+  edit bar: FindBar,
+  allowance: Allowance,
+  byte: Position,
+  actions: [(PassAction, Allowance)],
+) -> Bool {
+  claim not result
+
+  declined = bar.current() else return false
+  bar.next(allowance)
+  declined.has(byte) and is_offered_again(edit bar, byte, actions)
+}
+
 // Returns how many offers the reader replaced or skipped. A pass comes to an end, whatever it
 // inserts: it makes no more offers than the document had bytes when it began.
 pub fn offers_answered(
@@ -229,5 +243,21 @@ pub fn replace_all(edit bar: FindBar, text: Str, allowance: Allowance) {
     decreases (bar.open_bytes(), bar.work_left().0, bar.work_left().1, bar.work_left().2)
 
     if bar.replace(text, allowance) is none { bar.resume(allowance) }
+  }
+}
+
+// So does the loop that asks first, whichever matches the reader wants replaced.
+pub fn ask_about_each(edit bar: FindBar, wanted: Set<Span>, text: Str, allowance: Allowance) {
+  claim terminates
+  claim bar.pass_status()?.is_finished != false
+
+  while bar.current() is not none or bar.is_busy() {
+    decreases (bar.open_bytes(), bar.work_left().0, bar.work_left().1, bar.work_left().2)
+
+    match bar.current() {
+      some(offer) if wanted.has(offer) => _ = bar.replace(text, allowance)
+      some(_) => bar.next(allowance)
+      none => bar.resume(allowance)
+    }
   }
 }
