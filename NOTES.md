@@ -20,7 +20,7 @@
 - If an edit or a change of case breaks the current match, the next one becomes current. If there was no match and an edit makes some, the next from the reader's place becomes current, whichever way they last stepped.
 - A place whose text is removed goes to the start of what replaces it.
 - An edit that's too large to recount within its call's allowance makes the count provisional again.
-- In a pass, `next` skips the current match, along with any that overlap it. Neither `next` nor `replace` does anything while the pass is still looking.
+- Skipping a match also skips any that overlap it. While a pass is still looking, `replace`, `skip` and `next` are ignored, and not queued.
 - A pass shows its wrap notice from the first offer after the wrap until the reader answers. While it has no offer, the reader's place is after the text that they last replaced or skipped, or at an offer that an edit broke.
 - A pass is ended by `previous`, by `next` once it has finished, and by `move_to`, `cancel`, `accept` or a change of case or query. Typing a letter and erasing it, with no edit in between, goes back to the pass. A new pass can match what an earlier one inserted.
 - A pass doesn't go back for matches that edits make behind it. If an edit spans the point that it has reached, it passes over all of that edit's new text.

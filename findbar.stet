@@ -206,9 +206,9 @@ pub fn FindBar.apply(edit self, change: Edit, allowance: Allowance = default_all
 // Replaces the current match, and returns the edit for the caller to make to its own document. The
 // bar has already made it, so don't pass it to `apply`. Without a current match, this does nothing.
 //
-// The first replacement begins a pass, which offers each of the other matches in turn as the
-// current one. Once it's back where it began, there's no current match until the reader steps or
-// types.
+// The first `replace` or `skip` begins a pass, which offers each of the other matches in turn as
+// the current one. Once it's back where it began, there's no current match until the reader steps
+// or types.
 pub fn FindBar.replace(edit self, text: Str, allowance: Allowance = default_allowance) -> Edit? {
   claim (result is none) == ((old self).current() is none)
   claim if result is some(change) {
@@ -234,11 +234,27 @@ pub fn FindBar.replace(edit self, text: Str, allowance: Allowance = default_allo
     == if result is some(change) { change.follow(old @starting_place) } else { old @starting_place }
 
   edit search = try @trail.last()
-  change = Edit(try search.take_for_replacing(proof_only(@document)), text)
+  change = Edit(try search.answer(true, proof_only(@document)), text)
   var left: Int = allowance
   @make_edit(change, edit left)
   @work(left)
   change
+}
+
+// Says no to replacing the current match, if there is one. Unlike `next`, this begins a pass, so
+// the match isn't offered again.
+pub fn FindBar.skip(edit self, allowance: Allowance = default_allowance) {
+  claim stays_closed((old self).pass(), @pass()) and @open_bytes() <= (old self).open_bytes()
+  claim if (old self).current() is some(skipped) {
+    @pass() is not none and @open_bytes() < (old self).open_bytes() and every byte: Position {
+      if skipped.has(byte) { has_closed(@pass(), byte) }
+    }
+  }
+
+  claim if (old self).pass() is not none { @pass() is not none }
+
+  if edit @trail.last() is some(search) { _ = search.answer(false, proof_only(@document)) }
+  @work(allowance)
 }
 
 fn FindBar.make_edit(edit self, change: Edit, edit allowance: Int) {

@@ -16,6 +16,7 @@ pub type Call =
   | move_to(Position)
   | apply(Edit)
   | replace(Text)
+  | skip
   | fold(SectionId, Span)
   | unfold(SectionId)
   | resume
@@ -37,6 +38,7 @@ pub fn call(edit bar: FindBar, made: Call, allowance: Allowance) {
     :move_to(position) => bar.move_to(position, allowance)
     :apply(change) => bar.apply(change, allowance)
     :replace(text) => _ = bar.replace(text, allowance)
+    :skip => bar.skip(allowance)
     :fold(section, hidden) => bar.fold(section, hidden)
     :unfold(section) => bar.unfold(section)
     :resume => bar.resume(allowance)
@@ -123,7 +125,7 @@ pub proof fn place_keeps_its_text(
 }
 
 // What can happen while a replacement pass goes on.
-pub type PassAction = replace(Text) | skip | resume | apply(Edit)
+pub type PassAction = replace(Text) | skip | next | resume | apply(Edit)
 
 // Follows one byte that the pass is done with through any actions, and says whether it's ever part
 // of the current match.
@@ -153,7 +155,8 @@ fn is_offered_again(
 fn act(edit bar: FindBar, action: PassAction, allowance: Allowance) -> Edit? {
   match action {
     :replace(text) => return bar.replace(text, allowance)
-    :skip => if bar.pass_status()?.is_finished == false { bar.next(allowance) }
+    :skip => bar.skip(allowance)
+    :next => if bar.pass_status()?.is_finished == false { bar.next(allowance) }
     :resume => bar.resume(allowance)
     :apply(change) => {
       bar.apply(change, allowance) catch _ { return none }
@@ -178,8 +181,8 @@ pub fn inserted_byte_is_offered(
   Span(change.span.start, change.new_end()).has(byte) and is_offered_again(edit bar, byte, actions)
 }
 
-// A pass never goes around twice: what the reader has skipped is never offered again.
-pub fn skipped_byte_is_offered(
+// A pass never goes around twice: what the reader has stepped past in it is never offered again.
+pub fn passed_byte_is_offered(
   edit bar: FindBar,
   allowance: Allowance,
   byte: Position,
@@ -188,13 +191,13 @@ pub fn skipped_byte_is_offered(
   claim not result
 
   if bar.pass_status() is none { return false }
-  skipped = bar.current() else return false
+  passed = bar.current() else return false
   bar.next(allowance)
-  skipped.has(byte) and is_offered_again(edit bar, byte, actions)
+  passed.has(byte) and is_offered_again(edit bar, byte, actions)
 }
 
-// Nor is a match that they say no to, even if that's their first answer.
-pub fn declined_byte_is_offered(
+// Nor is a match that they skip, even if that's their first answer.
+pub fn skipped_byte_is_offered(
   edit bar: FindBar,
   allowance: Allowance,
   byte: Position,
@@ -202,16 +205,16 @@ pub fn declined_byte_is_offered(
 ) -> Bool {
   claim not result
 
-  declined = bar.current() else return false
-  bar.next(allowance)
-  declined.has(byte) and is_offered_again(edit bar, byte, actions)
+  skipped = bar.current() else return false
+  bar.skip(allowance)
+  skipped.has(byte) and is_offered_again(edit bar, byte, actions)
 }
 
 // Returns how many offers the reader replaced or skipped. A pass comes to an end, whatever it
 // inserts: it makes no more offers than the document had bytes when it began.
 pub fn offers_answered(
   edit bar: FindBar,
-  first: Text,
+  first: Text?,
   allowance: Allowance,
   actions: [(PassAction, Allowance)],
 ) -> Int {
@@ -221,7 +224,8 @@ pub fn offers_answered(
   claim result <= size
 
   prove bar.open_bytes() == size
-  if bar.replace(first, allowance) is none { return 0 }
+  if bar.current() is none { return 0 }
+  if first is some(text) { _ = bar.replace(text, allowance) } else { bar.skip(allowance) }
   var answered = 1
   for (action, slice) in actions {
     invariant bar.pass() is not none and answered + bar.open_bytes() <= size
@@ -256,7 +260,7 @@ pub fn ask_about_each(edit bar: FindBar, wanted: Set<Span>, text: Str, allowance
 
     match bar.current() {
       some(offer) if wanted.has(offer) => _ = bar.replace(text, allowance)
-      some(_) => bar.next(allowance)
+      some(_) => bar.skip(allowance)
       none => bar.resume(allowance)
     }
   }

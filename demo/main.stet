@@ -34,7 +34,7 @@ fn main() {
   _ = bar.replace("peanut butter", allowance)
   show(edit bar, "Replace it with peanut butter")
   bar.apply(Edit(Span.in_block(1, 0, 4), "Whisk"), allowance)
-  bar.next(allowance)
+  bar.skip(allowance)
   show(edit bar, "Someone else changes Beat to Whisk. Skip this match")
   _ = bar.replace("peanut butter", allowance)
   show(edit bar, "Replace the last one")

@@ -188,8 +188,8 @@ pub fn Search.step(edit self, direction: Direction, document: ProofOnly<Document
   }
 }
 
-// Returns the current match for the caller to replace, and begins a pass if there isn't one.
-pub fn Search.take_for_replacing(edit self, document: ProofOnly<Document>) -> Span? {
+// Answers for the current match, and returns it. Either answer begins a pass if there isn't one.
+pub fn Search.answer(edit self, is_replaced: Bool, document: ProofOnly<Document>) -> Span? {
   proved require @fits(document)
   claim @fits(document)
   claim result == (old self).current() and stays_closed((old self).pass(), @pass())
@@ -201,7 +201,7 @@ pub fn Search.take_for_replacing(edit self, document: ProofOnly<Document>) -> Sp
   current = try @current()
   proof ranks.true_match_can_be_replaced(document, @pattern, current)
   if @mode is :finding(_) { @mode = :replacing(Pass(current)) }
-  if edit @mode is :replacing(pass) { pass.answer(true, document) }
+  if edit @mode is :replacing(pass) { pass.answer(is_replaced, document) }
   current
 }
 

@@ -14,6 +14,7 @@ type Call =
   | apply
   | replace
   | skip
+  | next_in_pass
   | leave_pass
   | resume
 
@@ -22,7 +23,7 @@ fn prepared(text: Str, offset: Size, call: Call) -> FindBar {
   var bar = FindBar([text], Position(0, offset))
   if call != :type_letter { bar.set_query("a", allowance: 1) }
   if call == :erase { bar.set_query("ab", allowance: 1) }
-  if call is :skip | :leave_pass { _ = bar.replace("b", allowance: 1) }
+  if call is :next_in_pass | :leave_pass { _ = bar.replace("b", allowance: 1) }
   bar
 }
 
@@ -31,11 +32,12 @@ fn make(edit bar: FindBar, call: Call, allowance: Int) {
     :type_letter | :erase => bar.set_query("a", allowance)
     :match_case => bar.set_match_case(true, allowance)
     :same_case => bar.set_match_case(false, allowance)
-    :next | :skip => bar.next(allowance)
+    :next | :next_in_pass => bar.next(allowance)
     :previous | :leave_pass => bar.previous(allowance)
     :move_to => bar.move_to(bar.place(), allowance)
     :apply => bar.apply(Edit(at(0, 0, 0), "."), allowance)
     :replace => _ = bar.replace("b", allowance)
+    :skip => bar.skip(allowance)
     :resume => bar.resume(allowance)
   }
 }
@@ -58,7 +60,7 @@ test "each call looks as far for a match as its allowance pays for" {
   gap = ".".repeat(1000)
 
   // Only the calls that leave a match begin on one.
-  is_on_match = call is :next | :previous | :replace | :skip | :leave_pass
+  is_on_match = call is :next | :previous | :replace | :skip | :next_in_pass | :leave_pass
   ready = prepared("a{gap}{if is_on_match { "a" } else { "." }}{gap}a", 1001, call)
 
   var short = copy ready, enough = copy ready

@@ -10,6 +10,7 @@ pub type Action =
   | next
   | previous
   | replace(Word)
+  | skip
   | toggle_case
   | click(u8)
   | change(EditPick)
@@ -120,6 +121,7 @@ pub fn Reader.act(edit self, action: Action) -> Edit? {
       @make_edit(change)
       replacement = change
     }
+    :skip => if @current() is not none { @answer(0) }
     :toggle_case => {
       @match_case = not @match_case
       for edit stop in @stops { stop = Stop { ..stop, wrap: none, round: none } }

@@ -44,7 +44,7 @@ test "a pass replaces, skips, wraps once and stops" {
 fn questions_asked(answers: Str) -> Int {
   var bar = searching("cat cat cat", 0, "cat"), asked = 0
   while bar.current() is not none and asked < 100 {
-    if answers.get(asked) == 'y' { _ = bar.replace("dog") } else { bar.next() }
+    if answers.get(asked) == 'y' { _ = bar.replace("dog") } else { bar.skip() }
     asked += 1
   }
 
@@ -53,6 +53,16 @@ fn questions_asked(answers: Str) -> Int {
 
 test "a reader is asked about each match once, even if their first answer is no" {
   expect questions_asked(each("ynn", "nyn", "nny", "nnn")) == 3
+}
+
+test "skipping does nothing without an offer, so it can't begin a pass or leave one" {
+  var bar = searching("cat", 0, "dog")
+  bar.skip()
+  expect bar.pass_status() is none
+  bar.set_query("cat")
+  for _ in 0..3 { bar.skip() }
+  expect bar.current() is none
+    and bar.pass_status() == PassStatus { replaced: 0, is_finished: true }
 }
 
 test "a step on from a finished pass, or a step back, goes back to finding" {

@@ -15,6 +15,7 @@ fn act(edit bar: FindBar, action: Action, allowance: Int) -> ignorable Edit? {
     :next => bar.next(allowance)
     :previous => bar.previous(allowance)
     :replace(word) => return bar.replace(model.spelled(word), allowance)
+    :skip => bar.skip(allowance)
     :toggle_case => bar.set_match_case(not bar.match_case, allowance)
     :click(pick) => bar.move_to(model.position_in(bar.blocks(), pick), allowance)
     :change(pick) => bar.apply(model.edit_of(bar.blocks(), pick), allowance)
@@ -151,7 +152,7 @@ test "a section that's open for a match stays open until there's another to show
     if bar.current() is none { continue }
 
     // The smallest allowance leaves the bar looking, and the largest lets it find nothing.
-    for move in [Action.type_letter(:a), :type_letter(:k), :next, :previous, :toggle_case] {
+    for move in [Action.type_letter(:a), :type_letter(:k), :next, :previous, :skip, :toggle_case] {
       for allowance in [1, 1_000_000] {
         var later = copy bar
         act(edit later, move, allowance)
