@@ -103,6 +103,13 @@ test "the nearest match comes first, and the count follows in slices" {
   expect bar.count() == :final(1000) and bar.match_number() == 501
 }
 
+test "a match isn't shown as the 2nd of 1" {
+  var bar = FindBar(["a.a....."])
+  bar.set_query("a", allowance: each(1..8))
+  bar.next(allowance: each(1..8))
+  if bar.match_number() == 2 { expect bar.count() is :provisional(2) | :final(2) }
+}
+
 test "the largest allowance is fine" {
   var bar = pets()
   bar.set_query("cat", Int.max_value())
