@@ -377,8 +377,16 @@ pub fn FindBar.count(self) -> Count {
   @trail.last()?.count(@document) else :final(0)
 }
 
-// Returns the 3 of "3 of 17", once the matches before the current one have been counted.
-pub fn FindBar.match_number(self) -> Int? { @trail.last()?.match_number() }
+// Returns the 3 of "3 of 17", once the matches up to the current one have been counted.
+pub fn FindBar.match_number(self) -> Int? {
+  claim if result is some(number) {
+    match @count() {
+      :provisional(count) | :final(count) => 1 <= number <= count
+    }
+  }
+
+  @trail.last()?.match_number()
+}
 
 // Says whether the search wrapped on its way to the current match. It lasts until the next step.
 pub fn FindBar.wrap_notice(self) -> Wrap? {
