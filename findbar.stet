@@ -379,13 +379,13 @@ pub fn FindBar.count(self) -> Count {
 
 // Returns the 3 of "3 of 17", once the matches up to the current one have been counted.
 pub fn FindBar.match_number(self) -> Int? {
-  claim if result is some(number) {
-    match @count() {
+  claim if result is some(number) and @count() returns shown {
+    match shown {
       :provisional(count) | :final(count) => 1 <= number <= count
     }
   }
 
-  @trail.last()?.match_number()
+  @trail.last()?.match_number(proof_only(@document))
 }
 
 // Says whether the search wrapped on its way to the current match. It lasts until the next step.

@@ -128,6 +128,10 @@ pub fn Search.count(self, document: Document) -> Count {
     count == @true_count(document)
   }
 
+  claim match result {
+    :provisional(count) | :final(count) => count >= @counted()
+  }
+
   match @tally.count(document) {
     // The current match can be found before the count gets to it.
     :provisional(0) if @current() is not none => :provisional(1)
@@ -135,8 +139,15 @@ pub fn Search.count(self, document: Document) -> Count {
   }
 }
 
-pub fn Search.match_number(self) -> Int? {
+// How many matches have been counted so far.
+pub spec fn Search.counted(self) -> Int { @tally.counted() }
+
+pub fn Search.match_number(self, document: ProofOnly<Document>) -> Int? {
+  proved require @fits(document)
+  claim if result is some(number) { 1 <= number <= @counted() }
+
   current = try @current()
+  proof @tally.has_counted(current, document, @pattern)
   plus(try @tally.matches_before(current.start), 1)
 }
 

@@ -7,7 +7,7 @@ import ./counts { minus, plus }
 import ./document { Document, first_position }
 import ./pattern { Pattern }
 import ./places { Edit, Position, Span, beyond, ordinal }
-import ./ranks { rank, total }
+import ./ranks { is_true_match, rank, total }
 import ./scan { is_spent_from }
 
 // A provisional count is of the matches that have been found so far, and there may be more.
@@ -47,6 +47,8 @@ pub fn Tally.new(origin: Position) -> Tally {
   Tally { low: marker, pivot: marker, high: marker }
 }
 
+pub spec fn Tally.counted(self) -> Int { @high.rank - @low.rank }
+
 pub fn Tally.count(self, document: Document) -> Count {
   found = minus(@high.rank, @low.rank)
   if @is_complete(document) { :final(found) } else { :provisional(found) }
@@ -56,13 +58,22 @@ pub fn Tally.is_complete(self, document: Document) -> Bool {
   @low.at == first_position and @high.at == document.end()
 }
 
+// A match has no number until it has been counted too, or it could be the 6th of 5.
 pub fn Tally.has_located(self, position: Position) -> Bool {
-  @low.at == first_position and @pivot.at == position
+  @low.at == first_position and @pivot.at == position and position < @high.at
 }
 
 // Returns how many matches start before a position, if that's known yet.
 pub fn Tally.matches_before(self, position: Position) -> Int? {
   if @has_located(position) { minus(@pivot.rank, @low.rank) } else { none }
+}
+
+pub proof fn Tally.has_counted(self, found: Span, document: Document, pattern: Pattern) {
+  require @is_sound(document, pattern) and is_true_match(document, pattern, found)
+  claim if @has_located(found.start) { @low.rank <= @pivot.rank < @high.rank }
+
+  ranks.rank_rises(document, pattern, @low.at, @pivot.at)
+  ranks.rank_rises(document, pattern, Position(found.start.block, found.start.offset + 1), @high.at)
 }
 
 // Counts further in both directions. What one direction doesn't need goes to the other.

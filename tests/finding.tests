@@ -107,7 +107,8 @@ test "a match isn't shown as the 2nd of 1" {
   var bar = FindBar(["a.a....."])
   bar.set_query("a", allowance: each(1..8))
   bar.next(allowance: each(1..8))
-  if bar.match_number() == 2 { expect bar.count() is :provisional(2) | :final(2) }
+  while bar.match_number() is none { bar.resume(1) }
+  expect bar.match_number() == 2 and bar.count() is :provisional(2) | :final(2)
 }
 
 test "the largest allowance is fine" {
