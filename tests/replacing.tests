@@ -84,6 +84,17 @@ test "a letter that's typed and erased again doesn't lose the pass" {
   expect bar.pass_status()?.replaced == 1 and bar.current() == at(0, 5, 8)
 }
 
+test "an edit between typing a letter and erasing it doesn't lose the pass" {
+  var bar = FindBar(["cat cat", "log"])
+  type_in(edit bar, "cat")
+  _ = bar.replace("bobcat")
+  type_in(edit bar, "z")
+  bar.apply(Edit(at(1, 3, 3), "."))
+  bar.set_query("cat")
+  while bar.replace("bobcat") is not none {}
+  expect bar.blocks() == ["bobcat bobcat", "log."] and bar.pass_status()?.replaced == 2
+}
+
 test "nothing is replaced or skipped before the reader could see it" {
   var bar = searching("cat {".".repeat(100)} cat", 0, "cat")
   _ = bar.replace("dog", allowance: 1)
