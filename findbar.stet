@@ -418,6 +418,11 @@ internal spec fn FindBar.pass(self) -> pass.Pass? {
   if @trail.last() is some(search) { search.pass() } else { none }
 }
 
+// Says whether the reader can erase back to a query whose pass is done with a byte.
+internal spec fn FindBar.has_closed_for(self, query: Str, byte: Position) -> Bool {
+  any search in @trail { search.query == query and has_closed(search.pass(), byte) }
+}
+
 // How many bytes the replacement pass may still offer.
 internal spec fn FindBar.open_bytes(self) -> Int {
   claim 0 <= result

@@ -210,6 +210,33 @@ pub fn skipped_byte_is_offered(
   skipped.has(byte) and is_offered_again(edit bar, byte, actions)
 }
 
+// What a pass is done with stays so while the reader types a longer query and erases it again,
+// whatever edits arrive in between.
+pub fn byte_is_reopened_by_typing(
+  edit bar: FindBar,
+  start: Position,
+  longer: Str,
+  changes: [(Edit, Allowance)],
+  allowance: Allowance,
+) -> Bool {
+  proved require has_closed(bar.pass(), start) and longer.size > bar.query().size
+  claim not result
+
+  query = copy bar.query()
+  bar.set_query(longer, allowance)
+  var byte = start
+  for (change, slice) in changes {
+    invariant bar.has_closed_for(query, byte)
+
+    bar.apply(change, slice) catch _ { continue }
+    if change.span.has(byte) { return false }
+    byte = change.follow(byte)
+  }
+
+  bar.set_query(query, allowance)
+  is_offered_again(edit bar, byte, [])
+}
+
 // Returns how many offers the reader replaced or skipped. A pass comes to an end, whatever it
 // inserts: it makes no more offers than the document had bytes when it began.
 pub fn offers_answered(

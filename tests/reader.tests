@@ -29,6 +29,8 @@ type Round {
   status: PassStatus = PassStatus { replaced: 0, is_finished: false },
 }
 
+fn Round.may_offer(self, found: Span) -> Bool { not @has_wrapped or found.end <= @began }
+
 // Where the reader was when they last had some query, and the match that they last saw there.
 type Stop { query: Text, place: Position, seen: Span, wrap: Wrap? = none, round: Round? = none }
 
@@ -151,12 +153,13 @@ pub fn Reader.act(edit self, action: Action) -> Edit? {
 }
 
 // An earlier query isn't searched until the reader is back at it, but it has any match that's right
-// at its place.
+// where it left off.
 fn Reader.notice_earlier_matches(edit self) {
   for edit stop in @stops[..@stops.size - 1] {
-    if stop.round is not none { continue }
     all = model.matches(@blocks, stop.query, @match_case)
-    if all.first_where(span => span.start == stop.place) is some(span) { stop.go_to(span) }
+    span =
+      all.first_where(span => span.start == (stop.round?.reached else stop.place)) else continue
+    if stop.round?.may_offer(span) != false { stop.go_to(span) }
   }
 }
 
@@ -221,7 +224,7 @@ fn Reader.offer_next(edit self) {
     stop.wrap = :to_start
   }
 
-  open = all.filter(span => not round.has_wrapped or span.end <= round.began)
+  open = all.filter(span => round.may_offer(span))
   if open.first_where(span => span.start >= round.reached) is some(offer) {
     round.reached = offer.start
     stop.go_to(offer)
@@ -237,16 +240,17 @@ fn Reader.make_edit(edit self, change: Edit) {
     stop.place = model.moved(@blocks, change, stop.place)
     stop.seen.start = model.moved(@blocks, change, stop.seen.start)
     stop.seen.end = model.moved(@blocks, change, stop.seen.end)
-  }
 
-  for edit stop in @stops[..@stops.size - 1] { stop = Stop { ..stop, wrap: none, round: none } }
-
-  // Where an edit leaves it open, its new text is on the side that the pass is done with.
-  if @stop().round is some(was) {
+    // Where an edit leaves it open, its new text is on the side that the pass is done with.
+    was = stop.round else continue
     began = if start == was.began { start } else { model.moved(@blocks, change, was.began) }
     reached =
       model.moved(@blocks, change, if start < was.reached < end { end } else { was.reached })
-    @stop().round = Round { ..was, began, reached }
+    stop.round = Round { ..was, began, reached }
+  }
+
+  for edit stop in @stops[..@stops.size - 1] {
+    if stop.round is none { stop.wrap = none }
   }
 
   // New text is hidden if it replaces only hidden text, or is inserted in the middle of some.
