@@ -22,7 +22,7 @@
 - An edit that's too large to recount within its call's allowance makes the count provisional again.
 - Skipping a match also skips any that overlap it. While a pass is still looking, `replace`, `skip` and `next` are ignored, and not queued.
 - A pass shows its wrap notice from the first offer after the wrap until the reader answers. While it has no offer, the reader's place is after the text that they last replaced or skipped, or at an offer that an edit broke.
-- A pass is ended by `previous`, by `next` once it has finished, and by `move_to`, `cancel`, `accept` or a change of case or query. Typing a letter and erasing it, with no edit in between, goes back to the pass. A new pass can match what an earlier one inserted.
+- A pass is ended by `previous`, by `next` once it has finished, and by `move_to`, `cancel`, `accept` or a change of case or query. Typing a letter and erasing it goes back to the pass, even after edits. One pass can match what another inserted.
 - A pass doesn't go back for matches that edits make behind it. If an edit spans the point that it has reached, it passes over all of that edit's new text.
 - Folded text is searched and counted. New text is hidden if it replaces only hidden text, but not if it's inserted at a fold's edge, and a fold is forgotten when its text is removed.
 - An empty query has no matches, and its count is a final 0. An empty document has one empty block.

@@ -105,6 +105,11 @@ pub fn FindBar.set_query(edit self, query: Str, allowance: Allowance = default_a
     }
   }
 
+  // Erasing back to a query that was in a pass goes on with it, even if there have been edits.
+  claim every byte: Position {
+    if (old self).has_closed_for(query, byte) { has_closed(@pass(), byte) }
+  }
+
   var left: Int = allowance
   while @trail.last() is some(last) and last.query.size >= query.size and last.query != query {
     @trail.pop()
@@ -197,6 +202,8 @@ pub fn FindBar.apply(edit self, change: Edit, allowance: Allowance = default_all
     identical(self, old self)
   }
 
+  claim if succeeds { @keeps_passes_through(change, old self) }
+
   @document.check_span(change.span)
   var left: Int = allowance
   @make_edit(change, edit left)
@@ -263,6 +270,7 @@ fn FindBar.make_edit(edit self, change: Edit, edit allowance: Int) {
   claim @document.is_result_of(change, old @document)
   claim stays_on_match(change, (old self).current(), @current())
   claim stays_closed_through(change, (old self).pass(), @pass())
+  claim @keeps_passes_through(change, old self)
   claim (@pass() is none) == ((old self).pass() is none)
   claim if has_just_closed((old self).pass(), change.span) {
     @open_bytes() == (old self).open_bytes()
@@ -275,8 +283,12 @@ fn FindBar.make_edit(edit self, change: Edit, edit allowance: Int) {
     for index in 0..@trail.size {
       invariant every search in @trail[..index] { search.is_sound(@document, @match_case) }
       invariant every search in @trail[index..] { search.is_sound(original, @match_case) }
+      invariant every depth in index..@trail.size { @trail[depth] == (old @trail)[depth] }
+      invariant every depth in 0..index {
+        stays_closed_through(change, (old @trail)[depth].pass(), @trail[depth].pass())
+      }
 
-      @trail[index].restart(change, proof_only(original), @document, edit allowance)
+      @trail[index].follow(change, proof_only(original), @document, edit allowance)
     }
 
     @trail.push(latest)
@@ -421,6 +433,14 @@ internal spec fn FindBar.pass(self) -> pass.Pass? {
 // Says whether the reader can erase back to a query whose pass is done with a byte.
 internal spec fn FindBar.has_closed_for(self, query: Str, byte: Position) -> Bool {
   any search in @trail { search.query == query and has_closed(search.pass(), byte) }
+}
+
+// Says that an edit reopened nothing, for the query or for any that the reader can erase back to.
+spec fn FindBar.keeps_passes_through(self, change: Edit, earlier: FindBar) -> Bool {
+  @trail.size == earlier.trail.size and every depth, search in earlier.trail {
+    @trail[depth].query == search.query
+      and stays_closed_through(change, search.pass(), @trail[depth].pass())
+  }
 }
 
 // How many bytes the replacement pass may still offer.

@@ -265,8 +265,8 @@ pub fn Search.apply(edit self, change: Edit, edit document: Document, edit allow
 }
 
 // Call this after an edit, for a query that the reader may yet erase back to. It keeps only the
-// focus, so that an edit isn't searched once for every letter of the query.
-pub fn Search.restart(
+// focus and any pass, so that an edit isn't searched once for every letter of the query.
+pub fn Search.follow(
   edit self,
   change: Edit,
   original: ProofOnly<Document>,
@@ -275,8 +275,13 @@ pub fn Search.restart(
 ) {
   proved require document.is_result_of(change, original) and @fits(original)
   claim @query == old @query and @pattern == old @pattern and @fits(document)
+  claim stays_closed_through(change, (old self).pass(), @pass())
 
-  focus = @focus().after_edit(change)
-  @mode = :finding(Selection(focus, none, document, @pattern, edit allowance))
-  @tally = Tally(focus.place)
+  match edit @mode {
+    :finding(selection) => selection =
+      Selection(selection.focus.after_edit(change), none, document, @pattern, edit allowance)
+    :replacing(pass) => pass.follow(change, original, document, @pattern, edit allowance)
+  }
+
+  @tally = Tally(@focus().place)
 }
