@@ -143,6 +143,9 @@ pub fn FindBar.set_match_case(
 ) {
   claim @match_case == match_case
 
+  // A caller may set it in every frame, and that mustn't end a pass or drop a step.
+  claim if match_case == old @match_case { identical(self, (old self).resumed(allowance)) }
+
   var left: Int = allowance
   if match_case != @match_case {
     @match_case = match_case
