@@ -16,7 +16,7 @@
 ## Other rules
 - A new query is searched from the match of the longest earlier query that it starts with, or else from the starting place. So an unrelated query starts from the starting place, and so does erasing from a pasted one.
 - When nothing matches, the reader stays at the last match that they were on, and its section stays open. So does the section of the text that a pass last replaced or skipped, until there's another offer.
-- Steps that are taken while the bar is still looking for a match are queued. A letter that's typed meanwhile goes on from the last match that was reached.
+- Steps that are taken while the bar is still looking for a match are queued, and don't clear a wrap notice. A letter that's typed meanwhile goes on from the last match that was reached.
 - If an edit or a change of case breaks the current match, the next one becomes current. If there was no match and an edit makes some, the next from the reader's place becomes current, whichever way they last stepped.
 - A place whose text is removed goes to the start of what replaces it.
 - An edit that's too large to recount within its call's allowance makes the count provisional again.

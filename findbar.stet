@@ -403,7 +403,8 @@ pub fn FindBar.match_number(self) -> Int? {
   @trail.last()?.match_number(proof_only(@document))
 }
 
-// Says whether the search wrapped on its way to the current match. It lasts until the next step.
+// Says whether the search wrapped on its way to the current match. It lasts until the reader steps
+// from a match that was shown.
 pub fn FindBar.wrap_notice(self) -> Wrap? {
   if @current() is none { none } else { @trail.last()?.wrap() }
 }

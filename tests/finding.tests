@@ -57,6 +57,14 @@ test "a wrap is noticed until the next step" {
   expect bar.wrap_notice() is none
 }
 
+test "a step that's queued doesn't clear a wrap notice, so a hurried reader still sees it" {
+  var bar = FindBar(["cat cat {".".repeat(100)}"], Position(0, 8))
+  bar.set_query("cat", allowance: 1)
+  bar.next(allowance: 1)
+  finish(edit bar, 1)
+  expect bar.current() == at(0, 4, 7) and bar.wrap_notice() == :to_start
+}
+
 test "canceling goes back to the starting place, and accepting makes a new one" {
   var bar = pets()
   type_in(edit bar, "cart")
