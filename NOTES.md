@@ -4,6 +4,11 @@
 - **Do overlapping matches count?** Here they do, so "aa" is in "aaaa" three times. The count is then the number of places that stepping visits, wherever the reader started. A replacement pass offers no letter twice, so it would replace two of them.
 - **Does the count include matches inside text that a pass inserted?** Here it does, and they're highlighted, since a final count is exact for the document as it is. The pass itself never offers them.
 - **Does canceling undo replacements?** Here it doesn't. It only goes back to the starting place.
+- **Should a match stop short of an accent that's stored as its own character?** Here it may, so "cafe" is found in such a "café", and replacing it with "bar" gives "baŕ". The alternative is to match only whole characters as a reader sees them.
+- **Should text that's added at the starting place go before it, even at the document's end?** Here it does, as at a caret. So if an empty document is loaded by edits, canceling goes to its end. The alternative is to stay in front when no text follows.
+- **Should a pass look inside a block that the caller sends again whole?** Here it doesn't, since that may hold a copy of what it inserted. So it can finish with matches there that it never offered. The alternative is to trim each edit to the text that differs.
+- **Should steps queue up without limit?** Here they do, and each one searches. Holding down Next for 90 steps, with one match in 8 MB, left no current match for 1,200 more calls. The alternative is to drop the steps that the reader couldn't have seen.
+- **If an allowance is too small to follow an edit, which gives way?** Here the allowance is kept, and the search may start over. So a 20-letter query with an allowance of 100 may never finish while an edit arrives in every frame. The alternative is to let the call go over.
 
 ## Rules that must always hold
 1. With the document unchanged, erasing a letter takes me back to the match that I was on before I typed it.
