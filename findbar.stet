@@ -299,7 +299,6 @@ fn FindBar.make_edit(edit self, change: Edit, edit allowance: Int) {
     @document.apply(change)
   }
 
-  proof @document.has_carried(change, original, @starting_place)
   @starting_place = change.follow(@starting_place)
   @folded.follow(change, proof_only(original), proof_only(@document))
 }

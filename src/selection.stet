@@ -105,6 +105,8 @@ pub fn Selection.advance(edit self, document: Document, pattern: Pattern, edit a
 
   while edit @state is :seeking(sweep) {
     decreases max(@queued_steps, -@queued_steps)
+
+    // This is why a sweep that ends with no match means that there's none.
     invariant @fits(document) and @has_missed_nothing(document, pattern)
     invariant (self == old self and allowance == old allowance)
       or @way_left() < (old self).way_left()

@@ -72,7 +72,6 @@ pub proof fn Tally.has_counted(self, found: Span, document: Document, pattern: P
   require @is_sound(document, pattern) and is_true_match(document, pattern, found)
   claim if @has_located(found.start) { @low.rank <= @pivot.rank < @high.rank }
 
-  ranks.rank_rises(document, pattern, @low.at, @pivot.at)
   ranks.rank_rises(document, pattern, Position(found.start.block, found.start.offset + 1), @high.at)
 }
 

@@ -131,7 +131,6 @@ pub proof fn Pattern.matches_whole_characters(self, text: Str, offset: Int) {
 
   window = text.bytes[offset..min(text.size, offset + @reach())]
   last = @agreed_size(window, @chars.size - 1)
-  prove utf8_whole(window, last) and @size_at(text.bytes, offset) == last + utf8_width(window[last])
   character_ends_at_boundary(text, offset + last)
 }
 
