@@ -1,14 +1,9 @@
 # Notes
 
 ## Open questions
-- **Do overlapping matches count?** Here they do, so "aa" is in "aaaa" three times. The count is then the number of places that stepping visits, wherever the reader started. A replacement pass offers no letter twice, so it would replace two of them.
-- **Does the count include matches inside text that a pass inserted?** Here it does, and they're highlighted, since a final count is exact for the document as it is. The pass itself never offers them.
-- **Does canceling undo replacements?** Here it doesn't. It only goes back to the starting place.
 - **Should a match stop short of an accent that's stored as its own character?** Here it may, so "cafe" is found in such a "café", and replacing it with "bar" gives "baŕ". The alternative is to match only whole characters as a reader sees them.
-- **Should text that's added at the starting place go before it, even at the document's end?** Here it does, as at a caret. So if an empty document is loaded by edits, canceling goes to its end. The alternative is to stay in front when no text follows.
 - **Should a pass look inside a block that the caller sends again whole?** Here it doesn't, since that may hold a copy of what it inserted. So it can finish with matches there that it never offered. The alternative is to trim each edit to the text that differs.
 - **Should steps queue up without limit?** Here they do, and each one searches. Holding down Next for 90 steps, with one match in 8 MB, left no current match for 1,200 more calls. The alternative is to drop the steps that the reader couldn't have seen.
-- **If an allowance is too small to follow an edit, which gives way?** Here the allowance is kept, and the search may start over. So a 20-letter query with an allowance of 100 may never finish while an edit arrives in every frame. The alternative is to let the call go over.
 
 ## Rules that must always hold
 1. With the document unchanged, erasing a letter takes me back to the match that I was on before I typed it.
@@ -19,12 +14,17 @@
 6. A search never freezes my program: each call stops when its allowance is spent, and calling again finishes the job.
 
 ## Other rules
+- Overlapping matches count, so "aa" is in "aaaa" three times. A pass offers no letter twice, so it replaces two of them.
+- The count and the highlights include matches inside text that a pass inserted.
+- Canceling doesn't undo replacements.
+- Text that's added at the starting place goes before it, even at the document's end. So if an empty document is loaded by edits, canceling goes to its end.
 - A new query is searched from the match of the longest earlier query that it starts with, or else from the starting place. So an unrelated query starts from the starting place, and so does erasing from a pasted one.
 - When nothing matches, the reader stays at the last match that they were on, and its section stays open. So does the section of the text that a pass last replaced or skipped, until there's another offer.
 - Steps that are taken while the bar is still looking for a match are queued, and don't clear a wrap notice. A letter that's typed meanwhile goes on from the last match that was reached.
 - If an edit or a change of case breaks the current match, the next one becomes current. If there was no match and an edit makes some, the next from the reader's place becomes current, whichever way they last stepped.
 - A place whose text is removed goes to the start of what replaces it.
 - An edit that's too large to recount within its call's allowance makes the count provisional again.
+- An allowance that's too small to follow an edit is still kept, and the search may start over. So it may never finish while an edit arrives in every frame.
 - Skipping a match also skips any that overlap it. While a pass is still looking, `replace`, `skip` and `next` are ignored, and not queued.
 - A pass shows its wrap notice from the first offer after the wrap until the reader answers. While it has no offer, the reader's place is after the text that they last replaced or skipped, or at an offer that an edit broke.
 - A pass is ended by `previous`, by `next` once it has finished, and by `move_to`, `cancel`, `accept` or a change of case or query. Typing a letter and erasing it goes back to the pass, even after edits. One pass can match what another inserted.
