@@ -1,4 +1,10 @@
-import findbar { FindBar, Span }
+import findbar { FindBar, Position, Span }
+
+pub fn searching(text: Str, offset: Size, query: Str) -> FindBar {
+  var bar = FindBar([text], Position(0, offset))
+  bar.set_query(query)
+  bar
+}
 
 // Types a letter at a time, after what's already in the query.
 pub fn type_in(edit bar: FindBar, letters: Str) {

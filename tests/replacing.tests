@@ -1,12 +1,6 @@
 import findbar { Edit, FindBar, PassStatus, Position, Span, Wrap }
 import ../src/model { EditPick, Letter, Lines, Word }
-import ./helpers { at, finish, type_in }
-
-fn searching(text: Str, offset: Size, query: Str) -> FindBar {
-  var bar = FindBar([text], Position(0, offset))
-  bar.set_query(query)
-  bar
-}
+import ./helpers { at, finish, searching, type_in }
 
 fn all_replaced(text: Str, offset: Size, query: Str, replacement: Str) -> Text {
   var bar = searching(text, offset, query)
