@@ -207,6 +207,11 @@ pub fn FindBar.apply(edit self, change: Edit, allowance: Allowance = default_all
 
   claim if succeeds { @keeps_passes_through(change, old self) }
 
+  // Text that's sent again unchanged leaves no trace, even on a search that's under way.
+  claim if succeeds and @document == old @document {
+    identical(self, (old self).resumed(allowance))
+  }
+
   @document.check_span(change.span)
   var left: Int = allowance
   @make_edit(change, edit left)

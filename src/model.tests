@@ -69,8 +69,10 @@ pub fn edited(blocks: [Text], change: Edit) -> List<Text> {
   flat = blocks.join("\n")
   head = flat[..flat_offset(blocks, change.span.start)]
   tail = flat[flat_offset(blocks, change.span.end)..]
-  "{head}{change.blocks.join("\n")}{tail}".split('\n').map(line => "{line}")
+  lines_of("{head}{change.blocks.join("\n")}{tail}")
 }
+
+fn lines_of(flat: Str) -> List<Text> { flat.split('\n').map(line => "{line}") }
 
 // Returns where the character after a position ends up, or else where the text that replaced it is.
 pub fn moved(blocks: [Text], change: Edit, position: Position) -> Position {
@@ -83,6 +85,45 @@ pub fn moved(blocks: [Text], change: Edit, position: Position) -> Position {
     min(was, start)
   }
 
-  head = edited(blocks, change).join("\n").first_bytes(now).split('\n').map(line => line.size)
+  position_at(edited(blocks, change), now)
+}
+
+fn position_at(blocks: [Text], flat_offset: Int) -> Position {
+  head = blocks.join("\n").first_bytes(flat_offset).split('\n').map(line => line.size)
   Position(head.size - 1, head[head.size - 1])
+}
+
+fn flat_text(blocks: [Text], span: Span) -> Text {
+  flat = blocks.join("\n")
+  flat[flat_offset(blocks, span.start)..flat_offset(blocks, span.end)]
+}
+
+// Picks an edit that sends some text again, with or without a change inside it.
+pub fn resent(blocks: [Text], ends: (u8, u8), pick: EditPick?) -> Edit {
+  span = span_of(blocks, ends)
+  inner = edit_of(blocks, pick else return Edit { span, blocks: lines_of(flat_text(blocks, span)) })
+  whole = Span(min(span.start, inner.span.start), max(span.end, inner.span.end))
+  head = flat_text(blocks, Span(whole.start, inner.span.start))
+  tail = flat_text(blocks, Span(inner.span.end, whole.end))
+  Edit { span: whole, blocks: lines_of("{head}{inner.blocks.join("\n")}{tail}") }
+}
+
+// Returns what an edit counts as, which is only the text that differs.
+pub fn difference(blocks: [Text], change: Edit) -> Edit? {
+  var start = flat_offset(blocks, change.span.start), end = flat_offset(blocks, change.span.end)
+  var was = flat_text(blocks, change.span).char_list(), now = change.blocks.join("\n").char_list()
+  while was.first() is some(c) and now.first() == c {
+    start += was.remove(0).utf8_size()
+    now.remove(0)
+  }
+
+  while was.last() is some(c) and now.last() == c {
+    end -= c.utf8_size()
+    was.pop()
+    now.pop()
+  }
+
+  if was.is_empty() and now.is_empty() { return none }
+  span = Span(position_at(blocks, start), position_at(blocks, end))
+  Edit { span, blocks: lines_of(now.map(c => "{c}").join("")) }
 }

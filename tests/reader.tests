@@ -14,6 +14,7 @@ pub type Action =
   | toggle_case
   | click(u8)
   | change(EditPick)
+  | resend(u8, u8, EditPick?)
   | cancel
   | accept
   | fold(Section, u8, u8)
@@ -133,7 +134,8 @@ pub fn Reader.act(edit self, action: Action) -> Edit? {
       @start_at(model.position_in(@blocks, pick))
       @set_query(query)
     }
-    :change(pick) => @make_edit(model.edit_of(@blocks, pick))
+    :change(pick) => @receive(model.edit_of(@blocks, pick))
+    :resend(one, other, pick) => @receive(model.resent(@blocks, (one, other), pick))
     :cancel => @start_at(@starting_place())
     :accept => {
       for section in @sections_to_unfold() { _ = @folds.swap_remove(section) }
@@ -232,6 +234,10 @@ fn Reader.offer_next(edit self) {
     round.status.is_finished = true
     stop.wrap = none
   }
+}
+
+fn Reader.receive(edit self, sent: Edit) {
+  if model.difference(@blocks, sent) is some(change) { @make_edit(change) }
 }
 
 fn Reader.make_edit(edit self, change: Edit) {

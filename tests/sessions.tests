@@ -19,6 +19,8 @@ fn act(edit bar: FindBar, action: Action, allowance: Int) -> ignorable Edit? {
     :toggle_case => bar.set_match_case(not bar.match_case, allowance)
     :click(pick) => bar.move_to(model.position_in(bar.blocks(), pick), allowance)
     :change(pick) => bar.apply(model.edit_of(bar.blocks(), pick), allowance)
+    :resend(one, other, pick) =>
+      bar.apply(model.resent(bar.blocks(), (one, other), pick), allowance)
     :cancel => expect bar.starting_place == bar.cancel()
     :accept => expect bar.place() == bar.accept()
     :fold(section, one, other) => bar.fold(section, model.span_of(bar.blocks(), (one, other)))
