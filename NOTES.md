@@ -2,7 +2,6 @@
 
 ## Open questions
 - **Should a match stop short of an accent that's stored as its own character?** Here it may, so "cafe" is found in such a "café", and replacing it with "bar" gives "baŕ". The alternative is to match only whole characters as a reader sees them.
-- **Should a pass look inside a block that the caller sends again whole?** Here it doesn't, since that may hold a copy of what it inserted. So it can finish with matches there that it never offered. The alternative is to trim each edit to the text that differs.
 - **Should steps queue up without limit?** Here they do, and each one searches. Holding down Next for 90 steps, with one match in 8 MB, left no current match for 1,200 more calls. The alternative is to drop the steps that the reader couldn't have seen.
 
 ## Rules that must always hold
@@ -12,6 +11,7 @@
 4. A replacement pass never offers me text that it inserted, and never goes around twice.
 5. The match that I'm on is really there, and an edit somewhere else doesn't take me off it.
 6. A search never freezes my program: each call stops when its allowance is spent, and calling again finishes the job.
+7. Sending text again unchanged never moves me, and never changes what a pass offers me.
 
 ## Other rules
 - Overlapping matches count, so "aa" is in "aaaa" three times. A pass offers no letter twice, so it replaces two of them.

@@ -9,6 +9,7 @@ pub module
 must only panic explicitly
 must terminate
 
+import ./src/difference { difference }
 import ./src/document { Document }
 import ./src/focus { Focus }
 import ./src/folds { Folds }
@@ -192,30 +193,42 @@ pub fn FindBar.move_to(edit self, position: Position, allowance: Allowance = def
   @set_query(query, allowance)
 }
 
-// Tells the bar of an edit that the caller has made to the document.
+// Tells the bar of an edit that the caller has made to the document. It only counts as the text
+// from its first difference to its last, so a caller may send a whole block for each change.
 pub fn FindBar.apply(edit self, change: Edit, allowance: Allowance = default_allowance)
     fails BadPlace {
   claim succeeds == (old @document).can_replace(change.span)
   claim if succeeds {
-    @starting_place == change.follow(old @starting_place)
-      and @document.is_result_of(change, old @document)
+    @document.is_result_of(change, old @document)
+      and (change.span.has(old @starting_place)
+        or @starting_place == change.follow(old @starting_place))
       and stays_on_match(change, (old self).current(), @current())
-      and stays_closed_through(change, (old self).pass(), @pass())
   } else {
     identical(self, old self)
   }
 
-  claim if succeeds { @keeps_passes_through(change, old self) }
+  // The same goes for any text in the span that's outside what differs, and passes keep up too.
+  claim if succeeds and (old self).trimmed(change) is some(trimmed) {
+    @starting_place == trimmed.follow(old @starting_place)
+      and stays_on_match(trimmed, (old self).current(), @current())
+      and stays_closed_through(trimmed, (old self).pass(), @pass())
+      and @keeps_passes_through(trimmed, old self)
+  }
 
   // Text that's sent again unchanged leaves no trace, even on a search that's under way.
-  claim if succeeds and @document == old @document {
+  claim if succeeds and (@document == old @document or (old self).trimmed(change) is none) {
     identical(self, (old self).resumed(allowance))
   }
 
   @document.check_span(change.span)
   var left: Int = allowance
-  @make_edit(change, edit left)
+  if @trimmed(change) is some(trimmed) { @make_edit(trimmed, edit left) }
   @work(left)
+}
+
+// Returns what an edit counts as, or none if it's refused or changes nothing.
+internal fn FindBar.trimmed(self, change: Edit) -> Edit? {
+  if @document.can_replace(change.span) { difference(@document, change) } else { none }
 }
 
 // Replaces the current match, and returns the edit for the caller to make to its own document. The

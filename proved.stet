@@ -150,8 +150,8 @@ fn is_offered_again(
   bar.current() is some(offer) and offer.has(byte)
 }
 
-// Returns the edit, if the action made one. It doesn't step on from a pass that has finished, since
-// that leaves the pass.
+// Returns the edit, as it counts for the bar, if the action made one. It doesn't step on from a
+// pass that has finished, since that leaves the pass.
 fn act(edit bar: FindBar, action: PassAction, allowance: Allowance) -> Edit? {
   match action {
     :replace(text) => return bar.replace(text, allowance)
@@ -159,8 +159,9 @@ fn act(edit bar: FindBar, action: PassAction, allowance: Allowance) -> Edit? {
     :next => if bar.pass_status()?.is_finished == false { bar.next(allowance) }
     :resume => bar.resume(allowance)
     :apply(change) => {
+      trimmed = bar.trimmed(change)
       bar.apply(change, allowance) catch _ { return none }
-      return change
+      return trimmed
     }
   }
 
@@ -225,10 +226,10 @@ pub fn byte_is_reopened_by_typing(
   query = copy bar.query()
   bar.set_query(longer, allowance)
   var byte = start
-  for (change, slice) in changes {
+  for (sent, slice) in changes {
     invariant bar.has_closed_for(query, byte)
 
-    bar.apply(change, slice) catch _ { continue }
+    change = act(edit bar, :apply(sent), slice) else continue
     if change.span.has(byte) { return false }
     byte = change.follow(byte)
   }

@@ -124,7 +124,7 @@ pub fn Pass.advance(edit self, document: Document, pattern: Pattern, edit allowa
 }
 
 // Call this after an edit. New text that straddles the edge of the closed text is closed, since it
-// may be a copy of what the pass inserted, as when a caller sends a whole block again.
+// may be a copy of what the pass inserted, as when a block is sent again with two changes.
 pub fn Pass.follow(
   edit self,
   change: Edit,

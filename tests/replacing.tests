@@ -112,6 +112,10 @@ test "sending a whole block again doesn't reopen what the pass inserted" {
   type_in(edit bar, "cat")
   _ = bar.replace("cats")
   bar.apply(Edit(at(0, 0, 13), "a cats, a cat!"))
+  expect bar.current() == at(0, 10, 13)
+
+  // With a change at each end, all of it is new text, which the pass goes past.
+  bar.apply(Edit(at(0, 0, 14), "A cats, a cat?"))
   expect bar.current() == at(1, 2, 5)
   bar.next()
   expect bar.pass_status()?.is_finished == true
