@@ -1,0 +1,68 @@
+// An accent can be stored as a character of its own, after its letter.
+
+import findbar { Edit, FindBar, Position, Span }
+import ./helpers { at, searching, type_in }
+
+const acute = "\u{301}"
+
+test "a match doesn't stop between a letter and its accent" {
+  var bar = searching("cafe{acute} or cafe", 0, "cafe")
+  bar.set_match_case(each(false, true))
+  expect bar.current() == at(0, 10, 14) and bar.count() == :final(1)
+  expect bar.highlights(at(0, 0, 14)) == [at(0, 10, 14)]
+  if each(true, false) { bar.next() } else { bar.previous() }
+  expect bar.current() == at(0, 10, 14)
+  while bar.replace("bar") is not none {}
+  expect bar.blocks() == ["cafe{acute} or bar"]
+}
+
+test "a query with the accent finds the word, whether it's pasted or typed" {
+  var bar = FindBar(["cafe{acute} or cafe"])
+  if each(true, false) { bar.set_query("cafe{acute}") } else { type_in(edit bar, "cafe{acute}") }
+  expect bar.current() == at(0, 0, 6) and bar.count() == :final(1)
+}
+
+test "adding an accent breaks the match before it, and removing one makes a match" {
+  var bar = searching("cafe cafe", 0, "cafe")
+  bar.apply(Edit(at(0, 4, 4), acute))
+  expect bar.current() == at(0, 7, 11) and bar.match_number() == 1 and bar.count() == :final(1)
+  bar.apply(Edit(at(0, 4, 6), ""))
+  expect bar.current() == at(0, 5, 9) and bar.match_number() == 2 and bar.count() == :final(2)
+}
+
+test "deleting what's between an offer and an accent breaks the offer" {
+  is_break = each(true, false)
+  var bar = if is_break { FindBar(["e e", "{acute}e"]) } else { FindBar(["e e.{acute}e"]) }
+  bar.set_query("e")
+  _ = bar.replace("o")
+  bar.apply(Edit(Span(Position(0, 3), if is_break { Position(1, 0) } else { Position(0, 4) }), ""))
+  expect bar.current() == at(0, 5, 6) and bar.count() == :final(1)
+}
+
+test "an accent is seen after the longest match that a query can have" {
+  letter = "\u{10428}"
+  var bar = searching("{letter}{letter}", 0, letter)
+  bar.apply(Edit(at(0, 4, 4), acute))
+  expect bar.current() == at(0, 6, 10) and bar.count() == :final(1)
+  bar.apply(Edit(at(0, 4, 6), ""))
+  expect bar.count() == :final(2)
+}
+
+fn count_in(text: Str, query: Str) -> Int {
+  :final(count) = searching(text, 0, query).count() else never
+  count
+}
+
+test count_in {
+  "e\u{2ff}", "e"               => 1
+  "e\u{300}", "e"               => 0
+  "e\u{36f}", "e"               => 0
+  "e\u{370}", "e"               => 1
+  "e\u{323}\u{302}", "e\u{323}" => 0
+  "\u{3b1}\u{345}", "\u{3b1}"   => 0  // This accent folds to an iota.
+  "\u{3b1}\u{3b9}", "\u{3b1}"   => 1
+  "\u{e9}", "e\u{301}"          => 0
+  "e\u{301}", "\u{e9}"          => 0
+  "\u{915}\u{93f}", "\u{915}"   => 1  // Hindi
+  "\u{e01}\u{e34}", "\u{e01}"   => 1  // Thai
+}
