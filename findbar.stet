@@ -13,7 +13,7 @@ import ./src/difference { difference }
 import ./src/document { Document }
 import ./src/focus { Focus }
 import ./src/folds { Folds }
-import ./src/meaning { is_occurrence, occurrences }
+import ./src/meaning { has_accent_at, is_occurrence, occurrences }
 import ./src/pass { has_closed, has_just_closed, stays_closed, stays_closed_through }
 import ./src/places
 import ./src/ranks { stays_on_match }
@@ -245,6 +245,11 @@ pub fn FindBar.replace(edit self, text: Str, allowance: Allowance = default_allo
       and @document.is_result_of(change, old @document)
   } else {
     identical(self, old self)
+  }
+
+  // The new text never gets an accent that belonged to the old.
+  claim if result is some(change) and change.new_end() returns end {
+    not has_accent_at(@blocks()[end.block].bytes, end.offset)
   }
 
   // The pass has less left to offer, and none of that is the new text.

@@ -20,16 +20,26 @@ pub spec fn folded(code: Int) -> Int {
   }
 }
 
-// Says that a span is inside one block, and that its text spells the query.
+// Says that the character at an offset is a combining accent, which belongs to the one before it.
+pub spec fn has_accent_at(text: [u8], offset: Int) -> Bool {
+  0 <= offset < text.size
+    and utf8_whole(text, offset)
+    and 0x300 <= utf8_point(text, offset) <= 0x36f
+}
+
+// Says that a span is inside one block, that its text spells the query, and that no accent follows.
 pub spec fn is_occurrence(blocks: [Text], span: Span, query: Str, match_case: Bool) -> Bool {
   Span { start, end } = span
   start.block == end.block < blocks.size
     and start.offset < end.offset <= blocks[start.block].size
     and spells(blocks[start.block].bytes[start.offset..end.offset], query, match_case)
+    and not has_accent_at(blocks[start.block].bytes, end.offset)
 }
 
 pub spec fn occurs_at(text: [u8], offset: Int, query: Str, match_case: Bool) -> Bool {
-  0 <= offset and any end in offset..=text.size { spells(text[offset..end], query, match_case) }
+  0 <= offset and any end in offset..=text.size {
+    spells(text[offset..end], query, match_case) and not has_accent_at(text, end)
+  }
 }
 
 // How many places in some blocks have the query.

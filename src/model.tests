@@ -9,6 +9,7 @@ pub table Letter | spelling: Str {
   k              | "k"
   capital_a      | "A"
   kelvin         | "\u{212a}"
+  acute          | "\u{301}"
 }
 
 pub type Word = List<Letter> where it.size <= 3
@@ -27,7 +28,10 @@ pub fn matches(blocks: [Text], query: Str, match_case: Bool = false) -> List<Spa
     for (start, _) in unicode.char_indices(text) {
       piece = text[start..].first_chars(query.char_count())
       is_match = if match_case { piece == query } else { unicode.equals_no_case(piece, query) }
-      if is_match { found.push(Span.in_block(block, start, start + piece.size)) }
+      is_cut_short = "\u{300}" <= text[start + piece.size..].first_chars(1) <= "\u{36f}"
+      if is_match and not is_cut_short {
+        found.push(Span.in_block(block, start, start + piece.size))
+      }
     }
   }
 

@@ -213,6 +213,17 @@ test "a pass offers no byte twice, and none that it inserted" (
   }
 }
 
+// Leaves out each span that overlaps an earlier one, and returns how many it replaced.
+fn replace_each(edit blocks: List<Text>, spans: [Span], text: Str) -> Int {
+  var chosen = List<Span>()
+  for span in spans {
+    if chosen.all(other => other.end <= span.start) { chosen.push(span) }
+  }
+
+  for span in reverse chosen { blocks = model.edited(blocks, Edit(span, text)) }
+  chosen.size
+}
+
 test "a pass replaces every match that it began with, apart from those that overlap" (
   lines: Lines,
   start: u8,
@@ -226,16 +237,14 @@ test "a pass replaces every match that it began with, apart from those that over
   query = first.spelling + model.spelled(rest)
   text = model.spelled(replacement)
 
+  // The first replacement can add or remove an accent after the last match, so the matches before
+  // it are only looked for at the wrap.
   all = model.matches(blocks, query)
-  var chosen = List<Span>()
-  for span in all.filter(span => span.start >= place) + all.filter(span => span.start < place) {
-    if chosen.all(other => other.end <= span.start or span.end <= other.start) { chosen.push(span) }
-  }
-
+  began = (all.first_where(span => span.start >= place) else all.first())?.start else place
   var expected = copy blocks
-  for span in reverse chosen.sorted_by(span => span.start) {
-    expected = model.edited(expected, Edit(span, text))
-  }
+  to_end = replace_each(edit expected, all.filter(span => span.start >= began), text)
+  wrapped = model.matches(expected, query).filter(span => span.end <= began)
+  replaced = to_end + replace_each(edit expected, wrapped, text)
 
   var bar = FindBar(blocks, place)
   allowance = Int(slice) + 1
@@ -244,5 +253,5 @@ test "a pass replaces every match that it began with, apart from those that over
     if bar.replace(text, allowance) is none { bar.resume(allowance) }
   }
 
-  expect bar.blocks() == expected and (bar.pass_status()?.replaced else 0) == chosen.size
+  expect bar.blocks() == expected and (bar.pass_status()?.replaced else 0) == replaced
 }
