@@ -1,7 +1,6 @@
 # Notes
 
 ## Open questions
-- **Should a match stop short of an accent that's stored as its own character?** Here it may, so "cafe" is found in such a "café", and replacing it with "bar" gives "baŕ". The alternative is to match only whole characters as a reader sees them.
 - **Should steps queue up without limit?** Here they do, and each one searches. Holding down Next for 90 steps, with one match in 8 MB, left no current match for 1,200 more calls. The alternative is to drop the steps that the reader couldn't have seen.
 
 ## Rules that must always hold
@@ -9,16 +8,17 @@
 2. Canceling takes me back to where I started, and to the same text if the document has changed around it.
 3. A count that's marked final is exact.
 4. A replacement pass never offers me text that it inserted, and never goes around twice.
-5. The match that I'm on is really there, and an edit somewhere else doesn't take me off it.
+5. The match that I'm on is really there, and an edit somewhere else doesn't take me off it. One that puts a combining accent right after it does.
 6. A search never freezes my program: each call stops when its allowance is spent, and calling again finishes the job.
 7. Sending text again unchanged never moves me, and never changes what a pass offers me.
+8. Replacing a match never leaves its last letter's combining accent behind.
 
 ## Other rules
 - Overlapping matches count, so "aa" is in "aaaa" three times. A pass offers no letter twice, so it replaces two of them.
 - The count and the highlights include matches inside text that a pass inserted.
 - Canceling doesn't undo replacements.
 - Text that's added at the starting place goes before it, even at the document's end. So if an empty document is loaded by edits, canceling goes to its end.
-- A new query is searched from the match of the longest earlier query that it starts with, or else from the starting place. So an unrelated query starts from the starting place, and so does erasing from a pasted one.
+- A new query is searched from the match of the longest earlier query that it starts with, or else from the starting place. So an unrelated query starts from the starting place, and so does erasing from a pasted one. An earlier query doesn't count if the new one adds a combining accent right after it, so typing the accent goes back to a word that the bare letter passed over.
 - When nothing matches, the reader stays at the last match that they were on, and its section stays open. So does the section of the text that a pass last replaced or skipped, until there's another offer.
 - Steps that are taken while the bar is still looking for a match are queued, and don't clear a wrap notice. A letter that's typed meanwhile goes on from the last match that was reached.
 - If an edit or a change of case breaks the current match, the next one becomes current. If there was no match and an edit makes some, the next from the reader's place becomes current, whichever way they last stepped.

@@ -15,6 +15,7 @@ import ./src/focus { Focus }
 import ./src/folds { Folds }
 import ./src/meaning { has_accent_at, is_occurrence, occurrences }
 import ./src/pass { has_closed, has_just_closed, stays_closed, stays_closed_through }
+import ./src/pattern { is_accent_at }
 import ./src/places
 import ./src/ranks { stays_on_match }
 import ./src/search { Search }
@@ -127,11 +128,15 @@ pub fn FindBar.set_query(edit self, query: Str, allowance: Allowance = default_a
 }
 
 // A query goes on from the last one that it starts with, since its matches are among that one's.
+// They aren't if an accent comes next, as that one has passed over the words with the accent.
 fn FindBar.search_for(self, query: Str, edit allowance: Int) -> Search {
   require not query.is_empty()
   claim result.query == query and result.is_sound(@document, @match_case)
 
-  shorter = @trail.last_where(search => query.starts_with(search.query))
+  shorter = @trail.last_where(search => {
+    query.starts_with(search.query) and not is_accent_at(query.bytes, search.query.size)
+  })
+
   focus = shorter?.focus() else Focus.at(@starting_place)
   Search(query, @match_case, focus, shorter?.wrap(), @document, edit allowance)
 }
@@ -202,7 +207,7 @@ pub fn FindBar.apply(edit self, change: Edit, allowance: Allowance = default_all
     @document.is_result_of(change, old @document)
       and (change.span.has(old @starting_place)
         or @starting_place == change.follow(old @starting_place))
-      and stays_on_match(change, (old self).current(), @current())
+      and stays_on_match(change, @document, (old self).current(), @current())
   } else {
     identical(self, old self)
   }
@@ -210,7 +215,7 @@ pub fn FindBar.apply(edit self, change: Edit, allowance: Allowance = default_all
   // The same goes for any text in the span that's outside what differs, and passes keep up too.
   claim if succeeds and (old self).trimmed(change) is some(trimmed) {
     @starting_place == trimmed.follow(old @starting_place)
-      and stays_on_match(trimmed, (old self).current(), @current())
+      and stays_on_match(trimmed, @document, (old self).current(), @current())
       and stays_closed_through(trimmed, (old self).pass(), @pass())
       and @keeps_passes_through(trimmed, old self)
   }
@@ -294,7 +299,7 @@ fn FindBar.make_edit(edit self, change: Edit, edit allowance: Int) {
   proved require @document.can_replace(change.span)
   claim @starting_place == change.follow(old @starting_place)
   claim @document.is_result_of(change, old @document)
-  claim stays_on_match(change, (old self).current(), @current())
+  claim stays_on_match(change, @document, (old self).current(), @current())
   claim stays_closed_through(change, (old self).pass(), @pass())
   claim @keeps_passes_through(change, old self)
   claim (@pass() is none) == ((old self).pass() is none)

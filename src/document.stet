@@ -109,9 +109,7 @@ spec fn Document.keeps_text_around(self, change: Edit, original: Document) -> Bo
   last = start.block + change.blocks.size - 1
   tail_start = change.blocks[change.blocks.size - 1].size
     + if last == start.block { start.offset } else { 0 }
-  original.has(start)
-    and original.has(end)
-    and start <= end
+  original.can_replace(change.span)
     and @has(start)
     and last < @blocks.size
     and tail_start <= @blocks[last].size

@@ -20,6 +20,8 @@ pub fn spelled(letters: [Letter]) -> Text { letters.map(letter => letter.spellin
 
 pub fn blocks_of(lines: Lines) -> List<Text> { lines.map(line => spelled(line)) }
 
+pub fn starts_with_accent(text: Str) -> Bool { "\u{300}" <= text.first_chars(1) <= "\u{36f}" }
+
 // Returns every match, in order.
 pub fn matches(blocks: [Text], query: Str, match_case: Bool = false) -> List<Span> {
   var found = List<Span>()
@@ -28,7 +30,7 @@ pub fn matches(blocks: [Text], query: Str, match_case: Bool = false) -> List<Spa
     for (start, _) in unicode.char_indices(text) {
       piece = text[start..].first_chars(query.char_count())
       is_match = if match_case { piece == query } else { unicode.equals_no_case(piece, query) }
-      is_cut_short = "\u{300}" <= text[start + piece.size..].first_chars(1) <= "\u{36f}"
+      is_cut_short = starts_with_accent(text[start + piece.size..])
       if is_match and not is_cut_short {
         found.push(Span.in_block(block, start, start + piece.size))
       }

@@ -3,7 +3,7 @@
 part proofs/pattern
 
 import unicode
-import ./meaning { folded, occurs_at, spells }
+import ./meaning { folded, has_accent_at, occurs_at, spells }
 import ./places { Position }
 
 // The characters have already had their case folded, unless case matters.
@@ -30,7 +30,8 @@ pub spec fn Pattern.is_for(self, query: Str, match_case: Bool) -> Bool {
 // No match is longer than this.
 pub fn Pattern.reach(self) -> Int { @chars.size * longest_char }
 
-// An edit that starts at a position can't make or break a match that starts before this.
+// An edit that starts at a position can't make or break a match that starts before this. That
+// includes the longest match that could end there, which an accent would break.
 pub fn Pattern.first_affected(self, position: Position) -> Position {
   Position(position.block, max(0, position.offset - @reach()))
 }
@@ -47,10 +48,23 @@ pub fn Pattern.attempt(self, text: [u8], offset: Size) -> Attempt {
   claim if result.is_match { 1 <= result.size <= text.size - offset }
   claim result.size == @size_at(text, offset)
 
-  @compare(text[offset..].first_items(@reach()))
+  Attempt { is_match, size } = @compare(text[offset..].first_items(@reach()))
+  Attempt { is_match: is_match and not is_accent_at(text, offset + size), size }
+}
+
+// A combining accent is part of the letter before it, so a match can't end there. Other marks, such
+// as the vowels of Hindi and Thai, are typed and found one by one.
+pub fn is_accent_at(text: [u8], offset: Int) -> Bool {
+  claim result == has_accent_at(text, offset)
+
+  text.decode_char(offset) is some((c, _)) and c is '\u{300}'..='\u{36f}'
 }
 
 pub spec fn Pattern.matches_at(self, text: [u8], offset: Int) -> Bool {
+  @agrees_at(text, offset) and not has_accent_at(text, offset + @size_at(text, offset))
+}
+
+spec fn Pattern.agrees_at(self, text: [u8], offset: Int) -> Bool {
   0 <= offset < text.size and @compare(text[offset..min(text.size, offset + @reach())]).is_match
 }
 

@@ -1,7 +1,7 @@
 // What the proofs mean by a count of matches, and the lemmas about it. None of this is compiled.
 
 import ./document { Document, first_position }
-import ./meaning { is_occurrence, occurrences, occurs_at }
+import ./meaning { has_accent_at, is_occurrence, occurrences, occurs_at }
 import ./pattern { Pattern }
 import ./places { Edit, Position, Span }
 
@@ -71,6 +71,16 @@ pub proof fn across_edit(
   new_end = change.new_end()
   if not original.has(position) { return }
 
+  if position.block == start.block and position <= pattern.first_affected(start) {
+    same_head(
+      original.blocks[start.block],
+      edited.blocks[start.block].bytes,
+      pattern,
+      start.offset,
+      position.offset,
+    )
+  }
+
   if position >= end {
     old_text = original.blocks[end.block].bytes
     tail_end = if position.block == end.block { position.offset } else { old_text.size }
@@ -84,6 +94,27 @@ pub proof fn across_edit(
       size,
     )
   }
+}
+
+proof fn same_head(one: Str, other: [u8], pattern: Pattern, end: Int, offset: Int) {
+  require one.is_boundary(end) and end <= other.size and one.bytes[..end] == other[..end]
+  require 0 <= offset <= max(0, end - pattern.reach())
+  claim rank_in(one.bytes, pattern, offset) == rank_in(other, pattern, offset)
+
+  if offset > 0 {
+    same_head(one, other, pattern, end, offset - 1)
+    same_accent(one, other, end, offset - 1 + pattern.size_at(one.bytes, offset - 1))
+  }
+}
+
+// An accent is two bytes, but an edit can't start between them.
+proof fn same_accent(one: Str, other: [u8], end: Int, offset: Int) {
+  require one.is_boundary(end) and end <= other.size and one.bytes[..end] == other[..end]
+  claim if offset < end {
+    has_accent_at(one.bytes, offset) == has_accent_at(other, offset)
+  }
+
+  prove is_utf8(one.bytes)
 }
 
 proof fn same_tail(
@@ -159,10 +190,18 @@ pub proof fn true_match_can_be_replaced(document: Document, pattern: Pattern, fo
   pattern.matches_whole_characters(document.blocks[found.start.block], found.start.offset)
 }
 
-// Says that the reader is still on the same text after an edit, unless the edit touched it.
-pub spec fn stays_on_match(change: Edit, before: Span?, after: Span?) -> Bool {
+// Says that an edit cut into a match, or put an accent right after it.
+pub spec fn breaks(change: Edit, edited: Document, found: Span) -> Bool {
+  change.span.overlaps(found)
+    or (change.span.start == found.end
+      and edited.has(found.end)
+      and has_accent_at(edited.blocks[found.end.block].bytes, found.end.offset))
+}
+
+// Says that the reader is still on the same text after an edit, unless the edit broke it.
+pub spec fn stays_on_match(change: Edit, edited: Document, before: Span?, after: Span?) -> Bool {
   was = before else return true
-  change.span.overlaps(was)
+  breaks(change, edited, was)
     or (after is some(now)
       and now.start == change.follow(was.start)
       and now.end.offset - now.start.offset == was.end.offset - was.start.offset)
@@ -176,7 +215,7 @@ pub proof fn match_survives_edit(
   current: Span?,
 ) {
   require edited.is_result_of(change, original) and is_true_match(original, pattern, current)
-  claim if current is some(found) and not change.span.overlaps(found) {
+  claim if current is some(found) and not breaks(change, edited, found) {
     start = change.follow(found.start)
     edited.has(start)
       and pattern.matches_at(edited.blocks[start.block].bytes, start.offset)
@@ -190,6 +229,9 @@ pub proof fn match_survives_edit(
   text = original.blocks[found.start.block].bytes
   other = edited.blocks[start.block].bytes
   pattern.matches_a_copy(text, found.start.offset, other, start.offset)
+  if found.end < change.span.start and found.end.block == change.span.start.block {
+    same_accent(original.blocks[found.end.block], other, change.span.start.offset, found.end.offset)
+  }
 }
 
 // Says that no match starts in a span.

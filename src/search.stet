@@ -247,7 +247,7 @@ pub fn Search.apply(edit self, change: Edit, edit document: Document, edit allow
   proved require @fits(document) and document.can_replace(change.span)
   claim @query == old @query and @pattern == old @pattern
   claim document.is_result_of(change, old document) and @fits(document)
-  claim stays_on_match(change, (old self).current(), @current())
+  claim stays_on_match(change, document, (old self).current(), @current())
   claim stays_closed_through(change, (old self).pass(), @pass())
   claim (@pass() is none) == ((old self).pass() is none)
   claim if has_just_closed((old self).pass(), change.span) {

@@ -22,6 +22,16 @@ test "a query with the accent finds the word, whether it's pasted or typed" {
   expect bar.current() == at(0, 0, 6) and bar.count() == :final(1)
 }
 
+test "typing an accent goes back to the word that its bare letter passed over" {
+  allowance = each(1, 1000)
+  var bar = FindBar(["k{acute}kk{acute}"])
+  bar.set_query("k", allowance)
+  bar.set_query("k{acute}", allowance)
+  expect bar.current() == at(0, 0, 3) and bar.wrap_notice() is none
+  bar.set_query("k")
+  expect bar.current() == at(0, 3, 4)
+}
+
 test "adding an accent breaks the match before it, and removing one makes a match" {
   var bar = searching("cafe cafe", 0, "cafe")
   bar.apply(Edit(at(0, 4, 4), acute))

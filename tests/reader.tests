@@ -172,7 +172,10 @@ fn Reader.start_at(edit self, place: Position) { @stops = [Stop(place)] }
 fn Reader.set_query(edit self, take query: Text) {
   @stops.retain(stop => stop.query.size < query.size or stop.query == query)
   if @query() == query { return }
-  shorter = @stops.last_where(stop => query.starts_with(stop.query)) else never
+  shorter = @stops.last_where(stop => {
+    query.strip_prefix(stop.query) is some(added) and not model.starts_with_accent(added)
+  }) else @stops[0]
+
   @stops.push(Stop { ..shorter, query, round: none })
 }
 

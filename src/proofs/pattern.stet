@@ -79,7 +79,7 @@ proof fn Pattern.spelled_by_keys(self, query: Str, match_case: Bool, piece: [u8]
   if is_utf8(piece) { utf8_back(piece, query.bytes) }
 }
 
-// A pattern matches exactly the pieces of text that spell its query.
+// A pattern agrees with exactly the pieces of text that spell its query.
 pub proof fn Pattern.matches_what_is_spelled(
   self,
   query: Str,
@@ -90,7 +90,7 @@ pub proof fn Pattern.matches_what_is_spelled(
 ) {
   require @is_for(query, match_case) and 0 <= offset <= end <= text.size
   claim spells(text[offset..end], query, match_case)
-    == (@matches_at(text, offset) and end == offset + @size_at(text, offset))
+    == (@agrees_at(text, offset) and end == offset + @size_at(text, offset))
 
   rest = text[offset..]
   window = min(rest.size, @reach())
@@ -99,7 +99,7 @@ pub proof fn Pattern.matches_what_is_spelled(
   @agrees_in_prefix(rest, end - offset, @chars.size)
   if spells(text[offset..end], query, match_case) {
     @spelled_text_agrees(text[offset..end], @chars.size)
-  } else if @matches_at(text, offset) {
+  } else if @agrees_at(text, offset) {
     @agreed_text_is_spelled(rest, @chars.size)
   }
 }
@@ -115,7 +115,9 @@ pub proof fn Pattern.matches_where_it_occurs(
   claim @matches_at(text, offset) == occurs_at(text, offset, query, match_case)
 
   prove every end in offset..=text.size {
-    if spells(text[offset..end], query, match_case) { @matches_at(text, offset) }
+    if spells(text[offset..end], query, match_case) and not has_accent_at(text, end) {
+      @matches_at(text, offset)
+    }
   } by {
     @matches_what_is_spelled(query, match_case, text, offset, end)
   }
@@ -141,7 +143,7 @@ proof fn character_ends_at_boundary(text: Str, at: Int) {
   prove is_utf8(text.bytes)
 }
 
-// A match is still one wherever its bytes are copied to.
+// A match is still one wherever its bytes are copied to, unless an accent follows them there.
 pub proof fn Pattern.matches_a_copy(self, text: [u8], offset: Int, other: [u8], other_offset: Int) {
   require @matches_at(text, offset)
 
@@ -150,7 +152,7 @@ pub proof fn Pattern.matches_a_copy(self, text: [u8], offset: Int, other: [u8], 
   require 0 <= other_offset <= other.size - size
   require other[other_offset..other_offset + size] == text[offset..offset + size]
 
-  claim @matches_at(other, other_offset) and @size_at(other, other_offset) == size
+  claim @agrees_at(other, other_offset) and @size_at(other, other_offset) == size
 
   window = text[offset..min(text.size, offset + @reach())]
   other_window = other[other_offset..min(other.size, other_offset + @reach())]
