@@ -158,6 +158,7 @@ pub fn Reader.act(edit self, action: Action) -> Edit? {
 // where it left off.
 fn Reader.notice_earlier_matches(edit self) {
   for edit stop in @stops[..@stops.size - 1] {
+    if stop.round?.status.is_finished == true { continue }
     all = model.matches(@blocks, stop.query, @match_case)
     span =
       all.first_where(span => span.start == (stop.round?.reached else stop.place)) else continue

@@ -184,3 +184,15 @@ test "typing and then stepping end on the same match, whatever the allowance" (
   finish(edit hurried, 1)
   expect hurried.current() == patient.current()
 }
+
+test "a finished pass doesn't go back to a match that an edit makes, after typing and erasing" {
+  blocks: List<Text> = ["k", "ak"]
+  place = Position(0, 0)
+  var bar = FindBar(blocks, place), expected = Reader(blocks, place)
+  edit_first_block = Action.change(EditPick { from: 0, to: 1, blocks: [[:a]] })
+  for action in [Action.type_letter(:a), :skip, edit_first_block, :type_letter(:a), :erase] {
+    expect_agreement(edit bar, edit expected, action, 3)
+  }
+
+  expect bar.current() is none and bar.place() == Position(1, 1)
+}
