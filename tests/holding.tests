@@ -1,0 +1,46 @@
+// A reader who holds down Next or Previous steps far faster than a long document can be searched.
+
+import findbar { Edit, FindBar }
+import ./helpers { at, finish }
+
+fn zebras_in(size: Size, zebras: [Int], allowance: Int) -> FindBar {
+  filler = "lorem ipsum dolor sit amet ".repeat(3)
+  var bar =
+    FindBar(List<Text>.filled_by(size, block => if zebras.has(block) { "zebra" } else { filler }))
+  bar.set_query("zebra", allowance)
+  finish(edit bar, allowance)
+  bar
+}
+
+fn hold(edit bar: FindBar, is_forward: Bool, steps: Int, allowance: Int) {
+  for _ in 0..steps {
+    if is_forward { bar.next(allowance) } else { bar.previous(allowance) }
+  }
+}
+
+test "100 steps among three matches in 8 MB end within 60 resumes" {
+  is_forward = each(true, false)
+  var bar = zebras_in(100_000, [10_000, 50_000, 90_000], findbar.default_allowance)
+  hold(edit bar, is_forward, 100, findbar.default_allowance)
+  for _ in 0..60 { bar.resume() }
+  expect bar.current() == at(if is_forward { 50_000 } else { 90_000 }, 0, 5)
+  expect bar.wrap_notice() == if is_forward { :to_start } else { :to_end }
+}
+
+// In the tests below, one trip around the document takes about 17 calls, as 8 MB does by default.
+const slice = 500
+
+test "the only match comes back soon after Next is let go" {
+  var bar = zebras_in(100, [50], slice)
+  hold(edit bar, true, 90, slice)
+  for _ in 0..3 * 17 { bar.resume(slice) }
+  expect bar.current() == at(50, 0, 5) and bar.wrap_notice() == :to_start
+}
+
+test "edits elsewhere don't keep the reader waiting" {
+  var bar = zebras_in(100, [10, 50, 90], slice)
+  hold(edit bar, true, 100, slice)
+  block = each(5, 70)
+  for _ in 0..60 { bar.apply(Edit(at(block, 0, 0), "."), slice) }
+  expect bar.current() == at(50, 0, 5) and bar.wrap_notice() == :to_start
+}
