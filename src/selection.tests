@@ -1,3 +1,5 @@
+import ./model
+
 // Takes all of the steps before it does any work, and then works one unit at a time.
 fn after_steps(text: Str, offset: Size, steps: [Direction]) -> Selection {
   document = Document([text])
@@ -36,4 +38,21 @@ test landing {
 test "a search that finds nothing leaves the reader in place, with no steps to come" {
   selection = after_steps("......", 2, [:forward, :forward])
   expect selection.focus.place == Position(0, 2) and selection.queued_steps == 0
+}
+
+test "queued steps end as their sum would, taken one at a time" (forward: u8, backward: u8) {
+  (text, offset) = each(("..a...", 4), ("a.a.a.", 1), ("a.a.a.", 5), ("aaaaa", 0))
+  starts = model.matches([text], "a").map(found => found.start.offset)
+  next = starts.count(start => start < offset)
+  index = next % starts.size + Int(forward) - Int(backward)
+  wrap: Wrap? = if index < 0 {
+    :to_end
+  } else if index >= starts.size or next == starts.size {
+    :to_start
+  } else {
+    none
+  }
+
+  steps = List.filled(forward, Direction.forward) + List.filled(backward, Direction.backward)
+  expect landing(text, offset, steps) == (starts[index.floor_mod(starts.size)], wrap)
 }

@@ -1,6 +1,7 @@
 // A reader who holds down Next or Previous steps far faster than a long document can be searched.
 
 import findbar { Edit, FindBar }
+import ../src/model { Letter, Lines }
 import ./helpers { at, finish }
 
 fn zebras_in(size: Size, zebras: [Int], allowance: Int) -> FindBar {
@@ -43,4 +44,44 @@ test "edits elsewhere don't keep the reader waiting" {
   block = each(5, 70)
   for _ in 0..60 { bar.apply(Edit(at(block, 0, 0), "."), slice) }
   expect bar.current() == at(50, 0, 5) and bar.wrap_notice() == :to_start
+}
+
+data Hold { is_forward: Bool, steps: u8 }
+type Holds = List<Hold> where 1 <= it.size <= 3
+type SmallAllowance = Int where 1 <= it <= 8
+
+test "however the keys are held, the reader is on the right match within three counts' work" (
+  lines: Lines,
+  start: u8,
+  first: Letter,
+  second: Letter?,
+  holds: Holds,
+  allowance: SmallAllowance,
+) {
+  blocks = model.blocks_of(lines)
+  var bar = FindBar(blocks, model.position_in(blocks, start))
+  bar.set_query(first.spelling + (second?.spelling else ""))
+  all = model.matches(blocks, bar.query())
+  var index = all.find(bar.current() else return) else never, wrap = bar.wrap_notice()
+  for Hold { is_forward, steps } in holds {
+    for _ in 0..steps {
+      if bar.current() is not none { wrap = none }
+      hold(edit bar, is_forward, 1, allowance)
+      index += if is_forward { 1 } else { -1 }
+      if not 0 <= index < all.size {
+        wrap = if is_forward { :to_start } else { :to_end }
+      }
+
+      index = index.floor_mod(all.size)
+    }
+  }
+
+  // With an allowance of 1, counting takes a call for each byte and each break.
+  for _ in 0..3 * blocks.join("\n").size { bar.resume(1) }
+  expect bar.current() == all[index]
+
+  // Queued steps in opposite directions cancel out, and their wraps with them.
+  if holds.all(other => other.is_forward == holds[0].is_forward) {
+    expect bar.wrap_notice() == wrap
+  }
 }
