@@ -1,7 +1,7 @@
 # Notes
 
 ## Open questions
-- **Should steps queue up without limit?** Here they do, and each one searches. Holding down Next for 90 steps, with one match in 8 MB, left no current match for 1,200 more calls. The alternative is to drop the steps that the reader couldn't have seen.
+None.
 
 ## Rules that must always hold
 1. With the document unchanged, erasing a letter takes me back to the match that I was on before I typed it.
@@ -12,6 +12,7 @@
 6. A search never freezes my program: each call stops when its allowance is spent, and calling again finishes the job.
 7. Sending text again unchanged never moves me, and never changes what a pass offers me.
 8. Replacing a match never leaves its last letter's combining accent behind.
+9. However long I hold down Next or Previous, I'm on the right match soon after I let go.
 
 ## Other rules
 - Overlapping matches count, so "aa" is in "aaaa" three times. A pass offers no letter twice, so it replaces two of them.

@@ -255,10 +255,16 @@ pub fn Search.apply(edit self, change: Edit, edit document: Document, edit allow
   }
 
   spec original = document
-  @tally.apply(change, edit document, @pattern, edit allowance)
+  keeps_matches = @tally.apply(change, edit document, @pattern, edit allowance)
   match edit @mode {
-    :finding(selection) =>
-      selection.follow(change, proof_only(original), document, @pattern, edit allowance)
+    :finding(selection) => selection.follow(
+      change,
+      keeps_matches,
+      proof_only(original),
+      document,
+      @pattern,
+      edit allowance,
+    )
     :replacing(pass) =>
       pass.follow(change, proof_only(original), document, @pattern, edit allowance)
   }

@@ -15,6 +15,9 @@ pub type Wrap = to_start | to_end
 // If there's no match at all, the state is a sweep that's done.
 type State = on(Span) | seeking(Sweep)
 
+// The first match that was reached since the reader last stepped, and the steps taken from there.
+type Lap { start: Position, steps: Int where it >= 0 }
+
 pub type Selection {
   // On the current match. Without one, it's where the reader last was.
   pub readonly focus: Focus,
@@ -22,6 +25,7 @@ pub type Selection {
 
   // The steps that were asked for during a sweep, which follow it. Those that go back are negative.
   queued_steps: Int = 0,
+  lap: Lap? = none,
   pub readonly wrap: Wrap?,
 }
 
@@ -79,6 +83,9 @@ pub fn Selection.step(edit self, direction: Direction, document: ProofOnly<Docum
   proved require @fits(document)
   claim @fits(document)
 
+  // No lap is dropped while steps keep coming. The bar would catch up in the middle of them, and
+  // the next one would clear a wrap notice that the reader had no time to see.
+  @lap = none
   if @state is :on(_) {
     @wrap = none
     @leave(direction, document)
@@ -128,16 +135,31 @@ pub fn Selection.advance(edit self, document: Document, pattern: Pattern, edit a
 
     @focus = Focus.on(found)
     @state = :on(found)
+    @drop_whole_laps(found.start)
     if @queued_steps == 0 { return }
     @leave(if @queued_steps > 0 { :forward } else { :backward }, proof_only(document))
     @queued_steps -= @queued_steps.sign()
   }
 }
 
+// Call this at each match that's reached. Once the queued steps have been all the way around, each
+// further lap would end on the same match with the same wrap notice. So there's at most one sweep
+// before the lap, and less than a lap after it.
+fn Selection.drop_whole_laps(edit self, reached: Position) {
+  edit lap = @lap else {
+    @lap = Lap { start: reached, steps: 0 }
+    return
+  }
+
+  lap.steps = plus(lap.steps, 1)
+  if reached == lap.start { @queued_steps %= lap.steps }
+}
+
 // Call this after an edit. If that broke the current match, the reader goes on to the next one.
 pub fn Selection.follow(
   edit self,
   change: Edit,
+  keeps_matches: Bool,
   original: ProofOnly<Document>,
   document: Document,
   pattern: Pattern,
@@ -151,6 +173,8 @@ pub fn Selection.follow(
 
   proof ranks.match_survives_edit(original, document, change, pattern, @current())
   @focus = @focus.after_edit(change)
+  if not keeps_matches { @lap = none }
+  if edit @lap is some(lap) { lap.start = change.follow(lap.start) }
   if edit @state is :seeking(sweep) {
     sweep.follow(change, original, document, pattern, edit allowance)
   } else {

@@ -116,14 +116,15 @@ pub fn Tally.locate(
 }
 
 // Makes an edit to the document, and recounts just the text that it affects, both before and after.
-// If the allowance doesn't cover that, the count starts over.
+// If the allowance doesn't cover that, the count starts over. Returns true if that text is known to
+// have no match, before or after, so that the edit has made none and broken none.
 pub fn Tally.apply(
   edit self,
   change: Edit,
   edit document: Document,
   pattern: Pattern,
   edit allowance: Int,
-) {
+) -> Bool {
   proved require @is_sound(document, pattern) and document.can_replace(change.span)
   claim document.is_result_of(change, old document) and @is_sound(document, pattern)
 
@@ -147,6 +148,8 @@ pub fn Tally.apply(
   } else {
     self = Tally(change.follow(@pivot.at))
   }
+
+  before == 0 and after == 0
 }
 
 // Returns a rough distance, in blocks and then bytes. It must never grow as a marker walks toward

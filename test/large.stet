@@ -1,6 +1,6 @@
 // Finds and replaces in large documents, checks the answers, and prints how long the calls took.
 
-import findbar { Count, FindBar, Position }
+import findbar { Count, Edit, FindBar, Position, Span }
 
 const english = "It was the best of times, it was the worst of times, it was the age of wisdom. "
 const russian = "Все счастливые семьи похожи друг на друга, каждая несчастлива по-своему. "
@@ -9,7 +9,7 @@ data WrongAnswer { job: Text }
 
 type Timer { calls: Int = 0, total: Duration = 0s, longest: Duration = 0s }
 
-fn Timer.time(edit self, call: fn()) {
+fn Timer.time<E>(edit self, call: fn() fails E) {
   start = Clock.monotonic()
   call()
   taken = Clock.monotonic() - start
@@ -44,6 +44,34 @@ fn replace_all(job: Str, take blocks: List<Text>, expected: Int) {
   timer.report(job)
 }
 
+fn hold_next(job: Str, take blocks: List<Text>, steps: Int) {
+  blocks[blocks.size / 2] = "zebra"
+  var bar = FindBar(blocks), counting = 1, timer = Timer {}
+  bar.set_query("zebra")
+  while bar.is_busy() {
+    bar.resume()
+    counting += 1
+  }
+
+  expected = bar.current()
+  for _ in 0..steps { bar.next() }
+  while bar.current() is none { timer.time(() => bar.resume()) }
+  if bar.current() != expected or timer.calls > 3 * counting { fail WrongAnswer { job } }
+  timer.report(job)
+}
+
+fn resend(job: Str, take blocks: List<Text>, expected: Int) {
+  last = blocks.size - 1
+  var change = Edit { span: Span(Position(0, 0), Position(last, blocks[last].size)), blocks }
+  change.blocks[last / 2].insert(0, "wisdom ")
+  var bar = FindBar(blocks), timer = Timer {}
+  bar.set_query("wisdom")
+  while bar.is_busy() { bar.resume() }
+  timer.time(() => bar.apply(change))
+  if bar.count() != Count.final(expected) { fail WrongAnswer { job } }
+  timer.report(job)
+}
+
 fn lines(count: Size, line: Str) -> List<Text> { List<Text>.filled(count, line) }
 
 fn main() {
@@ -56,4 +84,6 @@ fn main() {
   find("a near miss at every byte", ["a".repeat(100_000)], "a".repeat(200) + "b", 0)
   replace_all("200,000 replacements", lines(200_000, english), 200_000)
   replace_all("20,000 replacements in one block", [english.repeat(20_000)], 20_000)
+  hold_next("8 MB, after 1,000 steps around one match", lines(100_000, english), 1000)
+  resend("80 MB sent again with one more word", lines(1_000_000, english), 1_000_001)
 }

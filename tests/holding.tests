@@ -1,6 +1,6 @@
 // A reader who holds down Next or Previous steps far faster than a long document can be searched.
 
-import findbar { Edit, FindBar }
+import findbar { Edit, FindBar, Position }
 import ../src/model { Letter, Lines }
 import ./helpers { at, finish }
 
@@ -44,6 +44,23 @@ test "edits elsewhere don't keep the reader waiting" {
   block = each(5, 70)
   for _ in 0..60 { bar.apply(Edit(at(block, 0, 0), "."), slice) }
   expect bar.current() == at(50, 0, 5) and bar.wrap_notice() == :to_start
+}
+
+test "steps that wait through an edit count the matches as they are after it" {
+  (change, block) = each(
+    (Edit(at(20, 0, 0), "zebra"), 20),
+    (Edit(at(50, 0, 5), "horse"), 90),
+    (Edit(at(90, 5, 5), "\u{301}"), 50),
+  )
+
+  // The edit arrives after two of the steps, so the other 98 go on from block 90.
+  var bar = zebras_in(100, [10, 50, 90], slice)
+  hold(edit bar, true, 100, 1)
+  for _ in 0..15 { bar.resume(slice) }
+  expect bar.place() == Position(90, 0)
+  bar.apply(change, slice)
+  for _ in 0..60 { bar.resume(slice) }
+  expect bar.current() == at(block, 0, 5)
 }
 
 data Hold { is_forward: Bool, steps: u8 }
