@@ -229,9 +229,6 @@ pub proof fn match_survives_edit(
   text = original.blocks[found.start.block].bytes
   other = edited.blocks[start.block].bytes
   pattern.matches_a_copy(text, found.start.offset, other, start.offset)
-  if found.end < change.span.start and found.end.block == change.span.start.block {
-    same_accent(original.blocks[found.end.block], other, change.span.start.offset, found.end.offset)
-  }
 }
 
 // Says that no match starts in a span.
