@@ -57,7 +57,8 @@ pub fn Pattern.attempt(self, text: [u8], offset: Size) -> Attempt {
 pub fn is_accent_at(text: [u8], offset: Int) -> Bool {
   claim result == has_accent_at(text, offset)
 
-  text.decode_char(offset) is some((c, _)) and c is '\u{300}'..='\u{36f}'
+  // These are U+0300 to U+036F in UTF-8. Decoding here slowed a search of Russian by a quarter.
+  text.be16(offset) is some(0xcc80..=0xccbf | 0xcd80..=0xcdaf)
 }
 
 pub spec fn Pattern.matches_at(self, text: [u8], offset: Int) -> Bool {
