@@ -1,18 +1,20 @@
 # Notes
 
 ## Open questions
-None.
+1. Is the ー of "ユーザー" a Katakana character? Unicode gives it no script of its own, since both kinds of kana use it. It's taken to be one, or whole words would hide "ID" in "ユーザーID". So are the other letters and marks that only Han and kana use: U+3006, U+3031 to U+3035, U+303C, U+3099, U+309A, U+FF70, U+FF9E and U+FF9F.
 
 ## Rules that must always hold
 1. With the document unchanged, erasing a letter takes me back to the match that I was on before I typed it.
 2. Canceling takes me back to where I started, and to the same text if the document has changed around it.
 3. A count that's marked final is exact.
 4. A replacement pass never offers me text that it inserted, and never goes around twice.
-5. The match that I'm on is really there, and an edit somewhere else doesn't take me off it. One that puts a combining accent right after it does.
+5. The match that I'm on is really there, and an edit somewhere else doesn't take me off it. One that puts a combining accent right after it does, and with whole words on, so does one that makes it part of a longer word.
 6. A search never freezes my program: each call stops when its allowance is spent, and calling again finishes the job.
 7. Sending text again unchanged never moves me, and never changes what a pass offers me.
 8. Replacing a match never leaves its last letter's combining accent behind.
 9. However long I hold down Next or Previous, I'm on the right match soon after I let go.
+10. With whole words on, no match begins or ends inside a word, so a replacement never changes part of a longer one.
+11. If I don't step, replace or edit meanwhile, typing a query letter by letter ends on the same match as pasting it, with whole words on or off.
 
 ## Other rules
 - Overlapping matches count, so "aa" is in "aaaa" three times. A pass offers no letter twice, so it replaces two of them.
@@ -20,15 +22,17 @@ None.
 - Canceling doesn't undo replacements.
 - Text that's added at the starting place goes before it, even at the document's end. So if an empty document is loaded by edits, canceling goes to its end.
 - A new query is searched from the match of the longest earlier query that it starts with, or else from the starting place. So an unrelated query starts from the starting place, and so does erasing from a pasted one. An earlier query doesn't count if the new one adds a combining accent right after it, so typing the accent goes back to a word that the bare letter passed over.
-- When nothing matches, the reader stays at the last match that they were on, and its section stays open. So does the section of the text that a pass last replaced or skipped, until there's another offer.
+- With whole words on, an earlier query doesn't count either if it ends in a word character and the new one puts another right after it, unless the reader has stepped, replaced or skipped from one of its matches. That choice lasts through edits and changes of option, and a longer query doesn't inherit it. A queued step is a choice once a match is reached.
+- When nothing matches, the reader stays at the last match that they were on, and its section stays open. For a new query, that's the place that it's searched from, so a half-typed whole word can take them back to the starting place. The section of the text that a pass last replaced or skipped stays open until there's another offer.
 - Steps that are taken while the bar is still looking for a match are queued, and don't clear a wrap notice. A letter that's typed meanwhile goes on from the last match that was reached.
-- If an edit or a change of case breaks the current match, the next one becomes current. If there was no match and an edit makes some, the next from the reader's place becomes current, whichever way they last stepped.
+- If an edit or a change of option breaks the current match, the next one becomes current. If there was no match and an edit makes some, the next from the reader's place becomes current, whichever way they last stepped.
 - A place whose text is removed goes to the start of what replaces it.
 - An edit that's too large to recount within its call's allowance makes the count provisional again.
 - An allowance that's too small to follow an edit is still kept, and the search may start over. So it may never finish while an edit arrives in every frame.
 - Skipping a match also skips any that overlap it. While a pass is still looking, `replace`, `skip` and `next` are ignored, and not queued.
 - A pass shows its wrap notice from the first offer after the wrap until the reader answers. While it has no offer, the reader's place is after the text that they last replaced or skipped, or at an offer that an edit broke.
-- A pass is ended by `previous`, by `next` once it has finished, and by `move_to`, `cancel`, `accept` or a change of case or query. Typing a letter and erasing it goes back to the pass, even after edits. One pass can match what another inserted.
+- A pass is ended by `previous`, by `next` once it has finished, and by `move_to`, `cancel`, `accept` or a change of option or query. Typing a letter and erasing it goes back to the pass, even after edits. One pass can match what another inserted.
+- A pass judges each offer by the text as it is then, including what it has inserted beside it. So with whole words on, a replacement can break its neighbor's match.
 - A pass doesn't go back for matches that edits make behind it. If an edit spans the point that it has reached, it passes over all of that edit's new text.
 - Folded text is searched and counted. New text is hidden if it replaces only hidden text, but not if it's inserted at a fold's edge, and a fold is forgotten when its text is removed.
 - An empty query has no matches, and its count is a final 0. An empty document has one empty block.
