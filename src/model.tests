@@ -22,6 +22,25 @@ pub fn blocks_of(lines: Lines) -> List<Text> { lines.map(line => spelled(line)) 
 
 pub fn starts_with_accent(text: Str) -> Bool { "\u{300}" <= text.first_chars(1) <= "\u{36f}" }
 
+pub fn is_word_character(c: Char) -> Bool {
+  kind = unicode.category(c).label
+  if not (c == '_' or kind.starts_with("L") or kind == "Nd" or kind.starts_with("M")) {
+    return false
+  }
+
+  unspaced = ["Hani", "Hira", "Kana", "Thai", "Laoo", "Khmr", "Mymr"]
+  not 0xfe00 <= Int(c) <= 0xfe0f
+    and not unspaced.has(unicode.script(c).label)
+    and not "〆〱〲〳〴〵〼\u{3099}\u{309a}ーｰﾞﾟ".contains("{c}")
+}
+
+// Says whether the place between two texts is inside a word.
+pub fn is_inside_word(head: Str, tail: Str) -> Bool {
+  before = head.char_list().last() else return false
+  after = tail.char_list().first() else return false
+  is_word_character(before) and is_word_character(after)
+}
+
 // Returns every match, in order.
 pub fn matches(blocks: [Text], query: Str, match_case: Bool = false) -> List<Span> {
   var found = List<Span>()

@@ -1,0 +1,41 @@
+// Says where the words are, for a search that wants whole ones. It only ever reads the character on
+// each side of a place, so a long word costs no more than a short one.
+
+import unicode
+
+// Says that there's a word character on each side of an offset.
+pub fn is_inside_word(text: [u8], offset: Size) -> Bool {
+  (after, _) = text.decode_char(offset) else return false
+  is_word_character(after) and char_before(text, offset) is some(c) and is_word_character(c)
+}
+
+fn char_before(text: [u8], offset: Size) -> Char? {
+  for size in 1..=4 {
+    if text.decode_char(offset - size) is some((c, width)) and width == size { return c }
+  }
+
+  none
+}
+
+fn is_word_character(c: Char) -> Bool {
+  if c is '\u{fe00}'..='\u{fe0f}' { return false }  // The variation selectors belong to emoji.
+  c == '_' or (is_letter_digit_or_mark(c) and not is_written_without_spaces(c))
+}
+
+fn is_letter_digit_or_mark(c: Char) -> Bool {
+  match unicode.category(c) {
+    :uppercase_letter | :lowercase_letter | :titlecase_letter => true
+    :modifier_letter | :other_letter | :decimal_number => true
+    :nonspacing_mark | :spacing_mark | :enclosing_mark => true
+    else => false
+  }
+}
+
+fn is_written_without_spaces(c: Char) -> Bool {
+  match c {
+    // Only Han and kana use these, as in ユーザー, but they have no script of their own.
+    '\u{3006}' | '\u{3031}'..='\u{3035}' | '\u{303c}' | '\u{3099}' | '\u{309a}' => true
+    '\u{30fc}' | '\u{ff70}' | '\u{ff9e}' | '\u{ff9f}' => true
+    else => unicode.script(c) is :han | :hiragana | :katakana | :thai | :lao | :khmer | :myanmar
+  }
+}
