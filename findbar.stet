@@ -14,6 +14,7 @@ import ./src/document { Document }
 import ./src/focus { Focus }
 import ./src/folds { Folds }
 import ./src/meaning { has_accent_at, is_occurrence, occurrences }
+import ./src/options { Options }
 import ./src/pass { has_closed, has_just_closed, stays_closed, stays_closed_through }
 import ./src/pattern { is_accent_at }
 import ./src/places
@@ -48,7 +49,7 @@ pub type FindBar {
   trail: List<Search> = [],
 }
   // After any calls at all, the current match is a real one, and the count agrees with the text.
-  claim every search in @trail { search.is_sound(@document, @match_case) }
+  claim every search in @trail { search.is_sound(@document, @options()) }
 
   // No edit leaves the starting place or a fold outside the document.
   claim @document.has(@starting_place) and @folded.fits(@document)
@@ -131,14 +132,14 @@ pub fn FindBar.set_query(edit self, query: Str, allowance: Allowance = default_a
 // They aren't if an accent comes next, as that one has passed over the words with the accent.
 fn FindBar.search_for(self, query: Str, edit allowance: Int) -> Search {
   require not query.is_empty()
-  claim result.query == query and result.is_sound(@document, @match_case)
+  claim result.query == query and result.is_sound(@document, @options())
 
   shorter = @trail.last_where(search => {
     query.starts_with(search.query) and not is_accent_at(query.bytes, search.query.size)
   })
 
   focus = shorter?.focus() else Focus.at(@starting_place)
-  Search(query, @match_case, focus, shorter?.wrap(), @document, edit allowance)
+  Search(query, @options(), focus, shorter?.wrap(), @document, edit allowance)
 }
 
 // The reader stays on the current match if it still is one, and otherwise goes to the next.
@@ -152,11 +153,15 @@ pub fn FindBar.set_match_case(
   // A caller may set it in every frame, and that mustn't end a pass or drop a step.
   claim if match_case == old @match_case { identical(self, (old self).resumed(allowance)) }
 
+  @set_options(Options { ..@options(), match_case }, allowance)
+}
+
+fn FindBar.set_options(edit self, options: Options, allowance: Allowance) {
   var left: Int = allowance
-  if match_case != @match_case {
-    @match_case = match_case
+  if options != @options() {
+    @match_case = options.match_case
     for edit search in @trail {
-      search = Search(search.query, match_case, search.focus(), none, @document, edit left)
+      search = Search(search.query, options, search.focus(), none, @document, edit left)
     }
   }
 
@@ -308,12 +313,13 @@ fn FindBar.make_edit(edit self, change: Edit, edit allowance: Int) {
   }
 
   spec original = @document
+  spec options = @options()
   if @trail.pop() is some(popped) {
     var latest = popped
     latest.apply(change, edit @document, edit allowance)
     for index in 0..@trail.size {
-      invariant every search in @trail[..index] { search.is_sound(@document, @match_case) }
-      invariant every search in @trail[index..] { search.is_sound(original, @match_case) }
+      invariant every search in @trail[..index] { search.is_sound(@document, options) }
+      invariant every search in @trail[index..] { search.is_sound(original, options) }
       invariant every depth in index..@trail.size { @trail[depth] == (old @trail)[depth] }
       invariant every depth in 0..index {
         stays_closed_through(change, (old @trail)[depth].pass(), @trail[depth].pass())
@@ -386,11 +392,13 @@ pub fn FindBar.query(self) -> Str {
   if @trail.last() is some(search) { search.query } else { "" }
 }
 
+fn FindBar.options(self) -> Options { Options { match_case: @match_case } }
+
 // Says whether `resume` has work to do.
 pub fn FindBar.is_busy(self) -> Bool {
   // It doesn't give up while there's a match to be found.
   claim if not result and @current() is none and @pass() is none {
-    occurrences(@blocks(), @query(), @match_case) == 0
+    occurrences(@blocks(), @query(), @options()) == 0
   }
 
   proof @means_what_it_says()
@@ -399,7 +407,7 @@ pub fn FindBar.is_busy(self) -> Bool {
 
 // Returns none if there's no match, or if the bar is still looking for it.
 pub fn FindBar.current(self) -> Span? {
-  claim if result is some(current) { is_occurrence(@blocks(), current, @query(), @match_case) }
+  claim if result is some(current) { is_occurrence(@blocks(), current, @query(), @options()) }
   claim if result is some(current) {
     every byte: Position { not (current.has(byte) and has_closed(@pass(), byte)) }
   }
@@ -413,7 +421,7 @@ pub fn FindBar.place(self) -> Position { @trail.last()?.focus().place else @star
 
 // Counts every place where a match starts, so matches may overlap.
 pub fn FindBar.count(self) -> Count {
-  claim if result is :final(count) { count == occurrences(@blocks(), @query(), @match_case) }
+  claim if result is :final(count) { count == occurrences(@blocks(), @query(), @options()) }
 
   proof @means_what_it_says()
   @trail.last()?.count(@document) else :final(0)
@@ -490,17 +498,17 @@ internal spec fn FindBar.work_left(self) -> (Int, Int, Int) {
 
 proof fn FindBar.means_what_it_says(self) {
   claim if @trail.last() is some(search) {
-    search.true_count(@document) == occurrences(@blocks(), @query(), @match_case)
+    search.true_count(@document) == occurrences(@blocks(), @query(), @options())
       and (search.current() is not none
         or search.pass() is not none
         or search.is_busy(@document)
         or search.true_count(@document) == 0)
       and if search.current() is some(found) {
-        is_occurrence(@blocks(), found, @query(), @match_case)
+        is_occurrence(@blocks(), found, @query(), @options())
       }
   }
 
-  if @trail.last() is some(search) { search.means_what_it_says(@document, @match_case) }
+  if @trail.last() is some(search) { search.means_what_it_says(@document, @options()) }
 }
 
 // Says whether the reader has only typed and stepped since, without erasing the earlier query.
@@ -508,7 +516,7 @@ internal spec fn FindBar.goes_on_from(self, earlier: FindBar) -> Bool {
   @document == earlier.document
     and identical(@folded, earlier.folded)
     and @starting_place == earlier.starting_place
-    and @match_case == earlier.match_case
+    and @options() == earlier.options()
     and earlier.trail.is_prefix_of(@trail)
 }
 

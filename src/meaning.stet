@@ -2,6 +2,7 @@
 // searches, and none of it is compiled.
 
 import unicode
+import ./options { Options }
 import ./places { Span }
 
 // Says that a piece of text is the query, or is the query apart from the case of each character.
@@ -28,24 +29,24 @@ pub spec fn has_accent_at(text: [u8], offset: Int) -> Bool {
 }
 
 // Says that a span is inside one block, that its text spells the query, and that no accent follows.
-pub spec fn is_occurrence(blocks: [Text], span: Span, query: Str, match_case: Bool) -> Bool {
+pub spec fn is_occurrence(blocks: [Text], span: Span, query: Str, options: Options) -> Bool {
   Span { start, end } = span
   start.block == end.block < blocks.size
     and start.offset < end.offset <= blocks[start.block].size
-    and spells(blocks[start.block].bytes[start.offset..end.offset], query, match_case)
+    and spells(blocks[start.block].bytes[start.offset..end.offset], query, options.match_case)
     and not has_accent_at(blocks[start.block].bytes, end.offset)
 }
 
-pub spec fn occurs_at(text: [u8], offset: Int, query: Str, match_case: Bool) -> Bool {
+pub spec fn occurs_at(text: [u8], offset: Int, query: Str, options: Options) -> Bool {
   0 <= offset and any end in offset..=text.size {
-    spells(text[offset..end], query, match_case) and not has_accent_at(text, end)
+    spells(text[offset..end], query, options.match_case) and not has_accent_at(text, end)
   }
 }
 
 // How many places in some blocks have the query.
-pub spec fn occurrences(blocks: [Text], query: Str, match_case: Bool) -> Int {
+pub spec fn occurrences(blocks: [Text], query: Str, options: Options) -> Int {
   if query.is_empty() { return 0 }
   blocks.sum(text => {
-    range_list(0, text.size).count(offset => occurs_at(text.bytes, offset, query, match_case))
+    range_list(0, text.size).count(offset => occurs_at(text.bytes, offset, query, options))
   })
 }

@@ -4,10 +4,11 @@ part proofs/pattern
 
 import unicode
 import ./meaning { folded, has_accent_at, occurs_at, spells }
+import ./options { Options }
 import ./places { Position }
 
 // The characters have already had their case folded, unless case matters.
-pub type Pattern { chars: List<Char>, match_case: Bool } where chars.size >= 1
+pub type Pattern { chars: List<Char>, options: Options } where chars.size >= 1
 
 // The size is how many bytes agreed with the query, which is what the attempt cost. A match's size
 // needn't be the query's, since the two cases of a letter can differ in size.
@@ -15,16 +16,16 @@ pub data Attempt { is_match: Bool, size: Size }
 
 const longest_char = 4
 
-pub fn Pattern.new(query: Str, match_case: Bool) -> Pattern {
+pub fn Pattern.new(query: Str, options: Options) -> Pattern {
   require not query.is_empty()
-  claim result.is_for(query, match_case)
+  claim result.is_for(query, options)
 
-  Pattern { chars: query.char_list().map(c => comparable(c, match_case)), match_case }
+  Pattern { chars: query.char_list().map(c => comparable(c, options.match_case)), options }
 }
 
-pub spec fn Pattern.is_for(self, query: Str, match_case: Bool) -> Bool {
-  @match_case == match_case
-    and @chars == query.chars.remaining().map(c => comparable(c, match_case))
+pub spec fn Pattern.is_for(self, query: Str, options: Options) -> Bool {
+  @options == options
+    and @chars == query.chars.remaining().map(c => comparable(c, options.match_case))
 }
 
 // No match is longer than this.
@@ -39,7 +40,7 @@ pub fn Pattern.first_affected(self, position: Position) -> Position {
 // Rules out most places by their first byte, far faster than an attempt would.
 pub fn Pattern.may_start_with(self, byte: u8) -> Bool {
   if byte >= 0x80 { return byte >= 0xc0 }
-  comparable(Char(byte), @match_case) == @chars[0]
+  comparable(Char(byte), @options.match_case) == @chars[0]
 }
 
 pub fn Pattern.attempt(self, text: [u8], offset: Size) -> Attempt {
@@ -88,7 +89,7 @@ fn Pattern.compare(self, text: [u8]) -> Attempt {
 
     (c, width) = text.decode_char(size) else return Attempt { is_match: false, size }
     prove Int(c) == utf8_point(text, size) and wanted == @chars[index]
-    if comparable(c, @match_case) != wanted { return Attempt { is_match: false, size } }
+    if comparable(c, @options.match_case) != wanted { return Attempt { is_match: false, size } }
     size += width
   }
 

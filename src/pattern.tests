@@ -1,5 +1,5 @@
 fn match_size(query: Str, text: Str, match_case: Bool) -> Size? {
-  pattern = Pattern(query, match_case)
+  pattern = Pattern(query, Options { match_case })
   attempt = pattern.attempt(text.bytes, 0)
   if attempt.is_match and pattern.may_start_with(text.bytes[0]) { attempt.size } else { none }
 }

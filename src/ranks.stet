@@ -2,6 +2,7 @@
 
 import ./document { Document, first_position }
 import ./meaning { has_accent_at, is_occurrence, occurrences, occurs_at }
+import ./options { Options }
 import ./pattern { Pattern }
 import ./places { Edit, Position, Span }
 
@@ -137,16 +138,16 @@ proof fn rank_in_counts_occurrences(
   text: [u8],
   pattern: Pattern,
   query: Str,
-  match_case: Bool,
+  options: Options,
   end: Int,
 ) {
-  require pattern.is_for(query, match_case) and 0 <= end <= text.size
+  require pattern.is_for(query, options) and 0 <= end <= text.size
   claim rank_in(text, pattern, end)
-    == range_list(0, end).count(offset => occurs_at(text, offset, query, match_case))
+    == range_list(0, end).count(offset => occurs_at(text, offset, query, options))
 
   if end > 0 {
-    rank_in_counts_occurrences(text, pattern, query, match_case, end - 1)
-    pattern.matches_where_it_occurs(query, match_case, text, end - 1)
+    rank_in_counts_occurrences(text, pattern, query, options, end - 1)
+    pattern.matches_where_it_occurs(query, options, text, end - 1)
   }
 }
 
@@ -154,16 +155,16 @@ pub proof fn total_counts_occurrences(
   blocks: [Text],
   pattern: Pattern,
   query: Str,
-  match_case: Bool,
+  options: Options,
 ) {
-  require pattern.is_for(query, match_case)
-  claim total(blocks, pattern) == occurrences(blocks, query, match_case)
+  require pattern.is_for(query, options)
+  claim total(blocks, pattern) == occurrences(blocks, query, options)
 
   prove every text in blocks {
     rank_in(text.bytes, pattern, text.size)
-      == range_list(0, text.size).count(offset => occurs_at(text.bytes, offset, query, match_case))
+      == range_list(0, text.size).count(offset => occurs_at(text.bytes, offset, query, options))
   } by {
-    rank_in_counts_occurrences(text.bytes, pattern, query, match_case, text.size)
+    rank_in_counts_occurrences(text.bytes, pattern, query, options, text.size)
   }
 }
 
@@ -171,15 +172,15 @@ pub proof fn true_match_spells(
   document: Document,
   pattern: Pattern,
   query: Str,
-  match_case: Bool,
+  options: Options,
   found: Span,
 ) {
-  require pattern.is_for(query, match_case) and is_true_match(document, pattern, found)
-  claim is_occurrence(document.blocks, found, query, match_case)
+  require pattern.is_for(query, options) and is_true_match(document, pattern, found)
+  claim is_occurrence(document.blocks, found, query, options)
 
   Span { start, end } = found
   text = document.blocks[start.block].bytes
-  pattern.matches_what_is_spelled(query, match_case, text, start.offset, end.offset)
+  pattern.matches_what_is_spelled(query, options, text, start.offset, end.offset)
 }
 
 // A match starts and ends between characters.

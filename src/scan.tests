@@ -1,5 +1,6 @@
 import ./document { first_position }
 import ./model { Letter, Lines, Word }
+import ./options { Options }
 
 test "both directions find every match, however the work is sliced" (
   lines: Lines,
@@ -10,7 +11,7 @@ test "both directions find every match, however the work is sliced" (
 ) {
   query = first.spelling + model.spelled(rest)
   document = Document(model.blocks_of(lines))
-  pattern = Pattern(query, match_case)
+  pattern = Pattern(query, Options { match_case })
   expected = model.matches(document.blocks, query, match_case)
 
   var cursor = first_position, found = List<Span>()
@@ -40,7 +41,7 @@ test "a long block, empty blocks and near misses all use up the allowance" {
   )
 
   document = Document(blocks)
-  pattern = Pattern("aaaaaaaaab", false)
+  pattern = Pattern("aaaaaaaaab", Options {})
   var cursor = first_position, allowance = 100
   expect forward(document, pattern, edit cursor, document.end(), edit allowance) is none
   expect cursor == stop and allowance == 0
@@ -48,7 +49,7 @@ test "a long block, empty blocks and near misses all use up the allowance" {
 
 test "a match may run past the limit, but not from one block into the next" {
   document = Document(["a", "bab"])
-  pattern = Pattern("ab", false)
+  pattern = Pattern("ab", Options {})
   var cursor = first_position, allowance = 100
   found = forward(document, pattern, edit cursor, Position(1, 2), edit allowance)
   expect found == Span.in_block(1, 1, 3)

@@ -4,6 +4,7 @@ import ./counts { plus }
 import ./document { Document, first_position }
 import ./focus { Focus }
 import ./meaning { is_occurrence, occurrences }
+import ./options { Options }
 import ./pass { Pass, PassStatus, has_just_closed, stays_closed, stays_closed_through }
 import ./pattern { Pattern }
 import ./places { Edit, Span }
@@ -18,10 +19,10 @@ type Mode = finding(Selection) | replacing(Pass)
 
 pub type Search { pub readonly query: Text, pattern: Pattern, mode: Mode, tally: Tally }
 
-pub spec fn Search.is_for(self, match_case: Bool) -> Bool { @pattern.is_for(@query, match_case) }
+pub spec fn Search.is_for(self, options: Options) -> Bool { @pattern.is_for(@query, options) }
 
-pub spec fn Search.is_sound(self, document: Document, match_case: Bool) -> Bool {
-  @is_for(match_case) and @fits(document)
+pub spec fn Search.is_sound(self, document: Document, options: Options) -> Bool {
+  @is_for(options) and @fits(document)
 }
 
 pub spec fn Search.fits(self, document: Document) -> Bool {
@@ -65,33 +66,33 @@ pub spec fn Search.work_left(self) -> (Int, Int, Int) {
 pub spec fn Search.true_count(self, document: Document) -> Int { total(document.blocks, @pattern) }
 
 // What a sound search knows is true of the query's plain meaning too.
-pub proof fn Search.means_what_it_says(self, document: Document, match_case: Bool) {
-  require @is_sound(document, match_case)
-  claim @true_count(document) == occurrences(document.blocks, @query, match_case)
-  claim if @current() is some(found) { is_occurrence(document.blocks, found, @query, match_case) }
+pub proof fn Search.means_what_it_says(self, document: Document, options: Options) {
+  require @is_sound(document, options)
+  claim @true_count(document) == occurrences(document.blocks, @query, options)
+  claim if @current() is some(found) { is_occurrence(document.blocks, found, @query, options) }
   claim if @current() is none and @pass() is none and not @is_busy(document) {
     @true_count(document) == 0
   }
 
-  ranks.total_counts_occurrences(document.blocks, @pattern, @query, match_case)
+  ranks.total_counts_occurrences(document.blocks, @pattern, @query, options)
   if @current() is some(found) {
-    ranks.true_match_spells(document, @pattern, @query, match_case, found)
+    ranks.true_match_spells(document, @pattern, @query, options, found)
   }
 }
 
 // Starts a search where the reader is. The wrap is one that they took to get there.
 pub fn Search.new(
   query: Str,
-  match_case: Bool,
+  options: Options,
   focus: Focus,
   wrap: Wrap?,
   document: Document,
   edit allowance: Int,
 ) -> Search {
   require not query.is_empty() and focus.fits(document)
-  claim result.query == query and result.is_sound(document, match_case)
+  claim result.query == query and result.is_sound(document, options)
 
-  pattern = Pattern(query, match_case)
+  pattern = Pattern(query, options)
   selection = Selection(focus, wrap, document, pattern, edit allowance)
   Search { query, pattern, mode: :finding(selection), tally: Tally(focus.place) }
 }

@@ -1,10 +1,11 @@
 import ./model
+import ./options { Options }
 
 // Takes all of the steps before it does any work, and then works one unit at a time.
 fn after_steps(text: Str, offset: Size, steps: [Direction]) -> Selection {
   document = Document([text])
   document.check_position(Position(0, offset))
-  pattern = Pattern("a", false)
+  pattern = Pattern("a", Options {})
   var allowance = 0
   var selection = Selection(Focus.at(Position(0, offset)), none, document, pattern, edit allowance)
   for direction in steps { selection.step(direction, proof_only(document)) }

@@ -17,7 +17,7 @@ spec fn Pattern.agreed_size(self, text: [u8], count: Int) -> Int {
   if not 0 < count <= @chars.size { return 0 }
   size = @agreed_size(text, count - 1)
   if not 0 <= size < text.size or not utf8_whole(text, size) { return -1 }
-  if key(utf8_point(text, size), @match_case) != Int(@chars[count - 1]) { return -1 }
+  if key(utf8_point(text, size), @options.match_case) != Int(@chars[count - 1]) { return -1 }
   size + utf8_width(text[size])
 }
 
@@ -44,7 +44,7 @@ proof fn Pattern.agreed_text_is_spelled(self, text: [u8], count: Int) {
   require 0 <= count <= @chars.size and @agreed_size(text, count) >= 0
 
   spec piece = text[..@agreed_size(text, count)]
-  claim is_utf8(piece) and keys(piece, @match_case) == @chars[..count].map(c => Int(c))
+  claim is_utf8(piece) and keys(piece, @options.match_case) == @chars[..count].map(c => Int(c))
 
   if count > 0 {
     @agreed_text_is_spelled(text, count - 1)
@@ -53,7 +53,7 @@ proof fn Pattern.agreed_text_is_spelled(self, text: [u8], count: Int) {
 }
 
 proof fn Pattern.spelled_text_agrees(self, piece: [u8], count: Int) {
-  require is_utf8(piece) and keys(piece, @match_case) == @chars.map(c => Int(c))
+  require is_utf8(piece) and keys(piece, @options.match_case) == @chars.map(c => Int(c))
   require 0 <= count <= @chars.size
 
   spec size = @agreed_size(piece, count)
@@ -65,16 +65,16 @@ proof fn Pattern.spelled_text_agrees(self, piece: [u8], count: Int) {
   if count > 0 { @spelled_text_agrees(piece, count - 1) }
 }
 
-proof fn Pattern.spelled_by_keys(self, query: Str, match_case: Bool, piece: [u8]) {
-  require @is_for(query, match_case)
-  claim spells(piece, query, match_case)
-    == (is_utf8(piece) and keys(piece, match_case) == @chars.map(c => Int(c)))
+proof fn Pattern.spelled_by_keys(self, query: Str, options: Options, piece: [u8]) {
+  require @is_for(query, options)
+  claim spells(piece, query, options.match_case)
+    == (is_utf8(piece) and keys(piece, options.match_case) == @chars.map(c => Int(c)))
 
   prove query.chars.remaining().map(c => Int(u32(c))) == utf8_chars(query.bytes) by {
     prove query.char_list() == query.chars.remaining()
   }
 
-  prove @chars.map(c => Int(c)) == keys(query.bytes, match_case)
+  prove @chars.map(c => Int(c)) == keys(query.bytes, options.match_case)
 
   if is_utf8(piece) { utf8_back(piece, query.bytes) }
 }
@@ -83,21 +83,21 @@ proof fn Pattern.spelled_by_keys(self, query: Str, match_case: Bool, piece: [u8]
 pub proof fn Pattern.matches_what_is_spelled(
   self,
   query: Str,
-  match_case: Bool,
+  options: Options,
   text: [u8],
   offset: Int,
   end: Int,
 ) {
-  require @is_for(query, match_case) and 0 <= offset <= end <= text.size
-  claim spells(text[offset..end], query, match_case)
+  require @is_for(query, options) and 0 <= offset <= end <= text.size
+  claim spells(text[offset..end], query, options.match_case)
     == (@agrees_at(text, offset) and end == offset + @size_at(text, offset))
 
   rest = text[offset..]
   window = min(rest.size, @reach())
-  @spelled_by_keys(query, match_case, text[offset..end])
+  @spelled_by_keys(query, options, text[offset..end])
   @agrees_in_prefix(rest, window, @chars.size)
   @agrees_in_prefix(rest, end - offset, @chars.size)
-  if spells(text[offset..end], query, match_case) {
+  if spells(text[offset..end], query, options.match_case) {
     @spelled_text_agrees(text[offset..end], @chars.size)
   } else if @agrees_at(text, offset) {
     @agreed_text_is_spelled(rest, @chars.size)
@@ -107,23 +107,23 @@ pub proof fn Pattern.matches_what_is_spelled(
 pub proof fn Pattern.matches_where_it_occurs(
   self,
   query: Str,
-  match_case: Bool,
+  options: Options,
   text: [u8],
   offset: Int,
 ) {
-  require @is_for(query, match_case) and 0 <= offset <= text.size
-  claim @matches_at(text, offset) == occurs_at(text, offset, query, match_case)
+  require @is_for(query, options) and 0 <= offset <= text.size
+  claim @matches_at(text, offset) == occurs_at(text, offset, query, options)
 
   prove every end in offset..=text.size {
-    if spells(text[offset..end], query, match_case) and not has_accent_at(text, end) {
+    if spells(text[offset..end], query, options.match_case) and not has_accent_at(text, end) {
       @matches_at(text, offset)
     }
   } by {
-    @matches_what_is_spelled(query, match_case, text, offset, end)
+    @matches_what_is_spelled(query, options, text, offset, end)
   }
 
   if @matches_at(text, offset) {
-    @matches_what_is_spelled(query, match_case, text, offset, offset + @size_at(text, offset))
+    @matches_what_is_spelled(query, options, text, offset, offset + @size_at(text, offset))
   }
 }
 
