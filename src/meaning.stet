@@ -28,18 +28,56 @@ pub spec fn has_accent_at(text: [u8], offset: Int) -> Bool {
     and 0x300 <= utf8_point(text, offset) <= 0x36f
 }
 
-// Says that a span is inside one block, that its text spells the query, and that no accent follows.
+// Says that a code point is a word character.
+pub spec fn is_word_code(code: Int) -> Bool {
+  opaque
+
+  if not 0 <= code <= 0x10_ffff { return false }
+  c = Char.of(u32(code)) else return false
+  kind = unicode.category(c).label
+  is_variation_selector = 0xfe00 <= code <= 0xfe0f
+  is_unspaced = unicode.script(c) is :han | :hiragana | :katakana | :thai | :lao | :khmer | :myanmar
+    or code is 0x3006 | 0x3031..=0x3035 | 0x303c
+    or code is 0x3099 | 0x309a | 0x30fc | 0xff70 | 0xff9e | 0xff9f
+  code == 0x5f
+    or ((kind.starts_with("L") or kind == "Nd" or kind.starts_with("M"))
+      and not is_variation_selector
+      and not is_unspaced)
+}
+
+// Returns the size of the word character at an offset, or 0 if there isn't one.
+pub spec fn word_character_size(text: [u8], offset: Int) -> Int {
+  if not 0 <= offset < text.size or not utf8_whole(text, offset) { return 0 }
+  if is_word_code(utf8_point(text, offset)) { utf8_width(text[offset]) } else { 0 }
+}
+
+// Says that one word character ends at an offset, and another starts there.
+pub spec fn splits_word(text: [u8], offset: Int) -> Bool {
+  opaque
+
+  word_character_size(text, offset) > 0
+    and any size in 1..=4 { word_character_size(text, offset - size) == size }
+}
+
+// Says that a piece of text isn't cut off from an accent, or from a word if whole ones are wanted.
+pub spec fn has_clean_ends(text: [u8], start: Int, end: Int, options: Options) -> Bool {
+  not has_accent_at(text, end)
+    and if options.whole_words { not splits_word(text, start) and not splits_word(text, end) }
+}
+
+// Says that a span is inside one block, spells the query and has clean ends.
 pub spec fn is_occurrence(blocks: [Text], span: Span, query: Str, options: Options) -> Bool {
   Span { start, end } = span
   start.block == end.block < blocks.size
     and start.offset < end.offset <= blocks[start.block].size
     and spells(blocks[start.block].bytes[start.offset..end.offset], query, options.match_case)
-    and not has_accent_at(blocks[start.block].bytes, end.offset)
+    and has_clean_ends(blocks[start.block].bytes, start.offset, end.offset, options)
 }
 
 pub spec fn occurs_at(text: [u8], offset: Int, query: Str, options: Options) -> Bool {
   0 <= offset and any end in offset..=text.size {
-    spells(text[offset..end], query, options.match_case) and not has_accent_at(text, end)
+    spells(text[offset..end], query, options.match_case)
+      and has_clean_ends(text, offset, end, options)
   }
 }
 

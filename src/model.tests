@@ -1,6 +1,7 @@
 // A slow and plain account of matching, and small documents to try it on, for the other tests.
 
 import unicode
+import ./options { Options }
 import ./places { Edit, Position, Span }
 
 // Few letters make for many matches. The Kelvin sign is three bytes, and folds to a k of one.
@@ -10,6 +11,7 @@ pub table Letter | spelling: Str {
   capital_a      | "A"
   kelvin         | "\u{212a}"
   acute          | "\u{301}"
+  space          | " "
 }
 
 pub type Word = List<Letter> where it.size <= 3
@@ -42,17 +44,25 @@ pub fn is_inside_word(head: Str, tail: Str) -> Bool {
 }
 
 // Returns every match, in order.
-pub fn matches(blocks: [Text], query: Str, match_case: Bool = false) -> List<Span> {
+pub fn matches(blocks: [Text], query: Str, options: Options = Options {}) -> List<Span> {
   var found = List<Span>()
   if query.is_empty() { return found }
   for block, text in blocks {
     for (start, _) in unicode.char_indices(text) {
       piece = text[start..].first_chars(query.char_count())
-      is_match = if match_case { piece == query } else { unicode.equals_no_case(piece, query) }
-      is_cut_short = starts_with_accent(text[start + piece.size..])
-      if is_match and not is_cut_short {
-        found.push(Span.in_block(block, start, start + piece.size))
+      is_match = if options.match_case {
+        piece == query
+      } else {
+        unicode.equals_no_case(piece, query)
       }
+
+      end = start + piece.size
+      if not is_match or starts_with_accent(text[end..]) { continue }
+      if options.whole_words and [start, end].any(at => is_inside_word(text[..at], text[at..])) {
+        continue
+      }
+
+      found.push(Span.in_block(block, start, end))
     }
   }
 

@@ -3,9 +3,10 @@
 part proofs/pattern
 
 import unicode
-import ./meaning { folded, has_accent_at, occurs_at, spells }
+import ./meaning { folded, has_accent_at, has_clean_ends, occurs_at, spells }
 import ./options { Options }
 import ./places { Position }
+import ./words { is_inside_word }
 
 // The characters have already had their case folded, unless case matters.
 pub type Pattern { chars: List<Char>, options: Options } where chars.size >= 1
@@ -50,7 +51,14 @@ pub fn Pattern.attempt(self, text: [u8], offset: Size) -> Attempt {
   claim result.size == @size_at(text, offset)
 
   Attempt { is_match, size } = @compare(text[offset..].first_items(@reach()))
-  Attempt { is_match: is_match and not is_accent_at(text, offset + size), size }
+  Attempt { is_match: is_match and @allows_ends(text, offset, offset + size), size }
+}
+
+fn Pattern.allows_ends(self, text: [u8], start: Size, end: Size) -> Bool {
+  claim result == has_clean_ends(text, start, end, @options)
+
+  if is_accent_at(text, end) { return false }
+  not @options.whole_words or not (is_inside_word(text, start) or is_inside_word(text, end))
 }
 
 // A combining accent is part of the letter before it, so a match can't end there. Other marks, such
@@ -63,7 +71,8 @@ pub fn is_accent_at(text: [u8], offset: Int) -> Bool {
 }
 
 pub spec fn Pattern.matches_at(self, text: [u8], offset: Int) -> Bool {
-  @agrees_at(text, offset) and not has_accent_at(text, offset + @size_at(text, offset))
+  @agrees_at(text, offset)
+    and has_clean_ends(text, offset, offset + @size_at(text, offset), @options)
 }
 
 spec fn Pattern.agrees_at(self, text: [u8], offset: Int) -> Bool {

@@ -19,3 +19,22 @@ test match_size {
   "\u{10428}", "\u{10400}", false => 4
   "a.c", "abc", false             => none
 }
+
+fn is_whole(head: Str, query: Str, tail: Str) -> Bool {
+  pattern = Pattern(query, Options { whole_words: true })
+  pattern.attempt("{head}{query}{tail}", head.size).is_match
+}
+
+test is_whole {
+  "", "cat", ""         => true
+  "a ", "cat", "'s"     => true
+  "con", "cat", ""      => false
+  "", "cat", "alog"     => false
+  "", "c++", "11"       => true
+  "ab", "c++", ""       => false
+  "asp", ".net", ""     => true
+  "", ".net", "work"    => false
+  "a", " ", "b"         => true
+  "", "c++", "\u{301}"  => false
+  "e\u{301}", "cat", "" => false
+}

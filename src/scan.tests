@@ -6,13 +6,13 @@ test "both directions find every match, however the work is sliced" (
   lines: Lines,
   first: Letter,
   rest: Word,
-  match_case: Bool,
+  options: Options,
   slice: u8,
 ) {
   query = first.spelling + model.spelled(rest)
   document = Document(model.blocks_of(lines))
-  pattern = Pattern(query, Options { match_case })
-  expected = model.matches(document.blocks, query, match_case)
+  pattern = Pattern(query, options)
+  expected = model.matches(document.blocks, query, options)
 
   var cursor = first_position, found = List<Span>()
   while cursor < document.end() {

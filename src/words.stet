@@ -1,23 +1,26 @@
-// Says where the words are, for a search that wants whole ones. It only ever reads the character on
+// Says where the words are, for a search that wants whole ones. It only ever reads a few bytes on
 // each side of a place, so a long word costs no more than a short one.
 
 import unicode
+import ./meaning { is_word_code, splits_word, word_character_size }
 
 // Says that there's a word character on each side of an offset.
 pub fn is_inside_word(text: [u8], offset: Size) -> Bool {
-  (after, _) = text.decode_char(offset) else return false
-  is_word_character(after) and char_before(text, offset) is some(c) and is_word_character(c)
+  claim result == splits_word(text, offset)
+
+  word_size_at(text, offset) > 0 and any size in 1..=4 { word_size_at(text, offset - size) == size }
 }
 
-fn char_before(text: [u8], offset: Size) -> Char? {
-  for size in 1..=4 {
-    if text.decode_char(offset - size) is some((c, width)) and width == size { return c }
-  }
+// Returns the size of the word character that starts at an offset, or 0 if none does.
+fn word_size_at(text: [u8], offset: Int) -> Size {
+  claim result == word_character_size(text, offset)
 
-  none
+  if text.decode_char(offset) is some((c, size)) and is_word_character(c) { size } else { 0 }
 }
 
 fn is_word_character(c: Char) -> Bool {
+  claim result == is_word_code(Int(c))
+
   if c is '\u{fe00}'..='\u{fe0f}' { return false }  // The variation selectors belong to emoji.
   c == '_' or (is_letter_digit_or_mark(c) and not is_written_without_spaces(c))
 }

@@ -2,6 +2,7 @@
 
 import findbar { Edit, PassStatus, Position, SectionId, Span, Wrap }
 import ../src/model { EditPick, Letter, Word }
+import ../src/options { Options }
 
 pub type Action =
   | type_letter(Letter)
@@ -46,7 +47,7 @@ fn Stop.go_to(edit self, found: Span) {
 pub type Reader {
   pub readonly blocks: List<Text>,
   stops: List<Stop>,
-  match_case: Bool = false,
+  options: Options = Options {},
 
   // For each folded section, whether it hides each byte of the document, with a line for each
   // block.
@@ -59,7 +60,7 @@ pub fn Reader.new(take blocks: List<Text>, place: Position) -> Reader {
 
 fn Reader.stop(self) -> edit Stop { @stops[@stops.size - 1] }
 
-fn Reader.matches(self) -> List<Span> { model.matches(@blocks, @query(), @match_case) }
+fn Reader.matches(self) -> List<Span> { model.matches(@blocks, @query(), @options) }
 
 pub fn Reader.query(self) -> Str { @stop().query }
 
@@ -126,7 +127,7 @@ pub fn Reader.act(edit self, action: Action) -> Edit? {
     }
     :skip => if @current() is not none { @answer(0) }
     :toggle_case => {
-      @match_case = not @match_case
+      @options.match_case = not @options.match_case
       for edit stop in @stops { stop = Stop { ..stop, wrap: none, round: none } }
     }
     :click(pick) => {
@@ -159,7 +160,7 @@ pub fn Reader.act(edit self, action: Action) -> Edit? {
 fn Reader.notice_earlier_matches(edit self) {
   for edit stop in @stops[..@stops.size - 1] {
     if stop.round?.status.is_finished == true { continue }
-    all = model.matches(@blocks, stop.query, @match_case)
+    all = model.matches(@blocks, stop.query, @options)
     span =
       all.first_where(span => span.start == (stop.round?.reached else stop.place)) else continue
     if stop.round?.may_offer(span) != false { stop.go_to(span) }

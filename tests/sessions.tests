@@ -2,6 +2,7 @@
 
 import findbar { Edit, FindBar, Position, Span }
 import ../src/model { EditPick, Letter, Lines, Word }
+import ../src/options { Options }
 import ./helpers { finish }
 import ./reader { Action, Reader, erased }
 
@@ -32,7 +33,7 @@ fn act(edit bar: FindBar, action: Action, allowance: Int) -> ignorable Edit? {
 
 // What has to hold after every call, whether or not there's work left.
 fn expect_honest(bar: FindBar) {
-  all = model.matches(bar.blocks(), bar.query(), bar.match_case)
+  all = model.matches(bar.blocks(), bar.query(), Options { match_case: bar.match_case })
   match bar.count() {
     :final(count) => expect count == all.size
     :provisional(count) => expect 0 <= count <= all.size and bar.is_busy()

@@ -115,7 +115,8 @@ pub proof fn Pattern.matches_where_it_occurs(
   claim @matches_at(text, offset) == occurs_at(text, offset, query, options)
 
   prove every end in offset..=text.size {
-    if spells(text[offset..end], query, options.match_case) and not has_accent_at(text, end) {
+    if spells(text[offset..end], query, options.match_case)
+        and has_clean_ends(text, offset, end, options) {
       @matches_at(text, offset)
     }
   } by {
@@ -143,7 +144,7 @@ proof fn character_ends_at_boundary(text: Str, at: Int) {
   prove is_utf8(text.bytes)
 }
 
-// A match is still one wherever its bytes are copied to, unless an accent follows them there.
+// A match is still one wherever its bytes are copied to, if its ends are clean there.
 pub proof fn Pattern.matches_a_copy(self, text: [u8], offset: Int, other: [u8], other_offset: Int) {
   require @matches_at(text, offset)
 
