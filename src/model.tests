@@ -22,6 +22,15 @@ pub fn spelled(letters: [Letter]) -> Text { letters.map(letter => letter.spellin
 
 pub fn blocks_of(lines: Lines) -> List<Text> { lines.map(line => spelled(line)) }
 
+// Short words make for many whole ones.
+pub type Sentence = List<ShortWord> where it.size <= 10
+pub type ShortWord = List<Letter> where 1 <= it.size <= 2
+pub type Sentences = List<Sentence> where 1 <= it.size <= 3
+
+pub fn blocks_of_words(sentences: Sentences) -> List<Text> {
+  sentences.map(words => words.map(word => spelled(word)).join(" "))
+}
+
 pub fn starts_with_accent(text: Str) -> Bool { "\u{300}" <= text.first_chars(1) <= "\u{36f}" }
 
 pub fn is_word_character(c: Char) -> Bool {

@@ -3,6 +3,7 @@
 part proofs/pattern
 
 import unicode
+import ./document { Document }
 import ./meaning { folded, has_accent_at, has_clean_ends, occurs_at, spells }
 import ./options { Options }
 import ./places { Position }
@@ -33,9 +34,19 @@ pub spec fn Pattern.is_for(self, query: Str, options: Options) -> Bool {
 pub fn Pattern.reach(self) -> Int { @chars.size * longest_char }
 
 // An edit that starts at a position can't make or break a match that starts before this. That
-// includes the longest match that could end there, which an accent would break.
+// includes the longest match that could end there, which an accent or a letter would break.
 pub fn Pattern.first_affected(self, position: Position) -> Position {
   Position(position.block, max(0, position.offset - @reach()))
+}
+
+// An edit that ends at a position can't make or break a match that starts at or after this. A whole
+// word that starts right at the edit's end depends on the character before it.
+pub fn Pattern.first_unaffected(self, position: Position, document: Document) -> Position {
+  proved require document.has(position)
+
+  Position { block, offset } = position
+  is_beside_text = @options.whole_words and offset < document.blocks[block].size
+  if is_beside_text { Position(block, offset + 1) } else { position }
 }
 
 // Rules out most places by their first byte, far faster than an attempt would.

@@ -139,7 +139,8 @@ pub fn Sweep.follow(
   proof document.has_carried(change, original, @cursor)
   @origin = change.follow(@origin)
   @cursor = change.follow(@cursor)
-  affected = Span(pattern.first_affected(change.span.start), change.new_end())
+  end = pattern.first_unaffected(change.new_end(), document)
+  affected = Span(pattern.first_affected(change.span.start), end)
   proof ranks.stays_clear(
     original,
     document,

@@ -128,7 +128,8 @@ pub fn Tally.apply(
   proved require @is_sound(document, pattern) and document.can_replace(change.span)
   claim document.is_result_of(change, old document) and @is_sound(document, pattern)
 
-  affected = Span(pattern.first_affected(change.span.start), change.span.end)
+  start = pattern.first_affected(change.span.start)
+  affected = Span(start, pattern.first_unaffected(change.span.end, document))
   is_clear = @low.leave(affected, document, pattern, edit allowance)
     and @pivot.leave(affected, document, pattern, edit allowance)
     and @high.leave(affected, document, pattern, edit allowance)
@@ -136,15 +137,16 @@ pub fn Tally.apply(
   before = scan.count(document, pattern, affected, edit allowance)
   spec original = document
   document.apply(change)
-  proof ranks.across_edit(original, document, change, pattern, affected.start)
+  proof ranks.across_edit(original, document, change, pattern, start)
   proof ranks.across_edit(original, document, change, pattern, @low.at)
   proof ranks.across_edit(original, document, change, pattern, @pivot.at)
   proof ranks.across_edit(original, document, change, pattern, @high.at)
-  after = scan.count(document, pattern, Span(affected.start, change.new_end()), edit allowance)
+  end = pattern.first_unaffected(change.new_end(), document)
+  after = scan.count(document, pattern, Span(start, end), edit allowance)
   if is_clear and before is some(lost) and after is some(gained) {
-    @low.follow(change, affected.start, gained - lost)
-    @pivot.follow(change, affected.start, gained - lost)
-    @high.follow(change, affected.start, gained - lost)
+    @low.follow(change, start, gained - lost)
+    @pivot.follow(change, start, gained - lost)
+    @high.follow(change, start, gained - lost)
   } else {
     self = Tally(change.follow(@pivot.at))
   }
