@@ -43,6 +43,7 @@ pub type FindBar {
   folded: Folds = Folds(),
   pub readonly starting_place: Position,
   pub readonly match_case: Bool = false,
+  pub readonly whole_words: Bool = false,
 
   // The last search is for the query. Those before it are for the shorter queries that led to it,
   // each as the reader left it, so that erasing can go back to them.
@@ -64,9 +65,10 @@ pub type FindBar {
     @starting_place == old @starting_place
   }
 
-  // The query and the option, which the other claims go by, are the ones that the caller last set.
+  // The query and the options, which the other claims go by, are the ones that the caller last set.
   claim every pub method except [set_query, cancel, accept] { @query() == (old self).query() }
   claim every pub method except [set_match_case] { @match_case == old @match_case }
+  claim every pub method except [set_whole_words] { @whole_words == old @whole_words }
 
   // Only edits change the bar's copy of the document.
   claim every pub method except [apply, replace] { @document == old @document }
@@ -156,10 +158,24 @@ pub fn FindBar.set_match_case(
   @set_options(Options { ..@options(), match_case }, allowance)
 }
 
+// With this on, a match can't begin or end inside a word. Changing it acts as changing the case
+// option does.
+pub fn FindBar.set_whole_words(
+  edit self,
+  whole_words: Bool,
+  allowance: Allowance = default_allowance,
+) {
+  claim @whole_words == whole_words
+  claim if whole_words == old @whole_words { identical(self, (old self).resumed(allowance)) }
+
+  @set_options(Options { ..@options(), whole_words }, allowance)
+}
+
 fn FindBar.set_options(edit self, options: Options, allowance: Allowance) {
   var left: Int = allowance
   if options != @options() {
     @match_case = options.match_case
+    @whole_words = options.whole_words
     for edit search in @trail {
       search = Search(search.query, options, search.focus(), none, @document, edit left)
     }
@@ -392,7 +408,9 @@ pub fn FindBar.query(self) -> Str {
   if @trail.last() is some(search) { search.query } else { "" }
 }
 
-fn FindBar.options(self) -> Options { Options { match_case: @match_case } }
+fn FindBar.options(self) -> Options {
+  Options { match_case: @match_case, whole_words: @whole_words }
+}
 
 // Says whether `resume` has work to do.
 pub fn FindBar.is_busy(self) -> Bool {

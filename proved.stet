@@ -11,6 +11,7 @@ pub type Call =
   | open(List<Text>, Position)
   | set_query(Text)
   | set_match_case(Bool)
+  | set_whole_words(Bool)
   | next
   | previous
   | move_to(Position)
@@ -33,6 +34,7 @@ pub fn call(edit bar: FindBar, made: Call, allowance: Allowance) {
     :open(blocks, position) => bar = FindBar(blocks, position)
     :set_query(text) => bar.set_query(text, allowance)
     :set_match_case(is_on) => bar.set_match_case(is_on, allowance)
+    :set_whole_words(is_on) => bar.set_whole_words(is_on, allowance)
     :next => bar.next(allowance)
     :previous => bar.previous(allowance)
     :move_to(position) => bar.move_to(position, allowance)

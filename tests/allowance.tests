@@ -8,6 +8,7 @@ type Call =
   | erase
   | match_case
   | same_case
+  | whole_words
   | next
   | previous
   | move_to
@@ -21,6 +22,7 @@ type Call =
 // Leaves the bar on the "a" at an offset, with as little done as that takes.
 fn prepared(text: Str, offset: Size, call: Call) -> FindBar {
   var bar = FindBar([text], Position(0, offset))
+  bar.set_whole_words(call == :whole_words)
   if call != :type_letter { bar.set_query("a", allowance: 1) }
   if call == :erase { bar.set_query("ab", allowance: 1) }
   if call is :next_in_pass | :leave_pass { _ = bar.replace("b", allowance: 1) }
@@ -32,6 +34,7 @@ fn make(edit bar: FindBar, call: Call, allowance: Int) {
     :type_letter | :erase => bar.set_query("a", allowance)
     :match_case => bar.set_match_case(true, allowance)
     :same_case => bar.set_match_case(false, allowance)
+    :whole_words => bar.set_whole_words(false, allowance)
     :next | :next_in_pass => bar.next(allowance)
     :previous | :leave_pass => bar.previous(allowance)
     :move_to => bar.move_to(bar.place(), allowance)

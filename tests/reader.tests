@@ -13,6 +13,7 @@ pub type Action =
   | replace(Word)
   | skip
   | toggle_case
+  | toggle_whole_words
   | click(u8)
   | change(EditPick)
   | resend(u8, u8, EditPick?)
@@ -126,10 +127,9 @@ pub fn Reader.act(edit self, action: Action) -> Edit? {
       replacement = change
     }
     :skip => if @current() is not none { @answer(0) }
-    :toggle_case => {
-      @options.match_case = not @options.match_case
-      for edit stop in @stops { stop = Stop { ..stop, wrap: none, round: none } }
-    }
+    :toggle_case => @set_options(Options { ..@options, match_case: not @options.match_case })
+    :toggle_whole_words =>
+      @set_options(Options { ..@options, whole_words: not @options.whole_words })
     :click(pick) => {
       query = copy @query()
       @start_at(model.position_in(@blocks, pick))
@@ -170,6 +170,11 @@ fn Reader.notice_earlier_matches(edit self) {
 pub fn erased(query: Str) -> Str { query.first_chars(max(0, query.char_count() - 1)) }
 
 fn Reader.start_at(edit self, place: Position) { @stops = [Stop(place)] }
+
+fn Reader.set_options(edit self, options: Options) {
+  @options = options
+  for edit stop in @stops { stop = Stop { ..stop, wrap: none, round: none } }
+}
 
 fn Reader.set_query(edit self, take query: Text) {
   @stops.retain(stop => stop.query.size < query.size or stop.query == query)

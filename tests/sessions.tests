@@ -1,7 +1,7 @@
 // Runs generated sessions against the model in reader.tests.
 
 import findbar { Edit, FindBar, Position, Span }
-import ../src/model { EditPick, Letter, Lines, Word }
+import ../src/model { EditPick, Letter, Lines, Sentences, Word }
 import ../src/options { Options }
 import ./helpers { finish }
 import ./reader { Action, Reader, erased }
@@ -18,6 +18,7 @@ fn act(edit bar: FindBar, action: Action, allowance: Int) -> ignorable Edit? {
     :replace(word) => return bar.replace(model.spelled(word), allowance)
     :skip => bar.skip(allowance)
     :toggle_case => bar.set_match_case(not bar.match_case, allowance)
+    :toggle_whole_words => bar.set_whole_words(not bar.whole_words, allowance)
     :click(pick) => bar.move_to(model.position_in(bar.blocks(), pick), allowance)
     :change(pick) => bar.apply(model.edit_of(bar.blocks(), pick), allowance)
     :resend(one, other, pick) =>
@@ -33,7 +34,8 @@ fn act(edit bar: FindBar, action: Action, allowance: Int) -> ignorable Edit? {
 
 // What has to hold after every call, whether or not there's work left.
 fn expect_honest(bar: FindBar) {
-  all = model.matches(bar.blocks(), bar.query(), Options { match_case: bar.match_case })
+  options = Options { match_case: bar.match_case, whole_words: bar.whole_words }
+  all = model.matches(bar.blocks(), bar.query(), options)
   match bar.count() {
     :final(count) => expect count == all.size
     :provisional(count) => expect 0 <= count <= all.size and bar.is_busy()
@@ -87,6 +89,22 @@ test "a reader who waits for each answer sees what the model does" (
   }
 }
 
+test "a reader who wants whole words sees what the model does" (
+  sentences: Sentences,
+  start: u8,
+  first: Letter,
+  replacements: Replacements,
+  actions: Actions,
+) {
+  blocks = model.blocks_of_words(sentences)
+  place = model.position_in(blocks, start)
+  var bar = FindBar(blocks, place), expected = Reader(blocks, place)
+  expect_agreement(edit bar, edit expected, :toggle_whole_words, 1)
+  for (action, slice) in session(first, start, replacements, actions) {
+    expect_agreement(edit bar, edit expected, action, Int(slice) + 1)
+  }
+}
+
 fn expect_every_session(bar: FindBar, expected: Reader, choices: [Action], length: Int) {
   if length == 0 { return }
   for action in choices {
@@ -130,6 +148,7 @@ test "a reader who doesn't wait is never told anything false" (
 ) {
   blocks = model.blocks_of(lines)
   var bar = FindBar(blocks, model.position_in(blocks, start))
+  bar.set_whole_words(each(false, true))
   for (action, slice) in session(first, start, replacements, actions) {
     act(edit bar, action, Int(slice) + 1)
     expect_honest(bar)
@@ -155,7 +174,8 @@ test "a section that's open for a match stays open until there's another to show
     if bar.current() is none { continue }
 
     // The smallest allowance leaves the bar looking, and the largest lets it find nothing.
-    for move in [Action.type_letter(:a), :type_letter(:k), :next, :previous, :skip, :toggle_case] {
+    letters = [Action.type_letter(:a), :type_letter(:k)].list()
+    for move in letters + [:next, :previous, :skip, :toggle_case, :toggle_whole_words] {
       for allowance in [1, 1_000_000] {
         var later = copy bar
         act(edit later, move, allowance)
