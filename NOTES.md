@@ -2,6 +2,7 @@
 
 ## Open questions
 1. Is the ー of "ユーザー" a Katakana character? Unicode gives it no script of its own, since both kinds of kana use it. It's taken to be one, or whole words would hide "ID" in "ユーザーID". So are the other letters and marks that only Han and kana use: U+3006, U+3031 to U+3035, U+303C, U+3099, U+309A, U+FF70, U+FF9E and U+FF9F.
+2. Where should the reader be while a half-typed whole word has no match? They're at the place that it's searched from, as with an unrelated query or a typed accent. So typing "ap" takes them back from a distant "a", and closes its section. The other choice is to leave them at that "a".
 
 ## Rules that must always hold
 1. With the document unchanged, erasing a letter takes me back to the match that I was on before I typed it.

@@ -23,6 +23,7 @@ import ./src/search { Search }
 import ./src/selection
 import ./src/sweep { Direction }
 import ./src/tally
+import ./src/words { is_inside_word }
 
 pub type Position = places.Position
 pub type Span = places.Span
@@ -130,18 +131,22 @@ pub fn FindBar.set_query(edit self, query: Str, allowance: Allowance = default_a
   @work(left)
 }
 
-// A query goes on from the last one that it starts with, since its matches are among that one's.
-// They aren't if an accent comes next, as that one has passed over the words with the accent.
 fn FindBar.search_for(self, query: Str, edit allowance: Int) -> Search {
   require not query.is_empty()
   claim result.query == query and result.is_sound(@document, @options())
 
-  shorter = @trail.last_where(search => {
-    query.starts_with(search.query) and not is_accent_at(query.bytes, search.query.size)
-  })
-
+  shorter = @trail.last_where(search => @leads_to(search, query))
   focus = shorter?.focus() else Focus.at(@starting_place)
   Search(query, @options(), focus, shorter?.wrap(), @document, edit allowance)
+}
+
+// A query goes on from one that it starts with, since its matches are among that one's. They aren't
+// if an accent comes next, as that one has passed over the words with the accent. A half-typed
+// whole word has passed over the longer words too, so it only counts if the reader chose its place.
+fn FindBar.leads_to(self, earlier: Search, query: Str) -> Bool {
+  end = earlier.query.size
+  if not query.starts_with(earlier.query) or is_accent_at(query.bytes, end) { return false }
+  earlier.is_chosen or not (@whole_words and is_inside_word(query.bytes, end))
 }
 
 // The reader stays on the current match if it still is one, and otherwise goes to the next.
@@ -176,9 +181,7 @@ fn FindBar.set_options(edit self, options: Options, allowance: Allowance) {
   if options != @options() {
     @match_case = options.match_case
     @whole_words = options.whole_words
-    for edit search in @trail {
-      search = Search(search.query, options, search.focus(), none, @document, edit left)
-    }
+    for edit search in @trail { search.set_options(options, @document, edit left) }
   }
 
   @work(left)

@@ -17,7 +17,15 @@ import ./tally { Count, Tally }
 // What decides the current match.
 type Mode = finding(Selection) | replacing(Pass)
 
-pub type Search { pub readonly query: Text, pattern: Pattern, mode: Mode, tally: Tally }
+pub type Search {
+  pub readonly query: Text,
+  pattern: Pattern,
+  mode: Mode,
+  tally: Tally,
+
+  // The reader has stepped, replaced or skipped from one of its matches, so they chose its place.
+  pub readonly is_chosen: Bool = false,
+}
 
 pub spec fn Search.is_for(self, options: Options) -> Bool { @pattern.is_for(@query, options) }
 
@@ -95,6 +103,15 @@ pub fn Search.new(
   pattern = Pattern(query, options)
   selection = Selection(focus, wrap, document, pattern, edit allowance)
   Search { query, pattern, mode: :finding(selection), tally: Tally(focus.place) }
+}
+
+// Starts again from where the reader is, which ends any pass.
+pub fn Search.set_options(edit self, options: Options, document: Document, edit allowance: Int) {
+  require not @query.is_empty() and @focus().fits(document)
+  claim @query == old @query and @is_sound(document, options)
+
+  fresh = Search(@query, options, @focus(), none, document, edit allowance)
+  self = Search { ..fresh, is_chosen: @is_chosen }
 }
 
 pub fn Search.focus(self) -> Focus {
@@ -192,6 +209,7 @@ pub fn Search.step(edit self, direction: Direction, document: ProofOnly<Document
         <= (old self).open_bytes(document)
   }
 
+  if @current() is not none { @is_chosen = true }
   match edit @mode {
     :finding(selection) => selection.step(direction, document)
     :replacing(pass) if direction == :forward and not pass.is_finished() =>
@@ -212,6 +230,7 @@ pub fn Search.answer(edit self, is_replaced: Bool, document: ProofOnly<Document>
 
   current = try @current()
   proof ranks.true_match_can_be_replaced(document, @pattern, current)
+  @is_chosen = true
   if @mode is :finding(_) { @mode = :replacing(Pass(current)) }
   if edit @mode is :replacing(pass) { pass.answer(is_replaced, document) }
   current
@@ -233,7 +252,9 @@ pub fn Search.advance(edit self, document: Document, edit allowance: Int) {
   }
 
   match edit @mode {
-    :finding(selection) => selection.advance(document, @pattern, edit allowance)
+    :finding(selection) => if selection.advance(document, @pattern, edit allowance) {
+      @is_chosen = true
+    }
     :replacing(pass) => pass.advance(document, @pattern, edit allowance)
   }
 

@@ -25,6 +25,7 @@ pub type Selection {
 
   // The steps that were asked for during a sweep, which follow it. Those that go back are negative.
   queued_steps: Int = 0,
+  has_queued: Bool = false,  // This stays true if the steps cancel out.
   lap: Lap? = none,
   pub readonly wrap: Wrap?,
 }
@@ -91,10 +92,17 @@ pub fn Selection.step(edit self, direction: Direction, document: ProofOnly<Docum
     @leave(direction, document)
   } else if @is_seeking() {
     @queued_steps = plus(@queued_steps, if direction == :forward { 1 } else { -1 })
+    @has_queued = true
   }
 }
 
-pub fn Selection.advance(edit self, document: Document, pattern: Pattern, edit allowance: Int) {
+// Returns true if it reached a match that the reader had already stepped on from.
+pub fn Selection.advance(
+  edit self,
+  document: Document,
+  pattern: Pattern,
+  edit allowance: Int,
+) -> ignorable Bool {
   proved require @fits(document) and @has_missed_nothing(document, pattern)
   claim @fits(document) and @has_missed_nothing(document, pattern)
   claim @way_left() <= (old self).way_left()
@@ -110,6 +118,7 @@ pub fn Selection.advance(edit self, document: Document, pattern: Pattern, edit a
     self == old self
   }
 
+  var has_stepped = false
   while edit @state is :seeking(sweep) {
     decreases max(@queued_steps, -@queued_steps)
 
@@ -126,7 +135,7 @@ pub fn Selection.advance(edit self, document: Document, pattern: Pattern, edit a
         self = Selection { focus: @focus, state: :seeking(Sweep.done(@focus.place)), wrap: none }
       }
 
-      return
+      break
     }
 
     if sweep.has_wrapped {
@@ -135,11 +144,14 @@ pub fn Selection.advance(edit self, document: Document, pattern: Pattern, edit a
 
     @focus = Focus.on(found)
     @state = :on(found)
+    has_stepped = @has_queued
     @drop_whole_laps(found.start)
-    if @queued_steps == 0 { return }
+    if @queued_steps == 0 { break }
     @leave(if @queued_steps > 0 { :forward } else { :backward }, proof_only(document))
     @queued_steps -= @queued_steps.sign()
   }
+
+  has_stepped
 }
 
 // Call this at each match that's reached. Once the queued steps have been all the way around, each

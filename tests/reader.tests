@@ -35,7 +35,14 @@ type Round {
 fn Round.may_offer(self, found: Span) -> Bool { not @has_wrapped or found.end <= @began }
 
 // Where the reader was when they last had some query, and the match that they last saw there.
-type Stop { query: Text, place: Position, seen: Span, wrap: Wrap? = none, round: Round? = none }
+type Stop {
+  query: Text,
+  place: Position,
+  seen: Span,
+  wrap: Wrap? = none,
+  round: Round? = none,
+  is_chosen: Bool = false,
+}
 
 fn Stop.new(place: Position) -> Stop { Stop { query: "", place, seen: Span(place, place) } }
 
@@ -180,10 +187,12 @@ fn Reader.set_query(edit self, take query: Text) {
   @stops.retain(stop => stop.query.size < query.size or stop.query == query)
   if @query() == query { return }
   shorter = @stops.last_where(stop => {
-    query.strip_prefix(stop.query) is some(added) and not model.starts_with_accent(added)
+    added = query.strip_prefix(stop.query) else return false
+    is_half_typed = @options.whole_words and model.is_inside_word(stop.query, added)
+    not model.starts_with_accent(added) and (stop.is_chosen or not is_half_typed)
   }) else @stops[0]
 
-  @stops.push(Stop { ..shorter, query, round: none })
+  @stops.push(Stop { ..shorter, query, round: none, is_chosen: false })
 }
 
 // Goes to the first match at or after the reader's place.
@@ -211,6 +220,7 @@ fn Reader.step(edit self, wrap: Wrap) {
     :to_end => (all.last_where(span => span.start < stop.place), all.last())
   }
 
+  if current is not none { stop.is_chosen = true }
   stop.round = none
   stop.wrap = if near is none { wrap } else { none }
   if (near else far) is some(span) { stop.go_to(span) }
@@ -222,7 +232,7 @@ fn Reader.answer(edit self, replaced: Int) {
   var round = stop.round else Round { began: offer.start, reached: offer.start }
   round.reached = offer.end
   round.status.replaced += replaced
-  stop = Stop { query: stop.query, place: offer.end, seen: offer, round }
+  stop = Stop { query: stop.query, place: offer.end, seen: offer, round, is_chosen: true }
 }
 
 fn Reader.offer_next(edit self) {

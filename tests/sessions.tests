@@ -139,6 +139,29 @@ test "every short session that begins in a pass agrees with the model" {
   expect_every_session(bar, expected, choices, 4)
 }
 
+test "every short session with whole words agrees with the model" {
+  blocks: List<Text> = ["ak a ak", "a ak a"]
+  place = Position(0, 0)
+  var bar = FindBar(blocks, place), expected = Reader(blocks, place)
+  for action in [Action.toggle_whole_words, :type_letter(:a)] {
+    expect_agreement(edit bar, edit expected, action, 3)
+  }
+
+  choices: List<Action> = [
+    :type_letter(:k),
+    :type_letter(:space),
+    :erase,
+    :next,
+    :previous,
+    :replace([:a, :k]),
+    :toggle_whole_words,
+    :change(EditPick { from: 3, to: none, blocks: [[:k]] }),
+    :change(EditPick { from: 7, to: 8, blocks: [[]] }),
+  ]
+
+  expect_every_session(bar, expected, choices, 4)
+}
+
 test "a reader who doesn't wait is never told anything false" (
   lines: Lines,
   start: u8,
@@ -173,9 +196,15 @@ test "a section that's open for a match stays open until there's another to show
     act(edit bar, action, Int(slice) + 1)
     if bar.current() is none { continue }
 
+    // A letter that lengthens a whole word may search from an earlier place, as the model checks.
+    var moves: List<Action> = [:next, :previous, :skip, :toggle_case, :toggle_whole_words]
+    for letter in [Letter.a, :k, :space] {
+      is_half_typed = bar.whole_words and model.is_inside_word(bar.query(), letter.spelling)
+      if not is_half_typed { moves.push(:type_letter(letter)) }
+    }
+
     // The smallest allowance leaves the bar looking, and the largest lets it find nothing.
-    letters = [Action.type_letter(:a), :type_letter(:k)].list()
-    for move in letters + [:next, :previous, :skip, :toggle_case, :toggle_whole_words] {
+    for move in moves {
       for allowance in [1, 1_000_000] {
         var later = copy bar
         act(edit later, move, allowance)
@@ -195,6 +224,7 @@ test "typing and then stepping end on the same match, whatever the allowance" (
 ) {
   blocks = model.blocks_of(lines)
   var hurried = FindBar(blocks, model.position_in(blocks, start))
+  hurried.set_whole_words(each(false, true))
   var patient = copy hurried
   steps = steps_are_forward.map(is_forward => if is_forward { Action.next } else { :previous })
   for action in query.map(letter => Action.type_letter(letter)) + steps {

@@ -1,0 +1,133 @@
+// A half-typed word mustn't carry the reader past the whole word that they're after.
+
+import findbar { Edit, FindBar, Position }
+import ../src/model { Letter, Sentences }
+import ./helpers { at, finish, type_in }
+
+fn typed(text: Str, letters: Str) -> FindBar {
+  var bar = FindBar([text])
+  bar.set_whole_words(true)
+  type_in(edit bar, letters)
+  bar
+}
+
+test "each letter of a word is searched from the starting place, and erasing backs up" {
+  var bar = typed("and then a cat and an ant", "a")
+  expect bar.current() == at(0, 9, 10)
+  type_in(edit bar, "n")
+  expect bar.current() == at(0, 19, 21)
+  type_in(edit bar, "d")
+  expect bar.current() == at(0, 0, 3) and bar.match_number() == 1 and bar.count() == :final(2)
+  expect bar.wrap_notice() is none
+  bar.set_query("an")
+  expect bar.current() == at(0, 19, 21)
+  bar.set_query("a")
+  expect bar.current() == at(0, 9, 10)
+}
+
+test "a half-typed word with no match leaves the reader where it was searched from" {
+  var bar = typed("apple or a pear", "")
+  bar.fold(1, at(0, 6, 15))
+  type_in(edit bar, "a")
+  expect bar.place() == Position(0, 9) and bar.sections_to_unfold() == [1]
+  type_in(edit bar, "p")
+  expect bar.place() == Position(0, 0) and bar.sections_to_unfold() == []
+  bar.set_query("a p")
+  expect bar.place() == Position(0, 9) and bar.sections_to_unfold() == [1]
+}
+
+const cats = "cats cat cats cat cats"
+
+test "a word goes on from a shorter one only once the reader has stepped" {
+  var bar = typed(cats, "")
+  for letter in ["c", "a"] {
+    type_in(edit bar, letter)
+    expect bar.current() is none and bar.count() == :final(0)
+  }
+
+  type_in(edit bar, "t")
+  expect bar.current() == at(0, 5, 8)
+  type_in(edit bar, "s")
+  expect bar.current() == at(0, 0, 4)
+  bar.set_query("cat")
+  expect bar.current() == at(0, 5, 8)
+  bar.next()
+  expect bar.current() == at(0, 14, 17)
+  type_in(edit bar, "s")
+  expect bar.current() == at(0, 18, 22) and bar.match_number() == 3 and bar.count() == :final(3)
+}
+
+test "replacing and skipping choose a place too" {
+  var bar = typed(cats, "cat")
+  if each(true, false) { _ = bar.replace("dog") } else { bar.skip() }
+  type_in(edit bar, "s")
+  expect bar.current() == at(0, 18, 22)
+}
+
+test "a choice lasts through edits, erasing and changes of option" {
+  var bar = typed(cats, "cat")
+  bar.next()
+  type_in(edit bar, "x")
+  bar.apply(Edit(at(0, 22, 22), "."))
+  bar.set_match_case(true)
+  bar.set_query("cat")
+  for is_on in [false, true] { bar.set_whole_words(is_on) }
+  type_in(edit bar, "s")
+  expect bar.current() == at(0, 18, 22)
+}
+
+test "a longer word doesn't inherit the choice" {
+  var bar = typed("ant a a ant an ant", "a")
+  bar.next()
+  type_in(edit bar, "nt")
+  expect bar.current() == at(0, 8, 11)
+}
+
+test "a step with no match to step from chooses nothing" {
+  allowance = each(1, 1000)
+  var bar = typed("cats dog cats", "")
+  bar.set_query("cat", allowance)
+  bar.next(allowance)
+  finish(edit bar, allowance)
+  bar.apply(Edit(at(0, 5, 8), "cat"))
+  expect bar.current() == at(0, 5, 8)
+  type_in(edit bar, "s")
+  expect bar.current() == at(0, 0, 4)
+}
+
+test "steps that had to wait choose a place, even if they cancel out" {
+  (steps_back, expected) = each((false, at(0, 18, 22)), (true, at(0, 9, 13)))
+  var bar = typed(cats, "")
+  bar.set_query("cat", allowance: 1)
+  bar.next(allowance: 1)
+  if steps_back { bar.previous(allowance: 1) }
+  expect bar.current() is none
+  finish(edit bar, 1)
+  type_in(edit bar, "s")
+  expect bar.current() == expected
+}
+
+test "a typed accent goes back to the word that was passed over, even after a step" {
+  var bar = typed("e\u{301} e e e\u{301}", "e")
+  bar.next()
+  type_in(edit bar, "\u{301}")
+  expect bar.current() == at(0, 0, 3)
+}
+
+type Phrase = List<(Letter, u8)> where it.size <= 4
+
+test "typing a query ends on the same match as pasting it, whatever the options and allowances" (
+  sentences: Sentences,
+  start: u8,
+  phrase: Phrase,
+) {
+  blocks = model.blocks_of_words(sentences)
+  var bar = FindBar(blocks, model.position_in(blocks, start))
+  bar.set_whole_words(each(false, true))
+  bar.set_match_case(each(false, true))
+  var pasted = copy bar
+  for (letter, slice) in phrase { bar.set_query(bar.query() + letter.spelling, Int(slice) + 1) }
+  finish(edit bar, 1)
+  pasted.set_query(bar.query())
+  expect bar.current() == pasted.current() and bar.wrap_notice() == pasted.wrap_notice()
+}
