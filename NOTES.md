@@ -24,6 +24,7 @@
 - Text that's added at the starting place goes before it, even at the document's end. So if an empty document is loaded by edits, canceling goes to its end.
 - A new query is searched from the match of the longest earlier query that it starts with, or else from the starting place. So an unrelated query starts from the starting place, and so does erasing from a pasted one. An earlier query doesn't count if the new one adds a combining accent right after it, so typing the accent goes back to a word that the bare letter passed over.
 - With whole words on, an earlier query doesn't count either if it ends in a word character and the new one puts another right after it, unless the reader has stepped, replaced or skipped from one of its matches. That choice lasts through edits and changes of option, and a longer query doesn't inherit it. A queued step is a choice once a match is reached.
+- With case ignored, an iota matches the subscript iota U+0345, which is an accent. So once a document has had one, an earlier query that the reader didn't choose doesn't count before a typed iota, with whole words on or off. Rule 11 needs that.
 - When nothing matches, the reader stays at the last match that they were on, and its section stays open. For a new query, that's the place that it's searched from, so a half-typed whole word can take them back to the starting place. The section of the text that a pass last replaced or skipped stays open until there's another offer.
 - Steps that are taken while the bar is still looking for a match are queued, and don't clear a wrap notice. A letter that's typed meanwhile goes on from the last match that was reached.
 - If an edit or a change of option breaks the current match, the next one becomes current. If there was no match and an edit makes some, the next from the reader's place becomes current, whichever way they last stepped.

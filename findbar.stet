@@ -16,7 +16,7 @@ import ./src/folds { Folds }
 import ./src/meaning { has_accent_at, is_occurrence, occurrences }
 import ./src/options { Options }
 import ./src/pass { has_closed, has_just_closed, stays_closed, stays_closed_through }
-import ./src/pattern { is_accent_at }
+import ./src/pattern { has_subscript_iota, is_accent_at, is_iota_at }
 import ./src/places
 import ./src/ranks { stays_on_match }
 import ./src/search { Search }
@@ -45,6 +45,9 @@ pub type FindBar {
   pub readonly starting_place: Position,
   pub readonly match_case: Bool = false,
   pub readonly whole_words: Bool = false,
+
+  // The document has had a subscript iota, so a typed iota may match an accent.
+  has_had_subscript: Bool,
 
   // The last search is for the query. Those before it are for the shorter queries that led to it,
   // each as the reader left it, so that erasing can go back to them.
@@ -82,7 +85,8 @@ pub fn FindBar.new(take blocks: List<Text>, reading_position: Position = Positio
 
   text = Document(blocks)
   text.check_position(reading_position)
-  FindBar { document: text, starting_place: reading_position }
+  has_had_subscript = has_subscript_iota(text.blocks)
+  FindBar { document: text, starting_place: reading_position, has_had_subscript }
 }
 
 // Call this with the whole query each time that it changes.
@@ -142,11 +146,14 @@ fn FindBar.search_for(self, query: Str, edit allowance: Int) -> Search {
 
 // A query goes on from one that it starts with, since its matches are among that one's. They aren't
 // if an accent comes next, as that one has passed over the words with the accent. A half-typed
-// whole word has passed over the longer words too, so it only counts if the reader chose its place.
+// whole word has passed over the longer words too, and so has a query before an iota that may match
+// an accent. Those only count if the reader chose their place.
 fn FindBar.leads_to(self, earlier: Search, query: Str) -> Bool {
   end = earlier.query.size
   if not query.starts_with(earlier.query) or is_accent_at(query.bytes, end) { return false }
-  earlier.is_chosen or not (@whole_words and is_inside_word(query.bytes, end))
+  is_half_typed = @whole_words and is_inside_word(query.bytes, end)
+  may_add_accent = @has_had_subscript and not @match_case and is_iota_at(query.bytes, end)
+  earlier.is_chosen or not (is_half_typed or may_add_accent)
 }
 
 // The reader stays on the current match if it still is one, and otherwise goes to the next.
@@ -352,6 +359,7 @@ fn FindBar.make_edit(edit self, change: Edit, edit allowance: Int) {
     @document.apply(change)
   }
 
+  if has_subscript_iota(change.blocks) { @has_had_subscript = true }
   @starting_place = change.follow(@starting_place)
   @folded.follow(change, proof_only(original), proof_only(@document))
 }
@@ -538,6 +546,7 @@ internal spec fn FindBar.goes_on_from(self, earlier: FindBar) -> Bool {
     and identical(@folded, earlier.folded)
     and @starting_place == earlier.starting_place
     and @options() == earlier.options()
+    and @has_had_subscript == earlier.has_had_subscript
     and earlier.trail.is_prefix_of(@trail)
 }
 

@@ -1,6 +1,7 @@
 // An accent can be stored as a character of its own, after its letter.
 
 import findbar { Edit, FindBar, Position, Span }
+import unicode
 import ./helpers { at, searching, type_in }
 
 const acute = "\u{301}"
@@ -75,4 +76,31 @@ test count_in {
   "e\u{301}", "\u{e9}"          => 0
   "\u{915}\u{93f}", "\u{915}"   => 1  // Hindi
   "\u{e01}\u{e34}", "\u{e01}"   => 1  // Thai
+}
+
+test "typing an iota goes back to a subscript iota, as pasting does" {
+  text = "\u{3b1}\u{345} \u{3b1} \u{3b1}\u{3b9}"
+  is_added = each(false, true)
+  var bar = FindBar([if is_added { "." } else { text }])
+  if is_added { bar.apply(Edit(at(0, 0, 1), text)) }
+  bar.set_whole_words(each(false, true))
+  query = "\u{3b1}{each("\u{3b9}", "\u{399}", "\u{1fbe}")}"
+  if each(true, false) { bar.set_query(query) } else { type_in(edit bar, query) }
+  expect bar.current() == at(0, 0, 4) and bar.count() == :final(2)
+}
+
+test "an iota is typed like any letter after a step, or if there's no subscript iota" {
+  var stepped = searching("\u{3b1}\u{345} \u{3b1} \u{3b1}\u{3b9}", 0, "\u{3b1}")
+  stepped.next()
+  type_in(edit stepped, "\u{3b9}")
+  expect stepped.current() == at(0, 8, 12)
+
+  var plain = searching(". \u{3b1}", 0, "\u{3b1}")
+  type_in(edit plain, "\u{3b9}")
+  expect plain.current() is none and plain.place() == Position(0, 2)
+}
+
+test "only the subscript iota matches both an accent and a character that isn't one" {
+  pairs = unicode.case_pairs().chunks(2).filter(pair => pair.any(code => 0x300 <= code <= 0x36f))
+  expect not pairs.is_empty() and pairs.all(pair => pair.has(0x345))
 }
