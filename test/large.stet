@@ -22,18 +22,20 @@ fn Timer.report(self, job: Str) {
   Console.print("{job}: {@calls} calls in {@total}, and the longest took {@longest}")
 }
 
-fn find(job: Str, take blocks: List<Text>, query: Str, expected: Int) {
+fn find(job: Str, take blocks: List<Text>, query: Str, expected: Int, whole_words: Bool = false) {
   middle = Position(blocks.size / 2, 0)
   var bar = FindBar(blocks, middle), timer = Timer {}
+  bar.set_whole_words(whole_words)
   timer.time(() => bar.set_query(query))
   while bar.is_busy() { timer.time(() => bar.resume()) }
   if bar.count() != Count.final(expected) { fail WrongAnswer { job } }
   timer.report(job)
 }
 
-fn replace_all(job: Str, take blocks: List<Text>, expected: Int) {
+fn replace_all(job: Str, take blocks: List<Text>, expected: Int, whole_words: Bool = false) {
   middle = Position(blocks.size / 2, 0)
   var bar = FindBar(blocks, middle), timer = Timer {}
+  bar.set_whole_words(whole_words)
   bar.set_query("wisdom")
   while bar.current() is not none or bar.is_busy() {
     timer.time(() => if bar.replace("wisdom and wisdom") is none { bar.resume() })
@@ -86,4 +88,15 @@ fn main() {
   replace_all("20,000 replacements in one block", [english.repeat(20_000)], 20_000)
   hold_next("8 MB, after 1,000 steps around one match", lines(100_000, english), 1000)
   resend("80 MB sent again with one more word", lines(1_000_000, english), 1_000_001)
+
+  find("80 MB, a whole word", lines(1_000_000, english), "it", 3_000_000, whole_words: true)
+  find(
+    "27 MB of Russian, a whole word",
+    lines(200_000, russian),
+    "ДРУГ",
+    200_000,
+    whole_words: true,
+  )
+  find("one word of 10 MB", ["я".repeat(5_000_000) + " я"], "я", 1, whole_words: true)
+  replace_all("200,000 whole words replaced", lines(200_000, english), 200_000, whole_words: true)
 }
