@@ -18,7 +18,7 @@ import ./src/options { Options }
 import ./src/pass { has_closed, has_just_closed, stays_closed, stays_closed_through }
 import ./src/pattern { has_subscript_iota, is_accent_at, is_iota_at }
 import ./src/places
-import ./src/ranks { stays_on_match }
+import ./src/ranks { is_in_word, stays_on_match }
 import ./src/search { Search }
 import ./src/selection
 import ./src/sweep { Direction }
@@ -238,7 +238,7 @@ pub fn FindBar.apply(edit self, change: Edit, allowance: Allowance = default_all
     @document.is_result_of(change, old @document)
       and (change.span.has(old @starting_place)
         or @starting_place == change.follow(old @starting_place))
-      and stays_on_match(change, @document, (old self).current(), @current())
+      and stays_on_match(change, @document, @options(), (old self).current(), @current())
   } else {
     identical(self, old self)
   }
@@ -246,7 +246,7 @@ pub fn FindBar.apply(edit self, change: Edit, allowance: Allowance = default_all
   // The same goes for any text in the span that's outside what differs, and passes keep up too.
   claim if succeeds and (old self).trimmed(change) is some(trimmed) {
     @starting_place == trimmed.follow(old @starting_place)
-      and stays_on_match(trimmed, @document, (old self).current(), @current())
+      and stays_on_match(trimmed, @document, @options(), (old self).current(), @current())
       and stays_closed_through(trimmed, (old self).pass(), @pass())
       and @keeps_passes_through(trimmed, old self)
   }
@@ -286,6 +286,12 @@ pub fn FindBar.replace(edit self, text: Str, allowance: Allowance = default_allo
   // The new text never gets an accent that belonged to the old.
   claim if result is some(change) and change.new_end() returns end {
     not has_accent_at(@blocks()[end.block].bytes, end.offset)
+  }
+
+  // With whole words on, it never changes part of a longer word.
+  claim if @whole_words and result is some(change) {
+    not is_in_word(old @document, change.span.start)
+      and not is_in_word(old @document, change.span.end)
   }
 
   // The pass has less left to offer, and none of that is the new text.
@@ -330,7 +336,7 @@ fn FindBar.make_edit(edit self, change: Edit, edit allowance: Int) {
   proved require @document.can_replace(change.span)
   claim @starting_place == change.follow(old @starting_place)
   claim @document.is_result_of(change, old @document)
-  claim stays_on_match(change, @document, (old self).current(), @current())
+  claim stays_on_match(change, @document, @options(), (old self).current(), @current())
   claim stays_closed_through(change, (old self).pass(), @pass())
   claim @keeps_passes_through(change, old self)
   claim (@pass() is none) == ((old self).pass() is none)

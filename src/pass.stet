@@ -135,7 +135,7 @@ pub fn Pass.follow(
 ) {
   proved require document.is_result_of(change, original) and @fits(original)
   proved require is_true_match(original, pattern, @offer)
-  claim stays_on_match(change, document, old @offer, @offer)
+  claim stays_on_match(change, document, pattern.options, old @offer, @offer)
   claim @fits(document) and stays_closed_through(change, old self, self)
   claim if has_just_closed(old self, change.span) {
     @open_bytes(document) == (old self).open_bytes(original)

@@ -10,7 +10,7 @@ import ./places { Position }
 import ./words { is_inside_word }
 
 // The characters have already had their case folded, unless case matters.
-pub type Pattern { chars: List<Char>, options: Options } where chars.size >= 1
+pub type Pattern { chars: List<Char>, pub readonly options: Options } where chars.size >= 1
 
 // The size is how many bytes agreed with the query, which is what the attempt cost. A match's size
 // needn't be the query's, since the two cases of a letter can differ in size.

@@ -1,7 +1,7 @@
 // What the proofs mean by a count of matches, and the lemmas about it. None of this is compiled.
 
 import ./document { Document, first_position }
-import ./meaning { has_accent_at, is_occurrence, occurrences, occurs_at }
+import ./meaning { has_accent_at, is_occurrence, occurrences, occurs_at, splits_word }
 import ./options { Options }
 import ./pattern { Pattern }
 import ./places { Edit, Position, Span }
@@ -63,9 +63,12 @@ pub proof fn across_edit(
     edited.has(position) and rank(edited, pattern, position) == rank(original, pattern, position)
   }
 
-  claim if original.has(position) and position >= change.span.end {
-    rank(edited, pattern, change.follow(position)) - rank(edited, pattern, change.new_end())
-      == rank(original, pattern, position) - rank(original, pattern, change.span.end)
+  spec old_tail = pattern.first_unaffected(change.span.end, original)
+  spec new_tail = pattern.first_unaffected(change.new_end(), edited)
+  claim if original.has(position) and position >= old_tail {
+    change.follow(position) >= new_tail
+      and rank(edited, pattern, change.follow(position)) - rank(edited, pattern, new_tail)
+        == rank(original, pattern, position) - rank(original, pattern, old_tail)
   }
 
   Span { start, end } = change.span
@@ -82,8 +85,8 @@ pub proof fn across_edit(
     )
   }
 
-  if position >= end {
-    old_text = original.blocks[end.block].bytes
+  if position >= old_tail {
+    old_text = original.blocks[end.block]
     tail_end = if position.block == end.block { position.offset } else { old_text.size }
     size = tail_end - end.offset
     same_tail(
@@ -92,6 +95,7 @@ pub proof fn across_edit(
       pattern,
       end.offset,
       new_end.offset,
+      old_tail.offset - end.offset,
       size,
     )
   }
@@ -105,6 +109,8 @@ proof fn same_head(one: Str, other: [u8], pattern: Pattern, end: Int, offset: In
   if offset > 0 {
     same_head(one, other, pattern, end, offset - 1)
     same_accent(one, other, end, offset - 1 + pattern.size_at(one.bytes, offset - 1))
+    same_words_before(one, other, end, offset - 1)
+    same_words_before(one, other, end, offset - 1 + pattern.size_at(one.bytes, offset - 1))
   }
 }
 
@@ -118,20 +124,68 @@ proof fn same_accent(one: Str, other: [u8], end: Int, offset: Int) {
   prove is_utf8(one.bytes)
 }
 
+// Whether a place is inside a word depends only on the character on each side of it.
+proof fn same_words_before(one: Str, other: [u8], end: Int, offset: Int) {
+  require one.is_boundary(end) and end <= other.size and one.bytes[..end] == other[..end]
+  claim if offset < end { splits_word(one.bytes, offset) == splits_word(other, offset) }
+
+  prove is_utf8(one.bytes)
+}
+
+proof fn same_words_after(one: Str, other: [u8], from: Int, other_from: Int, distance: Int) {
+  require one.is_boundary(from) and 0 <= other_from <= other.size
+  require one.bytes[from..] == other[other_from..]
+  claim if distance > 0 {
+    splits_word(one.bytes, from + distance) == splits_word(other, other_from + distance)
+  }
+}
+
+// An edit doesn't change that for a place that it doesn't touch.
+proof fn keeps_words(original: Document, edited: Document, change: Edit, position: Position) {
+  require edited.is_result_of(change, original) and original.has(position)
+  claim if position < change.span.start or position > change.span.end {
+    is_in_word(edited, change.follow(position)) == is_in_word(original, position)
+  }
+
+  Span { start, end } = change.span
+  new_end = change.new_end()
+  same_words_before(
+    original.blocks[start.block],
+    edited.blocks[start.block].bytes,
+    start.offset,
+    position.offset,
+  )
+  same_words_after(
+    original.blocks[end.block],
+    edited.blocks[new_end.block].bytes,
+    end.offset,
+    new_end.offset,
+    position.offset - end.offset,
+  )
+}
+
+// A whole word at the very start of a tail depends on what's before it, so that place is skipped.
 proof fn same_tail(
-  one: [u8],
+  one: Str,
   other: [u8],
   pattern: Pattern,
   from: Int,
   other_from: Int,
+  skipped: Int,
   size: Int,
 ) {
-  require 0 <= from <= one.size and 0 <= other_from <= other.size
-  require one[from..] == other[other_from..] and 0 <= size <= one.size - from
-  claim rank_in(one, pattern, from + size) - rank_in(one, pattern, from)
-    == rank_in(other, pattern, other_from + size) - rank_in(other, pattern, other_from)
+  require one.is_boundary(from) and 0 <= other_from <= other.size
+  require one.bytes[from..] == other[other_from..] and 0 <= skipped <= size <= one.size - from
+  require if pattern.options.whole_words and size > 0 { skipped > 0 }
+  claim rank_in(one.bytes, pattern, from + size) - rank_in(one.bytes, pattern, from + skipped)
+    == rank_in(other, pattern, other_from + size) - rank_in(other, pattern, other_from + skipped)
 
-  if size > 0 { same_tail(one, other, pattern, from, other_from, size - 1) }
+  if size > skipped {
+    last = size - 1
+    same_tail(one, other, pattern, from, other_from, skipped, last)
+    same_words_after(one, other, from, other_from, last)
+    same_words_after(one, other, from, other_from, last + pattern.size_at(one.bytes, from + last))
+  }
 }
 
 proof fn rank_in_counts_occurrences(
@@ -191,18 +245,32 @@ pub proof fn true_match_can_be_replaced(document: Document, pattern: Pattern, fo
   pattern.matches_whole_characters(document.blocks[found.start.block], found.start.offset)
 }
 
-// Says that an edit cut into a match, or put an accent right after it.
-pub spec fn breaks(change: Edit, edited: Document, found: Span) -> Bool {
+// Says that an edit cut into a match, put an accent right after it, or was right beside a whole
+// word and made it part of a longer one.
+pub spec fn breaks(change: Edit, edited: Document, options: Options, found: Span) -> Bool {
   change.span.overlaps(found)
     or (change.span.start == found.end
       and edited.has(found.end)
       and has_accent_at(edited.blocks[found.end.block].bytes, found.end.offset))
+    or (options.whole_words
+      and ((change.span.start == found.end and is_in_word(edited, found.end))
+        or (change.span.end == found.start and is_in_word(edited, change.follow(found.start)))))
+}
+
+pub spec fn is_in_word(document: Document, position: Position) -> Bool {
+  document.has(position) and splits_word(document.blocks[position.block].bytes, position.offset)
 }
 
 // Says that the reader is still on the same text after an edit, unless the edit broke it.
-pub spec fn stays_on_match(change: Edit, edited: Document, before: Span?, after: Span?) -> Bool {
+pub spec fn stays_on_match(
+  change: Edit,
+  edited: Document,
+  options: Options,
+  before: Span?,
+  after: Span?,
+) -> Bool {
   was = before else return true
-  breaks(change, edited, was)
+  breaks(change, edited, options, was)
     or (after is some(now)
       and now.start == change.follow(was.start)
       and now.end.offset - now.start.offset == was.end.offset - was.start.offset)
@@ -216,7 +284,7 @@ pub proof fn match_survives_edit(
   current: Span?,
 ) {
   require edited.is_result_of(change, original) and is_true_match(original, pattern, current)
-  claim if current is some(found) and not breaks(change, edited, found) {
+  claim if current is some(found) and not breaks(change, edited, pattern.options, found) {
     start = change.follow(found.start)
     edited.has(start)
       and pattern.matches_at(edited.blocks[start.block].bytes, start.offset)
@@ -230,6 +298,9 @@ pub proof fn match_survives_edit(
   text = original.blocks[found.start.block].bytes
   other = edited.blocks[start.block].bytes
   pattern.matches_a_copy(text, found.start.offset, other, start.offset)
+  pattern.matches_whole_characters(original.blocks[found.start.block], found.start.offset)
+  keeps_words(original, edited, change, found.start)
+  keeps_words(original, edited, change, found.end)
 }
 
 // Says that no match starts in a span.
@@ -257,7 +328,9 @@ pub proof fn stays_clear(
   require now.start == change.follow(was.start) or now.start == was.start == first_position
   require now.end == change.follow(was.end)
 
-  spec affected = Span(pattern.first_affected(change.span.start), change.new_end())
+  spec old_tail = pattern.first_unaffected(change.span.end, original)
+  spec new_tail = pattern.first_unaffected(change.new_end(), edited)
+  spec affected = Span(pattern.first_affected(change.span.start), new_tail)
   claim if is_clear(original, pattern, was)
       and is_clear(edited, pattern, now.intersection(affected)) {
     is_clear(edited, pattern, now)
@@ -268,6 +341,6 @@ pub proof fn stays_clear(
   across_edit(original, edited, change, pattern, affected.start)
   rank_rises(original, pattern, was.start, affected.start)
   rank_rises(original, pattern, affected.start, was.end)
-  rank_rises(original, pattern, was.start, change.span.end)
-  rank_rises(original, pattern, change.span.end, was.end)
+  rank_rises(original, pattern, was.start, old_tail)
+  rank_rises(original, pattern, old_tail, was.end)
 }

@@ -29,6 +29,8 @@ pub type Search {
 
 pub spec fn Search.is_for(self, options: Options) -> Bool { @pattern.is_for(@query, options) }
 
+pub spec fn Search.options(self) -> Options { @pattern.options }
+
 pub spec fn Search.is_sound(self, document: Document, options: Options) -> Bool {
   @is_for(options) and @fits(document)
 }
@@ -269,7 +271,7 @@ pub fn Search.apply(edit self, change: Edit, edit document: Document, edit allow
   proved require @fits(document) and document.can_replace(change.span)
   claim @query == old @query and @pattern == old @pattern
   claim document.is_result_of(change, old document) and @fits(document)
-  claim stays_on_match(change, document, (old self).current(), @current())
+  claim stays_on_match(change, document, @options(), (old self).current(), @current())
   claim stays_closed_through(change, (old self).pass(), @pass())
   claim (@pass() is none) == ((old self).pass() is none)
   claim if has_just_closed((old self).pass(), change.span) {

@@ -181,7 +181,8 @@ pub fn Selection.follow(
   proved require is_true_match(original, pattern, @current())
     and @has_missed_nothing(original, pattern)
   claim @has_missed_nothing(document, pattern)
-  claim @fits(document) and stays_on_match(change, document, (old self).current(), @current())
+  claim @fits(document)
+    and stays_on_match(change, document, pattern.options, (old self).current(), @current())
 
   proof ranks.match_survives_edit(original, document, change, pattern, @current())
   @focus = @focus.after_edit(change)

@@ -15,7 +15,9 @@ pub fn is_inside_word(text: [u8], offset: Size) -> Bool {
 fn word_size_at(text: [u8], offset: Int) -> Size {
   claim result == word_character_size(text, offset)
 
-  if text.decode_char(offset) is some((c, size)) and is_word_character(c) { size } else { 0 }
+  (c, size) = text.decode_char(offset) else return 0
+  prove Int(c) == utf8_point(text, offset)
+  if is_word_character(c) { size } else { 0 }
 }
 
 fn is_word_character(c: Char) -> Bool {
