@@ -109,7 +109,6 @@ proof fn same_head(one: Str, other: [u8], pattern: Pattern, end: Int, offset: In
   if offset > 0 {
     same_head(one, other, pattern, end, offset - 1)
     same_accent(one, other, end, offset - 1 + pattern.size_at(one.bytes, offset - 1))
-    same_words_before(one, other, end, offset - 1)
     same_words_before(one, other, end, offset - 1 + pattern.size_at(one.bytes, offset - 1))
   }
 }
