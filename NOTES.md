@@ -28,6 +28,7 @@
 - When nothing matches, the reader stays at the last match that they were on, and its section stays open. For a new query, that's the place that it's searched from, so a half-typed whole word can take them back to the starting place. The section of the text that a pass last replaced or skipped stays open until there's another offer.
 - Steps that are taken while the bar is still looking for a match are queued, and don't clear a wrap notice. A letter that's typed meanwhile goes on from the last match that was reached.
 - If an edit or a change of option breaks the current match, the next one becomes current. If there was no match and an edit makes some, the next from the reader's place becomes current, whichever way they last stepped.
+- Changing an option doesn't go back for matches that the old setting passed over. So if it's changed halfway through typing a query, that can end on a later match than pasting it would.
 - A place whose text is removed goes to the start of what replaces it.
 - An edit that's too large to recount within its call's allowance makes the count provisional again.
 - An allowance that's too small to follow an edit is still kept, and the search may start over. So it may never finish while an edit arrives in every frame.
