@@ -1,8 +1,7 @@
 # Notes
 
 ## Open questions
-1. Is the ー of "ユーザー" a Katakana character? Unicode gives it no script of its own, since both kinds of kana use it. It's taken to be one, or whole words would hide "ID" in "ユーザーID". So are the other letters and marks that only Han and kana use: U+3006, U+3031 to U+3035, U+303C, U+3099, U+309A, U+FF70, U+FF9E and U+FF9F.
-2. Where should the reader be while a half-typed whole word has no match? They're at the place that it's searched from, as with an unrelated query or a typed accent. So typing "ap" takes them back from a distant "a", and closes its section. The other choice is to leave them at that "a".
+None.
 
 ## Rules that must always hold
 1. With the document unchanged, erasing a letter takes me back to the match that I was on before I typed it.
@@ -16,6 +15,8 @@
 9. However long I hold down Next or Previous, I'm on the right match soon after I let go.
 10. With whole words on, no match begins or ends inside a word, so a replacement never changes part of a longer one.
 11. If I don't step, replace or edit meanwhile, typing a query letter by letter ends on the same match as pasting it, with whole words on or off.
+12. With case ignored, the text that a query matches doesn't depend on which quote mark of a group I use in it.
+13. With case matched, a quote mark matches only itself.
 
 ## Other rules
 - Overlapping matches count, so "aa" is in "aaaa" three times. A pass offers no letter twice, so it replaces two of them.
@@ -24,8 +25,11 @@
 - Text that's added at the starting place goes before it, even at the document's end. So if an empty document is loaded by edits, canceling goes to its end.
 - A new query is searched from the match of the longest earlier query that it starts with, or else from the starting place. So an unrelated query starts from the starting place, and so does erasing from a pasted one. An earlier query doesn't count if the new one adds a combining accent right after it, so typing the accent goes back to a word that the bare letter passed over.
 - With whole words on, an earlier query doesn't count either if it ends in a word character and the new one puts another right after it, unless the reader has stepped, replaced or skipped from one of its matches. That choice lasts through edits and changes of option, and a longer query doesn't inherit it. A queued step is a choice once a match is reached.
+- With case ignored, any single quote mark matches ʻ and ʼ, which are word characters. So for the rule above, every single mark in a query counts as a word character once the document has had either of those, and none does until then. Rules 11 and 12 need that.
+- Queries are compared with each other exactly. So swapping a quote mark in the query makes a new one, as changing a letter's case does.
 - With case ignored, an iota matches the subscript iota U+0345, which is an accent. So once a document has had one, an earlier query that the reader didn't choose doesn't count before a typed iota, with whole words on or off. Rule 11 needs that.
-- When nothing matches, the reader stays at the last match that they were on, and its section stays open. For a new query, that's the place that it's searched from, so a half-typed whole word can take them back to the starting place. The section of the text that a pass last replaced or skipped stays open until there's another offer.
+- The letters and marks that only Han and kana share aren't word characters, though Unicode gives them no script. They're U+3006, U+3031 to U+3035, U+303C, U+3099, U+309A, U+30FC, U+FF70, U+FF9E and U+FF9F.
+- When nothing matches, the reader stays at the last match that they were on, and its section stays open. For a new query, that's the place that it's searched from, so a half-typed whole word can take them back to the starting place, and close the section of a shorter word's match. The section of the text that a pass last replaced or skipped stays open until there's another offer.
 - Steps that are taken while the bar is still looking for a match are queued, and don't clear a wrap notice. A letter that's typed meanwhile goes on from the last match that was reached.
 - If an edit or a change of option breaks the current match, the next one becomes current. If there was no match and an edit makes some, the next from the reader's place becomes current, whichever way they last stepped.
 - Changing an option doesn't go back for matches that the old setting passed over. So if it's changed halfway through typing a query, that can end on a later match than pasting it would.
