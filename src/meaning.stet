@@ -5,7 +5,8 @@ import unicode
 import ./options { Options }
 import ./places { Span }
 
-// Says that a piece of text is the query, or is the query apart from the case of each character.
+// Says that a piece of text is the query, or is the query apart from the case of each character
+// and which mark of its group each quote is.
 pub spec fn spells(piece: [u8], query: Str, match_case: Bool) -> Bool {
   opaque
 
@@ -13,7 +14,15 @@ pub spec fn spells(piece: [u8], query: Str, match_case: Bool) -> Bool {
   is_utf8(piece) and utf8_chars(piece).map(folded) == utf8_chars(query.bytes).map(folded)
 }
 
+pub spec fn is_single_quote(code: Int) -> Bool {
+  code is 0x27 | 0x2018 | 0x2019 | 0x201a | 0x2bb | 0x2bc
+}
+
+pub spec fn is_double_quote(code: Int) -> Bool { code is 0x22 | 0x201c | 0x201d | 0x201e }
+
 pub spec fn folded(code: Int) -> Int {
+  if is_single_quote(code) { return 0x27 }
+  if is_double_quote(code) { return 0x22 }
   if 0 <= code <= 0x10_ffff and Char.of(u32(code)) is some(c) {
     Int(unicode.fold_char(c))
   } else {

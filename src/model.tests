@@ -4,7 +4,8 @@ import unicode
 import ./options { Options }
 import ./places { Edit, Position, Span }
 
-// Few letters make for many matches. The Kelvin sign is three bytes, and folds to a k of one.
+// Few letters make for many matches. The Kelvin sign is three bytes, and folds to a k of one. So
+// does a curly quote to a straight one.
 pub table Letter | spelling: Str {
   a              | "a"
   k              | "k"
@@ -12,6 +13,8 @@ pub table Letter | spelling: Str {
   kelvin         | "\u{212a}"
   acute          | "\u{301}"
   space          | " "
+  straight_quote | "'"
+  curly_quote    | "’"
 }
 
 pub type Word = List<Letter> where it.size <= 3
@@ -52,6 +55,18 @@ pub fn is_inside_word(head: Str, tail: Str) -> Bool {
   is_word_character(before) and is_word_character(after)
 }
 
+pub const single_quotes: List<Text> = ["'", "‘", "’", "‚", "ʻ", "ʼ"]
+pub const double_quotes: List<Text> = ["\"", "“", "”", "„"]
+
+fn is_same_without_case(one: Str, other: Str) -> Bool {
+  (ones, others) = (one.char_list().map(c => "{c}"), other.char_list().map(c => "{c}"))
+  ones.size == others.size and every index, c in ones {
+    unicode.equals_no_case(c, others[index])
+      or (single_quotes.has(c) and single_quotes.has(others[index]))
+      or (double_quotes.has(c) and double_quotes.has(others[index]))
+  }
+}
+
 // Returns every match, in order.
 pub fn matches(blocks: [Text], query: Str, options: Options = Options {}) -> List<Span> {
   var found = List<Span>()
@@ -62,7 +77,7 @@ pub fn matches(blocks: [Text], query: Str, options: Options = Options {}) -> Lis
       is_match = if options.match_case {
         piece == query
       } else {
-        unicode.equals_no_case(piece, query)
+        is_same_without_case(piece, query)
       }
 
       end = start + piece.size

@@ -7,13 +7,14 @@ import ./document { Document }
 import ./meaning { folded, has_accent_at, has_clean_ends, occurs_at, spells }
 import ./options { Options }
 import ./places { Position }
+import ./quotes { straight_quote }
 import ./words { is_inside_word }
 
-// The characters have already had their case folded, unless case matters.
+// Unless case matters, the characters have already had their case folded and quotes straightened.
 pub type Pattern { chars: List<Char>, pub readonly options: Options } where chars.size >= 1
 
 // The size is how many bytes agreed with the query, which is what the attempt cost. A match's size
-// needn't be the query's, since the two cases of a letter can differ in size.
+// needn't be the query's, since the two cases of a letter can differ in size, and so can quotes.
 pub data Attempt { is_match: Bool, size: Size }
 
 const longest_char = 4
@@ -126,5 +127,6 @@ fn Pattern.compare(self, text: [u8]) -> Attempt {
 fn comparable(c: Char, match_case: Bool) -> Char {
   claim Int(result) == key(Int(c), match_case)
 
-  if match_case { c } else if Int(c) < 0x80 { c.lower_ascii() } else { unicode.fold_char(c) }
+  if match_case { return c }
+  if Int(c) < 0x80 { c.lower_ascii() } else { straight_quote(c) else unicode.fold_char(c) }
 }

@@ -1,3 +1,5 @@
+import ./model { double_quotes, single_quotes }
+
 fn match_size(query: Str, text: Str, match_case: Bool) -> Size? {
   pattern = Pattern(query, Options { match_case })
   attempt = pattern.attempt(text.bytes, 0)
@@ -18,6 +20,17 @@ test match_size {
   "\u{212a}", "K", false          => 1
   "\u{10428}", "\u{10400}", false => 4
   "a.c", "abc", false             => none
+}
+
+test "a quote mark matches its group and no other character, or only itself if case is matched" {
+  group = each(single_quotes, double_quotes)
+  mark = each(group)
+  (loose, exact) = (Pattern(mark, Options {}), Pattern(mark, Options { match_case: true }))
+  for code in 0..=0x10_ffff {
+    text = "{Char.of(u32(code)) else continue}"
+    expect loose.attempt(text, 0).is_match == group.has(text)
+    expect exact.attempt(text, 0).is_match == (text == mark)
+  }
 }
 
 fn is_whole(head: Str, query: Str, tail: Str) -> Bool {
