@@ -18,12 +18,13 @@ import ./src/options { Options }
 import ./src/pass { has_closed, has_just_closed, stays_closed, stays_closed_through }
 import ./src/pattern { has_subscript_iota, is_accent_at, is_iota_at }
 import ./src/places
+import ./src/quotes { has_letter_quote, straight_quote }
 import ./src/ranks { is_in_word, stays_on_match }
 import ./src/search { Search }
 import ./src/selection
 import ./src/sweep { Direction }
 import ./src/tally
-import ./src/words { is_inside_word }
+import ./src/words { is_word_character }
 
 pub type Position = places.Position
 pub type Span = places.Span
@@ -48,6 +49,9 @@ pub type FindBar {
 
   // The document has had a subscript iota, so a typed iota may match an accent.
   has_had_subscript: Bool,
+
+  // It has had a quote mark that's a letter, so any typed single quote may match part of a word.
+  has_had_letter_quote: Bool,
 
   // The last search is for the query. Those before it are for the shorter queries that led to it,
   // each as the reader left it, so that erasing can go back to them.
@@ -85,8 +89,12 @@ pub fn FindBar.new(take blocks: List<Text>, reading_position: Position = Positio
 
   text = Document(blocks)
   text.check_position(reading_position)
-  has_had_subscript = has_subscript_iota(text.blocks)
-  FindBar { document: text, starting_place: reading_position, has_had_subscript }
+  FindBar {
+    starting_place: reading_position,
+    has_had_subscript: has_subscript_iota(text.blocks),
+    has_had_letter_quote: has_letter_quote(text.blocks),
+    document: text,
+  }
 }
 
 // Call this with the whole query each time that it changes.
@@ -151,9 +159,21 @@ fn FindBar.search_for(self, query: Str, edit allowance: Int) -> Search {
 fn FindBar.leads_to(self, earlier: Search, query: Str) -> Bool {
   end = earlier.query.size
   if not query.starts_with(earlier.query) or is_accent_at(query.bytes, end) { return false }
-  is_half_typed = @whole_words and is_inside_word(query.bytes, end)
+  is_half_typed = @whole_words and @may_split_word(earlier.query, query[end..])
   may_add_accent = @has_had_subscript and not @match_case and is_iota_at(query.bytes, end)
   earlier.is_chosen or not (is_half_typed or may_add_accent)
+}
+
+// Says whether the place between two parts of a query could be inside a word of the document.
+fn FindBar.may_split_word(self, head: Str, tail: Str) -> Bool {
+  var before = head, after = tail
+  @may_match_word_character(before.next_back() else return false)
+    and @may_match_word_character(after.next_char() else return false)
+}
+
+fn FindBar.may_match_word_character(self, c: Char) -> Bool {
+  is_any_single_quote = not @match_case and straight_quote(c) == '\''
+  if is_any_single_quote { @has_had_letter_quote } else { is_word_character(c) }
 }
 
 // The reader stays on the current match if it still is one, and otherwise goes to the next.
@@ -366,6 +386,7 @@ fn FindBar.make_edit(edit self, change: Edit, edit allowance: Int) {
   }
 
   if has_subscript_iota(change.blocks) { @has_had_subscript = true }
+  if has_letter_quote(change.blocks) { @has_had_letter_quote = true }
   @starting_place = change.follow(@starting_place)
   @folded.follow(change, proof_only(original), proof_only(@document))
 }
@@ -553,6 +574,7 @@ internal spec fn FindBar.goes_on_from(self, earlier: FindBar) -> Bool {
     and @starting_place == earlier.starting_place
     and @options() == earlier.options()
     and @has_had_subscript == earlier.has_had_subscript
+    and @has_had_letter_quote == earlier.has_had_letter_quote
     and earlier.trail.is_prefix_of(@trail)
 }
 

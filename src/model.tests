@@ -5,7 +5,7 @@ import ./options { Options }
 import ./places { Edit, Position, Span }
 
 // Few letters make for many matches. The Kelvin sign is three bytes, and folds to a k of one. So
-// does a curly quote to a straight one.
+// does a curly quote to a straight one, and the last quote is a word character too.
 pub table Letter | spelling: Str {
   a              | "a"
   k              | "k"
@@ -15,6 +15,7 @@ pub table Letter | spelling: Str {
   space          | " "
   straight_quote | "'"
   curly_quote    | "’"
+  letter_quote   | "\u{2bc}"
 }
 
 pub type Word = List<Letter> where it.size <= 3
@@ -57,6 +58,24 @@ pub fn is_inside_word(head: Str, tail: Str) -> Bool {
 
 pub const single_quotes: List<Text> = ["'", "‘", "’", "‚", "ʻ", "ʼ"]
 pub const double_quotes: List<Text> = ["\"", "“", "”", "„"]
+
+pub fn has_letter_quote(blocks: [Text]) -> Bool {
+  blocks.any(text => text.char_list().any(c => single_quotes.has("{c}") and is_word_character(c)))
+}
+
+// Says whether adding to a query lengthens a whole word. With case ignored, every single quote is
+// taken for a letter if the document has had one that is, and otherwise none is.
+pub fn is_half_typed(query: Str, added: Str, options: Options, has_had_letter_quote: Bool) -> Bool {
+  var head = "{query}", tail = "{added}"
+  if not options.match_case {
+    for mark in single_quotes {
+      head = head.replace(mark, if has_had_letter_quote { "a" } else { "." })
+      tail = tail.replace(mark, if has_had_letter_quote { "a" } else { "." })
+    }
+  }
+
+  options.whole_words and is_inside_word(head, tail)
+}
 
 fn is_same_without_case(one: Str, other: Str) -> Bool {
   (ones, others) = (one.char_list().map(c => "{c}"), other.char_list().map(c => "{c}"))

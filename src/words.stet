@@ -20,7 +20,7 @@ fn word_size_at(text: [u8], offset: Int) -> Size {
   if is_word_character(c) { size } else { 0 }
 }
 
-fn is_word_character(c: Char) -> Bool {
+pub fn is_word_character(c: Char) -> Bool {
   claim result == is_word_code(Int(c))
 
   if c is '\u{fe00}'..='\u{fe0f}' { return false }  // The variation selectors belong to emoji.

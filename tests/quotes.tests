@@ -1,8 +1,8 @@
 // While case is ignored, straight and curly quotes find each other.
 
 import findbar { Edit, FindBar, PassStatus, Span }
-import ../src/model { double_quotes, single_quotes }
-import ./helpers { at, searching }
+import ../src/model { EditPick, Letter, Sentences, double_quotes, single_quotes }
+import ./helpers { at, searching, type_in }
 
 // Returns the highlights of a document of one block, which the count and the steps must agree with.
 fn all_matches(bar: FindBar) -> List<Span> {
@@ -94,4 +94,26 @@ test "whole words go by the document's marks, and not by the query's" {
   expect whole_words_in("scan’t can’t can’ts", "can{mark}t") == [at(0, 9, 16)]
   expect whole_words_in("a\u{2bc}b a’b", "a{mark}") == [at(0, 5, 9)]
   expect whole_words_in("a\u{2bb}b a'b", "{mark}b") == [at(0, 6, 8)]
+}
+
+// The bar is told of edits while the query is typed, so where it's searched from matters too.
+test "nothing that the reader sees depends on which mark of a group they type" (
+  sentences: Sentences,
+  start: u8,
+  keys: List<(Letter, EditPick?)>,
+) {
+  blocks = model.blocks_of_words(sentences)
+  var bar = FindBar(blocks, model.position_in(blocks, start))
+  bar.set_whole_words(each(false, true))
+  var other = copy bar
+  mark = each(single_quotes)
+  for (letter, pick) in keys.first_items(4) {
+    type_in(edit bar, letter.spelling)
+    type_in(edit other, if single_quotes.has(letter.spelling) { mark } else { letter.spelling })
+    expect bar.current() == other.current() and bar.place() == other.place()
+    expect bar.count() == other.count() and bar.wrap_notice() == other.wrap_notice()
+    change = model.edit_of(bar.blocks(), pick else continue)
+    bar.apply(change)
+    other.apply(change)
+  }
 }

@@ -56,6 +56,7 @@ pub type Reader {
   pub readonly blocks: List<Text>,
   stops: List<Stop>,
   options: Options = Options {},
+  has_had_letter_quote: Bool,
 
   // For each folded section, whether it hides each byte of the document, with a line for each
   // block.
@@ -63,7 +64,7 @@ pub type Reader {
 }
 
 pub fn Reader.new(take blocks: List<Text>, place: Position) -> Reader {
-  Reader { blocks, stops: [Stop(place)] }
+  Reader { has_had_letter_quote: model.has_letter_quote(blocks), blocks, stops: [Stop(place)] }
 }
 
 fn Reader.stop(self) -> edit Stop { @stops[@stops.size - 1] }
@@ -188,7 +189,7 @@ fn Reader.set_query(edit self, take query: Text) {
   if @query() == query { return }
   shorter = @stops.last_where(stop => {
     added = query.strip_prefix(stop.query) else return false
-    is_half_typed = @options.whole_words and model.is_inside_word(stop.query, added)
+    is_half_typed = model.is_half_typed(stop.query, added, @options, @has_had_letter_quote)
     not model.starts_with_accent(added) and (stop.is_chosen or not is_half_typed)
   }) else @stops[0]
 
@@ -287,6 +288,7 @@ fn Reader.make_edit(edit self, change: Edit) {
   }
 
   @blocks = model.edited(@blocks, change)
+  if model.has_letter_quote(@blocks) { @has_had_letter_quote = true }
 
   // Outside a pass, a wrap notice only survives with the match that it's about.
   if @pass_status() is none and @current() is none { @stop().wrap = none }

@@ -162,6 +162,28 @@ test "every short session with whole words agrees with the model" {
   expect_every_session(bar, expected, choices, 4)
 }
 
+test "every short session with quotes in whole words agrees with the model" {
+  blocks: List<Text> = ["a{each("’", "\u{2bc}")}a a a'", "a’a a"]
+  place = Position(0, 0)
+  var bar = FindBar(blocks, place), expected = Reader(blocks, place)
+  for action in [Action.toggle_whole_words, :type_letter(:a)] {
+    expect_agreement(edit bar, edit expected, action, 3)
+  }
+
+  choices: List<Action> = [
+    :type_letter(:a),
+    :type_letter(:straight_quote),
+    :type_letter(:letter_quote),
+    :erase,
+    :next,
+    :replace([:a, :letter_quote]),
+    :toggle_case,
+    :change(EditPick { from: 1, to: 2, blocks: [[:straight_quote]] }),
+  ]
+
+  expect_every_session(bar, expected, choices, 4)
+}
+
 test "a reader who doesn't wait is never told anything false" (
   lines: Lines,
   start: u8,
@@ -192,14 +214,18 @@ test "a section that's open for a match stays open until there's another to show
   blocks = model.blocks_of(lines)
   var bar = FindBar(blocks, model.position_in(blocks, start))
   for section, ends in fold_ends { bar.fold(section, model.span_of(blocks, ends)) }
+  var has_had_letter_quote = model.has_letter_quote(blocks)
   for (action, slice) in session(first, start, [], actions) {
     act(edit bar, action, Int(slice) + 1)
+    if model.has_letter_quote(bar.blocks()) { has_had_letter_quote = true }
     if bar.current() is none { continue }
 
     // A letter that lengthens a whole word may search from an earlier place, as the model checks.
     var moves: List<Action> = [:next, :previous, :skip, :toggle_case, :toggle_whole_words]
-    for letter in [Letter.a, :k, :space] {
-      is_half_typed = bar.whole_words and model.is_inside_word(bar.query(), letter.spelling)
+    options = Options { match_case: bar.match_case, whole_words: bar.whole_words }
+    for letter in [Letter.a, :k, :space, :straight_quote] {
+      is_half_typed =
+        model.is_half_typed(bar.query(), letter.spelling, options, has_had_letter_quote)
       if not is_half_typed { moves.push(:type_letter(letter)) }
     }
 

@@ -1,7 +1,7 @@
 // A half-typed word mustn't carry the reader past the whole word that they're after.
 
 import findbar { Edit, FindBar, Position }
-import ../src/model { Letter, Sentences }
+import ../src/model { Letter, Sentences, single_quotes }
 import ./helpers { at, finish, type_in }
 
 fn typed(text: Str, letters: Str) -> FindBar {
@@ -114,6 +114,44 @@ test "a typed accent goes back to the word that was passed over, even after a st
   expect bar.current() == at(0, 0, 3)
 }
 
+test "a typed quote goes back to a word that has a letter for its mark, as pasting does" {
+  word = "п{each("\u{2bb}", "\u{2bc}")}ять"
+  text = "{word} п п' п'ять"
+  is_added = each(false, true)
+  var bar = typed(if is_added { "." } else { text }, "")
+  if is_added { bar.apply(Edit(at(0, 0, 1), text)) }
+  type_in(edit bar, "п")
+  expect bar.current() == at(0, 11, 13)
+  mark = each(single_quotes)
+  type_in(edit bar, mark)
+  expect bar.current() == at(0, 14, 17)
+  type_in(edit bar, "ять")
+  expect bar.current() == at(0, 0, 10) and bar.count() == :final(2)
+  bar.set_query("п{mark}")
+  expect bar.current() == at(0, 14, 17)
+}
+
+test "a word goes on from a quote once the reader has stepped" {
+  var bar = typed("a\u{2bc}b a' a'b a'b", "a'")
+  bar.next()
+  type_in(edit bar, "b")
+  expect bar.current() == at(0, 8, 11)
+}
+
+test "no single quote lengthens a word in a document that has never had a letter for one" {
+  expect typed("so it’s", "it{each(single_quotes)}").place() == Position(0, 3)
+  bar = typed("so it is", "it{each(single_quotes)}")
+  expect bar.current() is none and bar.place() == Position(0, 3)
+}
+
+test "with case matched, only the marks that are letters lengthen a word" {
+  (mark, offset) = each(("'", 3), ("’", 3), ("\u{2bc}", 0))
+  var bar = typed("so it is \u{2bc}", "")
+  bar.set_match_case(true)
+  type_in(edit bar, "it{mark}")
+  expect bar.current() is none and bar.place() == Position(0, offset)
+}
+
 type Phrase = List<(Letter, u8)> where it.size <= 4
 
 test "typing a query ends on the same match as pasting it, whatever the options and allowances" (
@@ -130,4 +168,22 @@ test "typing a query ends on the same match as pasting it, whatever the options 
   finish(edit bar, 1)
   pasted.set_query(bar.query())
   expect bar.current() == pasted.current() and bar.wrap_notice() == pasted.wrap_notice()
+}
+
+// Generated documents seldom have a word with a letter for its quote before its half-typed match.
+test "every short query with quotes ends on the same match, typed or pasted, from any start" {
+  letters = ["a", " ", "'", "\u{2bc}"]
+  text = letters.flat_map(a => letters.flat_map(b => letters.map(c => "{a}{b}{c}"))).join(" ")
+  query = "{each(letters)}{each(letters)}{each(letters)}"
+  match_case = each(false, true)
+  for start in 0..=text.size {
+    if not text.is_boundary(start) { continue }
+    var bar = FindBar([text], Position(0, start))
+    bar.set_whole_words(true)
+    bar.set_match_case(match_case)
+    var pasted = copy bar
+    type_in(edit bar, query)
+    pasted.set_query(query)
+    expect bar.current() == pasted.current() and bar.wrap_notice() == pasted.wrap_notice()
+  }
 }
