@@ -16,11 +16,12 @@ import ./src/folds { Folds }
 import ./src/meaning { has_accent_at, is_occurrence, occurrences }
 import ./src/options { Options }
 import ./src/pass { has_closed, has_just_closed, stays_closed, stays_closed_through }
-import ./src/pattern { has_subscript_iota, is_accent_at, is_iota_at }
+import ./src/pattern { is_accent_at, is_iota_at }
 import ./src/places
-import ./src/quotes { has_letter_quote, straight_quote }
+import ./src/quotes { straight_quote }
 import ./src/ranks { is_in_word, stays_on_match }
 import ./src/search { Search }
+import ./src/seen { Seen }
 import ./src/selection
 import ./src/sweep { Direction }
 import ./src/tally
@@ -46,12 +47,7 @@ pub type FindBar {
   pub readonly starting_place: Position,
   pub readonly match_case: Bool = false,
   pub readonly whole_words: Bool = false,
-
-  // The document has had a subscript iota, so a typed iota may match an accent.
-  has_had_subscript: Bool,
-
-  // It has had a quote mark that's a letter, so any typed single quote may match part of a word.
-  has_had_letter_quote: Bool,
+  seen: Seen,
 
   // The last search is for the query. Those before it are for the shorter queries that led to it,
   // each as the reader left it, so that erasing can go back to them.
@@ -89,12 +85,7 @@ pub fn FindBar.new(take blocks: List<Text>, reading_position: Position = Positio
 
   text = Document(blocks)
   text.check_position(reading_position)
-  FindBar {
-    starting_place: reading_position,
-    has_had_subscript: has_subscript_iota(text.blocks),
-    has_had_letter_quote: has_letter_quote(text.blocks),
-    document: text,
-  }
+  FindBar { seen: Seen(text.blocks), document: text, starting_place: reading_position }
 }
 
 // Call this with the whole query each time that it changes.
@@ -160,7 +151,7 @@ fn FindBar.leads_to(self, earlier: Search, query: Str) -> Bool {
   end = earlier.query.size
   if not query.starts_with(earlier.query) or is_accent_at(query.bytes, end) { return false }
   is_half_typed = @whole_words and @may_split_word(earlier.query, query[end..])
-  may_add_accent = @has_had_subscript and not @match_case and is_iota_at(query.bytes, end)
+  may_add_accent = @seen.subscript_iota and not @match_case and is_iota_at(query.bytes, end)
   earlier.is_chosen or not (is_half_typed or may_add_accent)
 }
 
@@ -173,7 +164,7 @@ fn FindBar.may_split_word(self, head: Str, tail: Str) -> Bool {
 
 fn FindBar.may_match_word_character(self, c: Char) -> Bool {
   is_any_single_quote = not @match_case and straight_quote(c) == '\''
-  if is_any_single_quote { @has_had_letter_quote } else { is_word_character(c) }
+  if is_any_single_quote { @seen.letter_quote } else { is_word_character(c) }
 }
 
 // The reader stays on the current match if it still is one, and otherwise goes to the next.
@@ -385,8 +376,7 @@ fn FindBar.make_edit(edit self, change: Edit, edit allowance: Int) {
     @document.apply(change)
   }
 
-  if has_subscript_iota(change.blocks) { @has_had_subscript = true }
-  if has_letter_quote(change.blocks) { @has_had_letter_quote = true }
+  @seen.add(change.blocks)
   @starting_place = change.follow(@starting_place)
   @folded.follow(change, proof_only(original), proof_only(@document))
 }
@@ -573,8 +563,7 @@ internal spec fn FindBar.goes_on_from(self, earlier: FindBar) -> Bool {
     and identical(@folded, earlier.folded)
     and @starting_place == earlier.starting_place
     and @options() == earlier.options()
-    and @has_had_subscript == earlier.has_had_subscript
-    and @has_had_letter_quote == earlier.has_had_letter_quote
+    and @seen == earlier.seen
     and earlier.trail.is_prefix_of(@trail)
 }
 

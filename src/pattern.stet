@@ -82,9 +82,6 @@ pub fn is_accent_at(text: [u8], offset: Int) -> Bool {
   text.be16(offset) is some(0xcc80..=0xccbf | 0xcd80..=0xcdaf)
 }
 
-// The subscript iota of ancient Greek is the only accent that folds to a letter, which is an iota.
-pub fn has_subscript_iota(blocks: [Text]) -> Bool { blocks.any(text => text.contains("\u{345}")) }
-
 pub fn is_iota_at(text: [u8], offset: Int) -> Bool {
   text.decode_char(offset) is some((c, _)) and unicode.fold_char(c) == '\u{3b9}'
 }

@@ -8,8 +8,3 @@ pub fn straight_quote(c: Char) -> Char? {
     else => none
   }
 }
-
-// Two of the single marks are letters, so they join a word where the others would end it.
-pub fn has_letter_quote(blocks: [Text]) -> Bool {
-  blocks.any(text => text.contains("\u{2bb}") or text.contains("\u{2bc}"))
-}
