@@ -53,7 +53,9 @@ pub fn Pattern.first_unaffected(self, position: Position, document: Document) ->
 // Rules out most places by their first byte, far faster than an attempt would.
 pub fn Pattern.may_start_with(self, byte: u8) -> Bool {
   if byte >= 0x80 { return byte >= 0xc0 }
-  comparable(Char(byte), @options.match_case) == @chars[0]
+
+  // Calling `comparable` here made a search of English take nearly twice as long.
+  Char(if @options.match_case { byte } else { byte.lower_ascii() }) == @chars[0]
 }
 
 pub fn Pattern.attempt(self, text: [u8], offset: Size) -> Attempt {
@@ -125,5 +127,9 @@ fn comparable(c: Char, match_case: Bool) -> Char {
   claim Int(result) == key(Int(c), match_case)
 
   if match_case { return c }
-  if Int(c) < 0x80 { c.lower_ascii() } else { straight_quote(c) else unicode.fold_char(c) }
+  if Int(c) < 0x80 { return c.lower_ascii() }
+
+  // Most alphabets lie between the quote marks. Without this, Russian took a sixth longer.
+  if 0x2bc < Int(c) < 0x2018 { return unicode.fold_char(c) }
+  straight_quote(c) else unicode.fold_char(c)
 }
