@@ -4,6 +4,7 @@ import findbar { Count, Edit, FindBar, Position, Span }
 
 const english = "It was the best of times, it was the worst of times, it was the age of wisdom. "
 const russian = "Все счастливые семьи похожи друг на друга, каждая несчастлива по-своему. "
+const quoted = "“It’s late,” she said, and it's dark in Hawaiʻi, but ‘its’ end isn’t near. "
 
 data WrongAnswer { job: Text }
 
@@ -99,4 +100,9 @@ fn main() {
   )
   find("one word of 10 MB", ["я".repeat(5_000_000) + " я"], "я", 1, whole_words: true)
   replace_all("200,000 whole words replaced", lines(200_000, english), 200_000, whole_words: true)
+
+  find("88 MB, a word with either apostrophe", lines(1_000_000, quoted), "it's", 2_000_000)
+  find("88 MB, every single quote", lines(1_000_000, quoted), "’", 6_000_000)
+  find("88 MB, a whole word with a quote", lines(1_000_000, quoted), "i'i", 0, whole_words: true)
+  find("a near miss at every quote", ["’".repeat(100_000)], "'".repeat(200) + "\"", 0)
 }
