@@ -3,6 +3,8 @@
 import ./findbar { Allowance, Count, Edit, FindBar, Position, SectionId, Span }
 import ./src/counts { count_overflows }
 import ./src/document { Document }
+import ./src/meaning { is_double_quote, is_occurrence, is_single_quote, occurrences, occurs_at }
+import ./src/options { Options }
 import ./src/pass { has_closed }
 import ./src/places { position_overflows }
 
@@ -124,6 +126,54 @@ pub proof fn place_keeps_its_text(
   spec moved = change.follow(place)
   claim edited.blocks[moved.block].bytes[moved.offset]
     == original.blocks[place.block].bytes[place.offset]
+}
+
+spec fn differ_only_in_quotes(one: Str, other: Str) -> Bool {
+  (ones, others) = (utf8_chars(one.bytes), utf8_chars(other.bytes))
+  ones.size == others.size and every index, code in ones {
+    code == others[index]
+      or (is_single_quote(code) and is_single_quote(others[index]))
+      or (is_double_quote(code) and is_double_quote(others[index]))
+  }
+}
+
+// With case ignored, the text that a query matches doesn't depend on which mark of a group it has.
+pub proof fn any_quote_matches_alike(blocks: [Text], one: Str, other: Str, options: Options) {
+  require not options.match_case and differ_only_in_quotes(one, other)
+  claim every span: Span {
+    is_occurrence(blocks, span, one, options) == is_occurrence(blocks, span, other, options)
+  }
+
+  claim occurrences(blocks, one, options) == occurrences(blocks, other, options)
+
+  prove utf8_chars(one.bytes).map(meaning.folded) == utf8_chars(other.bytes).map(meaning.folded)
+  prove one.is_empty() == other.is_empty()
+  prove every text in blocks {
+    range_list(0, text.size).count(offset => occurs_at(text.bytes, offset, one, options))
+      == range_list(0, text.size).count(offset => occurs_at(text.bytes, offset, other, options))
+  } by {
+    prove every offset in 0..text.size {
+      occurs_at(text.bytes, offset, one, options) == occurs_at(text.bytes, offset, other, options)
+    }
+  }
+}
+
+// So two bars that differ in no other way end with the same count.
+pub proof fn any_quote_counts_alike(one: FindBar, other: FindBar) {
+  require one.blocks() == other.blocks() and differ_only_in_quotes(one.query(), other.query())
+  require not one.match_case and not other.match_case and one.whole_words == other.whole_words
+  claim if one.count() is :final(count) and other.count() is :final(same) { count == same }
+
+  options = Options { whole_words: one.whole_words }
+  any_quote_matches_alike(one.blocks(), one.query(), other.query(), options)
+}
+
+// With case matched, the reader is only ever on the query's own bytes, so a mark matches no other.
+pub proof fn matching_case_is_exact(bar: FindBar) {
+  require bar.match_case
+  claim if bar.current() is some(Span { start, end }) {
+    bar.blocks()[start.block].bytes[start.offset..end.offset] == bar.query().bytes
+  }
 }
 
 // What can happen while a replacement pass goes on.
