@@ -297,7 +297,6 @@ pub proof fn match_survives_edit(
   text = original.blocks[found.start.block].bytes
   other = edited.blocks[start.block].bytes
   pattern.matches_a_copy(text, found.start.offset, other, start.offset)
-  pattern.matches_whole_characters(original.blocks[found.start.block], found.start.offset)
   keeps_words(original, edited, change, found.start)
   keeps_words(original, edited, change, found.end)
 }
