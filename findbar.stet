@@ -167,7 +167,8 @@ fn FindBar.may_match_word_character(self, c: Char) -> Bool {
   if is_any_single_quote { @seen.letter_quote } else { is_word_character(c) }
 }
 
-// The reader stays on the current match if it still is one, and otherwise goes to the next.
+// Matching case also tells straight quotes from curly ones. The reader stays on the current match
+// if it still is one, and otherwise goes to the next.
 pub fn FindBar.set_match_case(
   edit self,
   match_case: Bool,
