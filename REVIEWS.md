@@ -26,3 +26,39 @@ README.md or NOTES.md allows each of these, and I saw each one.
 - **Erasing can lose the match in Korean,** where a typed letter changes a syllable and doesn't lengthen the query. In `가 가 가 각`, search for 가, step, and set the query to 각 and back. The reader is on the first match, and not the second.
 - **Some steps are lost,** though README.md says that none is. `next` is ignored while a pass is still looking, and changing an option drops the steps that are waiting.
 - **Some edits are slow.** Replacing 40,000 matches among 40,000 folds took 21 s, and 100,000 in one block of 8 MB took 23 s. Dropping the first line of a million took 3 ms each time.
+
+## 2027-01-07, second review, at c983c52
+I looked where the first review didn't, from a program of my own: edits at a fold's edges, edits while a step is waiting, blocks that are sent again with a word removed, and growing logs. I found nothing in these: typing against pasting for every pair of upper and lower case letters, every Unicode 14 character against README.md's list of word characters, a million appended lines, a million folds, and a typed query of 5,000 letters. I didn't try the first review's bugs again, since the code hasn't changed.
+
+### Bugs, worst first
+None of them changes the wrong text or gives a wrong count. In 2 and 3, the document has 100,000 blocks, each is `lorem ipsum dolor sit amet ` three times unless I say otherwise, and the allowance is the default.
+
+**1. A section closes on the reader when its first or last word is deleted.**
+- Input: the blocks are `Tips` and `brown butter`, and section 1 hides all of the second. Search for `butter`, and replace it with nothing.
+- Right answer: `sections_to_unfold()` is still `[1]`, as it is if the word is in the middle of the section or is replaced with `oil`. NOTES.md says that the section of the text that a pass last replaced stays open until there's another offer.
+- What it did: it's `[]`, so the reader can't see what they've changed. After `accept`, the section is still folded.
+- The reader's own edits do it too, though NOTES.md says that the last match's section stays open when nothing matches. Backspacing over `butter` closes it at the last letter. So does sending a hidden `butter sauce` again as `olive oil`.
+
+**2. An edit can lose a step that's waiting, so Next does nothing.**
+- Input: blocks 0 and 50,000 are `кот`. Search for `кот`, let the count finish, and call `next`. Before resuming, send block 0 as `Кот`, and then resume until the bar isn't busy.
+- Right answer: the match in block 50,000. README.md says that no step is lost. It does get there with `cat` and `Cat`, or if the edit comes after the step has finished.
+- What it did: the reader is back in block 0, on 1 of 2. Changing `cat` to `CAT` does the same.
+- An edit far away can do it too. With `cat` in both blocks, call `next`, type `s`, insert `.` in block 99,999, and erase the `s`. The reader ends in block 0. Without the edit, they end in block 50,000.
+
+**3. After Next is held down, typing many words away from a match keeps the bar blank for 23 seconds.**
+- Input: block 50,000 is `connection refused by the server, so we will wait and then try it again in a few seconds`. Search for `connection refused`, let the count finish, and call `next` 90 times. Then in each frame, insert `.` at offset 72 of that block, which is 54 bytes after the match.
+- Right answer: the match is current within about 75 calls, since a count takes 25. README.md allows a longer wait only for an edit that makes or breaks a match, is right beside one or is too large for its allowance.
+- What it did: there was no current match for 1,387 calls, which is 23 seconds at 60 a second. At offset 73 it takes 25 calls.
+
+### For the owner to decide
+README.md or NOTES.md allows each of these or leaves it open, and I saw each one. The first three come from counting an edit as only the text that differs. Should a caller be able to say where the change really was?
+- **Deleting the word before a match can make a pass miss it,** if both begin with the same letter and the editor sends whole blocks. In the blocks `cat`, `the cow cat`, `cat`, replace the first with `dog`, send the second as `the cat`, and replace the rest. That gives `dog`, `the cat`, `dog`, and the pass says it's finished. Outside a pass, a reader on that match jumps to the next block, and a starting place there moves inside the word. Backspacing a letter at a time does that too.
+- **The same kind of edit can make a pass replace its own text,** as the reader sees it, which SPEC.md rules out. In `catalog cat`, start at 8 and replace `cat` with `cats`. Delete `catalog ` by sending `cats`. The pass offers the new word, and replacing gives `catss`.
+- **Adding to a section's last line puts the new text outside the section.** Send a hidden `brown butter` as `brown butter and sage`, and search for `sage`. No section is listed, so an editor that folds whole lines has a current match that it isn't told to show.
+- **A pass misses text that's added just before where it began.** In `intro`, `cat`, `cat`, replace the first match, and insert the line `a cat` at the start of that block. It's never offered. The same line is offered if it's inserted at the end of `intro`.
+- **Replace All depends on where the reader is, if matches overlap.** Replacing `--` with `—` in `----` gives `——` from offset 0, and `-—-` from offset 1.
+- **A match can cut up an emoji, even with whole words on.** Sweden's flag 🇸🇪 is found and replaced in the middle of 🇺🇸🇪🇸, and 👩 inside a joined family. The other way round, the whole word `first` isn't found in `1️⃣First`, since the keycap is a mark.
+- **Turkish words aren't found in capitals,** since `ı` and `I` don't match. No other pair of single upper and lower case letters missed.
+- **`accept` doesn't wait for the search.** Typing a query and accepting at once, in a large document, returns the starting place and not the match.
+- **A large append throws the count away.** In a 16 MB log, adding 6,000 lines every 30 frames kept it provisional for all of 300 frames. With 5,000 it was always final.
+- **`highlights` can freeze on a long, repetitive query,** even with a small viewport. For 2,000 bytes in a block of zeros, a query of 10,000 zeros took 0.6 s, and one of 50,000 took 15 s.
