@@ -13,7 +13,7 @@ import ./src/difference { difference }
 import ./src/document { Document }
 import ./src/focus { Focus }
 import ./src/folds { Folds }
-import ./src/meaning { has_accent_at, is_occurrence, occurrences }
+import ./src/meaning { grows_from, has_accent_at, is_occurrence, occurrences }
 import ./src/options { Options }
 import ./src/pass { has_closed, has_just_closed, stays_closed, stays_closed_through }
 import ./src/pattern { is_accent_at, is_iota_at }
@@ -64,6 +64,11 @@ pub type FindBar {
     every earlier in 0..later { @trail[earlier].query.size < @trail[later].query.size }
   }
 
+  // An earlier query is only remembered while each one after it just adds characters to it.
+  claim every later in 0..@trail.size {
+    every earlier in 0..later { grows_from(@trail[later].query, @trail[earlier].query) }
+  }
+
   // Searching never moves the starting place.
   claim every pub method except [move_to, accept, apply, replace] {
     @starting_place == old @starting_place
@@ -91,6 +96,11 @@ pub fn FindBar.new(take blocks: List<Text>, reading_position: Position = Positio
 // Call this with the whole query each time that it changes.
 pub fn FindBar.set_query(edit self, query: Str, allowance: Allowance = default_allowance) {
   claim @query() == query
+
+  // No pass begins here, and none is left for a query that this one is unrelated to.
+  claim every other: Text {
+    if @has_pass_for(other) { (old self).has_pass_for(other) and grows_from(query, other) }
+  }
 
   // A longer query leaves the earlier ones as they are, and going back to one finds its match.
   claim every depth, earlier in old @trail {
@@ -293,6 +303,11 @@ pub fn FindBar.replace(edit self, text: Str, allowance: Allowance = default_allo
       and @document.is_result_of(change, old @document)
   } else {
     identical(self, old self)
+  }
+
+  // No other query's pass outlasts a replacement, since it would miss the matches that this makes.
+  claim every other: Text {
+    if result is not none and @has_pass_for(other) { other == @query() }
   }
 
   // The new text never gets an accent that belonged to the old.
@@ -514,6 +529,11 @@ pub fn FindBar.highlights(self, viewport: Span) -> List<Span> fails BadPlace {
 // The replacement pass, for the proofs. `pass.has_closed` says which bytes it's done with.
 internal spec fn FindBar.pass(self) -> pass.Pass? {
   if @trail.last() is some(search) { search.pass() } else { none }
+}
+
+// Says whether setting a query would put the reader in a pass.
+internal spec fn FindBar.has_pass_for(self, query: Str) -> Bool {
+  any search in @trail { search.query == query and search.pass() is not none }
 }
 
 // Says whether the reader can erase back to a query whose pass is done with a byte.

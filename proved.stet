@@ -3,7 +3,9 @@
 import ./findbar { Allowance, Count, Edit, FindBar, Position, SectionId, Span }
 import ./src/counts { count_overflows }
 import ./src/document { Document }
-import ./src/meaning { is_double_quote, is_occurrence, is_single_quote, occurrences, occurs_at }
+import ./src/meaning {
+  grows_from, is_double_quote, is_occurrence, is_single_quote, occurrences, occurs_at,
+}
 import ./src/options { Options }
 import ./src/pass { has_closed }
 import ./src/places { position_overflows }
@@ -288,6 +290,61 @@ pub fn byte_is_reopened_by_typing(
 
   bar.set_query(query, allowance)
   is_offered_again(edit bar, byte, [])
+}
+
+// Says whether a query is in a pass when the reader returns to it, with no answer in between.
+fn is_in_pass_on_return(
+  edit bar: FindBar,
+  query: Str,
+  actions: [(FindAction, Allowance)],
+  allowance: Allowance,
+) -> Bool {
+  proved require not bar.has_pass_for(query)
+  claim not result
+
+  for (action, slice) in actions {
+    invariant not bar.has_pass_for(query)
+
+    match action {
+      :set_query(text) => bar.set_query(text, slice)
+      :next => bar.next(slice)
+      :previous => bar.previous(slice)
+      :resume => bar.resume(slice)
+    }
+  }
+
+  bar.set_query(query, allowance)
+  bar.pass_status() is not none
+}
+
+// A pass never comes back once the reader has searched for something unrelated.
+pub fn pass_outlasts_unrelated_query(
+  edit bar: FindBar,
+  query: Str,
+  unrelated: Str,
+  actions: [(FindAction, Allowance)],
+  allowance: Allowance,
+) -> Bool {
+  proved require not grows_from(unrelated, query)
+  claim not result
+
+  bar.set_query(unrelated, allowance)
+  is_in_pass_on_return(edit bar, query, actions, allowance)
+}
+
+// Nor does it once they've replaced under another query.
+pub fn pass_outlasts_other_replacement(
+  edit bar: FindBar,
+  query: Str,
+  text: Str,
+  actions: [(FindAction, Allowance)],
+  allowance: Allowance,
+) -> Bool {
+  require query != bar.query()
+  claim not result
+
+  bar.replace(text, allowance) is not none
+    and is_in_pass_on_return(edit bar, query, actions, allowance)
 }
 
 // Returns how many offers the reader replaced or skipped. A pass comes to an end, whatever it

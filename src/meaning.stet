@@ -97,3 +97,20 @@ pub spec fn occurrences(blocks: [Text], query: Str, options: Options) -> Int {
     range_list(0, text.size).count(offset => occurs_at(text.bytes, offset, query, options))
   })
 }
+
+// Says that a query could be made from an earlier one by adding characters, anywhere, or none.
+pub spec fn grows_from(query: Str, earlier: Str) -> Bool {
+  query == earlier
+    or (earlier.size < query.size
+      and is_subsequence(utf8_chars(earlier.bytes), utf8_chars(query.bytes)))
+}
+
+// Says that leaving some items out of the whole gives the part.
+pub spec fn is_subsequence(part: [Int], whole: [Int]) -> Bool {
+  decreases whole.size
+
+  if part.is_empty() { return true }
+  if whole.is_empty() { return false }
+  is_subsequence(part, whole[1..])
+    or (part[0] == whole[0] and is_subsequence(part[1..], whole[1..]))
+}

@@ -77,6 +77,16 @@ pub fn is_half_typed(query: Str, added: Str, options: Options, has_had_letter_qu
   options.whole_words and is_inside_word(head, tail)
 }
 
+// Says whether a query could be made from an earlier one by adding characters.
+pub fn grows_from(query: Str, earlier: Str) -> Bool {
+  var missing = earlier.char_list()
+  for c in query.chars {
+    if missing.first() == c { missing.remove(0) }
+  }
+
+  missing.is_empty()
+}
+
 fn is_same_without_case(one: Str, other: Str) -> Bool {
   (ones, others) = (one.char_list().map(c => "{c}"), other.char_list().map(c => "{c}"))
   ones.size == others.size and every index, c in ones {

@@ -131,6 +131,7 @@ pub fn Reader.act(edit self, action: Action) -> Edit? {
     :replace(word) => if @current() is some(offer) {
       change = Edit(offer, model.spelled(word))
       @answer(1)
+      for edit stop in @stops[..@stops.size - 1] { stop.round = none }
       @make_edit(change)
       replacement = change
     }
@@ -185,7 +186,7 @@ fn Reader.set_options(edit self, options: Options) {
 }
 
 fn Reader.set_query(edit self, take query: Text) {
-  @stops.retain(stop => stop.query.size < query.size or stop.query == query)
+  @stops.retain(stop => model.grows_from(query, stop.query))
   if @query() == query { return }
   shorter = @stops.last_where(stop => {
     added = query.strip_prefix(stop.query) else return false

@@ -139,6 +139,27 @@ test "every short session that begins in a pass agrees with the model" {
   expect_every_session(bar, expected, choices, 4)
 }
 
+test "every short session that leaves a pass for other queries agrees with the model" {
+  blocks: List<Text> = ["ak kk", "ka a"]
+  place = Position(0, 0)
+  var bar = FindBar(blocks, place), expected = Reader(blocks, place)
+  for action in [Action.type_letter(:a), :skip] {
+    expect_agreement(edit bar, edit expected, action, 3)
+  }
+
+  choices: List<Action> = [
+    :paste([:a]),
+    :paste([:k, :k]),
+    :paste([:k, :a]),
+    :paste([:a, :k]),
+    :paste([:k, :space, :k]),
+    :skip,
+    :replace([:a]),
+  ]
+
+  expect_every_session(bar, expected, choices, 4)
+}
+
 test "every short session with whole words agrees with the model" {
   blocks: List<Text> = ["ak a ak", "a ak a"]
   place = Position(0, 0)
