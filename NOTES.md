@@ -17,13 +17,14 @@ None.
 11. If I don't step, replace or edit meanwhile, typing a query letter by letter ends on the same match as pasting it, with whole words on or off.
 12. With case ignored, the text that a query matches doesn't depend on which quote mark of a group I use in it.
 13. With case matched, a quote mark matches only itself.
+14. A pass never comes back once I've searched for something unrelated, or replaced under another query.
 
 ## Other rules
 - Overlapping matches count, so "aa" is in "aaaa" three times. A pass offers no letter twice, so it replaces two of them.
 - The count and the highlights include matches inside text that a pass inserted.
 - Canceling doesn't undo replacements.
 - Text that's added at the starting place goes before it, even at the document's end. So if an empty document is loaded by edits, canceling goes to its end.
-- A new query is searched from the match of the longest earlier query that it starts with, or else from the starting place. So an unrelated query starts from the starting place, and so does erasing from a pasted one. An earlier query doesn't count if the new one adds a combining accent right after it, so typing the accent goes back to a word that the bare letter passed over.
+- A new query is searched from the match of the longest remembered query that it starts with, or else from the starting place. So an unrelated query starts from the starting place, and so does erasing from a pasted one. An earlier query doesn't count if the new one adds a combining accent right after it, so typing the accent goes back to a word that the bare letter passed over.
 - With whole words on, an earlier query doesn't count either if it ends in a word character and the new one puts another right after it, unless the reader has stepped, replaced or skipped from one of its matches. That choice lasts through edits and changes of option, and a longer query doesn't inherit it. A queued step is a choice once a match is reached.
 - With case ignored, any single quote mark matches ʻ and ʼ, which are word characters. So for the rule above, every single mark in a query counts as a word character once the document has had either of those, and none does until then. Rules 11 and 12 need that.
 - Queries are compared with each other exactly. So swapping a quote mark in the query makes a new one, as changing a letter's case does.
@@ -38,7 +39,7 @@ None.
 - An allowance that's too small to follow an edit is still kept, and the search may start over. So it may never finish while an edit arrives in every frame.
 - Skipping a match also skips any that overlap it. While a pass is still looking, `replace`, `skip` and `next` are ignored, and not queued.
 - A pass shows its wrap notice from the first offer after the wrap until the reader answers. While it has no offer, the reader's place is after the text that they last replaced or skipped, or at an offer that an edit broke.
-- A pass is ended by `previous`, by `next` once it has finished, and by `move_to`, `cancel`, `accept` or a change of option or query. Typing a letter and erasing it goes back to the pass, even after edits. One pass can match what another inserted.
+- A pass is ended by `previous`, by `next` once it has finished, and by `move_to`, `cancel`, `accept` or a change of option or query. Going back to a remembered query goes back to its pass, even after edits, or skips under the longer one. One pass can match what another inserted.
 - A pass judges each offer by the text as it is then, including what it has inserted beside it. So with whole words on, a replacement can break its neighbor's match.
 - A pass doesn't go back for matches that edits make behind it. If an edit spans the point that it has reached, it passes over all of that edit's new text.
 - Folded text is searched and counted. New text is hidden if it replaces only hidden text, but not if it's inserted at a fold's edge, and a fold is forgotten when its text is removed.

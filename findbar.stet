@@ -13,6 +13,7 @@ import ./src/difference { difference }
 import ./src/document { Document }
 import ./src/focus { Focus }
 import ./src/folds { Folds }
+import ./src/growth { is_grown_from }
 import ./src/meaning { grows_from, has_accent_at, is_occurrence, occurrences }
 import ./src/options { Options }
 import ./src/pass { has_closed, has_just_closed, stays_closed, stays_closed_through }
@@ -49,7 +50,7 @@ pub type FindBar {
   pub readonly whole_words: Bool = false,
   seen: Seen,
 
-  // The last search is for the query. Those before it are for the shorter queries that led to it,
+  // The last search is for the query. Those before it are for the queries that it has grown from,
   // each as the reader left it, so that erasing can go back to them.
   trail: List<Search> = [],
 }
@@ -102,13 +103,23 @@ pub fn FindBar.set_query(edit self, query: Str, allowance: Allowance = default_a
     if @has_pass_for(other) { (old self).has_pass_for(other) and grows_from(query, other) }
   }
 
-  // A longer query leaves the earlier ones as they are, and going back to one finds its match.
+  // A query leaves those that it grows from as they are, and going back to one finds its match.
   claim every depth, earlier in old @trail {
-    if earlier.query.size < query.size { depth < @trail.size and @trail[depth] == earlier }
+    if earlier.query != query and grows_from(query, earlier.query) {
+      depth < @trail.size and @trail[depth] == earlier
+    }
   }
 
   claim every earlier in old @trail {
     if earlier.query == query and earlier.current() is not none { @current() == earlier.current() }
+  }
+
+  claim every earlier: FindBar {
+    if (old self).goes_on_from(earlier)
+        and earlier.query() != query
+        and grows_from(query, earlier.query()) {
+      @goes_on_from(earlier)
+    }
   }
 
   // Erasing back to a query, whether or not it had a match, leaves no trace of the longer ones.
@@ -130,8 +141,9 @@ pub fn FindBar.set_query(edit self, query: Str, allowance: Allowance = default_a
   }
 
   var left: Int = allowance
-  while @trail.last() is some(last) and last.query.size >= query.size and last.query != query {
-    @trail.pop()
+  while @trail.last() is some(last) and not is_grown_from(query, last.query) { @trail.pop() }
+  prove every search in @trail { grows_from(query, search.query) } by {
+    growth.growth_adds_up(search.query, @query(), query)
   }
 
   prove every earlier: FindBar {
@@ -280,7 +292,7 @@ pub fn FindBar.apply(edit self, change: Edit, allowance: Allowance = default_all
 
   @document.check_span(change.span)
   var left: Int = allowance
-  if @trimmed(change) is some(trimmed) { @make_edit(trimmed, edit left) }
+  if @trimmed(change) is some(trimmed) { @make_edit(trimmed, edit left, is_replacement: false) }
   @work(left)
 }
 
@@ -338,7 +350,7 @@ pub fn FindBar.replace(edit self, text: Str, allowance: Allowance = default_allo
   edit search = try @trail.last()
   change = Edit(try search.answer(true, proof_only(@document)), text)
   var left: Int = allowance
-  @make_edit(change, edit left)
+  @make_edit(change, edit left, is_replacement: true)
   @work(left)
   change
 }
@@ -359,13 +371,19 @@ pub fn FindBar.skip(edit self, allowance: Allowance = default_allowance) {
   @work(allowance)
 }
 
-fn FindBar.make_edit(edit self, change: Edit, edit allowance: Int) {
+fn FindBar.make_edit(edit self, change: Edit, edit allowance: Int, is_replacement: Bool) {
   proved require @document.can_replace(change.span)
   claim @starting_place == change.follow(old @starting_place)
   claim @document.is_result_of(change, old @document)
+  claim @trail.size == old @trail.size and @query() == (old self).query()
   claim stays_on_match(change, @document, @options(), (old self).current(), @current())
   claim stays_closed_through(change, (old self).pass(), @pass())
-  claim @keeps_passes_through(change, old self)
+  claim if is_replacement {
+    every depth in 0..@trail.size - 1 { @trail[depth].pass() is none }
+  } else {
+    @keeps_passes_through(change, old self)
+  }
+
   claim (@pass() is none) == ((old self).pass() is none)
   claim if has_just_closed((old self).pass(), change.span) {
     @open_bytes() == (old self).open_bytes()
@@ -381,10 +399,14 @@ fn FindBar.make_edit(edit self, change: Edit, edit allowance: Int) {
       invariant every search in @trail[index..] { search.is_sound(original, options) }
       invariant every depth in index..@trail.size { @trail[depth] == (old @trail)[depth] }
       invariant every depth in 0..index {
-        stays_closed_through(change, (old @trail)[depth].pass(), @trail[depth].pass())
+        if is_replacement {
+          @trail[depth].pass() is none
+        } else {
+          stays_closed_through(change, (old @trail)[depth].pass(), @trail[depth].pass())
+        }
       }
 
-      @trail[index].follow(change, proof_only(original), @document, edit allowance)
+      @trail[index].follow(change, is_replacement, proof_only(original), @document, edit allowance)
     }
 
     @trail.push(latest)

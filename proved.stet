@@ -3,6 +3,7 @@
 import ./findbar { Allowance, Count, Edit, FindBar, Position, SectionId, Span }
 import ./src/counts { count_overflows }
 import ./src/document { Document }
+import ./src/growth { is_grown_from }
 import ./src/meaning {
   grows_from, is_double_quote, is_occurrence, is_single_quote, occurrences, occurs_at,
 }
@@ -81,14 +82,14 @@ pub fn finish(edit bar: FindBar, allowance: Allowance) -> (Count, Int?) {
 pub type FindAction = set_query(Text) | next | previous | resume
 
 // With the document unchanged, erasing returns to the match that the reader was on. In between,
-// they may step, and type or erase any letters, as long as the query stays longer than it was.
+// they may step, and type or erase any letters, as long as the query keeps those that it had.
 pub fn type_and_erase(
   edit bar: FindBar,
   longer: Str,
   actions: [(FindAction, Allowance)],
   allowance: Allowance,
 ) {
-  require longer.size > bar.query().size
+  require longer != bar.query() and is_grown_from(longer, bar.query())
   claim if (old bar).current() is not none { bar.current() == (old bar).current() }
 
   // If they had no query, or one that matches nothing, they're back at the place that they had.
@@ -105,7 +106,9 @@ pub fn type_and_erase(
     invariant bar.goes_on_from(old bar) and bar.query().size > query.size
 
     match action {
-      :set_query(text) => if text.size > query.size { bar.set_query(text, slice) }
+      :set_query(text) => if text != query and is_grown_from(text, query) {
+        bar.set_query(text, slice)
+      }
       :next => bar.next(slice)
       :previous => bar.previous(slice)
       :resume => bar.resume(slice)
@@ -274,7 +277,7 @@ pub fn byte_is_reopened_by_typing(
   changes: [(Edit, Allowance)],
   allowance: Allowance,
 ) -> Bool {
-  proved require has_closed(bar.pass(), start) and longer.size > bar.query().size
+  proved require has_closed(bar.pass(), start) and grows_from(longer, bar.query())
   claim not result
 
   query = copy bar.query()

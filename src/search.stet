@@ -295,22 +295,29 @@ pub fn Search.apply(edit self, change: Edit, edit document: Document, edit allow
 }
 
 // Call this after an edit, for a query that the reader may yet erase back to. It keeps only the
-// focus and any pass, so that an edit isn't searched once for every letter of the query.
+// focus and any pass, so that an edit isn't searched once for every letter of the query. A
+// replacement under the longer query ends the pass, which would miss the matches that it makes.
 pub fn Search.follow(
   edit self,
   change: Edit,
+  is_replacement: Bool,
   original: ProofOnly<Document>,
   document: Document,
   edit allowance: Int,
 ) {
   proved require document.is_result_of(change, original) and @fits(original)
   claim @query == old @query and @pattern == old @pattern and @fits(document)
-  claim stays_closed_through(change, (old self).pass(), @pass())
+  claim if is_replacement {
+    @pass() is none
+  } else {
+    stays_closed_through(change, (old self).pass(), @pass())
+  }
 
   match edit @mode {
-    :finding(selection) => selection =
-      Selection(selection.focus.after_edit(change), none, document, @pattern, edit allowance)
-    :replacing(pass) => pass.follow(change, original, document, @pattern, edit allowance)
+    :replacing(pass) if not is_replacement =>
+      pass.follow(change, original, document, @pattern, edit allowance)
+    else => @mode =
+      :finding(Selection(@focus().after_edit(change), none, document, @pattern, edit allowance))
   }
 
   @tally = Tally(@focus().place)
