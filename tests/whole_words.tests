@@ -48,6 +48,20 @@ test only_match {
   "買", "買\u{301}買"              => (5, 8)
 }
 
+test "a soft hyphen doesn't end a word, and matches only itself" {
+  text = "cat\u{ad}alog cat"
+  var bar = searching_words([text], "cat")
+  expect bar.current() == at(0, 10, 13) and bar.count() == :final(1)
+  expect searching_words([text], each("alog", "catalog")).count() == :final(0)
+  expect searching(text, 0, "cat").count() == :final(2)
+  while bar.replace("dog") is not none {}
+  expect bar.blocks() == ["cat\u{ad}alog dog"]
+}
+
+test "a non-joiner or a joiner doesn't end a word" {
+  expect only_match("می", "می{each("\u{200c}", "\u{200d}")}روم می") == (14, 18)
+}
+
 test "an edit beside a match breaks it or makes it" {
   var bar = searching_words(["cat cat"], "cat")
   bar.apply(Edit(at(0, 3, 3), "s"))
