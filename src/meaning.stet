@@ -48,7 +48,7 @@ pub spec fn is_word_code(code: Int) -> Bool {
   is_unspaced = unicode.script(c) is :han | :hiragana | :katakana | :thai | :lao | :khmer | :myanmar
     or code is 0x3006 | 0x3031..=0x3035 | 0x303c
     or code is 0x3099 | 0x309a | 0x30fc | 0xff70 | 0xff9e | 0xff9f
-  code == 0x5f
+  code is 0x5f | 0xad | 0x200c | 0x200d
     or ((kind.starts_with("L") or kind == "Nd" or kind.starts_with("M"))
       and not is_variation_selector
       and not is_unspaced)

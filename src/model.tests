@@ -37,7 +37,10 @@ pub fn blocks_of_words(sentences: Sentences) -> List<Text> {
 
 pub fn starts_with_accent(text: Str) -> Bool { "\u{300}" <= text.first_chars(1) <= "\u{36f}" }
 
+pub const invisible_joiners: List<Text> = ["\u{ad}", "\u{200c}", "\u{200d}"]
+
 pub fn is_word_character(c: Char) -> Bool {
+  if invisible_joiners.has("{c}") { return true }
   kind = unicode.category(c).label
   if not (c == '_' or kind.starts_with("L") or kind == "Nd" or kind.starts_with("M")) {
     return false

@@ -1,6 +1,7 @@
 // With whole words on, a match can't begin or end between two word characters.
 
 import findbar { Edit, FindBar, PassStatus, Position, Span }
+import ../src/model { Sentences }
 import ./helpers { at, finish, searching }
 
 fn searching_words(take blocks: List<Text>, query: Str) -> FindBar {
@@ -60,6 +61,22 @@ test "a soft hyphen doesn't end a word, and matches only itself" {
 
 test "a non-joiner or a joiner doesn't end a word" {
   expect only_match("می", "می{each("\u{200c}", "\u{200d}")}روم می") == (14, 18)
+}
+
+test "an invisible character inside a word never begins or ends an offer" (
+  sentences: Sentences,
+  pick: u8,
+) {
+  blocks = model.blocks_of_words(sentences)
+  Position { block, offset } = model.position_in(blocks, pick)
+  (head, tail) = (blocks[block][..offset], blocks[block][offset..])
+  if not model.is_inside_word(head, tail) { return }
+  unseen = each(model.invisible_joiners)
+  var bar = searching_words(["{head}{unseen}{tail}"], each(head, tail))
+  while bar.current() is some(offer) {
+    expect offer.end.offset != head.size and offer.start.offset != head.size + unseen.size
+    bar.skip()
+  }
 }
 
 test "an edit beside a match breaks it or makes it" {
