@@ -24,7 +24,10 @@ pub fn is_word_character(c: Char) -> Bool {
   claim result == is_word_code(Int(c))
 
   if c is '\u{fe00}'..='\u{fe0f}' { return false }  // The variation selectors belong to emoji.
-  c == '_' or (is_letter_digit_or_mark(c) and not is_written_without_spaces(c))
+
+  // The soft hyphen, the non-joiner and the joiner can't be seen, so they mustn't end a word.
+  c is '_' | '\u{ad}' | '\u{200c}' | '\u{200d}'
+    or (is_letter_digit_or_mark(c) and not is_written_without_spaces(c))
 }
 
 fn is_letter_digit_or_mark(c: Char) -> Bool {

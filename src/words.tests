@@ -14,6 +14,10 @@ test is_word_character {
   '\u{967}'   => true  // A Hindi digit
   '\u{20e3}'  => true  // An enclosing mark
   '\u{10428}' => true  // A Deseret letter
+  '\u{ad}'    => true
+  '\u{200c}'  => true
+  '\u{200d}'  => true
+  '\u{200b}'  => false  // A space of no width
   '²'         => false
   '\u{203f}'  => false  // This joins words as an underscore does, but isn't one.
   '\u{fe00}'  => false

@@ -63,7 +63,7 @@ test "a non-joiner or a joiner doesn't end a word" {
   expect only_match("می", "می{each("\u{200c}", "\u{200d}")}روم می") == (14, 18)
 }
 
-test "an invisible character inside a word never begins or ends an offer" (
+test "an invisible character inside a word never begins or ends a match" (
   sentences: Sentences,
   pick: u8,
 ) {
@@ -72,11 +72,10 @@ test "an invisible character inside a word never begins or ends an offer" (
   (head, tail) = (blocks[block][..offset], blocks[block][offset..])
   if not model.is_inside_word(head, tail) { return }
   unseen = each(model.invisible_joiners)
-  var bar = searching_words(["{head}{unseen}{tail}"], each(head, tail))
-  while bar.current() is some(offer) {
-    expect offer.end.offset != head.size and offer.start.offset != head.size + unseen.size
-    bar.skip()
-  }
+  text = "{head}{unseen}{tail}"
+  expect searching_words([text], each(head, tail)).highlights(at(0, 0, text.size)).all(found => {
+    found.end.offset != head.size and found.start.offset != head.size + unseen.size
+  })
 }
 
 test "an edit beside a match breaks it or makes it" {
