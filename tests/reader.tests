@@ -34,11 +34,15 @@ type Round {
 
 fn Round.may_offer(self, found: Span) -> Bool { not @has_wrapped or found.end <= @began }
 
+// For each folded section, whether it hides each byte of the document, with a line for each block.
+type Folds = Map<SectionId, List<Bool>>
+
 // Where the reader was when they last had some query, and the match that they last saw there.
 type Stop {
   query: Text,
   place: Position,
   seen: Span,
+  held_open: Folds = Map(),  // The sections that an edit would have closed, as they were then.
   wrap: Wrap? = none,
   round: Round? = none,
   is_chosen: Bool = false,
@@ -49,6 +53,7 @@ fn Stop.new(place: Position) -> Stop { Stop { query: "", place, seen: Span(place
 fn Stop.go_to(edit self, found: Span) {
   @place = found.start
   @seen = found
+  @held_open.clear()
 }
 
 // The first stop is for the empty query, and is the starting place. The last is for the query.
@@ -57,10 +62,7 @@ pub type Reader {
   stops: List<Stop>,
   options: Options = Options {},
   has_had_letter_quote: Bool,
-
-  // For each folded section, whether it hides each byte of the document, with a line for each
-  // block.
-  folds: Map<SectionId, List<Bool>> = Map(),
+  folds: Folds = Map(),
 }
 
 pub fn Reader.new(take blocks: List<Text>, place: Position) -> Reader {
@@ -90,14 +92,19 @@ pub fn Reader.wrap_notice(self) -> Wrap? {
 
 pub fn Reader.sections_to_unfold(self) -> List<SectionId> {
   if @query().is_empty() { return [] }
-  place = model.flat_offset(@blocks, @place())
-  hiding = @folds.keys().filter(section => {
-    @marks(section, @stop().seen).has(true) or is_inside(@folds[section], place)
-  })
-
-  hiding.sorted_by(section => {
+  @open_for(@stop()).sorted_by(section => {
     marks = @folds[section]
     (marks.find(true) else never, -marks.count(is_hidden => is_hidden), section)
+  })
+}
+
+fn Reader.open_for(self, stop: Stop) -> List<SectionId> {
+  @folds.keys().filter(section => {
+    marks = @folds[section]
+    @marks(section, stop.seen).has(true)
+      or is_inside(marks, model.flat_offset(@blocks, stop.place))
+      or (stop.held_open.get(section) is some(held)
+        and any byte in 0..marks.size { marks[byte] and held[byte] })
   })
 }
 
@@ -264,6 +271,7 @@ fn Reader.receive(edit self, sent: Edit) {
 
 fn Reader.make_edit(edit self, change: Edit) {
   Span { start, end } = change.span
+  were_open = @stops.map(stop => @open_for(stop))
   for edit stop in @stops {
     stop.place = model.moved(@blocks, change, stop.place)
     stop.seen.start = model.moved(@blocks, change, stop.seen.start)
@@ -281,16 +289,28 @@ fn Reader.make_edit(edit self, change: Edit) {
     if stop.round is none { stop.wrap = none }
   }
 
-  // New text is hidden if it replaces only hidden text, or is inserted in the middle of some.
-  (from, to) = (model.flat_offset(@blocks, start), model.flat_offset(@blocks, end))
-  for _, edit marks in @folds {
-    is_hidden = if from == to { is_inside(marks, from) } else { not marks[from..to].has(false) }
-    marks.replace_range(from, to, List.filled(change.blocks.join("\n").size, is_hidden))
+  follow(edit @folds, @blocks, change)
+  for edit stop in @stops { follow(edit stop.held_open, @blocks, change) }
+  @blocks = model.edited(@blocks, change)
+  for depth in 1..@stops.size {
+    still_open = @open_for(@stops[depth])
+    for section in were_open[depth] {
+      if not still_open.has(section) { @stops[depth].held_open[section] = @folds[section] }
+    }
   }
 
-  @blocks = model.edited(@blocks, change)
   if model.has_letter_quote(@blocks) { @has_had_letter_quote = true }
 
   // Outside a pass, a wrap notice only survives with the match that it's about.
   if @pass_status() is none and @current() is none { @stop().wrap = none }
+}
+
+// New text is hidden if it replaces only hidden text, or is inserted in the middle of some.
+fn follow(edit folds: Folds, blocks: [Text], change: Edit) {
+  from = model.flat_offset(blocks, change.span.start)
+  to = model.flat_offset(blocks, change.span.end)
+  for _, edit marks in folds {
+    is_hidden = if from == to { is_inside(marks, from) } else { not marks[from..to].has(false) }
+    marks.replace_range(from, to, List.filled(change.blocks.join("\n").size, is_hidden))
+  }
 }

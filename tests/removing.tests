@@ -81,3 +81,35 @@ test "a section that's folded again stays open, unless it now hides other text" 
   bar.unfold(1)
   expect bar.sections_to_unfold() == []
 }
+
+// Tries every fold and every edit of a short text, with the reader on its only match.
+test "with no other match to go to, no edit closes a section that has text left, or opens one" {
+  text = ".kak."
+  found = Span.in_block(0, 1, 4)
+  var spans = List<Span>()
+  for end in 0..=text.size {
+    for start in 0..=end { spans.push(Span.in_block(0, start, end)) }
+  }
+
+  var bar = FindBar([text])
+  for section, span in spans { bar.fold(section, span) }
+  bar.set_query("kak")
+  open = bar.sections_to_unfold()
+  new_text = each("", "x", "xxxx")
+  removed = if each(true, false) {
+    _ = bar.replace(new_text)
+    found
+  } else {
+    span = each(spans)
+    bar.apply(Edit(span, new_text))
+    span
+  }
+
+  // New text is only hidden if it replaces nothing but hidden text.
+  left = open.filter(section => {
+    span = spans[section]
+    span.start < removed.start or removed.end < span.end or (span == removed and new_text != "")
+  })
+
+  expect bar.sections_to_unfold().sorted() == left.sorted()
+}
