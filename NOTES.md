@@ -18,6 +18,7 @@ None.
 12. With case ignored, the text that a query matches doesn't depend on which quote mark of a group I use in it.
 13. With case matched, a quote mark matches only itself.
 14. A pass never comes back once I've searched for something unrelated, or replaced under another query.
+15. With no other match to go to, removing mine never closes the section around it.
 
 ## Other rules
 - Overlapping matches count, so "aa" is in "aaaa" three times. A pass offers no letter twice, so it replaces two of them.
@@ -31,6 +32,8 @@ None.
 - With case ignored, an iota matches the subscript iota U+0345, which is an accent. So once a document has had one, an earlier query that the reader didn't choose doesn't count before a typed iota, with whole words on or off. Rule 11 needs that.
 - The letters and marks that only Han and kana share aren't word characters, though Unicode gives them no script. They're U+3006, U+3031 to U+3035, U+303C, U+3099, U+309A, U+30FC, U+FF70, U+FF9E and U+FF9F.
 - When nothing matches, the reader stays at the last match that they were on, and its section stays open. For a new query, that's the place that it's searched from, so a half-typed whole word can take them back to the starting place, and close the section of a shorter word's match. The section of the text that a pass last replaced or skipped stays open until there's another offer.
+- Without a current match, no edit closes a section that has text left, or opens one that was only beside the match. That includes a section that's open only because the starting place is inside it. If the caller folds such a section again, it stays open while it hides any of the same text.
+- With a current match, the open sections are just those that hide some of it. So one closes if the match is typed again at its edge, where new text isn't hidden.
 - Steps that are taken while the bar is still looking for a match are queued, and don't clear a wrap notice. A letter that's typed meanwhile goes on from the last match that was reached.
 - If an edit or a change of option breaks the current match, the next one becomes current. If there was no match and an edit makes some, the next from the reader's place becomes current, whichever way they last stepped.
 - Changing an option doesn't go back for matches that the old setting passed over. So if it's changed halfway through typing a query, that can end on a later match than pasting it would.

@@ -393,7 +393,8 @@ fn FindBar.make_edit(edit self, change: Edit, edit allowance: Int, is_replacemen
   spec options = @options()
   if @trail.pop() is some(popped) {
     var latest = popped
-    latest.apply(change, edit @document, edit allowance)
+    touched = @folded.touching(change.span)
+    latest.apply(change, touched, edit @document, edit allowance)
     for index in 0..@trail.size {
       invariant every search in @trail[..index] { search.is_sound(@document, options) }
       invariant every search in @trail[index..] { search.is_sound(original, options) }
@@ -406,7 +407,14 @@ fn FindBar.make_edit(edit self, change: Edit, edit allowance: Int, is_replacemen
         }
       }
 
-      @trail[index].follow(change, is_replacement, proof_only(original), @document, edit allowance)
+      @trail[index].follow(
+        change,
+        touched,
+        is_replacement,
+        proof_only(original),
+        @document,
+        edit allowance,
+      )
     }
 
     @trail.push(latest)
@@ -532,12 +540,12 @@ pub fn FindBar.wrap_notice(self) -> Wrap? {
 pub fn FindBar.pass_status(self) -> PassStatus? { @trail.last()?.pass_status() }
 
 // Returns the folded sections that hide the current match, outermost first. Without a match,
-// they're those that hide the last one, or what replaced it. Draw them open for as long as they're
-// listed, and don't call `unfold`, so that they close again when the search moves on or is
-// canceled.
+// they're those that hid the last one, even if it's been removed, or that hide what replaced it.
+// Draw them open for as long as they're listed, and don't call `unfold`, so that they close again
+// when the search moves on or is canceled.
 pub fn FindBar.sections_to_unfold(self) -> List<SectionId> {
   search = @trail.last() else return []
-  @folded.hiding(search.focus().span())
+  @folded.open_for(search.focus())
 }
 
 // Returns the matches that can be seen in a viewport, in order, including any that are partly in

@@ -1,11 +1,19 @@
 // Where the reader is, which outlasts the match that put them there.
 
 import ./document { Document }
+import ./folds { Fold }
 import ./places { Edit, Position, Span }
 
 // The place is one end of the match that the reader saw last, or of the text that has replaced it.
 // A place alone couldn't say which side of a fold's edge they're looking at.
-pub data Focus { place: Position, other_end: Position }
+pub data Focus {
+  place: Position,
+  other_end: Position,
+
+  // The folds that were open until an edit parted them from that text. Once it's deleted, nothing
+  // else tells a fold that was around it from one that was beside it.
+  held_open: List<Fold> = [],
+}
 
 // For a reader who hasn't seen a match yet.
 pub fn Focus.at(place: Position) -> Focus { Focus { place, other_end: place } }
@@ -20,7 +28,29 @@ pub fn Focus.fits(self, document: Document) -> Bool {
 
 pub fn Focus.span(self) -> Span { Span(min(@place, @other_end), max(@place, @other_end)) }
 
-// Returns the focus on the same text, once an edit is made.
-pub fn Focus.after_edit(self, change: Edit) -> Focus {
-  Focus { place: change.follow(@place), other_end: change.follow(@other_end) }
+// Says whether a fold is drawn open. A section's number isn't enough to go by, since the caller may
+// use it again for other text.
+pub fn Focus.opens(self, fold: Fold) -> Bool {
+  fold.hidden.overlaps(@span())
+    or @held_open.any(held => held.section == fold.section and held.hidden.overlaps(fold.hidden))
+}
+
+// Returns the focus on the same text, once an edit is made. The folds are those that it touches, as
+// they were before it.
+pub fn Focus.after_edit(self, change: Edit, touched: [Fold]) -> Focus {
+  claim result.place == change.follow(@place) and result.other_end == change.follow(@other_end)
+
+  var moved = Focus {
+    place: change.follow(@place),
+    other_end: change.follow(@other_end),
+    held_open: @held_open.map(held => held.after_edit(change)),
+  }
+
+  for fold in touched {
+    left = fold.after_edit(change)
+    if @opens(fold) and not moved.opens(left) { moved.held_open.push(left) }
+  }
+
+  moved.held_open.retain(held => not held.hidden.is_empty())
+  moved
 }

@@ -1,10 +1,19 @@
 // The sections that the reader has folded, and what they hide.
 
 import ./document { Document }
+import ./focus { Focus }
 import ./places { Edit, Span }
 
 // The caller's own number for a section.
 pub type SectionId = Int
+
+pub data Fold { section: SectionId, hidden: Span }
+
+// Text that's inserted at a fold's edge stays in sight.
+pub fn Fold.after_edit(self, change: Edit) -> Fold {
+  Span { start, end } = @hidden
+  Fold { ..self, hidden: Span(change.carry(start, :after), change.carry(end, :before)) }
+}
 
 pub type Folds { hidden: Map<SectionId, Span> }
 
@@ -20,7 +29,7 @@ pub fn Folds.fold(edit self, section: SectionId, hidden: Span) {
 
 pub fn Folds.unfold(edit self, section: SectionId) { _ = @hidden.swap_remove(section) }
 
-// Text that's inserted at a fold's edge stays in sight, and a fold whose text is gone is forgotten.
+// A fold whose text is gone is forgotten.
 pub fn Folds.follow(
   edit self,
   change: Edit,
@@ -30,19 +39,32 @@ pub fn Folds.follow(
   proved require document.is_result_of(change, original) and @fits(original)
   claim @fits(document)
 
-  for _, edit span in @hidden {
+  for section, edit span in @hidden {
     proof document.has_carried(change, original, span.start)
     proof document.has_carried(change, original, span.end)
-    span = Span(change.carry(span.start, :after), change.carry(span.end, :before))
+    span = Fold { section, hidden: span }.after_edit(change).hidden
   }
 
   @hidden.retain((_, span) => not span.is_empty())
 }
 
-// Returns the sections that hide any of a span, with each before those that are nested in it.
-pub fn Folds.hiding(self, shown: Span) -> List<SectionId> {
-  var found =
-    @hidden.filter_map((section, span) => if span.overlaps(shown) { (span, section) } else { none })
+// Returns the folds that overlap a span or are right beside it.
+pub fn Folds.touching(self, span: Span) -> List<Fold> {
+  @hidden.filter_map((section, hidden) => {
+    if hidden.start <= span.end and span.start <= hidden.end {
+      Fold { section, hidden }
+    } else {
+      none
+    }
+  })
+}
+
+// Returns the sections that are open for the reader, with each before those that are nested in it.
+pub fn Folds.open_for(self, focus: Focus) -> List<SectionId> {
+  var found = @hidden.filter_map((section, span) => {
+    if focus.opens(Fold { section, hidden: span }) { (span, section) } else { none }
+  })
+
   found.sort_by(((span, section)) => (span.start, -span.end.block, -span.end.offset, section))
   found.map(((_, section)) => section)
 }

@@ -6,6 +6,7 @@
 import ./counts { plus }
 import ./document { Document, first_position }
 import ./focus { Focus }
+import ./folds { Fold }
 import ./pattern { Pattern }
 import ./places { Edit, Position, Span, beyond, ordinal }
 import ./ranks { is_true_match, stays_on_match }
@@ -128,6 +129,7 @@ pub fn Pass.advance(edit self, document: Document, pattern: Pattern, edit allowa
 pub fn Pass.follow(
   edit self,
   change: Edit,
+  touched: [Fold],
   original: ProofOnly<Document>,
   document: Document,
   pattern: Pattern,
@@ -151,7 +153,7 @@ pub fn Pass.follow(
   proof document.has_carried(change, original, @focus.other_end)
   @stop = change.carry(@stop, :before)
   @cursor = change.carry(@cursor, :after)
-  @focus = @focus.after_edit(change)
+  @focus = @focus.after_edit(change, touched)
   @offer = none
   if scan.match_at(document, pattern, @cursor, edit allowance) is some(found) {
     @offer_if_open(found)

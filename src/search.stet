@@ -3,6 +3,7 @@
 import ./counts { plus }
 import ./document { Document, first_position }
 import ./focus { Focus }
+import ./folds { Fold }
 import ./meaning { is_occurrence, occurrences }
 import ./options { Options }
 import ./pass { Pass, PassStatus, has_just_closed, stays_closed, stays_closed_through }
@@ -267,7 +268,13 @@ pub fn Search.advance(edit self, document: Document, edit allowance: Int) {
 }
 
 // Makes an edit to the document, and keeps what's still known.
-pub fn Search.apply(edit self, change: Edit, edit document: Document, edit allowance: Int) {
+pub fn Search.apply(
+  edit self,
+  change: Edit,
+  touched: [Fold],
+  edit document: Document,
+  edit allowance: Int,
+) {
   proved require @fits(document) and document.can_replace(change.span)
   claim @query == old @query and @pattern == old @pattern
   claim document.is_result_of(change, old document) and @fits(document)
@@ -283,6 +290,7 @@ pub fn Search.apply(edit self, change: Edit, edit document: Document, edit allow
   match edit @mode {
     :finding(selection) => selection.follow(
       change,
+      touched,
       keeps_matches,
       proof_only(original),
       document,
@@ -290,7 +298,7 @@ pub fn Search.apply(edit self, change: Edit, edit document: Document, edit allow
       edit allowance,
     )
     :replacing(pass) =>
-      pass.follow(change, proof_only(original), document, @pattern, edit allowance)
+      pass.follow(change, touched, proof_only(original), document, @pattern, edit allowance)
   }
 }
 
@@ -300,6 +308,7 @@ pub fn Search.apply(edit self, change: Edit, edit document: Document, edit allow
 pub fn Search.follow(
   edit self,
   change: Edit,
+  touched: [Fold],
   is_replacement: Bool,
   original: ProofOnly<Document>,
   document: Document,
@@ -315,9 +324,10 @@ pub fn Search.follow(
 
   match edit @mode {
     :replacing(pass) if not is_replacement =>
-      pass.follow(change, original, document, @pattern, edit allowance)
-    else => @mode =
-      :finding(Selection(@focus().after_edit(change), none, document, @pattern, edit allowance))
+      pass.follow(change, touched, original, document, @pattern, edit allowance)
+    else => @mode = :finding(
+      Selection(@focus().after_edit(change, touched), none, document, @pattern, edit allowance)
+    )
   }
 
   @tally = Tally(@focus().place)

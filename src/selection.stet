@@ -3,6 +3,7 @@
 import ./counts { plus }
 import ./document { Document }
 import ./focus { Focus }
+import ./folds { Fold }
 import ./pattern { Pattern }
 import ./places { Edit, Position, Span, beyond }
 import ./ranks { is_true_match, stays_on_match }
@@ -54,7 +55,7 @@ pub spec fn Selection.way_left(self) -> Int {
 // Selects the first match at or after the reader's place. One that's right there is found with no
 // allowance, so the highlight doesn't blink while the reader types the word that they're on.
 pub fn Selection.new(
-  focus: Focus,
+  take focus: Focus,
   wrap: Wrap?,
   document: Document,
   pattern: Pattern,
@@ -70,7 +71,7 @@ pub fn Selection.new(
 }
 
 // Selects the nearest match on one side of a place that's between matches.
-pub fn Selection.seeking(focus: Focus, direction: Direction) -> Selection {
+pub fn Selection.seeking(take focus: Focus, direction: Direction) -> Selection {
   Selection { focus, state: :seeking(Sweep(focus.place, direction)), wrap: none }
 }
 
@@ -171,6 +172,7 @@ fn Selection.drop_whole_laps(edit self, reached: Position) {
 pub fn Selection.follow(
   edit self,
   change: Edit,
+  touched: [Fold],
   keeps_matches: Bool,
   original: ProofOnly<Document>,
   document: Document,
@@ -185,7 +187,7 @@ pub fn Selection.follow(
     and stays_on_match(change, document, pattern.options, (old self).current(), @current())
 
   proof ranks.match_survives_edit(original, document, change, pattern, @current())
-  @focus = @focus.after_edit(change)
+  @focus = @focus.after_edit(change, touched)
   if not keeps_matches { @lap = none }
   if edit @lap is some(lap) { lap.start = change.follow(lap.start) }
   if edit @state is :seeking(sweep) {
