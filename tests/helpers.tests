@@ -23,3 +23,9 @@ pub fn finish(edit bar: FindBar, allowance: Int) -> ignorable Int {
 
   calls
 }
+
+// Returns about 8 MB, with some text in place of a few of its blocks.
+pub fn long_document(text: Str, blocks: [Int]) -> List<Text> {
+  filler = "lorem ipsum dolor sit amet ".repeat(3)
+  List<Text>.filled_by(100_000, block => if blocks.has(block) { text } else { filler })
+}
