@@ -125,8 +125,8 @@ pub fn matches(blocks: [Text], query: Str, options: Options = Options {}) -> Lis
   found
 }
 
-// Picks a position between two characters.
-pub fn position_in(blocks: [Text], pick: u8) -> Position {
+// Returns every position between two characters.
+pub fn positions(blocks: [Text]) -> List<Position> {
   var all = List<Position>()
   for block, text in blocks {
     for offset in 0..=text.size {
@@ -134,6 +134,11 @@ pub fn position_in(blocks: [Text], pick: u8) -> Position {
     }
   }
 
+  all
+}
+
+pub fn position_in(blocks: [Text], pick: u8) -> Position {
+  all = positions(blocks)
   all[Int(pick) % all.size]
 }
 
@@ -163,7 +168,7 @@ pub fn edited(blocks: [Text], change: Edit) -> List<Text> {
   lines_of("{head}{change.blocks.join("\n")}{tail}")
 }
 
-fn lines_of(flat: Str) -> List<Text> { flat.split('\n').map(line => "{line}") }
+pub fn lines_of(flat: Str) -> List<Text> { flat.split('\n').map(line => "{line}") }
 
 // Returns where the character after a position ends up, or else where the text that replaced it is.
 pub fn moved(blocks: [Text], change: Edit, position: Position) -> Position {
@@ -184,7 +189,7 @@ fn position_at(blocks: [Text], flat_offset: Int) -> Position {
   Position(head.size - 1, head[head.size - 1])
 }
 
-fn flat_text(blocks: [Text], span: Span) -> Text {
+pub fn flat_text(blocks: [Text], span: Span) -> Text {
   flat = blocks.join("\n")
   flat[flat_offset(blocks, span.start)..flat_offset(blocks, span.end)]
 }

@@ -1,6 +1,8 @@
 // An edit that leaves the matches where they were doesn't change where waiting steps end.
 
-import findbar { Edit, FindBar }
+import findbar { Edit, FindBar, Position, Span }
+import ../src/model { EditPick, Letter, Lines }
+import ../src/options { Options }
 import ./helpers { at, finish, long_document, searching }
 
 fn counted(word: Str) -> FindBar {
@@ -46,4 +48,89 @@ test "deleting the match that's being left doesn't take a Next past the one that
   bar.next(allowance: 1)
   bar.apply(Edit(at(0, 0, 4), ""))
   expect bar.current() == at(0, 0, 3) and bar.wrap_notice() is none
+}
+
+// Says whether a match begins at every place where one did, and at no other. A place in the text
+// that's removed may be taken to go to its start, or to keep its offset.
+fn keeps_matches(bar: FindBar, sent: Edit) -> Bool {
+  blocks = bar.blocks()
+  change = model.difference(blocks, sent) else return false
+  options = Options { whole_words: bar.whole_words }
+  before = model.matches(blocks, bar.query(), options).map(found => found.start)
+  after =
+    model.matches(model.edited(blocks, change), bar.query(), options).map(found => found.start)
+  after == before.map(start => model.moved(blocks, change, start))
+    or after == before.map(start => {
+      if change.span.has(start) { start } else { model.moved(blocks, change, start) }
+    })
+}
+
+// Compares a bar that's given an edit while steps are waiting with one that never is.
+fn expect_same_ending(bar: FindBar, change: Edit, allowance: Int) {
+  if bar.current() is not none { return }
+  var unedited = copy bar
+  finish(edit unedited, 1000)
+  for is_typing in [false, true] {
+    var edited = copy bar
+    if is_typing { edited.set_query("{bar.query()}k", allowance) }
+    edited.apply(change, allowance)
+    edited.set_query(bar.query(), allowance)
+    finish(edit edited, 1000)
+    expect edited.match_number() == unedited.match_number()
+    expect edited.wrap_notice() == unedited.wrap_notice()
+  }
+}
+
+fn step(edit bar: FindBar, is_forward: Bool, allowance: Int) {
+  if is_forward { bar.next(allowance) } else { bar.previous(allowance) }
+}
+
+type Steps = List<(Bool, SmallAllowance)> where 1 <= it.size <= 6
+type SmallAllowance = Int where 1 <= it <= 8
+
+test "no edit that leaves the matches where they were changes where waiting steps end" (
+  lines: Lines,
+  start: u8,
+  letter: Letter,
+  steps: Steps,
+  picks: List<EditPick>,
+) {
+  blocks = model.blocks_of(lines)
+  var bar = FindBar(blocks, model.position_in(blocks, start))
+  bar.set_whole_words(each(false, true))
+  bar.set_query(letter.spelling, allowance: 1)
+  for (is_forward, allowance) in steps { step(edit bar, is_forward, allowance) }
+  for change in picks.map(pick => model.edit_of(blocks, pick)) {
+    if keeps_matches(bar, change) { expect_same_ending(bar, change, 1000) }
+  }
+}
+
+// Generated edits seldom rewrite a match and keep it, so this tries each span of one document.
+test "nor does any such edit of a short document, wherever the search has got to" {
+  blocks: List<Text> = ["k ak \u{212a}", ". k k."]
+  var ready = FindBar(blocks), changes = List<Edit>()
+  ready.set_whole_words(each(false, true))
+  ready.set_query("k")
+  places = model.positions(blocks)
+  for start in places {
+    for end in places.filter(place => start <= place) {
+      span = Span(start, end)
+      upper = model.lines_of(model.flat_text(blocks, span).upper_ascii().replace(".", ","))
+      for new in [upper, [""], ["K"], ["\u{212a} "], [" "], ["K", ""]] {
+        change = Edit { span, blocks: new }
+        if keeps_matches(ready, change) { changes.push(change) }
+      }
+    }
+  }
+
+  var bar = copy ready
+  bar.move_to(each(places), allowance: 1)
+
+  // Only a search that didn't start from a match needs any allowance to keep its place.
+  allowance = if bar.current() is none { 1000 } else { 1 }
+  step(edit bar, each(false, true), 1)
+  while bar.current() is none {
+    for change in changes { expect_same_ending(bar, change, allowance) }
+    bar.resume(2)
+  }
 }
