@@ -19,6 +19,7 @@ None.
 13. With case matched, a quote mark matches only itself.
 14. A pass never comes back once I've searched for something unrelated, or replaced under another query.
 15. With no other match to go to, removing mine never closes the section around it.
+16. An edit that leaves the matches where they were never loses a step.
 
 ## Other rules
 - Overlapping matches count, so "aa" is in "aaaa" three times. A pass offers no letter twice, so it replaces two of them.
@@ -35,6 +36,8 @@ None.
 - Without a current match, no edit closes a section that has text left, or opens one that was only beside the match. That includes a section that's open only because the starting place is inside it. If the caller folds such a section again, it stays open while it hides any of the same text.
 - With a current match, the open sections are just those that hide some of it. So one closes if the match is typed again at its edge, where new text isn't hidden.
 - Steps that are taken while the bar is still looking for a match are queued, and don't clear a wrap notice. A letter that's typed meanwhile goes on from the last match that was reached.
+- For rule 16, a match that began in an edit's removed text is where it was if one now begins at the same offset, or at the start of the new text. So "cat cat" can be sent as "CAT CAT".
+- Rules 4 and 6 outrank rule 16. So Next in a pass still passes over the new text of an edit that spans the point it has reached. And if steps wait on a search that began between matches, an edit that removes that place with too small an allowance takes the search back to the edit's start.
 - If an edit or a change of option breaks the current match, the next one becomes current. If there was no match and an edit makes some, the next from the reader's place becomes current, whichever way they last stepped.
 - Changing an option doesn't go back for matches that the old setting passed over. So if it's changed halfway through typing a query, that can end on a later match than pasting it would.
 - A place whose text is removed goes to the start of what replaces it.

@@ -311,6 +311,12 @@ pub proof fn rank_rises(document: Document, pattern: Pattern, from: Position, to
   claim if from <= to { rank(document, pattern, from) <= rank(document, pattern, to) }
 }
 
+// A place follows an edit, unless it's in the edit's span. Then it may go anywhere up to the tail.
+spec fn may_go_to(change: Edit, tail: Position, was: Position, now: Position) -> Bool {
+  now == change.follow(was)
+    or (change.span.start <= was <= change.span.end and change.span.start <= now <= tail)
+}
+
 // An edit can only put a match in clear text within the part that it affects.
 pub proof fn stays_clear(
   original: Document,
@@ -323,11 +329,15 @@ pub proof fn stays_clear(
   require edited.is_result_of(change, original)
     and original.has(was.start)
     and original.has(was.end)
-  require now.start == change.follow(was.start) or now.start == was.start == first_position
-  require now.end == change.follow(was.end)
+  require edited.has(now.start) and edited.has(now.end)
 
   spec old_tail = pattern.first_unaffected(change.span.end, original)
   spec new_tail = pattern.first_unaffected(change.new_end(), edited)
+
+  require may_go_to(change, new_tail, was.start, now.start)
+    or now.start == was.start == first_position
+  require may_go_to(change, new_tail, was.end, now.end)
+
   spec affected = Span(pattern.first_affected(change.span.start), new_tail)
   claim if is_clear(original, pattern, was)
       and is_clear(edited, pattern, now.intersection(affected)) {

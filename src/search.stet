@@ -12,7 +12,7 @@ import ./places { Edit, Span }
 import ./ranks { is_true_match, stays_on_match, total }
 import ./scan
 import ./selection { Selection, Wrap }
-import ./sweep { Direction }
+import ./sweep { Direction, Landmark }
 import ./tally { Count, Tally }
 
 // What decides the current match.
@@ -267,6 +267,14 @@ pub fn Search.advance(edit self, document: Document, edit allowance: Int) {
   }
 }
 
+// Call this before an edit, and pass what it returns to `follow`.
+pub fn Search.landmark(self, removed: Span, document: Document, edit allowance: Int) -> Landmark? {
+  proved require @fits(document) and document.can_replace(removed)
+
+  :finding(selection) = @mode else return none
+  selection.landmark(removed, document, @pattern, edit allowance)
+}
+
 // Makes an edit to the document, and keeps what's still known.
 pub fn Search.apply(
   edit self,
@@ -286,11 +294,13 @@ pub fn Search.apply(
   }
 
   spec original = document
+  landmark = @landmark(change.span, document, edit allowance)
   keeps_matches = @tally.apply(change, edit document, @pattern, edit allowance)
   match edit @mode {
     :finding(selection) => selection.follow(
       change,
       touched,
+      landmark,
       keeps_matches,
       proof_only(original),
       document,
@@ -303,12 +313,14 @@ pub fn Search.apply(
 }
 
 // Call this after an edit, for a query that the reader may yet erase back to. It keeps only the
-// focus and any pass, so that an edit isn't searched once for every letter of the query. A
-// replacement under the longer query ends the pass, which would miss the matches that it makes.
+// focus, any waiting steps and any pass, so that an edit isn't searched once for every letter of
+// the query. A replacement under the longer query ends the pass, which would miss the matches that
+// it makes.
 pub fn Search.follow(
   edit self,
   change: Edit,
   touched: [Fold],
+  landmark: Landmark?,
   is_replacement: Bool,
   original: ProofOnly<Document>,
   document: Document,
@@ -323,6 +335,16 @@ pub fn Search.follow(
   }
 
   match edit @mode {
+    :finding(selection) if selection.has_waiting_steps() => selection.follow(
+      change,
+      touched,
+      landmark,
+      false,
+      original,
+      document,
+      @pattern,
+      edit allowance,
+    )
     :replacing(pass) if not is_replacement =>
       pass.follow(change, touched, original, document, @pattern, edit allowance)
     else => @mode = :finding(

@@ -8,7 +8,7 @@ import ./pattern { Pattern }
 import ./places { Edit, Position, Span, beyond }
 import ./ranks { is_true_match, stays_on_match }
 import ./scan
-import ./sweep { Direction, Sweep }
+import ./sweep { Direction, Landmark, Sweep }
 
 // Says that the search ran off one end of the document, and where it went on from.
 pub type Wrap = to_start | to_end
@@ -26,7 +26,7 @@ pub type Selection {
 
   // The steps that were asked for during a sweep, which follow it. Those that go back are negative.
   queued_steps: Int = 0,
-  has_queued: Bool = false,  // This stays true if the steps cancel out.
+  has_stepped: Bool = false,  // This stays true if the steps cancel out.
   lap: Lap? = none,
   pub readonly wrap: Wrap?,
 }
@@ -70,9 +70,9 @@ pub fn Selection.new(
   }
 }
 
-// Selects the nearest match on one side of a place that's between matches.
+// Steps to the nearest match on one side of a place that's between matches.
 pub fn Selection.seeking(take focus: Focus, direction: Direction) -> Selection {
-  Selection { focus, state: :seeking(Sweep(focus.place, direction)), wrap: none }
+  Selection { focus, state: :seeking(Sweep(focus.place, direction)), has_stepped: true, wrap: none }
 }
 
 pub fn Selection.current(self) -> Span? {
@@ -80,6 +80,8 @@ pub fn Selection.current(self) -> Span? {
 }
 
 pub fn Selection.is_seeking(self) -> Bool { @state is :seeking(sweep) and not sweep.is_done() }
+
+pub fn Selection.has_waiting_steps(self) -> Bool { @has_stepped and @is_seeking() }
 
 pub fn Selection.step(edit self, direction: Direction, document: ProofOnly<Document>) {
   proved require @fits(document)
@@ -91,13 +93,14 @@ pub fn Selection.step(edit self, direction: Direction, document: ProofOnly<Docum
   if @state is :on(_) {
     @wrap = none
     @leave(direction, document)
+    @has_stepped = true
   } else if @is_seeking() {
     @queued_steps = plus(@queued_steps, if direction == :forward { 1 } else { -1 })
-    @has_queued = true
+    @has_stepped = true
   }
 }
 
-// Returns true if it reached a match that the reader had already stepped on from.
+// Returns true if it reached a match that the reader had stepped to, or already stepped on from.
 pub fn Selection.advance(
   edit self,
   document: Document,
@@ -119,7 +122,7 @@ pub fn Selection.advance(
     self == old self
   }
 
-  var has_stepped = false
+  var is_chosen = false
   while edit @state is :seeking(sweep) {
     decreases max(@queued_steps, -@queued_steps)
 
@@ -145,14 +148,14 @@ pub fn Selection.advance(
 
     @focus = Focus.on(found)
     @state = :on(found)
-    has_stepped = @has_queued
+    is_chosen = @has_stepped
     @drop_whole_laps(found.start)
     if @queued_steps == 0 { break }
     @leave(if @queued_steps > 0 { :forward } else { :backward }, proof_only(document))
     @queued_steps -= @queued_steps.sign()
   }
 
-  has_stepped
+  is_chosen
 }
 
 // Call this at each match that's reached. Once the queued steps have been all the way around, each
@@ -168,11 +171,26 @@ fn Selection.drop_whole_laps(edit self, reached: Position) {
   if reached == lap.start { @queued_steps %= lap.steps }
 }
 
+// Call this before an edit, and pass what it returns to `follow`.
+pub fn Selection.landmark(
+  self,
+  removed: Span,
+  document: Document,
+  pattern: Pattern,
+  edit allowance: Int,
+) -> Landmark? {
+  proved require @fits(document) and document.can_replace(removed)
+
+  :seeking(sweep) = @state else return none
+  if @has_stepped { sweep.landmark(removed, document, pattern, edit allowance) } else { none }
+}
+
 // Call this after an edit. If that broke the current match, the reader goes on to the next one.
 pub fn Selection.follow(
   edit self,
   change: Edit,
   touched: [Fold],
+  landmark: Landmark?,
   keeps_matches: Bool,
   original: ProofOnly<Document>,
   document: Document,
@@ -191,7 +209,7 @@ pub fn Selection.follow(
   if not keeps_matches { @lap = none }
   if edit @lap is some(lap) { lap.start = change.follow(lap.start) }
   if edit @state is :seeking(sweep) {
-    sweep.follow(change, original, document, pattern, edit allowance)
+    sweep.follow(change, landmark, original, document, pattern, edit allowance)
   } else {
     self = Selection(@focus, @wrap, document, pattern, edit allowance)
     if @current() is none { @wrap = none }

@@ -22,6 +22,16 @@ pub type Sweep {
     @origin <= @cursor
   }
 
+// A match in the text that an edit removes, with no other between it and a sweep's origin. If the
+// edit writes it again, the origin stays on the same side of it.
+pub type Landmark {
+  start: Position,
+  is_behind_origin: Bool,
+
+  // A match begins right after the edit, so one that's there afterward isn't this one.
+  has_follower: Bool,
+}
+
 pub spec fn Sweep.fits(self, document: Document) -> Bool {
   document.has(@origin) and document.has(@cursor)
 }
@@ -119,11 +129,60 @@ fn Sweep.scan_to(
   }
 }
 
+// Call this before an edit, for steps that mustn't lose their place among the matches. With no
+// allowance left it still looks one match's length, which finds the match that a step has left.
+pub fn Sweep.landmark(
+  self,
+  removed: Span,
+  document: Document,
+  pattern: Pattern,
+  edit allowance: Int,
+) -> Landmark? {
+  proved require @fits(document) and document.can_replace(removed)
+
+  if not removed.start < @origin <= removed.end { return none }
+  has_follower = scan.match_at(document, pattern, removed.end, edit allowance) is not none
+  if @origin < removed.end
+      and scan.match_at(document, pattern, @origin, edit allowance) is not none {
+    return Landmark { start: @origin, is_behind_origin: false, has_follower }
+  }
+
+  var cursor = @origin, left = max(allowance, pattern.reach())
+  passed = scan.backward(document, pattern, edit cursor, removed.start, edit left)
+  allowance = min(allowance, left)
+  Landmark { start: try passed?.start, is_behind_origin: true, has_follower }
+}
+
+// Returns where the origin goes, if the new text has this match again. It may be at the same offset
+// or, like any place whose text is removed, at the start of the new text.
+fn Landmark.origin_in(
+  self,
+  written: Span,
+  document: Document,
+  pattern: Pattern,
+  edit allowance: Int,
+) -> Position? {
+  proved require document.has(written.end)
+  claim if result is some(origin) {
+    document.has(origin) and origin <= pattern.first_unaffected(written.end, document)
+  }
+
+  limit = if @has_follower { written.end } else { pattern.first_unaffected(written.end, document) }
+  for start in [@start, written.start] {
+    if start >= limit or not document.has(start) { continue }
+    if scan.match_at(document, pattern, start, edit allowance) is none { continue }
+    return if @is_behind_origin { Position(start.block, start.offset + 1) } else { start }
+  }
+
+  none
+}
+
 // Call this after an edit. The sweep only starts over if the edit may have put a match behind the
 // cursor, or a document that changed in every frame would never be searched to its end.
 pub fn Sweep.follow(
   edit self,
   change: Edit,
+  landmark: Landmark?,
   original: ProofOnly<Document>,
   document: Document,
   pattern: Pattern,
@@ -137,10 +196,18 @@ pub fn Sweep.follow(
 
   proof document.has_carried(change, original, @origin)
   proof document.has_carried(change, original, @cursor)
+  is_removed = change.span.start < @origin <= change.span.end
   @origin = change.follow(@origin)
   @cursor = change.follow(@cursor)
-  end = pattern.first_unaffected(change.new_end(), document)
-  affected = Span(pattern.first_affected(change.span.start), end)
+  written = Span(change.span.start, change.new_end())
+  if is_removed
+      and landmark?.origin_in(written, document, pattern, edit allowance) is some(origin) {
+    @origin = max(@origin, origin)
+    if (@direction == :forward) != @has_wrapped { @cursor = max(@cursor, @origin) }
+  }
+
+  end = pattern.first_unaffected(written.end, document)
+  affected = Span(pattern.first_affected(written.start), end)
   proof ranks.stays_clear(
     original,
     document,
