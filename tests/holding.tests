@@ -2,7 +2,7 @@
 
 import findbar { Edit, FindBar, Position }
 import ../src/model { Letter, Lines }
-import ./helpers { at, finish }
+import ./helpers { at, finish, long_document }
 
 fn zebras_in(size: Size, zebras: [Int], allowance: Int) -> FindBar {
   filler = "lorem ipsum dolor sit amet ".repeat(3)
@@ -26,6 +26,17 @@ test "100 steps among three matches in 8 MB end within 60 resumes" {
   for _ in 0..60 { bar.resume() }
   expect bar.current() == at(if is_forward { 50_000 } else { 90_000 }, 0, 5)
   expect bar.wrap_notice() == if is_forward { :to_start } else { :to_end }
+}
+
+test "typing near the only match doesn't keep the bar blank after Next is let go" {
+  offset = each(72, 25)
+  line = "connection refused by the server, so we will wait and then try it again in a few seconds"
+  var bar = FindBar(long_document(line, [50_000]))
+  bar.set_query("connection refused")
+  finish(edit bar, findbar.default_allowance)
+  hold(edit bar, true, 90, findbar.default_allowance)
+  for _ in 0..75 { bar.apply(Edit(at(50_000, offset, offset), ".")) }
+  expect bar.current() == at(50_000, 0, 18) and bar.wrap_notice() == :to_start
 }
 
 // In the tests below, one trip around the document takes about 17 calls, as 8 MB does by default.
