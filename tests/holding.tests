@@ -57,6 +57,55 @@ test "edits elsewhere don't keep the reader waiting" {
   expect bar.current() == at(50, 0, 5) and bar.wrap_notice() == :to_start
 }
 
+test "no edit that's apart from the matches keeps the reader waiting, however near it is" {
+  word = each("zebra", "зебра", "\u{10428}")
+  line = "{".".repeat(24)}{word}.{word}{".".repeat(24)}"
+  var bar =
+    FindBar(List<Text>.filled_by(100, block => if block == 50 { line } else { ".".repeat(81) }))
+  bar.set_whole_words(each(false, true))
+  bar.set_query(word)
+  is_forward = each(true, false)
+  hold(edit bar, is_forward, 100, 1)
+  is_typing = each(false, true)
+  for offset in 0..line.size {
+    if not line.bytes[max(0, offset - 1)..min(line.size, offset + 2)].all(byte => byte == '.') {
+      continue
+    }
+
+    var edited = copy bar
+    for call in 0..3 * 17 {
+      if is_typing { edited.set_query("{word}s", 1) }
+      edited.apply(Edit(at(50, offset, offset + 1), if call % 2 == 0 { "," } else { "." }), slice)
+      if is_typing { edited.set_query(word, slice) }
+    }
+
+    expect edited.current() == at(50, 24, 24 + word.size)
+
+    // A query that's erased back to only has a wrap notice if its steps were still waiting.
+    if not is_typing {
+      expect edited.wrap_notice() == if is_forward { :to_start } else { :to_end }
+    }
+  }
+}
+
+test "steps are counted afresh after an edit that breaks one match and makes another beside it" {
+  var bar = FindBar(["aab aab aab", ".".repeat(100)])
+  bar.set_query("aab")
+  hold(edit bar, each(true, false), 100, 1)
+  bar.resume(each(1..200))
+  var afresh = copy bar
+  change = Edit(at(0, 6, 6), "a")
+  allowance = each(40, 50, 60)
+  bar.apply(change, allowance)
+  afresh.apply(change, allowance)
+
+  // These cancel out, and make the bar forget how far around it has been.
+  for is_forward in [true, false] { hold(edit afresh, is_forward, 1, 1) }
+  finish(edit bar, slice)
+  finish(edit afresh, slice)
+  expect bar.current() == afresh.current()
+}
+
 test "steps that wait through an edit count the matches as they are after it" {
   (change, block) = each(
     (Edit(at(20, 0, 0), "zebra"), 20),
