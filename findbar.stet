@@ -394,7 +394,7 @@ fn FindBar.make_edit(edit self, change: Edit, edit allowance: Int, is_replacemen
   if @trail.pop() is some(popped) {
     var latest = popped
     touched = @folded.touching(change.span)
-    landmarks = @trail.map(search => search.landmark(change.span, @document, edit allowance))
+    surveys = @trail.map(search => search.survey(change.span, @document, edit allowance))
     latest.apply(change, touched, edit @document, edit allowance)
     for index in 0..@trail.size {
       invariant every search in @trail[..index] { search.is_sound(@document, options) }
@@ -411,7 +411,7 @@ fn FindBar.make_edit(edit self, change: Edit, edit allowance: Int, is_replacemen
       @trail[index].follow(
         change,
         touched,
-        landmarks[index],
+        surveys[index],
         is_replacement,
         proof_only(original),
         @document,

@@ -40,6 +40,22 @@ pub fn Pattern.first_affected(self, position: Position) -> Position {
   Position(position.block, max(0, position.offset - @reach()))
 }
 
+// Returns where the first match that could touch a position would start. Every match has as many
+// characters as the query, so this is exact, where `first_affected` allows for the longest ones.
+pub fn Pattern.first_touching(self, position: Position, document: Document) -> Position {
+  proved require document.has(position)
+  claim document.has(result) and @first_affected(position) <= result <= position
+
+  text = document.blocks[position.block]
+  var offset = position.offset, chars = 0
+  while offset > @first_affected(position).offset and chars < @chars.size {
+    offset -= 1
+    if text.is_boundary(offset) { chars += 1 }
+  }
+
+  Position(position.block, offset)
+}
+
 // An edit that ends at a position can't make or break a match that starts at or after this. A whole
 // word that starts right at the edit's end depends on the character before it.
 pub fn Pattern.first_unaffected(self, position: Position, document: Document) -> Position {

@@ -267,14 +267,6 @@ pub fn Search.advance(edit self, document: Document, edit allowance: Int) {
   }
 }
 
-// Call this before an edit, and pass what it returns to `follow`.
-pub fn Search.landmark(self, removed: Span, document: Document, edit allowance: Int) -> Landmark? {
-  proved require @fits(document) and document.can_replace(removed)
-
-  :finding(selection) = @mode else return none
-  selection.landmark(removed, document, @pattern, edit allowance)
-}
-
 // Makes an edit to the document, and keeps what's still known.
 pub fn Search.apply(
   edit self,
@@ -294,14 +286,19 @@ pub fn Search.apply(
   }
 
   spec original = document
-  landmark = @landmark(change.span, document, edit allowance)
-  keeps_matches = @tally.apply(change, edit document, @pattern, edit allowance)
+  landmark = if @mode is :finding(selection) {
+    selection.landmark(change.span, document, @pattern, edit allowance)
+  } else {
+    none
+  }
+
+  keeps_lap = @tally.apply(change, edit document, @pattern, edit allowance)
   match edit @mode {
     :finding(selection) => selection.follow(
       change,
       touched,
       landmark,
-      keeps_matches,
+      keeps_lap,
       proof_only(original),
       document,
       @pattern,
@@ -312,6 +309,19 @@ pub fn Search.apply(
   }
 }
 
+// What waiting steps need to know of the text that an edit is about to remove.
+pub type Survey { landmark: Landmark? = none, can_keep_lap: Bool = false }
+
+// Call this before an edit, and pass what it returns to `follow`.
+pub fn Search.survey(self, removed: Span, document: Document, edit allowance: Int) -> Survey {
+  proved require @fits(document) and document.can_replace(removed)
+
+  :finding(selection) = @mode else return Survey {}
+  landmark = selection.landmark(removed, document, @pattern, edit allowance)
+  can_keep_lap = selection.can_keep_lap(removed, document, @pattern, edit allowance)
+  Survey { landmark, can_keep_lap }
+}
+
 // Call this after an edit, for a query that the reader may yet erase back to. It keeps only the
 // focus, any waiting steps and any pass, so that an edit isn't searched once for every letter of
 // the query. A replacement under the longer query ends the pass, which would miss the matches that
@@ -320,7 +330,7 @@ pub fn Search.follow(
   edit self,
   change: Edit,
   touched: [Fold],
-  landmark: Landmark?,
+  survey: Survey,
   is_replacement: Bool,
   original: ProofOnly<Document>,
   document: Document,
@@ -335,16 +345,21 @@ pub fn Search.follow(
   }
 
   match edit @mode {
-    :finding(selection) if selection.has_waiting_steps() => selection.follow(
-      change,
-      touched,
-      landmark,
-      false,
-      original,
-      document,
-      @pattern,
-      edit allowance,
-    )
+    :finding(selection) if selection.has_waiting_steps() => {
+      written = Span(change.span.start, change.new_end())
+      keeps_lap =
+        survey.can_keep_lap and selection.can_keep_lap(written, document, @pattern, edit allowance)
+      selection.follow(
+        change,
+        touched,
+        survey.landmark,
+        keeps_lap,
+        original,
+        document,
+        @pattern,
+        edit allowance,
+      )
+    }
     :replacing(pass) if not is_replacement =>
       pass.follow(change, touched, original, document, @pattern, edit allowance)
     else => @mode = :finding(

@@ -185,13 +185,30 @@ pub fn Selection.landmark(
   if @has_stepped { sweep.landmark(removed, document, pattern, edit allowance) } else { none }
 }
 
+// Says that there's a lap, and that no match touches a span. A lap outlasts an edit if that's true
+// both of the text that it removes and of the text that it writes.
+pub fn Selection.can_keep_lap(
+  self,
+  span: Span,
+  document: Document,
+  pattern: Pattern,
+  edit allowance: Int,
+) -> Bool {
+  proved require document.has(span.start) and document.has(span.end)
+
+  if @lap is none or not @has_waiting_steps() { return false }
+  start = pattern.first_touching(span.start, document)
+  end = pattern.first_unaffected(span.end, document)
+  scan.count(document, pattern, Span(start, end), edit allowance) == 0
+}
+
 // Call this after an edit. If that broke the current match, the reader goes on to the next one.
 pub fn Selection.follow(
   edit self,
   change: Edit,
   touched: [Fold],
   landmark: Landmark?,
-  keeps_matches: Bool,
+  keeps_lap: Bool,
   original: ProofOnly<Document>,
   document: Document,
   pattern: Pattern,
@@ -206,7 +223,7 @@ pub fn Selection.follow(
 
   proof ranks.match_survives_edit(original, document, change, pattern, @current())
   @focus = @focus.after_edit(change, touched)
-  if not keeps_matches { @lap = none }
+  if not keeps_lap { @lap = none }
   if edit @lap is some(lap) { lap.start = change.follow(lap.start) }
   if edit @state is :seeking(sweep) {
     sweep.follow(change, landmark, original, document, pattern, edit allowance)

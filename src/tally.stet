@@ -116,8 +116,8 @@ pub fn Tally.locate(
 }
 
 // Makes an edit to the document, and recounts just the text that it affects, both before and after.
-// If the allowance doesn't cover that, the count starts over. Returns true if that text is known to
-// have no match, before or after, so that the edit has made none and broken none.
+// If the allowance doesn't cover that, the count starts over. Returns true if the edit is known to
+// have touched no match, and to have made none.
 pub fn Tally.apply(
   edit self,
   change: Edit,
@@ -134,7 +134,10 @@ pub fn Tally.apply(
     and @pivot.leave(affected, document, pattern, edit allowance)
     and @high.leave(affected, document, pattern, edit allowance)
 
-  before = scan.count(document, pattern, affected, edit allowance)
+  near = pattern.first_touching(change.span.start, document)
+  apart = scan.count(document, pattern, Span(start, near), edit allowance)
+  touched = scan.count(document, pattern, Span(near, affected.end), edit allowance)
+  before = if apart is some(first) and touched is some(rest) { plus(first, rest) } else { none }
   spec original = document
   document.apply(change)
   proof ranks.across_edit(original, document, change, pattern, start)
@@ -151,7 +154,7 @@ pub fn Tally.apply(
     self = Tally(change.follow(@pivot.at))
   }
 
-  before == 0 and after == 0
+  touched == 0 and after is not none and after == before
 }
 
 // Returns a rough distance, in blocks and then bytes. It must never grow as a marker walks toward

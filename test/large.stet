@@ -47,8 +47,9 @@ fn replace_all(job: Str, take blocks: List<Text>, expected: Int, whole_words: Bo
   timer.report(job)
 }
 
-fn hold_next(job: Str, take blocks: List<Text>, steps: Int) {
-  blocks[blocks.size / 2] = "zebra"
+fn hold_next(job: Str, take blocks: List<Text>, steps: Int, is_typing: Bool = false) {
+  middle = blocks.size / 2
+  blocks[middle] = "zebra "
   var bar = FindBar(blocks), counting = 1, timer = Timer {}
   bar.set_query("zebra")
   while bar.is_busy() {
@@ -58,7 +59,11 @@ fn hold_next(job: Str, take blocks: List<Text>, steps: Int) {
 
   expected = bar.current()
   for _ in 0..steps { bar.next() }
-  while bar.current() is none { timer.time(() => bar.resume()) }
+  typed = Edit(Span.in_block(middle, 6, 6), ".")
+  while bar.current() is none {
+    timer.time(() => if is_typing { bar.apply(typed) } else { bar.resume() })
+  }
+
   if bar.current() != expected or timer.calls > 3 * counting { fail WrongAnswer { job } }
   timer.report(job)
 }
@@ -88,6 +93,12 @@ fn main() {
   replace_all("200,000 replacements", lines(200_000, english), 200_000)
   replace_all("20,000 replacements in one block", [english.repeat(20_000)], 20_000)
   hold_next("8 MB, after 1,000 steps around one match", lines(100_000, english), 1000)
+  hold_next(
+    "80 MB, typing near it after 1,000 steps",
+    lines(1_000_000, english),
+    1000,
+    is_typing: true,
+  )
   resend("80 MB sent again with one more word", lines(1_000_000, english), 1_000_001)
 
   find("80 MB, a whole word", lines(1_000_000, english), "it", 3_000_000, whole_words: true)
