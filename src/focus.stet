@@ -40,17 +40,16 @@ pub fn Focus.opens(self, fold: Fold) -> Bool {
 pub fn Focus.after_edit(self, change: Edit, touched: [Fold]) -> Focus {
   claim result.place == change.follow(@place) and result.other_end == change.follow(@other_end)
 
-  var moved = Focus {
-    place: change.follow(@place),
-    other_end: change.follow(@other_end),
-    held_open: @held_open.map(held => held.after_edit(change)),
-  }
-
+  var moved = Focus { place: change.follow(@place), other_end: change.follow(@other_end) }
+  for held in @held_open { moved.hold_open(held.after_edit(change)) }
   for fold in touched {
     left = fold.after_edit(change)
-    if @opens(fold) and not moved.opens(left) { moved.held_open.push(left) }
+    if @opens(fold) and not moved.opens(left) { moved.hold_open(left) }
   }
 
-  moved.held_open.retain(held => not held.hidden.is_empty())
   moved
+}
+
+fn Focus.hold_open(edit self, fold: Fold) {
+  if not fold.hidden.is_empty() { @held_open.push(fold) }
 }

@@ -42,6 +42,7 @@ pub fn Folds.follow(
   for section, edit span in @hidden {
     proof document.has_carried(change, original, span.start)
     proof document.has_carried(change, original, span.end)
+    if max(span.start, span.end) < change.span.start { continue }
     span = Fold { section, hidden: span }.after_edit(change).hidden
   }
 
