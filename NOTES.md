@@ -1,7 +1,7 @@
 # Notes
 
 ## Open questions
-None.
+- Should other invisible characters be word characters too, such as the word joiner U+2060 and the direction marks U+200E and U+200F? Today they end a word, so a whole word can still be replaced beside one.
 
 ## Rules that must always hold
 1. With the document unchanged, erasing a letter takes me back to the match that I was on before I typed it.
@@ -45,7 +45,7 @@ None.
 - An allowance that's too small to follow an edit is still kept, and the search may start over. So it may never finish while an edit arrives in every frame.
 - Skipping a match also skips any that overlap it. While a pass is still looking, `replace`, `skip` and `next` are ignored, and not queued.
 - A pass shows its wrap notice from the first offer after the wrap until the reader answers. While it has no offer, the reader's place is after the text that they last replaced or skipped, or at an offer that an edit broke.
-- A pass is ended by `previous`, by `next` once it has finished, and by `move_to`, `cancel`, `accept` or a change of option or query. Going back to a remembered query goes back to its pass, even after edits, or skips under the longer one. One pass can match what another inserted.
+- A pass is ended by `previous`, by `next` once it has finished, and by `move_to`, `cancel`, `accept` or a change of option or query. Going back to a remembered query goes back to its pass, even after edits, or skips under the longer one, but not after a replacement there. One pass can match what another inserted.
 - A pass judges each offer by the text as it is then, including what it has inserted beside it. So with whole words on, a replacement can break its neighbor's match.
 - A pass doesn't go back for matches that edits make behind it. If an edit spans the point that it has reached, it passes over all of that edit's new text.
 - Folded text is searched and counted. New text is hidden if it replaces only hidden text, but not if it's inserted at a fold's edge, and a fold is forgotten when its text is removed.
