@@ -85,22 +85,32 @@ fn step(edit bar: FindBar, is_forward: Bool, allowance: Int) {
   if is_forward { bar.next(allowance) } else { bar.previous(allowance) }
 }
 
+// Changes as much of a span as it can without moving a match.
+fn in_capitals(blocks: [Text], span: Span) -> Edit {
+  Edit {
+    span,
+    blocks: model.lines_of(model.flat_text(blocks, span).upper_ascii().replace(".", ",")),
+  }
+}
+
 type Steps = List<(Bool, SmallAllowance)> where 1 <= it.size <= 6
 type SmallAllowance = Int where 1 <= it <= 8
 
 test "no edit that leaves the matches where they were changes where waiting steps end" (
   lines: Lines,
   start: u8,
-  letter: Letter,
+  first: Letter,
+  second: Letter?,
   steps: Steps,
   picks: List<EditPick>,
 ) {
   blocks = model.blocks_of(lines)
   var bar = FindBar(blocks, model.position_in(blocks, start))
   bar.set_whole_words(each(false, true))
-  bar.set_query(letter.spelling, allowance: 1)
+  bar.set_query(first.spelling + (second?.spelling else ""), allowance: 1)
   for (is_forward, allowance) in steps { step(edit bar, is_forward, allowance) }
-  for change in picks.map(pick => model.edit_of(blocks, pick)) {
+  changes = picks.map(pick => model.edit_of(blocks, pick))
+  for change in changes + changes.map(change => in_capitals(blocks, change.span)) {
     if keeps_matches(bar, change) { expect_same_ending(bar, change, 1000) }
   }
 }
@@ -115,7 +125,7 @@ test "nor does any such edit of a short document, wherever the search has got to
   for start in places {
     for end in places.filter(place => start <= place) {
       span = Span(start, end)
-      upper = model.lines_of(model.flat_text(blocks, span).upper_ascii().replace(".", ","))
+      upper = in_capitals(blocks, span).blocks
       for new in [upper, [""], ["K"], ["\u{212a} "], [" "], ["K", ""]] {
         change = Edit { span, blocks: new }
         if keeps_matches(ready, change) { changes.push(change) }
