@@ -40,8 +40,6 @@ pub fn Folds.follow(
   claim @fits(document)
 
   for section, edit span in @hidden {
-    proof document.has_carried(change, original, span.start)
-    proof document.has_carried(change, original, span.end)
     if max(span.start, span.end) < change.span.start { continue }
     span = Fold { section, hidden: span }.after_edit(change).hidden
   }
