@@ -7,7 +7,7 @@ import ./helpers { at, searching, type_in }
 const acute = "\u{301}"
 
 test "a match doesn't stop between a letter and its accent" {
-  var bar = searching("cafe{acute} or cafe", 0, "cafe")
+  var bar = searching(["cafe{acute} or cafe"], "cafe")
   bar.set_match_case(each(false, true))
   expect bar.current() == at(0, 10, 14) and bar.count() == :final(1)
   expect bar.highlights(at(0, 0, 14)) == [at(0, 10, 14)]
@@ -34,7 +34,7 @@ test "typing an accent goes back to the word that its bare letter passed over" {
 }
 
 test "adding an accent breaks the match before it, and removing one makes a match" {
-  var bar = searching("cafe cafe", 0, "cafe")
+  var bar = searching(["cafe cafe"], "cafe")
   bar.apply(Edit(at(0, 4, 4), acute))
   expect bar.current() == at(0, 7, 11) and bar.match_number() == 1 and bar.count() == :final(1)
   bar.apply(Edit(at(0, 4, 6), ""))
@@ -52,7 +52,7 @@ test "deleting what's between an offer and an accent breaks the offer" {
 
 test "an accent is seen after the longest match that a query can have" {
   letter = "\u{10428}"
-  var bar = searching("{letter}{letter}", 0, letter)
+  var bar = searching(["{letter}{letter}"], letter)
   bar.apply(Edit(at(0, 4, 4), acute))
   expect bar.current() == at(0, 6, 10) and bar.count() == :final(1)
   bar.apply(Edit(at(0, 4, 6), ""))
@@ -60,7 +60,7 @@ test "an accent is seen after the longest match that a query can have" {
 }
 
 fn count_in(text: Str, query: Str) -> Int {
-  :final(count) = searching(text, 0, query).count() else never
+  :final(count) = searching([text], query).count() else never
   count
 }
 
@@ -90,12 +90,12 @@ test "typing an iota goes back to a subscript iota, as pasting does" {
 }
 
 test "an iota is typed like any letter after a step, or if there's no subscript iota" {
-  var stepped = searching("\u{3b1}\u{345} \u{3b1} \u{3b1}\u{3b9}", 0, "\u{3b1}")
+  var stepped = searching(["\u{3b1}\u{345} \u{3b1} \u{3b1}\u{3b9}"], "\u{3b1}")
   stepped.next()
   type_in(edit stepped, "\u{3b9}")
   expect stepped.current() == at(0, 8, 12)
 
-  var plain = searching(". \u{3b1}", 0, "\u{3b1}")
+  var plain = searching([". \u{3b1}"], "\u{3b1}")
   type_in(edit plain, "\u{3b9}")
   expect plain.current() is none and plain.place() == Position(0, 2)
 }

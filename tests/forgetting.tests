@@ -21,7 +21,7 @@ test "a finished pass doesn't come back after an unrelated query" {
 
 test "a pass is kept by a query that only adds characters, and by no other" {
   (other, is_kept) = each(("horse", false), ("Cats", false), ("tacos", false), ("cart", true))
-  var bar = searching("cat cat cat horse cart", 0, "cat")
+  var bar = searching(["cat cat cat horse cart"], "cat")
   for _ in 0..2 { bar.skip() }
   for query in [other, "cat"] { bar.set_query(query) }
   expect (bar.pass_status() is not none) == is_kept
@@ -31,7 +31,7 @@ test "a pass is kept by a query that only adds characters, and by no other" {
 }
 
 test "queries are compared by whole characters, and not by bytes" {
-  var bar = searching("\u{e9} \u{e9}", 0, "\u{e9}")
+  var bar = searching(["\u{e9} \u{e9}"], "\u{e9}")
   bar.skip()
   for query in ["\u{c3}\u{a9}", "\u{e9}"] { bar.set_query(query) }
   expect bar.pass_status() is none and bar.current() == at(0, 0, 2)
@@ -50,7 +50,7 @@ test "replacing under a longer query ends a pass, and keeps its place" {
 
 test "a pass outlasts a skip under a longer query, or a replacement that finds nothing" {
   (longer, is_replaced) = each(("cart", true), ("cart", false), ("catz", true))
-  var bar = searching("cat cat cart", 0, "cat")
+  var bar = searching(["cat cat cart"], "cat")
   bar.skip()
   bar.set_query(longer)
   has_replaced = is_replaced and bar.replace("van") is not none

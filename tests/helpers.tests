@@ -1,8 +1,17 @@
-import findbar { FindBar, Position, Span }
+import findbar { FindBar, Position, Span, default_allowance }
 
-pub fn searching(text: Str, offset: Size, query: Str) -> FindBar {
-  var bar = FindBar([text], Position(0, offset))
-  bar.set_query(query)
+// Opens a bar at an offset in the first block, and pastes a query or types it. A large document
+// needs `finish` afterward.
+pub fn searching(
+  take blocks: List<Text>,
+  query: Str,
+  offset: Size = 0,
+  whole_words: Bool = false,
+  is_typed: Bool = false,
+) -> FindBar {
+  var bar = FindBar(blocks, Position(0, offset))
+  bar.set_whole_words(whole_words)
+  if is_typed { type_in(edit bar, query) } else { bar.set_query(query) }
   bar
 }
 
@@ -14,7 +23,7 @@ pub fn type_in(edit bar: FindBar, letters: Str) {
 pub fn at(block: Size, start: Size, end: Size) -> Span { Span.in_block(block, start, end) }
 
 // Returns how many calls it took.
-pub fn finish(edit bar: FindBar, allowance: Int) -> ignorable Int {
+pub fn finish(edit bar: FindBar, allowance: Int = default_allowance) -> ignorable Int {
   var calls = 0
   while bar.is_busy() {
     bar.resume(allowance)
@@ -24,8 +33,8 @@ pub fn finish(edit bar: FindBar, allowance: Int) -> ignorable Int {
   calls
 }
 
-// Returns about 8 MB, with some text in place of a few of its blocks.
-pub fn long_document(text: Str, blocks: [Int]) -> List<Text> {
+// Returns filler, with some text in place of a few of its blocks. The default size is about 8 MB.
+pub fn long_document(text: Str, blocks: [Int], size: Size = 100_000) -> List<Text> {
   filler = "lorem ipsum dolor sit amet ".repeat(3)
-  List<Text>.filled_by(100_000, block => if blocks.has(block) { text } else { filler })
+  List<Text>.filled_by(size, block => if blocks.has(block) { text } else { filler })
 }

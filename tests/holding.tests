@@ -2,16 +2,7 @@
 
 import findbar { Edit, FindBar, Position }
 import ../src/model { Letter, Lines }
-import ./helpers { at, finish, long_document }
-
-fn zebras_in(size: Size, zebras: [Int], allowance: Int) -> FindBar {
-  filler = "lorem ipsum dolor sit amet ".repeat(3)
-  var bar =
-    FindBar(List<Text>.filled_by(size, block => if zebras.has(block) { "zebra" } else { filler }))
-  bar.set_query("zebra", allowance)
-  finish(edit bar, allowance)
-  bar
-}
+import ./helpers { at, finish, long_document, searching }
 
 fn hold(edit bar: FindBar, is_forward: Bool, steps: Int, allowance: Int) {
   for _ in 0..steps {
@@ -21,7 +12,8 @@ fn hold(edit bar: FindBar, is_forward: Bool, steps: Int, allowance: Int) {
 
 test "100 steps among three matches in 8 MB end within 60 resumes" {
   is_forward = each(true, false)
-  var bar = zebras_in(100_000, [10_000, 50_000, 90_000], findbar.default_allowance)
+  var bar = searching(long_document("zebra", [10_000, 50_000, 90_000]), "zebra")
+  finish(edit bar)
   hold(edit bar, is_forward, 100, findbar.default_allowance)
   for _ in 0..60 { bar.resume() }
   expect bar.current() == at(if is_forward { 50_000 } else { 90_000 }, 0, 5)
@@ -31,9 +23,8 @@ test "100 steps among three matches in 8 MB end within 60 resumes" {
 test "typing near the only match doesn't keep the bar blank after Next is let go" {
   offset = each(72, 25)
   line = "connection refused by the server, so we will wait and then try it again in a few seconds"
-  var bar = FindBar(long_document(line, [50_000]))
-  bar.set_query("connection refused")
-  finish(edit bar, findbar.default_allowance)
+  var bar = searching(long_document(line, [50_000]), "connection refused")
+  finish(edit bar)
   hold(edit bar, true, 90, findbar.default_allowance)
   for _ in 0..75 { bar.apply(Edit(at(50_000, offset, offset), ".")) }
   expect bar.current() == at(50_000, 0, 18) and bar.wrap_notice() == :to_start
@@ -43,14 +34,14 @@ test "typing near the only match doesn't keep the bar blank after Next is let go
 const slice = 500
 
 test "the only match comes back soon after Next is let go" {
-  var bar = zebras_in(100, [50], slice)
+  var bar = searching(long_document("zebra", [50], size: 100), "zebra")
   hold(edit bar, true, 90, slice)
   for _ in 0..3 * 17 { bar.resume(slice) }
   expect bar.current() == at(50, 0, 5) and bar.wrap_notice() == :to_start
 }
 
 test "edits elsewhere don't keep the reader waiting" {
-  var bar = zebras_in(100, [10, 50, 90], slice)
+  var bar = searching(long_document("zebra", [10, 50, 90], size: 100), "zebra")
   hold(edit bar, true, 100, slice)
   block = each(5, 70)
   for _ in 0..60 { bar.apply(Edit(at(block, 0, 0), "."), slice) }
@@ -114,7 +105,7 @@ test "steps that wait through an edit count the matches as they are after it" {
   )
 
   // The edit arrives after two of the steps, so the other 98 go on from block 90.
-  var bar = zebras_in(100, [10, 50, 90], slice)
+  var bar = searching(long_document("zebra", [10, 50, 90], size: 100), "zebra")
   hold(edit bar, true, 100, 1)
   for _ in 0..15 { bar.resume(slice) }
   expect bar.place() == Position(90, 0)

@@ -21,7 +21,7 @@ fn all_matches(bar: FindBar) -> List<Span> {
 const late = "It’s late, it's dark, its end"
 
 test "a straight apostrophe and a curly one find each other" {
-  expect all_matches(searching(late, 0, each("it's", "it’s"))) == [at(0, 0, 6), at(0, 13, 17)]
+  expect all_matches(searching([late], each("it's", "it’s"))) == [at(0, 0, 6), at(0, 13, 17)]
 }
 
 test "with case matched, a mark finds only itself" {
@@ -37,21 +37,21 @@ test "with case matched, a mark finds only itself" {
 
 test "single marks, double marks and guillemets don't find each other" {
   text = "“yes” \"yes\" „yes“ 'yes' «yes»"
-  double = searching(text, 0, "{each(double_quotes)}yes{each(double_quotes)}")
+  double = searching([text], "{each(double_quotes)}yes{each(double_quotes)}")
   expect all_matches(double) == [at(0, 0, 9), at(0, 10, 15), at(0, 16, 25)]
-  expect all_matches(searching(text, 0, "'yes'")) == [at(0, 26, 31)]
+  expect all_matches(searching([text], "'yes'")) == [at(0, 26, 31)]
 }
 
 test "the Hawaiian and Ukrainian marks are single quotes, but a prime and a backtick aren't" {
   text = "Hawai\u{2bb}i, п\u{2bc}ять, 5\u{2032}, `a"
   mark = each(single_quotes)
-  expect all_matches(searching(text, 0, "hawai{mark}i")) == [at(0, 0, 8)]
-  expect all_matches(searching(text, 0, "п{mark}ять")) == [at(0, 10, 20)]
-  expect all_matches(searching(text, 0, mark)) == [at(0, 5, 7), at(0, 12, 14)]
+  expect all_matches(searching([text], "hawai{mark}i")) == [at(0, 0, 8)]
+  expect all_matches(searching([text], "п{mark}ять")) == [at(0, 10, 20)]
+  expect all_matches(searching([text], mark)) == [at(0, 5, 7), at(0, 12, 14)]
 }
 
 test "matching case moves on from a mark that differs, and ignoring it again stays" {
-  var bar = searching("don’t don't", 0, "don't")
+  var bar = searching(["don’t don't"], "don't")
   expect bar.current() == at(0, 0, 7) and bar.match_number() == 1 and bar.count() == :final(2)
   bar.set_match_case(true)
   expect bar.current() == at(0, 8, 13) and bar.match_number() == 1 and bar.count() == :final(1)
@@ -60,7 +60,7 @@ test "matching case moves on from a mark that differs, and ignoring it again sta
 }
 
 test "a pass curls each mark once, though what it inserts still matches" {
-  var bar = searching("a'b c’d e'f", 0, "'"), changes = List<Edit>()
+  var bar = searching(["a'b c’d e'f"], "'"), changes = List<Edit>()
   while bar.replace("’") is some(change) { changes.push(change) }
   expect changes == [Edit(at(0, 1, 2), "’"), Edit(at(0, 7, 10), "’"), Edit(at(0, 13, 14), "’")]
   expect bar.blocks() == ["a’b c’d e’f"] and bar.count() == :final(3)
@@ -68,7 +68,7 @@ test "a pass curls each mark once, though what it inserts still matches" {
 }
 
 test "swapping one mark for another is an edit" {
-  var bar = searching("we'll we'll", 0, "we'll")
+  var bar = searching(["we'll we'll"], "we'll")
   bar.apply(Edit(at(0, 0, 11), "we'll we’ll"))
   expect bar.blocks() == ["we'll we’ll"]
   expect bar.current() == at(0, 0, 5) and bar.match_number() == 1 and bar.count() == :final(2)
@@ -77,23 +77,20 @@ test "swapping one mark for another is an edit" {
 }
 
 test "the current match grows with a mark that's curled inside it" {
-  var bar = searching("'tis 'tis", 5, "'tis")
+  var bar = searching(["'tis 'tis"], "'tis", offset: 5)
   bar.apply(Edit(at(0, 0, 9), "'tis ’tis"))
   expect bar.current() == at(0, 5, 11) and bar.match_number() == 2 and bar.count() == :final(2)
 }
 
-fn whole_words_in(text: Str, query: Str) -> List<Span> {
-  var bar = FindBar([text])
-  bar.set_whole_words(true)
-  bar.set_query(query)
-  all_matches(bar)
-}
-
 test "whole words go by the document's marks, and not by the query's" {
   mark = each(single_quotes)
-  expect whole_words_in("scan’t can’t can’ts", "can{mark}t") == [at(0, 9, 16)]
-  expect whole_words_in("a\u{2bc}b a’b", "a{mark}") == [at(0, 5, 9)]
-  expect whole_words_in("a\u{2bb}b a'b", "{mark}b") == [at(0, 6, 8)]
+  (text, query, found) = each(
+    ("scan’t can’t can’ts", "can{mark}t", at(0, 9, 16)),
+    ("a\u{2bc}b a’b", "a{mark}", at(0, 5, 9)),
+    ("a\u{2bb}b a'b", "{mark}b", at(0, 6, 8)),
+  )
+
+  expect all_matches(searching([text], query, whole_words: true)) == [found]
 }
 
 // The bar is told of edits while the query is typed, so where it's searched from matters too.

@@ -3,7 +3,7 @@ import ../src/model { EditPick, Letter, Lines, Word }
 import ./helpers { at, finish, searching, type_in }
 
 fn all_replaced(text: Str, offset: Size, query: Str, replacement: Str) -> Text {
-  var bar = searching(text, offset, query)
+  var bar = searching([text], query, offset: offset)
   while bar.replace(replacement) is not none {}
   bar.blocks()[0]
 }
@@ -21,7 +21,7 @@ test all_replaced {
 }
 
 test "a pass replaces, skips, wraps once and stops" {
-  var bar = searching("cat cat cat", 4, "cat")
+  var bar = searching(["cat cat cat"], "cat", offset: 4)
   expect bar.pass_status() is none
   expect bar.replace("bobcat") == Edit(at(0, 4, 7), "bobcat")
   expect bar.current() == at(0, 11, 14) and bar.wrap_notice() is none
@@ -36,7 +36,7 @@ test "a pass replaces, skips, wraps once and stops" {
 
 // Asks about each match as the README says to, and returns how many times it asked.
 fn questions_asked(answers: Str) -> Int {
-  var bar = searching("cat cat cat", 0, "cat"), asked = 0
+  var bar = searching(["cat cat cat"], "cat"), asked = 0
   while bar.current() is not none and asked < 100 {
     if answers.get(asked) == 'y' { _ = bar.replace("dog") } else { bar.skip() }
     asked += 1
@@ -50,7 +50,7 @@ test "a reader is asked about each match once, even if their first answer is no"
 }
 
 test "skipping does nothing without an offer, so it can't begin a pass or leave one" {
-  var bar = searching("cat", 0, "dog")
+  var bar = searching(["cat"], "dog")
   bar.skip()
   expect bar.pass_status() is none
   bar.set_query("cat")
@@ -60,7 +60,7 @@ test "skipping does nothing without an offer, so it can't begin a pass or leave 
 }
 
 test "a step on from a finished pass, or a step back, goes back to finding" {
-  var bar = searching("cat cat", 0, "cat")
+  var bar = searching(["cat cat"], "cat")
   _ = bar.replace("cats")
   bar.previous()
   expect bar.pass_status() is none and bar.current() == at(0, 0, 3)
@@ -70,7 +70,7 @@ test "a step on from a finished pass, or a step back, goes back to finding" {
 }
 
 test "a letter that's typed and erased again doesn't lose the pass" {
-  var bar = searching("cat cat", 0, "cat")
+  var bar = searching(["cat cat"], "cat")
   _ = bar.replace("cats")
   type_in(edit bar, "s")
   expect bar.pass_status() is none and bar.current() == at(0, 0, 4)
@@ -90,7 +90,7 @@ test "an edit between typing a letter and erasing it doesn't lose the pass" {
 }
 
 test "nothing is replaced or skipped before the reader could see it" {
-  var bar = searching("cat {".".repeat(100)} cat", 0, "cat")
+  var bar = searching(["cat {".".repeat(100)} cat"], "cat")
   _ = bar.replace("dog", allowance: 1)
   expect bar.replace("dog", allowance: 1) is none
   bar.next(allowance: 1)
@@ -99,7 +99,7 @@ test "nothing is replaced or skipped before the reader could see it" {
 }
 
 test "the offer survives an edit elsewhere, and gives way if it's broken" {
-  var bar = searching("cat cat cat", 0, "cat")
+  var bar = searching(["cat cat cat"], "cat")
   _ = bar.replace("cow")
   bar.apply(Edit(at(0, 4, 4), "big "))
   expect bar.current() == at(0, 8, 11)
@@ -123,7 +123,7 @@ test "sending a whole block again doesn't reopen what the pass inserted" {
 
 test "only the first offer after the wrap has a wrap notice" {
   is_replaced = each(true, false)
-  var bar = searching("cat cat cat cat", 12, "cat")
+  var bar = searching(["cat cat cat cat"], "cat", offset: 12)
   _ = bar.replace("cow")
   var shown = List<(Span, Wrap?)>()
   while bar.current() is some(offer) {
@@ -136,7 +136,7 @@ test "only the first offer after the wrap has a wrap notice" {
 
 test "with no offer, the place is after the text that was last dealt with, and moves with it" {
   allowance = each(1, 1000)
-  var bar = searching("a cat {".".repeat(100)}", 0, "cat")
+  var bar = searching(["a cat {".".repeat(100)}"], "cat")
   _ = bar.replace("bobcat", allowance)
   expect bar.place() == Position(0, 8) and bar.pass_status()?.is_finished == (allowance == 1000)
   bar.apply(Edit(at(0, 0, 1), "one"), allowance)
@@ -146,7 +146,7 @@ test "with no offer, the place is after the text that was last dealt with, and m
 }
 
 test "a letter typed after a pass has finished doesn't inherit its wrap" {
-  var bar = searching("cat.", 0, "cat")
+  var bar = searching(["cat."], "cat")
   _ = bar.replace("dog")
   bar.apply(Edit(at(0, 4, 4), "cats"))
   type_in(edit bar, "s")

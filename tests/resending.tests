@@ -4,7 +4,7 @@ import findbar { Edit, FindBar, PassStatus, Position, Span }
 import ./helpers { at, searching }
 
 test "a block that's sent back after a replacement leaves the pass where it was" {
-  var bar = searching("cat cat cat", 0, "cat")
+  var bar = searching(["cat cat cat"], "cat")
   _ = bar.replace("dog")
   bar.apply(Edit(at(0, 0, 11), "dog cat cat"))
   expect bar.current() == at(0, 4, 7)
@@ -14,14 +14,14 @@ test "a block that's sent back after a replacement leaves the pass where it was"
 }
 
 test "a letter that's sent with its whole block moves the reader along with their text" {
-  var bar = searching("one cat two cat", 8, "cat")
+  var bar = searching(["one cat two cat"], "cat", offset: 8)
   bar.apply(Edit(at(0, 0, 15), "ones cat two cat"))
   expect bar.current() == at(0, 13, 16) and bar.match_number() == 2 and bar.count() == :final(2)
   expect bar.cancel() == Position(0, 9)
 }
 
 test "a pass offers the new text in a block that's sent again, and not its own" {
-  var bar = searching("cat cat", 0, "cat")
+  var bar = searching(["cat cat"], "cat")
   _ = bar.replace("catcat")
   bar.apply(Edit(at(0, 0, 10), "catcat cat and cat"))
   expect bar.current() == at(0, 7, 10)
@@ -39,13 +39,13 @@ test "text is compared by whole characters, and across blocks" {
 }
 
 test "everything from the first difference to the last is new text" {
-  var bar = searching("so a cat b", 5, "cat")
+  var bar = searching(["so a cat b"], "cat", offset: 5)
   bar.apply(Edit(at(0, 0, 10), "so x cat y"))
   expect bar.current() == at(0, 5, 8) and bar.cancel() == Position(0, 3)
 }
 
 test "a fold outlasts its block's being sent again" {
-  var bar = searching("cat, a cat.", 0, "cat")
+  var bar = searching(["cat, a cat."], "cat")
   bar.fold(1, at(0, 5, 10))
   bar.apply(Edit(at(0, 0, 11), "cat, a cat!"))
   expect bar.highlights(at(0, 0, 11)) == [at(0, 0, 3)]
@@ -53,13 +53,13 @@ test "a fold outlasts its block's being sent again" {
 
 test "a small change in a long block that's sent again leaves the count final" {
   text = "cat ".repeat(10_000)
-  var bar = searching(text, 0, "cat")
+  var bar = searching([text], "cat")
   bar.apply(Edit(at(0, 0, text.size), text + "cat"), allowance: 100)
   expect bar.count() == :final(10_001) and not bar.is_busy()
 }
 
 test "a bad span is refused even if its text is unchanged" {
-  var bar = searching("n\u{e9}", 0, "n")
+  var bar = searching(["n\u{e9}"], "n")
   expect bar.apply(Edit(at(0, 0, 4), "n\u{e9}")) fails :outside_document(_)
   expect bar.apply(Edit(at(0, 2, 2), "")) fails :inside_character(_)
   expect bar.apply(Edit(at(0, 1, 0), "")) fails :backward_span(_)
@@ -67,7 +67,7 @@ test "a bad span is refused even if its text is unchanged" {
 
 test "a replacement that the bar makes isn't trimmed" {
   text = each("cat", "cats", "cab")
-  var bar = searching("cat", 1, "cat")
+  var bar = searching(["cat"], "cat", offset: 1)
   expect bar.replace(text) == Edit(at(0, 0, 3), text)
   expect bar.pass_status()?.is_finished == true and bar.cancel() == Position(0, 0)
 }

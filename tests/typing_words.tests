@@ -2,17 +2,10 @@
 
 import findbar { Edit, FindBar, Position }
 import ../src/model { Letter, Sentences, single_quotes }
-import ./helpers { at, finish, type_in }
-
-fn typed(text: Str, letters: Str) -> FindBar {
-  var bar = FindBar([text])
-  bar.set_whole_words(true)
-  type_in(edit bar, letters)
-  bar
-}
+import ./helpers { at, finish, searching, type_in }
 
 test "each letter of a word is searched from the starting place, and erasing backs up" {
-  var bar = typed("and then a cat and an ant", "a")
+  var bar = searching(["and then a cat and an ant"], "a", whole_words: true)
   expect bar.current() == at(0, 9, 10)
   type_in(edit bar, "n")
   expect bar.current() == at(0, 19, 21)
@@ -26,7 +19,7 @@ test "each letter of a word is searched from the starting place, and erasing bac
 }
 
 test "a half-typed word with no match leaves the reader where it was searched from" {
-  var bar = typed("apple or a pear", "")
+  var bar = searching(["apple or a pear"], "", whole_words: true)
   bar.fold(1, at(0, 6, 15))
   type_in(edit bar, "a")
   expect bar.place() == Position(0, 9) and bar.sections_to_unfold() == [1]
@@ -39,7 +32,7 @@ test "a half-typed word with no match leaves the reader where it was searched fr
 const cats = "cats cat cats cat cats"
 
 test "a word goes on from a shorter one only once the reader has stepped" {
-  var bar = typed(cats, "")
+  var bar = searching([cats], "", whole_words: true)
   for letter in ["c", "a"] {
     type_in(edit bar, letter)
     expect bar.current() is none and bar.count() == :final(0)
@@ -58,14 +51,14 @@ test "a word goes on from a shorter one only once the reader has stepped" {
 }
 
 test "replacing and skipping choose a place too" {
-  var bar = typed(cats, "cat")
+  var bar = searching([cats], "cat", whole_words: true, is_typed: true)
   if each(true, false) { _ = bar.replace("dog") } else { bar.skip() }
   type_in(edit bar, "s")
   expect bar.current() == at(0, 18, 22)
 }
 
 test "a choice lasts through edits, erasing and changes of option" {
-  var bar = typed(cats, "cat")
+  var bar = searching([cats], "cat", whole_words: true, is_typed: true)
   bar.next()
   type_in(edit bar, "x")
   bar.apply(Edit(at(0, 22, 22), "."))
@@ -77,7 +70,7 @@ test "a choice lasts through edits, erasing and changes of option" {
 }
 
 test "a longer word doesn't inherit the choice" {
-  var bar = typed("ant a a ant an ant", "a")
+  var bar = searching(["ant a a ant an ant"], "a", whole_words: true)
   bar.next()
   type_in(edit bar, "nt")
   expect bar.current() == at(0, 8, 11)
@@ -85,7 +78,7 @@ test "a longer word doesn't inherit the choice" {
 
 test "a step with no match to step from chooses nothing" {
   allowance = each(1, 1000)
-  var bar = typed("cats dog cats", "")
+  var bar = searching(["cats dog cats"], "", whole_words: true)
   bar.set_query("cat", allowance)
   bar.next(allowance)
   finish(edit bar, allowance)
@@ -97,7 +90,7 @@ test "a step with no match to step from chooses nothing" {
 
 test "steps that had to wait choose a place, even if they cancel out" {
   (steps_back, expected) = each((false, at(0, 18, 22)), (true, at(0, 9, 13)))
-  var bar = typed(cats, "")
+  var bar = searching([cats], "", whole_words: true)
   bar.set_query("cat", allowance: 1)
   bar.next(allowance: 1)
   if steps_back { bar.previous(allowance: 1) }
@@ -108,7 +101,7 @@ test "steps that had to wait choose a place, even if they cancel out" {
 }
 
 test "a typed accent goes back to the word that was passed over, even after a step" {
-  var bar = typed("e\u{301} e e e\u{301}", "e")
+  var bar = searching(["e\u{301} e e e\u{301}"], "e", whole_words: true)
   bar.next()
   type_in(edit bar, "\u{301}")
   expect bar.current() == at(0, 0, 3)
@@ -118,7 +111,7 @@ test "a typed quote goes back to a word that has a letter for its mark, as pasti
   word = "п{each("\u{2bb}", "\u{2bc}")}ять"
   text = "{word} п п' п'ять"
   is_added = each(false, true)
-  var bar = typed(if is_added { "." } else { text }, "")
+  var bar = searching([if is_added { "." } else { text }], "", whole_words: true)
   if is_added { bar.apply(Edit(at(0, 0, 1), text)) }
   type_in(edit bar, "п")
   expect bar.current() == at(0, 11, 13)
@@ -132,21 +125,22 @@ test "a typed quote goes back to a word that has a letter for its mark, as pasti
 }
 
 test "a word goes on from a quote once the reader has stepped" {
-  var bar = typed("a\u{2bc}b a' a'b a'b", "a'")
+  var bar = searching(["a\u{2bc}b a' a'b a'b"], "a'", whole_words: true, is_typed: true)
   bar.next()
   type_in(edit bar, "b")
   expect bar.current() == at(0, 8, 11)
 }
 
 test "no single quote lengthens a word in a document that has never had a letter for one" {
-  expect typed("so it’s", "it{each(single_quotes)}").place() == Position(0, 3)
-  bar = typed("so it is", "it{each(single_quotes)}")
+  found = searching(["so it’s"], "it{each(single_quotes)}", whole_words: true, is_typed: true)
+  expect found.place() == Position(0, 3)
+  bar = searching(["so it is"], "it{each(single_quotes)}", whole_words: true, is_typed: true)
   expect bar.current() is none and bar.place() == Position(0, 3)
 }
 
 test "with case matched, only the marks that are letters lengthen a word" {
   (mark, offset) = each(("'", 3), ("’", 3), ("\u{2bc}", 0))
-  var bar = typed("so it is \u{2bc}", "")
+  var bar = searching(["so it is \u{2bc}"], "", whole_words: true)
   bar.set_match_case(true)
   type_in(edit bar, "it{mark}")
   expect bar.current() is none and bar.place() == Position(0, offset)

@@ -4,17 +4,10 @@ import findbar { Edit, FindBar, PassStatus, Position, Span }
 import ../src/model { Sentences }
 import ./helpers { at, finish, searching }
 
-fn searching_words(take blocks: List<Text>, query: Str) -> FindBar {
-  var bar = FindBar(blocks)
-  bar.set_whole_words(true)
-  bar.set_query(query)
-  bar
-}
-
 const cats = "The cat, a catalog, concat, cat_1, cat2, cat's and Cat-like."
 
 test "only whole words are counted, highlighted and stepped to, with either case option" {
-  var bar = searching_words([cats], "cat")
+  var bar = searching([cats], "cat", whole_words: true)
   expect bar.count() == :final(3) and bar.current() == at(0, 4, 7)
   expect bar.highlights(at(0, 0, cats.size)) == [at(0, 4, 7), at(0, 41, 44), at(0, 51, 54)]
   bar.next()
@@ -24,13 +17,13 @@ test "only whole words are counted, highlighted and stepped to, with either case
 }
 
 test "only whole words are replaced" {
-  var bar = searching_words([cats], "cat")
+  var bar = searching([cats], "cat", whole_words: true)
   while bar.replace("dog") is not none {}
   expect bar.blocks() == ["The dog, a catalog, concat, cat_1, cat2, dog's and dog-like."]
 }
 
 fn only_match(query: Str, text: Str) -> (Size, Size) {
-  bar = searching_words([text], query)
+  bar = searching([text], query, whole_words: true)
   expect bar.count() == :final(1)
   Span { start, end } = bar.current() else never
   (start.offset, end.offset)
@@ -51,10 +44,10 @@ test only_match {
 
 test "a soft hyphen doesn't end a word, and matches only itself" {
   text = "cat\u{ad}alog cat"
-  var bar = searching_words([text], "cat")
+  var bar = searching([text], "cat", whole_words: true)
   expect bar.current() == at(0, 10, 13) and bar.count() == :final(1)
-  expect searching_words([text], each("alog", "catalog")).count() == :final(0)
-  expect searching(text, 0, "cat").count() == :final(2)
+  expect searching([text], each("alog", "catalog"), whole_words: true).count() == :final(0)
+  expect searching([text], "cat").count() == :final(2)
   while bar.replace("dog") is not none {}
   expect bar.blocks() == ["cat\u{ad}alog dog"]
 }
@@ -73,13 +66,14 @@ test "an invisible character inside a word never begins or ends a match" (
   if not model.is_inside_word(head, tail) { return }
   unseen = each(model.invisible_joiners)
   text = "{head}{unseen}{tail}"
-  expect searching_words([text], each(head, tail)).highlights(at(0, 0, text.size)).all(found => {
+  bar = searching([text], each(head, tail), whole_words: true)
+  expect bar.highlights(at(0, 0, text.size)).all(found => {
     found.end.offset != head.size and found.start.offset != head.size + unseen.size
   })
 }
 
 test "an edit beside a match breaks it or makes it" {
-  var bar = searching_words(["cat cat"], "cat")
+  var bar = searching(["cat cat"], "cat", whole_words: true)
   bar.apply(Edit(at(0, 3, 3), "s"))
   expect bar.current() == at(0, 5, 8) and bar.match_number() == 1 and bar.count() == :final(1)
   bar.apply(Edit(at(0, 3, 4), ""))
@@ -87,14 +81,14 @@ test "an edit beside a match breaks it or makes it" {
 }
 
 test "an edit beside a match that leaves it whole leaves the reader on it" {
-  var bar = searching_words(["cat cat"], "cat")
+  var bar = searching(["cat cat"], "cat", whole_words: true)
   bar.apply(Edit(at(0, 3, 3), "'s"))
   bar.apply(Edit(at(0, 0, 0), "a "))
   expect bar.current() == at(0, 2, 5) and bar.count() == :final(2)
 }
 
 test "joining blocks breaks a whole word, and splitting them makes one" {
-  var bar = searching_words(["bob", "cat"], "cat")
+  var bar = searching(["bob", "cat"], "cat", whole_words: true)
   bar.apply(Edit(Span(Position(0, 3), Position(1, 0)), ""))
   expect bar.current() is none and bar.count() == :final(0)
   bar.apply(Edit { span: at(0, 3, 3), blocks: ["", ""] })
@@ -102,7 +96,7 @@ test "joining blocks breaks a whole word, and splitting them makes one" {
 }
 
 test "changing the option moves on only from a match that no longer is one, and ends a pass" {
-  var bar = searching("catalog cat cat", 0, "cat")
+  var bar = searching(["catalog cat cat"], "cat")
   expect bar.current() == at(0, 0, 3) and bar.match_number() == 1 and bar.count() == :final(3)
   bar.set_whole_words(true)
   expect bar.current() == at(0, 8, 11) and bar.match_number() == 1 and bar.count() == :final(2)
@@ -118,14 +112,14 @@ test "changing the option moves on only from a match that no longer is one, and 
 
 test "the option is off to begin with, and lasts through canceling and accepting" {
   expect not FindBar([cats]).whole_words
-  var bar = searching_words([cats], "cat")
+  var bar = searching([cats], "cat", whole_words: true)
   _ = if each(true, false) { bar.cancel() } else { bar.accept() }
   bar.set_query("cat")
   expect bar.whole_words and bar.count() == :final(3)
 }
 
 test "a replacement can break its neighbor's match" {
-  var bar = searching_words(["c++c++ c++"], "c++")
+  var bar = searching(["c++c++ c++"], "c++", whole_words: true)
   expect bar.count() == :final(3)
   while bar.replace("go") is not none {}
   expect bar.blocks() == ["goc++ go"]
@@ -133,7 +127,7 @@ test "a replacement can break its neighbor's match" {
 }
 
 test "a neighbor counts even if it's outside the viewport or folded" {
-  var bar = searching_words(["concat cat cats"], "cat")
+  var bar = searching(["concat cat cats"], "cat", whole_words: true)
   expect bar.highlights(at(0, 3, 14)) == [at(0, 7, 10)]
   bar.fold(1, at(0, 0, 3))
   bar.fold(2, at(0, 14, 15))
@@ -153,7 +147,7 @@ test "a word of a million letters is searched in slices" {
 }
 
 test "a small edit in the middle of a long word leaves the count final" {
-  var bar = searching_words(["a".repeat(10_000)], "a")
+  var bar = searching(["a".repeat(10_000)], "a", whole_words: true)
   bar.apply(Edit(at(0, 5000, 5000), " a "), allowance: 100)
   expect bar.count() == :final(1)
   finish(edit bar, 100)
