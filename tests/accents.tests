@@ -2,7 +2,7 @@
 
 import findbar { Edit, FindBar, Position, Span }
 import unicode
-import ./helpers { at, searching, type_in }
+import ./helpers { at, replace_all, searching, type_in }
 
 const acute = "\u{301}"
 
@@ -13,7 +13,7 @@ test "a match doesn't stop between a letter and its accent" {
   expect bar.highlights(at(0, 0, 14)) == [at(0, 10, 14)]
   if each(true, false) { bar.next() } else { bar.previous() }
   expect bar.current() == at(0, 10, 14)
-  while bar.replace("bar") is not none {}
+  replace_all(edit bar, "bar")
   expect bar.blocks() == ["cafe{acute} or bar"]
 }
 

@@ -1,21 +1,16 @@
 // An earlier query, and its pass, are only remembered while the reader could erase back to it.
 
-import findbar { FindBar }
-import ./helpers { at, searching }
-
-fn replace_every(edit bar: FindBar, query: Str, text: Str) {
-  bar.set_query(query)
-  while bar.replace(text) is not none {}
-}
+import ./helpers { at, replace_all, searching }
 
 test "a finished pass doesn't come back after an unrelated query" {
-  var bar = FindBar(["cat horse cat horse"])
-  replace_every(edit bar, "cat", "pig")
-  replace_every(edit bar, "horse", "cat")
+  var bar = searching(["cat horse cat horse"], "cat")
+  replace_all(edit bar, "pig")
+  bar.set_query("horse")
+  replace_all(edit bar, "cat")
   bar.set_query("cat")
   expect bar.pass_status() is none and bar.current() == at(0, 4, 7)
   expect bar.match_number() == 1 and bar.count() == :final(2)
-  replace_every(edit bar, "cat", "hen")
+  replace_all(edit bar, "hen")
   expect bar.blocks() == ["pig hen pig hen"]
 }
 
@@ -26,7 +21,7 @@ test "a pass is kept by a query that only adds characters, and by no other" {
   for query in [other, "cat"] { bar.set_query(query) }
   expect (bar.pass_status() is not none) == is_kept
   expect bar.current() == if is_kept { at(0, 8, 11) } else { at(0, 0, 3) }
-  replace_every(edit bar, "cat", "hen")
+  replace_all(edit bar, "hen")
   expect bar.blocks() == [if is_kept { "cat cat hen horse cart" } else { "hen hen hen horse cart" }]
 }
 
@@ -38,13 +33,13 @@ test "queries are compared by whole characters, and not by bytes" {
 }
 
 test "replacing under a longer query ends a pass, and keeps its place" {
-  var bar = FindBar(["cat cats"])
-  bar.set_whole_words(true)
-  replace_every(edit bar, "cat", "pig")
-  replace_every(edit bar, "cats", "cat")
+  var bar = searching(["cat cats"], "cat", whole_words: true)
+  replace_all(edit bar, "pig")
+  bar.set_query("cats")
+  replace_all(edit bar, "cat")
   bar.set_query("cat")
   expect bar.pass_status() is none and bar.current() == at(0, 4, 7)
-  replace_every(edit bar, "cat", "hen")
+  replace_all(edit bar, "hen")
   expect bar.blocks() == ["pig hen"]
 }
 

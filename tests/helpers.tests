@@ -1,4 +1,6 @@
-import findbar { FindBar, Position, Span, default_allowance }
+import findbar { Edit, FindBar, Position, Span, default_allowance }
+
+pub type SmallAllowance = Int where 1 <= it <= 8
 
 // Opens a bar at an offset in the first block, and pastes a query or types it. A large document
 // needs `finish` afterward.
@@ -21,6 +23,31 @@ pub fn type_in(edit bar: FindBar, letters: Str) {
 }
 
 pub fn at(block: Size, start: Size, end: Size) -> Span { Span.in_block(block, start, end) }
+
+// Presses Next or Previous, or holds it down for several steps.
+pub fn step(edit bar: FindBar, is_forward: Bool, allowance: Int, times: Int = 1) {
+  for _ in 0..times {
+    if is_forward { bar.next(allowance) } else { bar.previous(allowance) }
+  }
+}
+
+// Replaces each offer, by the loop in README.md, and returns the edits.
+pub fn replace_all(
+  edit bar: FindBar,
+  text: Str,
+  allowance: Int = default_allowance,
+) -> ignorable List<Edit> {
+  var changes = List<Edit>()
+  while bar.current() is not none or bar.is_busy() {
+    if bar.replace(text, allowance) is some(change) {
+      changes.push(change)
+    } else {
+      bar.resume(allowance)
+    }
+  }
+
+  changes
+}
 
 // Returns how many calls it took.
 pub fn finish(edit bar: FindBar, allowance: Int = default_allowance) -> ignorable Int {

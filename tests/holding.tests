@@ -2,19 +2,13 @@
 
 import findbar { Edit, FindBar, Position }
 import ../src/model { Letter, Lines }
-import ./helpers { at, finish, long_document, searching }
-
-fn hold(edit bar: FindBar, is_forward: Bool, steps: Int, allowance: Int) {
-  for _ in 0..steps {
-    if is_forward { bar.next(allowance) } else { bar.previous(allowance) }
-  }
-}
+import ./helpers { SmallAllowance, at, finish, long_document, searching, step }
 
 test "100 steps among three matches in 8 MB end within 60 resumes" {
   is_forward = each(true, false)
   var bar = searching(long_document("zebra", [10_000, 50_000, 90_000]), "zebra")
   finish(edit bar)
-  hold(edit bar, is_forward, 100, findbar.default_allowance)
+  step(edit bar, is_forward, findbar.default_allowance, times: 100)
   for _ in 0..60 { bar.resume() }
   expect bar.current() == at(if is_forward { 50_000 } else { 90_000 }, 0, 5)
   expect bar.wrap_notice() == if is_forward { :to_start } else { :to_end }
@@ -25,7 +19,7 @@ test "typing near the only match doesn't keep the bar blank after Next is let go
   line = "connection refused by the server, so we will wait and then try it again in a few seconds"
   var bar = searching(long_document(line, [50_000]), "connection refused")
   finish(edit bar)
-  hold(edit bar, true, 90, findbar.default_allowance)
+  step(edit bar, true, findbar.default_allowance, times: 90)
   for _ in 0..75 { bar.apply(Edit(at(50_000, offset, offset), ".")) }
   expect bar.current() == at(50_000, 0, 18) and bar.wrap_notice() == :to_start
 }
@@ -35,14 +29,14 @@ const slice = 500
 
 test "the only match comes back soon after Next is let go" {
   var bar = searching(long_document("zebra", [50], size: 100), "zebra")
-  hold(edit bar, true, 90, slice)
+  step(edit bar, true, slice, times: 90)
   for _ in 0..3 * 17 { bar.resume(slice) }
   expect bar.current() == at(50, 0, 5) and bar.wrap_notice() == :to_start
 }
 
 test "edits elsewhere don't keep the reader waiting" {
   var bar = searching(long_document("zebra", [10, 50, 90], size: 100), "zebra")
-  hold(edit bar, true, 100, slice)
+  step(edit bar, true, slice, times: 100)
   block = each(5, 70)
   for _ in 0..60 { bar.apply(Edit(at(block, 0, 0), "."), slice) }
   expect bar.current() == at(50, 0, 5) and bar.wrap_notice() == :to_start
@@ -56,7 +50,7 @@ test "no edit that's apart from the matches keeps the reader waiting, however ne
   bar.set_whole_words(each(false, true))
   bar.set_query(word)
   is_forward = each(true, false)
-  hold(edit bar, is_forward, 100, 1)
+  step(edit bar, is_forward, 1, times: 100)
   is_typing = each(false, true)
   for offset in 0..line.size {
     if not line.bytes[max(0, offset - 1)..min(line.size, offset + 2)].all(byte => byte == '.') {
@@ -82,7 +76,7 @@ test "no edit that's apart from the matches keeps the reader waiting, however ne
 test "steps are counted afresh after an edit that breaks one match and makes another beside it" {
   var bar = FindBar(["aab aab aab", ".".repeat(100)])
   bar.set_query("aab")
-  hold(edit bar, each(true, false), 100, 1)
+  step(edit bar, each(true, false), 1, times: 100)
   bar.resume(each(1..200))
   var afresh = copy bar
   change = Edit(at(0, 6, 6), "a")
@@ -91,7 +85,7 @@ test "steps are counted afresh after an edit that breaks one match and makes ano
   afresh.apply(change, allowance)
 
   // These cancel out, and make the bar forget how far around it has been.
-  for is_forward in [true, false] { hold(edit afresh, is_forward, 1, 1) }
+  for is_forward in [true, false] { step(edit afresh, is_forward, 1) }
   finish(edit bar, slice)
   finish(edit afresh, slice)
   expect bar.current() == afresh.current()
@@ -106,7 +100,7 @@ test "steps that wait through an edit count the matches as they are after it" {
 
   // The edit arrives after two of the steps, so the other 98 go on from block 90.
   var bar = searching(long_document("zebra", [10, 50, 90], size: 100), "zebra")
-  hold(edit bar, true, 100, 1)
+  step(edit bar, true, 1, times: 100)
   for _ in 0..15 { bar.resume(slice) }
   expect bar.place() == Position(90, 0)
   bar.apply(change, slice)
@@ -116,7 +110,6 @@ test "steps that wait through an edit count the matches as they are after it" {
 
 data Hold { is_forward: Bool, steps: u8 }
 type Holds = List<Hold> where 1 <= it.size <= 3
-type SmallAllowance = Int where 1 <= it <= 8
 
 test "however the keys are held, the reader is on the right match within three counts' work" (
   lines: Lines,
@@ -134,7 +127,7 @@ test "however the keys are held, the reader is on the right match within three c
   for Hold { is_forward, steps } in holds {
     for _ in 0..steps {
       if bar.current() is not none { wrap = none }
-      hold(edit bar, is_forward, 1, allowance)
+      step(edit bar, is_forward, allowance)
       index += if is_forward { 1 } else { -1 }
       if not 0 <= index < all.size {
         wrap = if is_forward { :to_start } else { :to_end }

@@ -2,7 +2,7 @@
 
 import findbar { Edit, FindBar, PassStatus, Span }
 import ../src/model { EditPick, Letter, Sentences, double_quotes, single_quotes }
-import ./helpers { at, searching, type_in }
+import ./helpers { at, replace_all, searching, type_in }
 
 // Returns the highlights of a document of one block, which the count and the steps must agree with.
 fn all_matches(bar: FindBar) -> List<Span> {
@@ -60,8 +60,8 @@ test "matching case moves on from a mark that differs, and ignoring it again sta
 }
 
 test "a pass curls each mark once, though what it inserts still matches" {
-  var bar = searching(["a'b c’d e'f"], "'"), changes = List<Edit>()
-  while bar.replace("’") is some(change) { changes.push(change) }
+  var bar = searching(["a'b c’d e'f"], "'")
+  changes = replace_all(edit bar, "’")
   expect changes == [Edit(at(0, 1, 2), "’"), Edit(at(0, 7, 10), "’"), Edit(at(0, 13, 14), "’")]
   expect bar.blocks() == ["a’b c’d e’f"] and bar.count() == :final(3)
   expect bar.pass_status() == PassStatus { replaced: 3, is_finished: true }

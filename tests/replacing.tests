@@ -1,10 +1,10 @@
 import findbar { Edit, FindBar, PassStatus, Position, Span, Wrap }
 import ../src/model { EditPick, Letter, Lines, Word }
-import ./helpers { at, finish, searching, type_in }
+import ./helpers { at, finish, replace_all, searching, type_in }
 
 fn all_replaced(text: Str, offset: Size, query: Str, replacement: Str) -> Text {
   var bar = searching([text], query, offset: offset)
-  while bar.replace(replacement) is not none {}
+  replace_all(edit bar, replacement)
   bar.blocks()[0]
 }
 
@@ -64,7 +64,7 @@ test "a step on from a finished pass, or a step back, goes back to finding" {
   _ = bar.replace("cats")
   bar.previous()
   expect bar.pass_status() is none and bar.current() == at(0, 0, 3)
-  while bar.replace("cat") is not none {}
+  replace_all(edit bar, "cat")
   bar.next()
   expect bar.pass_status() is none and bar.current() == at(0, 0, 3)
 }
@@ -85,7 +85,7 @@ test "an edit between typing a letter and erasing it doesn't lose the pass" {
   type_in(edit bar, "z")
   bar.apply(Edit(at(1, 3, 3), "."))
   bar.set_query("cat")
-  while bar.replace("bobcat") is not none {}
+  replace_all(edit bar, "bobcat")
   expect bar.blocks() == ["bobcat bobcat", "log."] and bar.pass_status()?.replaced == 2
 }
 
@@ -249,9 +249,6 @@ test "a pass replaces every match that it began with, apart from those that over
   var bar = FindBar(blocks, place)
   allowance = Int(slice) + 1
   bar.set_query(query, allowance)
-  while bar.current() is not none or bar.is_busy() {
-    if bar.replace(text, allowance) is none { bar.resume(allowance) }
-  }
-
+  replace_all(edit bar, text, allowance)
   expect bar.blocks() == expected and (bar.pass_status()?.replaced else 0) == replaced
 }

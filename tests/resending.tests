@@ -1,7 +1,7 @@
 // Many editors report a change by sending the whole paragraph.
 
 import findbar { Edit, FindBar, PassStatus, Position, Span }
-import ./helpers { at, searching }
+import ./helpers { at, replace_all, searching }
 
 test "a block that's sent back after a replacement leaves the pass where it was" {
   var bar = searching(["cat cat cat"], "cat")
@@ -9,7 +9,7 @@ test "a block that's sent back after a replacement leaves the pass where it was"
   bar.apply(Edit(at(0, 0, 11), "dog cat cat"))
   expect bar.current() == at(0, 4, 7)
   expect bar.pass_status() == PassStatus { replaced: 1, is_finished: false }
-  while bar.replace("dog") is not none {}
+  replace_all(edit bar, "dog")
   expect bar.blocks() == ["dog dog dog"]
 }
 
@@ -25,7 +25,7 @@ test "a pass offers the new text in a block that's sent again, and not its own" 
   _ = bar.replace("catcat")
   bar.apply(Edit(at(0, 0, 10), "catcat cat and cat"))
   expect bar.current() == at(0, 7, 10)
-  while bar.replace("catcat") is not none {}
+  replace_all(edit bar, "catcat")
   expect bar.blocks() == ["catcat catcat and catcat"]
   expect bar.pass_status() == PassStatus { replaced: 3, is_finished: true }
 }

@@ -105,12 +105,19 @@ test "a reader who wants whole words sees what the model does" (
   }
 }
 
-fn expect_every_session(bar: FindBar, expected: Reader, choices: [Action], length: Int) {
+// Takes the opening actions, and then tries every way to go on with four of the choices.
+fn expect_every_session(blocks: [Text], place: Position, opening: [Action], choices: [Action]) {
+  var bar = FindBar(blocks, place), expected = Reader(blocks, place)
+  for action in opening { expect_agreement(edit bar, edit expected, action, 3) }
+  expect_every_ending(bar, expected, choices, 4)
+}
+
+fn expect_every_ending(bar: FindBar, expected: Reader, choices: [Action], length: Int) {
   if length == 0 { return }
   for action in choices {
     var next_bar = copy bar, next_expected = copy expected
     expect_agreement(edit next_bar, edit next_expected, action, 3)
-    expect_every_session(next_bar, next_expected, choices, length - 1)
+    expect_every_ending(next_bar, next_expected, choices, length - 1)
   }
 }
 
@@ -118,12 +125,7 @@ fn expect_every_session(bar: FindBar, expected: Reader, choices: [Action], lengt
 // all.
 test "every short session that begins in a pass agrees with the model" {
   blocks: List<Text> = ["ak", "aAk"]
-  place = Position(1, 0)
-  var bar = FindBar(blocks, place), expected = Reader(blocks, place)
-  for action in [Action.fold(0, 1, 5), :fold(1, 1, 2), :type_letter(:a), :replace([:a, :k])] {
-    expect_agreement(edit bar, edit expected, action, 3)
-  }
-
+  opening: List<Action> = [:fold(0, 1, 5), :fold(1, 1, 2), :type_letter(:a), :replace([:a, :k])]
   choices: List<Action> = [
     :type_letter(:k),
     :erase,
@@ -136,17 +138,12 @@ test "every short session that begins in a pass agrees with the model" {
     :change(EditPick { from: 1, to: 6, blocks: [[:a]] }),
   ]
 
-  expect_every_session(bar, expected, choices, 4)
+  expect_every_session(blocks, Position(1, 0), opening, choices)
 }
 
 test "every short session that leaves a pass for other queries agrees with the model" {
   blocks: List<Text> = ["ak kk", "ka a"]
-  place = Position(0, 0)
-  var bar = FindBar(blocks, place), expected = Reader(blocks, place)
-  for action in [Action.type_letter(:a), :skip] {
-    expect_agreement(edit bar, edit expected, action, 3)
-  }
-
+  opening: List<Action> = [:type_letter(:a), :skip]
   choices: List<Action> = [
     :paste([:a]),
     :paste([:k, :k]),
@@ -157,17 +154,12 @@ test "every short session that leaves a pass for other queries agrees with the m
     :replace([:a]),
   ]
 
-  expect_every_session(bar, expected, choices, 4)
+  expect_every_session(blocks, Position(0, 0), opening, choices)
 }
 
 test "every short session with whole words agrees with the model" {
   blocks: List<Text> = ["ak a ak", "a ak a"]
-  place = Position(0, 0)
-  var bar = FindBar(blocks, place), expected = Reader(blocks, place)
-  for action in [Action.toggle_whole_words, :type_letter(:a)] {
-    expect_agreement(edit bar, edit expected, action, 3)
-  }
-
+  opening: List<Action> = [:toggle_whole_words, :type_letter(:a)]
   choices: List<Action> = [
     :type_letter(:k),
     :type_letter(:space),
@@ -180,17 +172,12 @@ test "every short session with whole words agrees with the model" {
     :change(EditPick { from: 7, to: 8, blocks: [[]] }),
   ]
 
-  expect_every_session(bar, expected, choices, 4)
+  expect_every_session(blocks, Position(0, 0), opening, choices)
 }
 
 test "every short session with quotes in whole words agrees with the model" {
   blocks: List<Text> = ["a{each("’", "\u{2bc}")}a a a'", "a’a a"]
-  place = Position(0, 0)
-  var bar = FindBar(blocks, place), expected = Reader(blocks, place)
-  for action in [Action.toggle_whole_words, :type_letter(:a)] {
-    expect_agreement(edit bar, edit expected, action, 3)
-  }
-
+  opening: List<Action> = [:toggle_whole_words, :type_letter(:a)]
   choices: List<Action> = [
     :type_letter(:a),
     :type_letter(:straight_quote),
@@ -202,7 +189,7 @@ test "every short session with quotes in whole words agrees with the model" {
     :change(EditPick { from: 1, to: 2, blocks: [[:straight_quote]] }),
   ]
 
-  expect_every_session(bar, expected, choices, 4)
+  expect_every_session(blocks, Position(0, 0), opening, choices)
 }
 
 test "a reader who doesn't wait is never told anything false" (

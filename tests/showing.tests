@@ -95,8 +95,6 @@ fn bytes_of(found: Span) -> List<Position> {
   )
 }
 
-fn covers(span: Span, byte: Position) -> Bool { span.start <= byte < span.end }
-
 test "a match is highlighted exactly when some of it is in sight" (
   lines: Lines,
   first: Letter,
@@ -113,13 +111,12 @@ test "a match is highlighted exactly when some of it is in sight" (
 
   current = bar.current() else return
   for section, span in folds {
-    hides_current = bytes_of(current).any(byte => covers(span, byte))
+    hides_current = bytes_of(current).any(byte => span.has(byte))
     expect bar.sections_to_unfold().has(section) == hides_current
     if not hides_current { closed.push(span) }
   }
 
   expect bar.highlights(viewport) == model.matches(blocks, bar.query()).filter(found => {
-    bytes_of(found)
-      .any(byte => covers(viewport, byte) and not closed.any(span => covers(span, byte)))
+    bytes_of(found).any(byte => viewport.has(byte) and not closed.any(span => span.has(byte)))
   })
 }

@@ -3,7 +3,7 @@
 import findbar { Edit, FindBar, Position, Span }
 import ../src/model { EditPick, Letter, Lines }
 import ../src/options { Options }
-import ./helpers { at, finish, long_document, searching }
+import ./helpers { SmallAllowance, at, finish, long_document, searching, step }
 
 test "changing the case of the match that's being left doesn't lose a Next" {
   (word, changed) = each(("кот", "Кот"), ("cat", "CAT"))
@@ -19,7 +19,7 @@ test "an edit between typing a letter and erasing it doesn't lose a step" {
   is_forward = each(false, true)
   var bar = searching(long_document("cat", [0, 50_000, 70_000]), "cat")
   finish(edit bar)
-  if is_forward { bar.next() } else { bar.previous() }
+  step(edit bar, is_forward, findbar.default_allowance)
   bar.set_query("cats")
   bar.apply(Edit(at(99_999, 0, 0), "."))
   bar.set_query("cat")
@@ -31,7 +31,7 @@ test "an edit between typing a letter and erasing it doesn't lose a step" {
 test "one edit can rewrite several matches without losing a step among them" {
   is_forward = each(false, true)
   var bar = searching(["cat, cat, cat"], "cat", offset: 5)
-  if is_forward { bar.next(allowance: 1) } else { bar.previous(allowance: 1) }
+  step(edit bar, is_forward, 1)
   bar.apply(Edit(at(0, 0, 13), "CAT, CAT, CAT"), allowance: each(1, 1000))
   finish(edit bar, 1)
   expect bar.current() == if is_forward { at(0, 10, 13) } else { at(0, 0, 3) }
@@ -76,10 +76,6 @@ fn expect_same_ending(bar: FindBar, change: Edit, allowance: Int) {
   }
 }
 
-fn step(edit bar: FindBar, is_forward: Bool, allowance: Int) {
-  if is_forward { bar.next(allowance) } else { bar.previous(allowance) }
-}
-
 // Changes as much of a span as it can without moving a match.
 fn in_capitals(blocks: [Text], span: Span) -> Edit {
   Edit {
@@ -89,7 +85,6 @@ fn in_capitals(blocks: [Text], span: Span) -> Edit {
 }
 
 type Steps = List<(Bool, SmallAllowance)> where 1 <= it.size <= 6
-type SmallAllowance = Int where 1 <= it <= 8
 
 test "no edit that leaves the matches where they were changes where waiting steps end" (
   lines: Lines,

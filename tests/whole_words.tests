@@ -2,7 +2,7 @@
 
 import findbar { Edit, FindBar, PassStatus, Position, Span }
 import ../src/model { Sentences }
-import ./helpers { at, finish, searching }
+import ./helpers { at, finish, replace_all, searching }
 
 const cats = "The cat, a catalog, concat, cat_1, cat2, cat's and Cat-like."
 
@@ -18,7 +18,7 @@ test "only whole words are counted, highlighted and stepped to, with either case
 
 test "only whole words are replaced" {
   var bar = searching([cats], "cat", whole_words: true)
-  while bar.replace("dog") is not none {}
+  replace_all(edit bar, "dog")
   expect bar.blocks() == ["The dog, a catalog, concat, cat_1, cat2, dog's and dog-like."]
 }
 
@@ -48,7 +48,7 @@ test "a soft hyphen doesn't end a word, and matches only itself" {
   expect bar.current() == at(0, 10, 13) and bar.count() == :final(1)
   expect searching([text], each("alog", "catalog"), whole_words: true).count() == :final(0)
   expect searching([text], "cat").count() == :final(2)
-  while bar.replace("dog") is not none {}
+  replace_all(edit bar, "dog")
   expect bar.blocks() == ["cat\u{ad}alog dog"]
 }
 
@@ -121,7 +121,7 @@ test "the option is off to begin with, and lasts through canceling and accepting
 test "a replacement can break its neighbor's match" {
   var bar = searching(["c++c++ c++"], "c++", whole_words: true)
   expect bar.count() == :final(3)
-  while bar.replace("go") is not none {}
+  replace_all(edit bar, "go")
   expect bar.blocks() == ["goc++ go"]
   expect bar.pass_status() == PassStatus { replaced: 2, is_finished: true }
 }
