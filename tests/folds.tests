@@ -1,7 +1,88 @@
-// Removing or rewriting the reader's match doesn't close the section that they're looking at.
+// Folded sections open for the reader's match, and follow the document's edits.
 
 import findbar { Edit, FindBar, Position, Span }
 import ./helpers { at, type_in }
+
+const chapter = 1
+const footnote = 2
+const everything = Span(Position(0, 0), Position(3, 7))
+
+// The footnote is folded inside the chapter, which is folded too.
+fn outline() -> FindBar {
+  var bar = FindBar(["cat", "a cat", "the cat", "old cat"])
+  bar.fold(footnote, at(2, 0, 7))
+  bar.fold(chapter, Span(Position(1, 0), Position(2, 7)))
+  type_in(edit bar, "cat")
+  bar
+}
+
+test "sections open for the current match, and close again behind it" {
+  var bar = outline()
+  expect bar.count() == :final(4) and bar.sections_to_unfold() == []
+  expect bar.highlights(everything) == [at(0, 0, 3), at(3, 4, 7)]
+  bar.next()
+  expect bar.sections_to_unfold() == [chapter]
+  expect bar.highlights(everything) == [at(0, 0, 3), at(1, 2, 5), at(3, 4, 7)]
+  bar.next()
+  expect bar.sections_to_unfold() == [chapter, footnote]
+  bar.next()
+  expect bar.sections_to_unfold() == []
+}
+
+test "a mistyped letter doesn't close the section that the reader is in" {
+  var bar = outline()
+  bar.next()
+  type_in(edit bar, "z")
+  expect bar.sections_to_unfold() == [chapter]
+}
+
+test "a mistyped letter doesn't close a section that begins with the match, or inside it" {
+  var bar = FindBar(["Tips", "brown butter"])
+  bar.fold(chapter, at(1, each(0, 2), 12))
+  type_in(edit bar, "brownz")
+  expect bar.current() is none and bar.sections_to_unfold() == [chapter]
+}
+
+test "replacing a section's last word doesn't close it on the new text" {
+  var bar = FindBar(["Tips", "brown butter"])
+  bar.fold(chapter, at(1, 0, 12))
+  type_in(edit bar, "butter")
+  _ = bar.replace("oil")
+  expect bar.current() is none and bar.sections_to_unfold() == [chapter]
+}
+
+test "accepting leaves a section open, and canceling doesn't" {
+  is_accepted = each(true, false)
+  var bar = outline()
+  bar.next()
+  _ = if is_accepted { bar.accept() } else { bar.cancel() }
+  expect bar.sections_to_unfold() == []
+  type_in(edit bar, "a cat")
+  expect bar.sections_to_unfold().has(chapter) == not is_accepted
+}
+
+test "a fold moves with its text, and doesn't hide what's typed at its edges" {
+  var bar = outline()
+  bar.apply(Edit(at(2, 7, 7), "cat"))
+  bar.apply(Edit { span: at(1, 0, 0), blocks: ["cat", ""] })
+  expect bar.highlights(Span(Position(1, 0), Position(3, 10))) == [at(1, 0, 3), at(3, 7, 10)]
+}
+
+test "a fold goes when its text is replaced, or when the reader opens it" {
+  var bar = outline()
+  bar.unfold(chapter)
+  expect bar.highlights(everything).size == 3
+  bar.apply(Edit(everything, "cat cat"))
+  expect bar.highlights(at(0, 0, 7)).size == 2
+}
+
+test "a viewport or a fold outside the document is refused" {
+  var bar = outline()
+  expect bar.highlights(at(4, 0, 0)) fails :outside_document(_)
+  expect bar.fold(3, at(0, 0, 4)) fails :outside_document(_)
+}
+
+// Removing or rewriting the reader's match doesn't close the section that they're looking at.
 
 // Section 1 hides all of the second block.
 fn on_butter(text: Str) -> FindBar {
