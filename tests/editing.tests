@@ -74,12 +74,15 @@ test "a search gets to its end though the document changes in every call" {
   expect bar.current() == at(200, 0, 3) and bar.count() == :final(1)
 }
 
-test "a long query needs more allowance to keep up with edits, but 25 for each letter is enough" {
+test "a long query keeps up with an edit in every call, given 25 units for each letter" {
   query = "needle in a haystack".repeat(each(1, 10))
   allowance = 25 * query.size
   var bar = FindBar(List<Text>.filled(50, "nothing here ".repeat(100)) + [query])
   bar.set_query(query, allowance)
-  for _ in 0..1000 { bar.apply(Edit(at(1, 1000, 1001), "."), allowance) }
+  for call in 0..1000 {
+    bar.apply(Edit(at(1, 1000, 1001), if call % 2 == 0 { "." } else { "," }), allowance)
+  }
+
   expect bar.current() == at(50, 0, query.size) and bar.count() == :final(1)
 }
 

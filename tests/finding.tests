@@ -1,5 +1,5 @@
 import findbar { FindBar, Position }
-import ./helpers { at, finish, type_in }
+import ./helpers { at, finish, long_document, type_in }
 
 fn pets() -> FindBar {
   FindBar(["Cat food", "a cow, a cat", "a cart, a cat"], Position(1, 0))
@@ -73,6 +73,12 @@ test "canceling goes back to the starting place, and accepting makes a new one" 
   expect bar.accept() == Position(2, 2) and bar.query() == ""
   type_in(edit bar, "cow")
   expect bar.cancel() == Position(2, 2)
+}
+
+test "accepting doesn't wait for the search" {
+  var bar = FindBar(long_document("zebra", [10, 50, 90], size: 100))
+  bar.set_query("zebra", allowance: 1)
+  expect bar.accept() == Position(0, 0)
 }
 
 test "matching case moves on only from a match that no longer is one" {

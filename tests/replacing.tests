@@ -69,6 +69,26 @@ test "a step on from a finished pass, or a step back, goes back to finding" {
   expect bar.pass_status() is none and bar.current() == at(0, 0, 3)
 }
 
+test "a finished pass outlasts an undo, until the reader is moved to the starting place" {
+  var bar = searching(["cat cat"], "cat")
+  replace_all(edit bar, "dog")
+  bar.apply(Edit(at(0, 0, 7), "cat cat"))
+  expect bar.count() == :final(2) and bar.current() is none
+  expect bar.pass_status() == PassStatus { replaced: 2, is_finished: true }
+  bar.move_to(bar.starting_place)
+  expect bar.pass_status() is none and bar.current() == at(0, 0, 3)
+  replace_all(edit bar, "hen")
+  expect bar.blocks() == ["hen hen"]
+}
+
+test "which overlapping matches are replaced depends on where the reader starts" {
+  (offset, text, replaced) = each((0, "==", 2), (1, "-=-", 1))
+  var bar = searching(["----"], "--", offset)
+  expect bar.count() == :final(3)
+  replace_all(edit bar, "=")
+  expect bar.blocks() == [text] and bar.pass_status()?.replaced == replaced
+}
+
 test "a letter that's typed and erased again doesn't lose the pass" {
   var bar = searching(["cat cat"], "cat")
   _ = bar.replace("cats")

@@ -30,6 +30,16 @@ test "a pass offers the new text in a block that's sent again, and not its own" 
   expect bar.pass_status() == PassStatus { replaced: 3, is_finished: true }
 }
 
+test "a block that's sent whole can make a pass miss a match, and an exact span doesn't" {
+  (change, text, replaced) =
+    each((Edit(at(1, 0, 11), "the cat"), "the cat", 2), (Edit(at(1, 4, 8), ""), "the dog", 3))
+  var bar = searching(["cat", "the cow cat", "cat"], "cat")
+  _ = bar.replace("dog")
+  bar.apply(change)
+  replace_all(edit bar, "dog")
+  expect bar.blocks() == ["dog", text, "dog"] and bar.pass_status()?.replaced == replaced
+}
+
 test "text is compared by whole characters, and across blocks" {
   var bar = FindBar(["n\u{e9} cat", "cat"], Position(1, 0))
   bar.set_query("cat")

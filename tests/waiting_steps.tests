@@ -110,6 +110,26 @@ test "steps that wait through an edit count the matches as they are after it" {
   expect bar.current() == at(block, 0, 5)
 }
 
+test "so do steps that wait with an earlier query" {
+  var bar = searching(long_document("zebra", [10, 50, 90], size: 100), "zebra")
+  step(edit bar, true, 1, times: 103)
+  for _ in 0..15 { bar.resume(slice) }
+  expect bar.current() is none and bar.place() == Position(90, 0)
+  bar.set_query("zebras", 1)
+  bar.apply(each(Edit(at(70, 0, 0), "zebra"), Edit(at(50, 0, 5), "horse")), slice)
+  bar.set_query("zebra", 1)
+  for _ in 0..60 { bar.resume(slice) }
+  expect bar.current() == at(10, 0, 5)
+}
+
+test "changing an option drops a step that's waiting" {
+  var bar = searching(long_document("zebra", [10, 50, 90], size: 100), "zebra")
+  bar.next(1)
+  bar.set_match_case(true, 1)
+  finish(edit bar)
+  expect bar.current() == at(10, 0, 5) and bar.match_number() == 1 and bar.count() == :final(3)
+}
+
 data Hold { is_forward: Bool, steps: u8 }
 type Holds = List<Hold> where 1 <= it.size <= 3
 

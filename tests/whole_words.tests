@@ -56,6 +56,12 @@ test "a non-joiner or a joiner doesn't end a word" {
   expect only_match("می", "می{each("\u{200c}", "\u{200d}")}روم می") == (14, 18)
 }
 
+test "the word joiner and the direction marks end a word" {
+  mark = each("\u{2060}", "\u{200e}", "\u{200f}")
+  bar = searching(["cat{mark}alog cat"], "cat", whole_words: true)
+  expect bar.current() == at(0, 0, 3) and bar.count() == :final(2)
+}
+
 test "an invisible character inside a word never begins or ends a match" (
   sentences: Sentences,
   pick: u8,
