@@ -9,6 +9,7 @@ pub module
 must only panic explicitly
 must terminate
 
+import ./src/breaking { is_in_word, stays_on_match }
 import ./src/difference { difference }
 import ./src/document { Document }
 import ./src/focus { Focus }
@@ -20,7 +21,6 @@ import ./src/pass { has_closed, has_just_closed, stays_closed, stays_closed_thro
 import ./src/pattern { is_accent_at, is_iota_at }
 import ./src/places
 import ./src/quotes { straight_quote }
-import ./src/ranks { is_in_word, stays_on_match }
 import ./src/search { Search }
 import ./src/seen { Seen }
 import ./src/selection

@@ -3,13 +3,14 @@
 // The text from the stop around to the cursor is closed, and only a match that's wholly outside it
 // is offered. A match is closed before it's replaced, so the text that replaces it is closed too.
 
+import ./breaking { stays_on_match }
 import ./counts { plus }
 import ./document { Document, first_position }
 import ./focus { Focus }
 import ./folds { Fold }
-import ./pattern { Pattern }
+import ./pattern { Pattern, is_true_match }
 import ./places { Edit, Position, Span, beyond, ordinal }
-import ./ranks { is_true_match, stays_on_match }
+import ./proofs/edits
 import ./scan
 
 pub data PassStatus { replaced: Int, is_finished: Bool }
@@ -146,7 +147,7 @@ pub fn Pass.follow(
     document.keeps_bytes_around(change, original, old @cursor, :after)
   }
 
-  proof ranks.match_survives_edit(original, document, change, pattern, @offer)
+  proof edits.match_survives_edit(original, document, change, pattern, @offer)
   proof document.has_carried(change, original, @stop)
   proof document.has_carried(change, original, @cursor)
   proof document.has_carried(change, original, @focus.place)

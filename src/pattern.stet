@@ -6,7 +6,7 @@ import unicode
 import ./document { Document }
 import ./meaning { folded, has_accent_at, has_clean_ends, occurs_at, spells }
 import ./options { Options }
-import ./places { Position }
+import ./places { Position, Span }
 import ./quotes { straight_quote }
 import ./words { is_inside_word }
 
@@ -102,6 +102,15 @@ pub fn is_accent_at(text: [u8], offset: Int) -> Bool {
 
 pub fn is_iota_at(text: [u8], offset: Int) -> Bool {
   text.decode_char(offset) is some((c, _)) and unicode.fold_char(c) == '\u{3b9}'
+}
+
+// Says that a span, if there is one, is exactly a match.
+pub spec fn is_true_match(document: Document, pattern: Pattern, found: Span?) -> Bool {
+  Span { start, end } = found else return true
+  if not document.has(start) or end.block != start.block { return false }
+  text = document.blocks[start.block].bytes
+  pattern.matches_at(text, start.offset)
+    and end.offset - start.offset == pattern.size_at(text, start.offset)
 }
 
 pub spec fn Pattern.matches_at(self, text: [u8], offset: Int) -> Bool {

@@ -7,9 +7,9 @@
 
 import ./counts { plus }
 import ./document { Document }
-import ./pattern { Pattern }
+import ./pattern { Pattern, is_true_match }
 import ./places { Position, Span }
-import ./ranks { is_true_match, rank }
+import ./ranks { rank }
 
 // Returns the first match that starts between the cursor and the limit, and leaves the cursor just
 // past its start. If it returns none before the cursor has reached the limit, the allowance ran

@@ -1,5 +1,6 @@
 // Everything that's known about one query: its current match and its count.
 
+import ./breaking { stays_on_match }
 import ./counts { plus }
 import ./document { Document, first_position }
 import ./focus { Focus }
@@ -7,9 +8,10 @@ import ./folds { Fold }
 import ./meaning { is_occurrence, occurrences }
 import ./options { Options }
 import ./pass { Pass, PassStatus, has_just_closed, stays_closed, stays_closed_through }
-import ./pattern { Pattern }
+import ./pattern { Pattern, is_true_match }
 import ./places { Edit, Span }
-import ./ranks { is_true_match, stays_on_match, total }
+import ./proofs/agreement
+import ./ranks { total }
 import ./scan
 import ./selection { Selection, Wrap }
 import ./sweep { Direction, Landmark }
@@ -85,9 +87,9 @@ pub proof fn Search.means_what_it_says(self, document: Document, options: Option
     @true_count(document) == 0
   }
 
-  ranks.total_counts_occurrences(document.blocks, @pattern, @query, options)
+  agreement.total_counts_occurrences(document.blocks, @pattern, @query, options)
   if @current() is some(found) {
-    ranks.true_match_spells(document, @pattern, @query, options, found)
+    agreement.true_match_spells(document, @pattern, @query, options, found)
   }
 }
 
@@ -232,7 +234,7 @@ pub fn Search.answer(edit self, is_replaced: Bool, document: ProofOnly<Document>
   }
 
   current = try @current()
-  proof ranks.true_match_can_be_replaced(document, @pattern, current)
+  proof @pattern.match_can_be_replaced(document, current)
   @is_chosen = true
   if @mode is :finding(_) { @mode = :replacing(Pass(current)) }
   if edit @mode is :replacing(pass) { pass.answer(is_replaced, document) }

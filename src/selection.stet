@@ -1,12 +1,13 @@
 // The match that the reader is on, or the search for the one that they've asked for.
 
+import ./breaking { stays_on_match }
 import ./counts { plus }
 import ./document { Document }
 import ./focus { Focus }
 import ./folds { Fold }
-import ./pattern { Pattern }
+import ./pattern { Pattern, is_true_match }
 import ./places { Edit, Position, Span, beyond }
-import ./ranks { is_true_match, stays_on_match }
+import ./proofs/edits
 import ./scan
 import ./sweep { Direction, Landmark, Sweep }
 
@@ -221,7 +222,7 @@ pub fn Selection.follow(
   claim @fits(document)
     and stays_on_match(change, document, pattern.options, (old self).current(), @current())
 
-  proof ranks.match_survives_edit(original, document, change, pattern, @current())
+  proof edits.match_survives_edit(original, document, change, pattern, @current())
   @focus = @focus.after_edit(change, touched)
   if not keeps_lap { @lap = none }
   if edit @lap is some(lap) { lap.start = change.follow(lap.start) }

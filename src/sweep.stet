@@ -1,9 +1,10 @@
 // One trip around the document in search of the nearest match.
 
 import ./document { Document, first_position }
-import ./pattern { Pattern }
+import ./pattern { Pattern, is_true_match }
 import ./places { Edit, Position, Span, beyond, ordinal }
-import ./ranks { is_clear, is_true_match, total }
+import ./proofs/edits
+import ./ranks { is_clear, total }
 import ./scan
 
 pub type Direction = forward | backward
@@ -208,7 +209,7 @@ pub fn Sweep.follow(
 
   end = pattern.first_unaffected(written.end, document)
   affected = Span(pattern.first_affected(written.start), end)
-  proof ranks.stays_clear(
+  proof edits.stays_clear(
     original,
     document,
     change,
@@ -221,7 +222,7 @@ pub fn Sweep.follow(
       and is_clear(document, pattern, @crossed(document)[1].intersection(affected)) {
     is_clear(document, pattern, @crossed(document)[1])
   } by {
-    ranks.stays_clear(
+    edits.stays_clear(
       original,
       document,
       change,

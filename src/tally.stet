@@ -5,9 +5,10 @@
 
 import ./counts { minus, plus }
 import ./document { Document, first_position }
-import ./pattern { Pattern }
+import ./pattern { Pattern, is_true_match }
 import ./places { Edit, Position, Span, beyond, ordinal }
-import ./ranks { is_true_match, rank, total }
+import ./proofs/edits
+import ./ranks { rank, total }
 import ./scan { is_spent_from }
 
 // A provisional count is of the matches that have been found so far, and there may be more.
@@ -140,10 +141,10 @@ pub fn Tally.apply(
   before = if apart is some(first) and touched is some(rest) { plus(first, rest) } else { none }
   spec original = document
   document.apply(change)
-  proof ranks.across_edit(original, document, change, pattern, start)
-  proof ranks.across_edit(original, document, change, pattern, @low.at)
-  proof ranks.across_edit(original, document, change, pattern, @pivot.at)
-  proof ranks.across_edit(original, document, change, pattern, @high.at)
+  proof edits.across_edit(original, document, change, pattern, start)
+  proof edits.across_edit(original, document, change, pattern, @low.at)
+  proof edits.across_edit(original, document, change, pattern, @pivot.at)
+  proof edits.across_edit(original, document, change, pattern, @high.at)
   end = pattern.first_unaffected(change.new_end(), document)
   after = scan.count(document, pattern, Span(start, end), edit allowance)
   if is_clear and before is some(lost) and after is some(gained) {

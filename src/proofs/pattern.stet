@@ -137,6 +137,14 @@ pub proof fn Pattern.matches_whole_characters(self, text: Str, offset: Int) {
   character_ends_at_boundary(text, offset + last)
 }
 
+// A match starts and ends between characters.
+pub proof fn Pattern.match_can_be_replaced(self, document: Document, found: Span) {
+  require is_true_match(document, self, found)
+  claim document.can_replace(found)
+
+  @matches_whole_characters(document.blocks[found.start.block], found.start.offset)
+}
+
 proof fn character_ends_at_boundary(text: Str, at: Int) {
   require 0 <= at < text.size and utf8_whole(text.bytes, at)
   claim text.is_boundary(at + utf8_width(text.bytes[at]))
