@@ -9,6 +9,8 @@ pub module
 must only panic explicitly
 must terminate
 
+part src/proofs/findbar
+
 import ./src/breaking { is_in_word, stays_on_match }
 import ./src/difference { difference }
 import ./src/document { Document }
@@ -593,21 +595,6 @@ internal spec fn FindBar.work_left(self) -> (Int, Int, Int) {
   claim result.0 >= 0 and result.1 >= 0 and result.2 >= 0
 
   if @trail.last() is some(search) { search.work_left() } else { (0, 0, 0) }
-}
-
-proof fn FindBar.means_what_it_says(self) {
-  claim if @trail.last() is some(search) {
-    search.true_count(@document) == occurrences(@blocks(), @query(), @options())
-      and (search.current() is not none
-        or search.pass() is not none
-        or search.is_busy(@document)
-        or search.true_count(@document) == 0)
-      and if search.current() is some(found) {
-        is_occurrence(@blocks(), found, @query(), @options())
-      }
-  }
-
-  if @trail.last() is some(search) { search.means_what_it_says(@document, @options()) }
 }
 
 // Says whether the reader has only typed and stepped since, without erasing the earlier query.

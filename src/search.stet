@@ -1,5 +1,7 @@
 // Everything that's known about one query: its current match and its count.
 
+part proofs/search
+
 import ./breaking { stays_on_match }
 import ./counts { plus }
 import ./document { Document, first_position }
@@ -77,21 +79,6 @@ pub spec fn Search.work_left(self) -> (Int, Int, Int) {
 
 // How many matches the whole document has.
 pub spec fn Search.true_count(self, document: Document) -> Int { total(document.blocks, @pattern) }
-
-// What a sound search knows is true of the query's plain meaning too.
-pub proof fn Search.means_what_it_says(self, document: Document, options: Options) {
-  require @is_sound(document, options)
-  claim @true_count(document) == occurrences(document.blocks, @query, options)
-  claim if @current() is some(found) { is_occurrence(document.blocks, found, @query, options) }
-  claim if @current() is none and @pass() is none and not @is_busy(document) {
-    @true_count(document) == 0
-  }
-
-  agreement.total_counts_occurrences(document.blocks, @pattern, @query, options)
-  if @current() is some(found) {
-    agreement.true_match_spells(document, @pattern, @query, options, found)
-  }
-}
 
 // Starts a search where the reader is. The wrap is one that they took to get there.
 pub fn Search.new(

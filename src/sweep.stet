@@ -1,5 +1,7 @@
 // One trip around the document in search of the nearest match.
 
+part proofs/sweep
+
 import ./document { Document, first_position }
 import ./pattern { Pattern, is_true_match }
 import ./places { Edit, Position, Span, beyond, ordinal }
@@ -45,15 +47,6 @@ pub spec fn Sweep.has_missed_nothing(self, document: Document, pattern: Pattern)
   } else {
     is_clear(document, pattern, Span(from, to))
   }
-}
-
-pub proof fn Sweep.is_done_only_without_matches(self, document: Document, pattern: Pattern) {
-  require @fits(document)
-  claim if @is_done() {
-    @has_missed_nothing(document, pattern) == (total(document.blocks, pattern) == 0)
-  }
-
-  ranks.rank_rises(document, pattern, @origin, document.end())
 }
 
 // A number that falls whenever the sweep moves.

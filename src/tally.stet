@@ -3,6 +3,8 @@
 // It stores no matches. It keeps three markers, and each counts the matches that it walks past, so
 // the difference between two markers' ranks is the number of matches that start between them.
 
+part proofs/tally
+
 import ./counts { minus, plus }
 import ./document { Document, first_position }
 import ./pattern { Pattern, is_true_match }
@@ -67,13 +69,6 @@ pub fn Tally.has_located(self, position: Position) -> Bool {
 // Returns how many matches start before a position, if that's known yet.
 pub fn Tally.matches_before(self, position: Position) -> Int? {
   if @has_located(position) { minus(@pivot.rank, @low.rank) } else { none }
-}
-
-pub proof fn Tally.has_counted(self, found: Span, document: Document, pattern: Pattern) {
-  require @is_sound(document, pattern) and is_true_match(document, pattern, found)
-  claim if @has_located(found.start) { @low.rank <= @pivot.rank < @high.rank }
-
-  ranks.rank_rises(document, pattern, Position(found.start.block, found.start.offset + 1), @high.at)
 }
 
 // Counts further in both directions. What one direction doesn't need goes to the other.
