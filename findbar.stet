@@ -549,7 +549,8 @@ pub fn FindBar.pass_status(self) -> PassStatus? { @trail.last()?.pass_status() }
 // when the search moves on or is canceled.
 pub fn FindBar.sections_to_unfold(self) -> List<SectionId> {
   search = @trail.last() else return []
-  @folded.open_for(search.focus())
+  focus = search.focus()
+  @folded.sections_where(fold => focus.opens(fold))
 }
 
 // Returns the matches that can be seen in a viewport, in order, including any that are partly in

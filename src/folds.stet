@@ -1,7 +1,6 @@
 // The sections that the reader has folded, and what they hide.
 
 import ./document { Document }
-import ./focus { Focus }
 import ./places { Edit, Span }
 
 // The caller's own number for a section.
@@ -58,18 +57,18 @@ pub fn Folds.touching(self, span: Span) -> List<Fold> {
   })
 }
 
-// Returns the sections that are open for the reader, with each before those that are nested in it.
-pub fn Folds.open_for(self, focus: Focus) -> List<SectionId> {
+// Returns the sections whose folds pass a test, with each before those that are nested in it.
+pub fn Folds.sections_where(self, is_wanted: pure fn(Fold) -> Bool) -> List<SectionId> {
   var found = @hidden.filter_map((section, span) => {
-    if focus.opens(Fold { section, hidden: span }) { (span, section) } else { none }
+    if is_wanted(Fold { section, hidden: span }) { (span, section) } else { none }
   })
 
   found.sort_by(((span, section)) => (span.start, -span.end.block, -span.end.offset, section))
   found.map(((_, section)) => section)
 }
 
-// Returns the parts of a viewport that can be seen while some sections are held open, in order.
-pub fn Folds.visible_parts(self, viewport: Span, held_open: Set<SectionId>) -> List<Span> {
+// Returns the parts of a viewport that can be seen while some sections are drawn open, in order.
+pub fn Folds.visible_parts(self, viewport: Span, unfolded: Set<SectionId>) -> List<Span> {
   claim every document: Document {
     if @fits(document) and document.has(viewport.start) and document.has(viewport.end) {
       every part in result { document.has(part.start) and document.has(part.end) }
@@ -77,7 +76,7 @@ pub fn Folds.visible_parts(self, viewport: Span, held_open: Set<SectionId>) -> L
   }
 
   var closed = @hidden.filter_map((section, span) => {
-    if span.overlaps(viewport) and not held_open.has(section) { span } else { none }
+    if span.overlaps(viewport) and not unfolded.has(section) { span } else { none }
   })
 
   closed.sort_by(span => span.start)
