@@ -12,6 +12,7 @@ must terminate
 part src/proofs/findbar
 
 import ./src/breaking { is_in_word, stays_on_match }
+import ./src/continuation { Seen, can_go_on_from }
 import ./src/difference { difference }
 import ./src/document { Document }
 import ./src/focus { Focus }
@@ -20,15 +21,11 @@ import ./src/growth { is_grown_from }
 import ./src/meaning { grows_from, has_accent_at, is_occurrence, occurrences }
 import ./src/options { Options }
 import ./src/pass { has_closed, has_just_closed, stays_closed, stays_closed_through }
-import ./src/pattern { is_accent_at, is_iota_at }
 import ./src/places
-import ./src/quotes { straight_quote }
 import ./src/search { Search }
-import ./src/seen { Seen }
 import ./src/selection
 import ./src/sweep { Direction }
 import ./src/tally
-import ./src/words { is_word_character }
 
 pub type Position = places.Position
 pub type Span = places.Span
@@ -117,22 +114,24 @@ pub fn FindBar.set_query(edit self, query: Str, allowance: Allowance = default_a
   }
 
   claim every earlier: FindBar {
-    if (old self).goes_on_from(earlier)
+    if (old self).can_erase_back_to(earlier)
         and earlier.query() != query
         and grows_from(query, earlier.query()) {
-      @goes_on_from(earlier)
+      @can_erase_back_to(earlier)
     }
   }
 
   // Erasing back to a query, whether or not it had a match, leaves no trace of the longer ones.
   claim every earlier: FindBar {
-    if (old self).goes_on_from(earlier) and earlier.query() == query {
+    if (old self).can_erase_back_to(earlier) and earlier.query() == query {
       identical(self, earlier.resumed(allowance))
     }
   }
 
   claim every earlier: FindBar {
-    if (old self).goes_on_from(earlier) and earlier.query() == query and not earlier.is_busy() {
+    if (old self).can_erase_back_to(earlier)
+        and earlier.query() == query
+        and not earlier.is_busy() {
       @current() == earlier.current() and @place() == earlier.place()
     }
   }
@@ -149,7 +148,7 @@ pub fn FindBar.set_query(edit self, query: Str, allowance: Allowance = default_a
   }
 
   prove every earlier: FindBar {
-    if (old self).goes_on_from(earlier) and earlier.query() == query {
+    if (old self).can_erase_back_to(earlier) and earlier.query() == query {
       @trail.size == earlier.trail.size and identical(self, earlier)
     }
   }
@@ -158,37 +157,14 @@ pub fn FindBar.set_query(edit self, query: Str, allowance: Allowance = default_a
   @work(left)
 }
 
+// Starts from the longest remembered query that it can go on from, or else from the starting place.
 fn FindBar.search_for(self, query: Str, edit allowance: Int) -> Search {
   require not query.is_empty()
   claim result.query == query and result.is_sound(@document, @options())
 
-  shorter = @trail.last_where(search => @leads_to(search, query))
+  shorter = @trail.last_where(search => can_go_on_from(search, query, @options(), @seen))
   focus = shorter?.focus() else Focus.at(@starting_place)
   Search(query, @options(), focus, shorter?.wrap(), @document, edit allowance)
-}
-
-// A query goes on from one that it starts with, since its matches are among that one's. They aren't
-// if an accent comes next, as that one has passed over the words with the accent. A half-typed
-// whole word has passed over the longer words too, and so has a query before an iota that may match
-// an accent. Those only count if the reader chose their place.
-fn FindBar.leads_to(self, earlier: Search, query: Str) -> Bool {
-  end = earlier.query.size
-  if not query.starts_with(earlier.query) or is_accent_at(query.bytes, end) { return false }
-  is_half_typed = @whole_words and @may_split_word(earlier.query, query[end..])
-  may_add_accent = @seen.subscript_iota and not @match_case and is_iota_at(query.bytes, end)
-  earlier.is_chosen or not (is_half_typed or may_add_accent)
-}
-
-// Says whether the place between two parts of a query could be inside a word of the document.
-fn FindBar.may_split_word(self, head: Str, tail: Str) -> Bool {
-  var before = head, after = tail
-  @may_match_word_character(before.next_back() else return false)
-    and @may_match_word_character(after.next_char() else return false)
-}
-
-fn FindBar.may_match_word_character(self, c: Char) -> Bool {
-  is_any_single_quote = not @match_case and straight_quote(c) == '\''
-  if is_any_single_quote { @seen.letter_quote } else { is_word_character(c) }
 }
 
 // Matching case also tells straight quotes from curly ones. The reader stays on the current match
@@ -599,7 +575,7 @@ internal spec fn FindBar.work_left(self) -> (Int, Int, Int) {
 }
 
 // Says whether the reader has only typed and stepped since, without erasing the earlier query.
-internal spec fn FindBar.goes_on_from(self, earlier: FindBar) -> Bool {
+internal spec fn FindBar.can_erase_back_to(self, earlier: FindBar) -> Bool {
   @document == earlier.document
     and identical(@folded, earlier.folded)
     and @starting_place == earlier.starting_place

@@ -103,7 +103,7 @@ pub fn type_and_erase(
   query = copy bar.query()
   bar.set_query(longer, allowance)
   for (action, slice) in actions {
-    invariant bar.goes_on_from(old bar) and bar.query().size > query.size
+    invariant bar.can_erase_back_to(old bar) and bar.query().size > query.size
 
     match action {
       :set_query(text) => if text != query and is_grown_from(text, query) {

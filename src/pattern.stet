@@ -100,10 +100,6 @@ pub fn is_accent_at(text: [u8], offset: Int) -> Bool {
   text.be16(offset) is some(0xcc80..=0xccbf | 0xcd80..=0xcdaf)
 }
 
-pub fn is_iota_at(text: [u8], offset: Int) -> Bool {
-  text.decode_char(offset) is some((c, _)) and unicode.fold_char(c) == '\u{3b9}'
-}
-
 // Says that a span, if there is one, is exactly a match.
 pub spec fn is_true_match(document: Document, pattern: Pattern, found: Span?) -> Bool {
   Span { start, end } = found else return true

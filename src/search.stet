@@ -29,6 +29,7 @@ pub type Search {
   tally: Tally,
 
   // The reader has stepped, replaced or skipped from one of its matches, so they chose its place.
+  // A step that had to wait counts once a match is reached.
   pub readonly is_chosen: Bool = false,
 }
 
@@ -244,8 +245,9 @@ pub fn Search.advance(edit self, document: Document, edit allowance: Int) {
   }
 
   match edit @mode {
-    :finding(selection) => if selection.advance(document, @pattern, edit allowance) {
-      @is_chosen = true
+    :finding(selection) => {
+      selection.advance(document, @pattern, edit allowance)
+      if selection.has_landed_after_step() { @is_chosen = true }
     }
     :replacing(pass) => pass.advance(document, @pattern, edit allowance)
   }

@@ -84,6 +84,9 @@ pub fn Selection.is_seeking(self) -> Bool { @state is :seeking(sweep) and not sw
 
 pub fn Selection.has_waiting_steps(self) -> Bool { @has_stepped and @is_seeking() }
 
+// Says that the reader has stepped, and that a match has been reached since they last did.
+pub fn Selection.has_landed_after_step(self) -> Bool { @has_stepped and @lap is not none }
+
 pub fn Selection.step(edit self, direction: Direction, document: ProofOnly<Document>) {
   proved require @fits(document)
   claim @fits(document)
@@ -101,13 +104,8 @@ pub fn Selection.step(edit self, direction: Direction, document: ProofOnly<Docum
   }
 }
 
-// Returns true if it reached a match that the reader had stepped to, or already stepped on from.
-pub fn Selection.advance(
-  edit self,
-  document: Document,
-  pattern: Pattern,
-  edit allowance: Int,
-) -> ignorable Bool {
+// Looks for the current match, and takes the steps that are waiting.
+pub fn Selection.advance(edit self, document: Document, pattern: Pattern, edit allowance: Int) {
   proved require @fits(document) and @has_missed_nothing(document, pattern)
   claim @fits(document) and @has_missed_nothing(document, pattern)
   claim @way_left() <= (old self).way_left()
@@ -123,7 +121,6 @@ pub fn Selection.advance(
     self == old self
   }
 
-  var is_chosen = false
   while edit @state is :seeking(sweep) {
     decreases max(@queued_steps, -@queued_steps)
 
@@ -149,14 +146,11 @@ pub fn Selection.advance(
 
     @focus = Focus.on(found)
     @state = :on(found)
-    is_chosen = @has_stepped
     @drop_whole_laps(found.start)
     if @queued_steps == 0 { break }
     @leave(if @queued_steps > 0 { :forward } else { :backward }, proof_only(document))
     @queued_steps -= @queued_steps.sign()
   }
-
-  is_chosen
 }
 
 // Call this at each match that's reached. Once the queued steps have been all the way around, each
