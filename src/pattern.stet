@@ -66,6 +66,13 @@ pub fn Pattern.first_unaffected(self, position: Position, document: Document) ->
   if is_beside_text { Position(block, offset + 1) } else { position }
 }
 
+// Returns where the matches start that an edit of a span can make or break.
+pub fn Pattern.affected_by(self, span: Span, document: Document) -> Span {
+  proved require document.has(span.end)
+
+  Span(@first_affected(span.start), @first_unaffected(span.end, document))
+}
+
 // Rules out most places by their first byte, far faster than an attempt would.
 pub fn Pattern.may_start_with(self, byte: u8) -> Bool {
   if byte >= 0x80 { return byte >= 0xc0 }

@@ -43,6 +43,9 @@ pub fn Edit.new_end(self) -> Position {
   moved_to(@span.start.block + last, kept + @blocks[last].size)
 }
 
+// Returns where the new text is, once the edit is made.
+internal fn Edit.written(self) -> Span { Span(@span.start, @new_end()) }
+
 // A side of an edit's new text.
 internal type Side = before | after
 

@@ -49,6 +49,30 @@ pub spec fn Sweep.has_missed_nothing(self, document: Document, pattern: Pattern)
   }
 }
 
+spec fn Sweep.has_missed_nothing_in(
+  self,
+  span: Span,
+  document: Document,
+  pattern: Pattern,
+) -> Bool {
+  every crossed in @crossed(document) { is_clear(document, pattern, crossed.intersection(span)) }
+}
+
+// Says that this is an earlier sweep, with its origin and its cursor where an edit may take them.
+spec fn Sweep.has_moved_with(
+  self,
+  earlier: Sweep,
+  change: Edit,
+  edited: Document,
+  pattern: Pattern,
+) -> Bool {
+  tail = pattern.first_unaffected(change.new_end(), edited)
+  @direction == earlier.direction
+    and @has_wrapped == earlier.has_wrapped
+    and edits.may_go_to(change, tail, earlier.origin, @origin)
+    and edits.may_go_to(change, tail, earlier.cursor, @cursor)
+}
+
 // A number that falls whenever the sweep moves.
 pub spec fn Sweep.way_left(self) -> Int {
   claim 0 <= result <= 2 * beyond()
@@ -188,53 +212,69 @@ pub fn Sweep.follow(
     @has_missed_nothing(document, pattern)
   }
 
+  @move_with(change, landmark, original, document, pattern, edit allowance)
+  proof @has_missed_only_what_is_affected(old self, change, original, document, pattern)
+  affected = pattern.affected_by(change.written(), document)
+  if @may_have_crossed_match(affected, document, pattern, edit allowance) {
+    self = Sweep(@origin, @direction)
+  }
+}
+
+// Keeps the origin and the cursor with their text. If the origin's text is gone, a landmark may say
+// where it belongs.
+fn Sweep.move_with(
+  edit self,
+  change: Edit,
+  landmark: Landmark?,
+  original: ProofOnly<Document>,
+  document: Document,
+  pattern: Pattern,
+  edit allowance: Int,
+) {
+  proved require document.is_result_of(change, original) and @fits(original)
+  claim @fits(document) and @has_moved_with(old self, change, document, pattern)
+
   proof document.has_carried(change, original, @origin)
   proof document.has_carried(change, original, @cursor)
   is_removed = change.span.start < @origin <= change.span.end
   @origin = change.follow(@origin)
   @cursor = change.follow(@cursor)
-  written = Span(change.span.start, change.new_end())
   if is_removed
-      and landmark?.origin_in(written, document, pattern, edit allowance) is some(origin) {
-    @origin = max(@origin, origin)
-    if (@direction == :forward) != @has_wrapped { @cursor = max(@cursor, @origin) }
+      and landmark?.origin_in(change.written(), document, pattern, edit allowance) is some(origin) {
+    @correct_origin(origin)
   }
+}
 
-  end = pattern.first_unaffected(written.end, document)
-  affected = Span(pattern.first_affected(written.start), end)
-  proof edits.stays_clear(
-    original,
-    document,
-    change,
-    pattern,
-    (old self).crossed(original)[0],
-    @crossed(document)[0],
-  )
-  prove if @has_wrapped
-      and (old self).has_missed_nothing(original, pattern)
-      and is_clear(document, pattern, @crossed(document)[1].intersection(affected)) {
-    is_clear(document, pattern, @crossed(document)[1])
-  } by {
-    edits.stays_clear(
-      original,
-      document,
-      change,
-      pattern,
-      (old self).crossed(original)[1],
-      @crossed(document)[1],
-    )
-  }
+// A cursor that's after the origin has to stay so.
+fn Sweep.correct_origin(edit self, origin: Position) {
+  is_cursor_after = (@direction == :forward) != @has_wrapped
+  @origin = max(@origin, origin)
+  if is_cursor_after { @cursor = max(@cursor, @origin) }
+}
 
-  for index, span in @crossed(document) {
+// Looks for a match in the part of a span that the cursor has crossed. If the allowance runs out
+// first, there may be one.
+fn Sweep.may_have_crossed_match(
+  self,
+  span: Span,
+  document: Document,
+  pattern: Pattern,
+  edit allowance: Int,
+) -> Bool {
+  proved require @fits(document) and document.has(span.start) and document.has(span.end)
+  claim result or @has_missed_nothing_in(span, document, pattern)
+
+  for index, crossed in @crossed(document) {
     invariant every done in @crossed(document)[..index] {
-      is_clear(document, pattern, done.intersection(affected))
+      is_clear(document, pattern, done.intersection(span))
     }
 
-    if scan.count(document, pattern, span.intersection(affected), edit allowance) != 0 {
-      self = Sweep(@origin, @direction)
-      return
+    if scan.count(document, pattern, crossed.intersection(span), edit allowance) != 0 {
+      return true
     }
   }
+
+  false
 }
 
 fn Sweep.crossed(self, document: Document) -> List<Span> {

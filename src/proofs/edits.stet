@@ -173,7 +173,7 @@ pub proof fn match_survives_edit(
 }
 
 // A place follows an edit, unless it's in the edit's span. Then it may go anywhere up to the tail.
-spec fn may_go_to(change: Edit, tail: Position, was: Position, now: Position) -> Bool {
+pub spec fn may_go_to(change: Edit, tail: Position, was: Position, now: Position) -> Bool {
   now == change.follow(was)
     or (change.span.start <= was <= change.span.end and change.span.start <= now <= tail)
 }
