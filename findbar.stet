@@ -22,6 +22,7 @@ import ./src/meaning { grows_from, has_accent_at, is_occurrence, occurrences }
 import ./src/options { Options }
 import ./src/pass { has_closed, has_just_closed, stays_closed, stays_closed_through }
 import ./src/places
+import ./src/revision { Revision }
 import ./src/search { Search }
 import ./src/selection
 import ./src/sweep { Direction }
@@ -371,9 +372,10 @@ fn FindBar.make_edit(edit self, change: Edit, edit allowance: Int, is_replacemen
   spec options = @options()
   if @trail.pop() is some(popped) {
     var latest = popped
-    touched = @folded.touching(change.span)
+    nearby_folds = @folded.touching(change.span)
+    revision = Revision { change, is_replacement, nearby_folds, original: proof_only(original) }
     surveys = @trail.map(search => search.survey(change.span, @document, edit allowance))
-    latest.apply(change, touched, edit @document, edit allowance)
+    latest.apply(revision, edit @document, edit allowance)
     for index in 0..@trail.size {
       invariant every search in @trail[..index] { search.is_sound(@document, options) }
       invariant every search in @trail[index..] { search.is_sound(original, options) }
@@ -386,15 +388,7 @@ fn FindBar.make_edit(edit self, change: Edit, edit allowance: Int, is_replacemen
         }
       }
 
-      @trail[index].follow(
-        change,
-        touched,
-        surveys[index],
-        is_replacement,
-        proof_only(original),
-        @document,
-        edit allowance,
-      )
+      @trail[index].follow(revision, surveys[index], @document, edit allowance)
     }
 
     @trail.push(latest)

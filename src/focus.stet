@@ -2,7 +2,8 @@
 
 import ./document { Document }
 import ./folds { Fold }
-import ./places { Edit, Position, Span }
+import ./places { Position, Span }
+import ./revision { Revision }
 
 // The place is one end of the match that the reader saw last, or of the text that has replaced it.
 // A place alone couldn't say which side of a fold's edge they're looking at.
@@ -35,14 +36,15 @@ pub fn Focus.opens(self, fold: Fold) -> Bool {
     or @held_open.any(held => held.section == fold.section and held.hidden.overlaps(fold.hidden))
 }
 
-// Returns the focus on the same text, once an edit is made. The folds are those that it touches, as
-// they were before it.
-pub fn Focus.after_edit(self, change: Edit, touched: [Fold]) -> Focus {
-  claim result.place == change.follow(@place) and result.other_end == change.follow(@other_end)
+// Returns the focus on the same text, once an edit is made.
+pub fn Focus.after_edit(self, revision: Revision) -> Focus {
+  claim result.place == revision.change.follow(@place)
+    and result.other_end == revision.change.follow(@other_end)
 
+  change = revision.change
   var moved = Focus { place: change.follow(@place), other_end: change.follow(@other_end) }
   for held in @held_open { moved.hold_open(held.after_edit(change)) }
-  for fold in touched {
+  for fold in revision.nearby_folds {
     left = fold.after_edit(change)
     if @opens(fold) and not moved.opens(left) { moved.hold_open(left) }
   }

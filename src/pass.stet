@@ -7,10 +7,10 @@ import ./breaking { stays_on_match }
 import ./counts { plus }
 import ./document { Document, first_position }
 import ./focus { Focus }
-import ./folds { Fold }
 import ./pattern { Pattern, is_true_match }
 import ./places { Edit, Position, Span, beyond, ordinal }
 import ./proofs/edits
+import ./revision { Revision }
 import ./scan
 
 pub data PassStatus { replaced: Int, is_finished: Bool }
@@ -129,32 +129,31 @@ pub fn Pass.advance(edit self, document: Document, pattern: Pattern, edit allowa
 // may be a copy of what the pass inserted, as when a block is sent again with two changes.
 pub fn Pass.follow(
   edit self,
-  change: Edit,
-  touched: [Fold],
-  original: ProofOnly<Document>,
+  revision: Revision,
   document: Document,
   pattern: Pattern,
   edit allowance: Int,
 ) {
-  proved require document.is_result_of(change, original) and @fits(original)
-  proved require is_true_match(original, pattern, @offer)
-  claim stays_on_match(change, document, pattern.options, old @offer, @offer)
-  claim @fits(document) and stays_closed_through(change, old self, self)
-  claim if has_just_closed(old self, change.span) {
-    @open_bytes(document) == (old self).open_bytes(original)
+  proved require revision.results_in(document) and @fits(revision.original)
+  proved require is_true_match(revision.original, pattern, @offer)
+  claim stays_on_match(revision.change, document, pattern.options, old @offer, @offer)
+  claim @fits(document) and stays_closed_through(revision.change, old self, self)
+  claim if has_just_closed(old self, revision.change.span) {
+    @open_bytes(document) == (old self).open_bytes(revision.original)
   } by {
-    document.keeps_bytes_around(change, original, old @stop, :before)
-    document.keeps_bytes_around(change, original, old @cursor, :after)
+    document.keeps_bytes_around(revision.change, revision.original, old @stop, :before)
+    document.keeps_bytes_around(revision.change, revision.original, old @cursor, :after)
   }
 
-  proof edits.match_survives_edit(original, document, change, pattern, @offer)
-  proof document.has_carried(change, original, @stop)
-  proof document.has_carried(change, original, @cursor)
-  proof document.has_carried(change, original, @focus.place)
-  proof document.has_carried(change, original, @focus.other_end)
+  change = revision.change
+  proof edits.match_survives_edit(revision.original, document, change, pattern, @offer)
+  proof document.has_carried(change, revision.original, @stop)
+  proof document.has_carried(change, revision.original, @cursor)
+  proof document.has_carried(change, revision.original, @focus.place)
+  proof document.has_carried(change, revision.original, @focus.other_end)
   @stop = change.carry(@stop, :before)
   @cursor = change.carry(@cursor, :after)
-  @focus = @focus.after_edit(change, touched)
+  @focus = @focus.after_edit(revision)
   @offer = none
   if scan.match_at(document, pattern, @cursor, edit allowance) is some(found) {
     @offer_if_open(found)

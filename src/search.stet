@@ -6,14 +6,14 @@ import ./breaking { stays_on_match }
 import ./counts { plus }
 import ./document { Document, first_position }
 import ./focus { Focus }
-import ./folds { Fold }
 import ./meaning { is_occurrence, occurrences }
 import ./options { Options }
 import ./pass { Pass, PassStatus, has_just_closed, stays_closed, stays_closed_through }
 import ./pattern { Pattern, is_true_match }
-import ./places { Edit, Span }
+import ./places { Span }
 import ./proofs/agreement
 import ./ranks { total }
+import ./revision { Revision }
 import ./scan
 import ./selection { Selection, Wrap }
 import ./sweep { Direction, Landmark }
@@ -259,44 +259,29 @@ pub fn Search.advance(edit self, document: Document, edit allowance: Int) {
 }
 
 // Makes an edit to the document, and keeps what's still known.
-pub fn Search.apply(
-  edit self,
-  change: Edit,
-  touched: [Fold],
-  edit document: Document,
-  edit allowance: Int,
-) {
-  proved require @fits(document) and document.can_replace(change.span)
+pub fn Search.apply(edit self, revision: Revision, edit document: Document, edit allowance: Int) {
+  proved require @fits(document) and document.can_replace(revision.change.span)
+  proved require revision.original == document
   claim @query == old @query and @pattern == old @pattern
-  claim document.is_result_of(change, old document) and @fits(document)
-  claim stays_on_match(change, document, @options(), (old self).current(), @current())
-  claim stays_closed_through(change, (old self).pass(), @pass())
+  claim document.is_result_of(revision.change, old document) and @fits(document)
+  claim stays_on_match(revision.change, document, @options(), (old self).current(), @current())
+  claim stays_closed_through(revision.change, (old self).pass(), @pass())
   claim (@pass() is none) == ((old self).pass() is none)
-  claim if has_just_closed((old self).pass(), change.span) {
+  claim if has_just_closed((old self).pass(), revision.change.span) {
     @open_bytes(document) == (old self).open_bytes(old document)
   }
 
-  spec original = document
   landmark = if @mode is :finding(selection) {
-    selection.landmark(change.span, document, @pattern, edit allowance)
+    selection.landmark(revision.change.span, document, @pattern, edit allowance)
   } else {
     none
   }
 
-  keeps_lap = @tally.apply(change, edit document, @pattern, edit allowance)
+  keeps_lap = @tally.apply(revision.change, edit document, @pattern, edit allowance)
   match edit @mode {
-    :finding(selection) => selection.follow(
-      change,
-      touched,
-      landmark,
-      keeps_lap,
-      proof_only(original),
-      document,
-      @pattern,
-      edit allowance,
-    )
-    :replacing(pass) =>
-      pass.follow(change, touched, proof_only(original), document, @pattern, edit allowance)
+    :finding(selection) =>
+      selection.follow(revision, landmark, keeps_lap, document, @pattern, edit allowance)
+    :replacing(pass) => pass.follow(revision, document, @pattern, edit allowance)
   }
 }
 
@@ -319,43 +304,31 @@ pub fn Search.survey(self, removed: Span, document: Document, edit allowance: In
 // it makes.
 pub fn Search.follow(
   edit self,
-  change: Edit,
-  touched: [Fold],
+  revision: Revision,
   survey: Survey,
-  is_replacement: Bool,
-  original: ProofOnly<Document>,
   document: Document,
   edit allowance: Int,
 ) {
-  proved require document.is_result_of(change, original) and @fits(original)
+  proved require revision.results_in(document) and @fits(revision.original)
   claim @query == old @query and @pattern == old @pattern and @fits(document)
-  claim if is_replacement {
+  claim if revision.is_replacement {
     @pass() is none
   } else {
-    stays_closed_through(change, (old self).pass(), @pass())
+    stays_closed_through(revision.change, (old self).pass(), @pass())
   }
 
+  change = revision.change
   match edit @mode {
     :finding(selection) if selection.has_waiting_steps() => {
       written = Span(change.span.start, change.new_end())
       keeps_lap =
         survey.can_keep_lap and selection.can_keep_lap(written, document, @pattern, edit allowance)
-      selection.follow(
-        change,
-        touched,
-        survey.landmark,
-        keeps_lap,
-        original,
-        document,
-        @pattern,
-        edit allowance,
-      )
+      selection.follow(revision, survey.landmark, keeps_lap, document, @pattern, edit allowance)
     }
-    :replacing(pass) if not is_replacement =>
-      pass.follow(change, touched, original, document, @pattern, edit allowance)
-    else => @mode = :finding(
-      Selection(@focus().after_edit(change, touched), none, document, @pattern, edit allowance)
-    )
+    :replacing(pass) if not revision.is_replacement =>
+      pass.follow(revision, document, @pattern, edit allowance)
+    else => @mode =
+      :finding(Selection(@focus().after_edit(revision), none, document, @pattern, edit allowance))
   }
 
   @tally = Tally(@focus().place)

@@ -1,4 +1,5 @@
 import ./model { EditPick, Sentences, ShortWord }
+import ./places { Edit }
 
 const whole_words = Options { whole_words: true }
 
@@ -12,7 +13,7 @@ fn after_edit(take blocks: List<Text>, query: Str, work: Int, change: Edit) -> (
   var document = Document(blocks), allowance = 1_000_000
   var search = Search(query, whole_words, Focus.at(first_position), none, document, edit allowance)
   search.work(work, document)
-  search.apply(change, [], edit document, edit allowance)
+  search.apply(Revision { change, original: proof_only(document) }, edit document, edit allowance)
   search.work(allowance, document)
   (search.current(), search.count(document))
 }

@@ -4,10 +4,10 @@ import ./breaking { stays_on_match }
 import ./counts { plus }
 import ./document { Document }
 import ./focus { Focus }
-import ./folds { Fold }
 import ./pattern { Pattern, is_true_match }
-import ./places { Edit, Position, Span, beyond }
+import ./places { Position, Span, beyond }
 import ./proofs/edits
+import ./revision { Revision }
 import ./scan
 import ./sweep { Direction, Landmark, Sweep }
 
@@ -200,28 +200,27 @@ pub fn Selection.can_keep_lap(
 // Call this after an edit. If that broke the current match, the reader goes on to the next one.
 pub fn Selection.follow(
   edit self,
-  change: Edit,
-  touched: [Fold],
+  revision: Revision,
   landmark: Landmark?,
   keeps_lap: Bool,
-  original: ProofOnly<Document>,
   document: Document,
   pattern: Pattern,
   edit allowance: Int,
 ) {
-  proved require document.is_result_of(change, original) and @fits(original)
-  proved require is_true_match(original, pattern, @current())
-    and @has_missed_nothing(original, pattern)
+  proved require revision.results_in(document) and @fits(revision.original)
+  proved require is_true_match(revision.original, pattern, @current())
+    and @has_missed_nothing(revision.original, pattern)
   claim @has_missed_nothing(document, pattern)
   claim @fits(document)
-    and stays_on_match(change, document, pattern.options, (old self).current(), @current())
+    and stays_on_match(revision.change, document, pattern.options, (old self).current(), @current())
 
-  proof edits.match_survives_edit(original, document, change, pattern, @current())
-  @focus = @focus.after_edit(change, touched)
+  change = revision.change
+  proof edits.match_survives_edit(revision.original, document, change, pattern, @current())
+  @focus = @focus.after_edit(revision)
   if not keeps_lap { @lap = none }
   if edit @lap is some(lap) { lap.start = change.follow(lap.start) }
   if edit @state is :seeking(sweep) {
-    sweep.follow(change, landmark, original, document, pattern, edit allowance)
+    sweep.follow(revision, landmark, document, pattern, edit allowance)
   } else {
     self = Selection(@focus, @wrap, document, pattern, edit allowance)
     if @current() is none { @wrap = none }

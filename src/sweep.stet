@@ -7,6 +7,7 @@ import ./pattern { Pattern, is_true_match }
 import ./places { Edit, Position, Span, beyond, ordinal }
 import ./proofs/edits
 import ./ranks { is_clear, total }
+import ./revision { Revision }
 import ./scan
 
 pub type Direction = forward | backward
@@ -199,21 +200,21 @@ fn Landmark.origin_in(
 // cursor, or a document that changed in every frame would never be searched to its end.
 pub fn Sweep.follow(
   edit self,
-  change: Edit,
+  revision: Revision,
   landmark: Landmark?,
-  original: ProofOnly<Document>,
   document: Document,
   pattern: Pattern,
   edit allowance: Int,
 ) {
-  proved require document.is_result_of(change, original) and @fits(original)
+  proved require revision.results_in(document) and @fits(revision.original)
   claim @fits(document)
-  claim if (old self).has_missed_nothing(original, pattern) {
+  claim if (old self).has_missed_nothing(revision.original, pattern) {
     @has_missed_nothing(document, pattern)
   }
 
-  @move_with(change, landmark, original, document, pattern, edit allowance)
-  proof @has_missed_only_what_is_affected(old self, change, original, document, pattern)
+  change = revision.change
+  @move_with(revision, landmark, document, pattern, edit allowance)
+  proof @has_missed_only_what_is_affected(old self, change, revision.original, document, pattern)
   affected = pattern.affected_by(change.written(), document)
   if @may_have_crossed_match(affected, document, pattern, edit allowance) {
     self = Sweep(@origin, @direction)
@@ -224,18 +225,18 @@ pub fn Sweep.follow(
 // where it belongs.
 fn Sweep.move_with(
   edit self,
-  change: Edit,
+  revision: Revision,
   landmark: Landmark?,
-  original: ProofOnly<Document>,
   document: Document,
   pattern: Pattern,
   edit allowance: Int,
 ) {
-  proved require document.is_result_of(change, original) and @fits(original)
-  claim @fits(document) and @has_moved_with(old self, change, document, pattern)
+  proved require revision.results_in(document) and @fits(revision.original)
+  claim @fits(document) and @has_moved_with(old self, revision.change, document, pattern)
 
-  proof document.has_carried(change, original, @origin)
-  proof document.has_carried(change, original, @cursor)
+  change = revision.change
+  proof document.has_carried(change, revision.original, @origin)
+  proof document.has_carried(change, revision.original, @cursor)
   is_removed = change.span.start < @origin <= change.span.end
   @origin = change.follow(@origin)
   @cursor = change.follow(@cursor)
