@@ -23,7 +23,7 @@ import ./src/options { Options }
 import ./src/pass { has_closed, has_just_closed, stays_closed, stays_closed_through }
 import ./src/places
 import ./src/revision { Revision }
-import ./src/search { Search }
+import ./src/search { Search, follow_remembered, survey_remembered }
 import ./src/selection
 import ./src/sweep { Direction }
 import ./src/tally
@@ -350,6 +350,7 @@ pub fn FindBar.skip(edit self, allowance: Allowance = default_allowance) {
   @work(allowance)
 }
 
+// Edits the document, and keeps everything that has a place in it with its text.
 fn FindBar.make_edit(edit self, change: Edit, edit allowance: Int, is_replacement: Bool) {
   proved require @document.can_replace(change.span)
   claim @starting_place == change.follow(old @starting_place)
@@ -369,31 +370,19 @@ fn FindBar.make_edit(edit self, change: Edit, edit allowance: Int, is_replacemen
   }
 
   spec original = @document
-  spec options = @options()
-  if @trail.pop() is some(popped) {
-    var latest = popped
+  if @trail.is_empty() {
+    @document.apply(change)
+  } else {
     nearby_folds = @folded.touching(change.span)
     revision = Revision { change, is_replacement, nearby_folds, original: proof_only(original) }
-    surveys = @trail.map(search => search.survey(change.span, @document, edit allowance))
-    latest.apply(revision, edit @document, edit allowance)
-    for index in 0..@trail.size {
-      invariant every search in @trail[..index] { search.is_sound(@document, options) }
-      invariant every search in @trail[index..] { search.is_sound(original, options) }
-      invariant every depth in index..@trail.size { @trail[depth] == (old @trail)[depth] }
-      invariant every depth in 0..index {
-        if is_replacement {
-          @trail[depth].pass() is none
-        } else {
-          stays_closed_through(change, (old @trail)[depth].pass(), @trail[depth].pass())
-        }
-      }
-
-      @trail[index].follow(revision, surveys[index], @document, edit allowance)
-    }
-
-    @trail.push(latest)
-  } else {
+    last = @trail.size - 1
+    surveys = survey_remembered(edit @trail[..last], change.span, @document, edit allowance)
+    survey = @trail[last].survey(change.span, :latest, @document, edit allowance)
     @document.apply(change)
+
+    // The reader is waiting on the latest search, so it's the first to use what allowance is left.
+    @trail[last].follow(revision, survey, :latest, @document, edit allowance)
+    follow_remembered(edit @trail[..last], revision, surveys, @document, edit allowance)
   }
 
   @seen.add(change.blocks)

@@ -26,6 +26,12 @@ pub spec fn rank(document: Document, pattern: Pattern, position: Position) -> In
     + rank_in(document.blocks[position.block].bytes, pattern, position.offset)
 }
 
+// Says that a count, if there is one, is of the matches that start in a span.
+pub spec fn is_true_count(document: Document, pattern: Pattern, span: Span, count: Int?) -> Bool {
+  found = count else return true
+  0 <= found == rank(document, pattern, span.end) - rank(document, pattern, span.start)
+}
+
 // Says that no match starts in a span.
 pub spec fn is_clear(document: Document, pattern: Pattern, span: Span) -> Bool {
   span.is_empty() or rank(document, pattern, span.start) == rank(document, pattern, span.end)

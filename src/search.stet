@@ -1,6 +1,6 @@
 // Everything that's known about one query: its current match and its count.
 
-part proofs/search
+part following, proofs/search
 
 import ./breaking { stays_on_match }
 import ./counts { plus }
@@ -12,7 +12,7 @@ import ./pass { Pass, PassStatus, has_just_closed, stays_closed, stays_closed_th
 import ./pattern { Pattern, is_true_match }
 import ./places { Span }
 import ./proofs/agreement
-import ./ranks { total }
+import ./ranks { is_true_count, total }
 import ./revision { Revision }
 import ./scan
 import ./selection { Selection, Wrap }
@@ -256,80 +256,4 @@ pub fn Search.advance(edit self, document: Document, edit allowance: Int) {
   if @current() is some(current) {
     @tally.locate(current.start, document, @pattern, edit allowance)
   }
-}
-
-// Makes an edit to the document, and keeps what's still known.
-pub fn Search.apply(edit self, revision: Revision, edit document: Document, edit allowance: Int) {
-  proved require @fits(document) and document.can_replace(revision.change.span)
-  proved require revision.original == document
-  claim @query == old @query and @pattern == old @pattern
-  claim document.is_result_of(revision.change, old document) and @fits(document)
-  claim stays_on_match(revision.change, document, @options(), (old self).current(), @current())
-  claim stays_closed_through(revision.change, (old self).pass(), @pass())
-  claim (@pass() is none) == ((old self).pass() is none)
-  claim if has_just_closed((old self).pass(), revision.change.span) {
-    @open_bytes(document) == (old self).open_bytes(old document)
-  }
-
-  landmark = if @mode is :finding(selection) {
-    selection.landmark(revision.change.span, document, @pattern, edit allowance)
-  } else {
-    none
-  }
-
-  keeps_lap = @tally.apply(revision.change, edit document, @pattern, edit allowance)
-  match edit @mode {
-    :finding(selection) =>
-      selection.follow(revision, landmark, keeps_lap, document, @pattern, edit allowance)
-    :replacing(pass) => pass.follow(revision, document, @pattern, edit allowance)
-  }
-}
-
-// What waiting steps need to know of the text that an edit is about to remove.
-pub type Survey { landmark: Landmark? = none, can_keep_lap: Bool = false }
-
-// Call this before an edit, and pass what it returns to `follow`.
-pub fn Search.survey(self, removed: Span, document: Document, edit allowance: Int) -> Survey {
-  proved require @fits(document) and document.can_replace(removed)
-
-  :finding(selection) = @mode else return Survey {}
-  landmark = selection.landmark(removed, document, @pattern, edit allowance)
-  can_keep_lap = selection.can_keep_lap(removed, document, @pattern, edit allowance)
-  Survey { landmark, can_keep_lap }
-}
-
-// Call this after an edit, for a query that the reader may yet erase back to. It keeps only the
-// focus, any waiting steps and any pass, so that an edit isn't searched once for every letter of
-// the query. A replacement under the longer query ends the pass, which would miss the matches that
-// it makes.
-pub fn Search.follow(
-  edit self,
-  revision: Revision,
-  survey: Survey,
-  document: Document,
-  edit allowance: Int,
-) {
-  proved require revision.results_in(document) and @fits(revision.original)
-  claim @query == old @query and @pattern == old @pattern and @fits(document)
-  claim if revision.is_replacement {
-    @pass() is none
-  } else {
-    stays_closed_through(revision.change, (old self).pass(), @pass())
-  }
-
-  change = revision.change
-  match edit @mode {
-    :finding(selection) if selection.has_waiting_steps() => {
-      written = Span(change.span.start, change.new_end())
-      keeps_lap =
-        survey.can_keep_lap and selection.can_keep_lap(written, document, @pattern, edit allowance)
-      selection.follow(revision, survey.landmark, keeps_lap, document, @pattern, edit allowance)
-    }
-    :replacing(pass) if not revision.is_replacement =>
-      pass.follow(revision, document, @pattern, edit allowance)
-    else => @mode =
-      :finding(Selection(@focus().after_edit(revision), none, document, @pattern, edit allowance))
-  }
-
-  @tally = Tally(@focus().place)
 }

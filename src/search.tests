@@ -13,7 +13,10 @@ fn after_edit(take blocks: List<Text>, query: Str, work: Int, change: Edit) -> (
   var document = Document(blocks), allowance = 1_000_000
   var search = Search(query, whole_words, Focus.at(first_position), none, document, edit allowance)
   search.work(work, document)
-  search.apply(Revision { change, original: proof_only(document) }, edit document, edit allowance)
+  revision = Revision { change, original: proof_only(document) }
+  survey = search.survey(change.span, :latest, document, edit allowance)
+  document.apply(change)
+  search.follow(revision, survey, :latest, document, edit allowance)
   search.work(allowance, document)
   (search.current(), search.count(document))
 }

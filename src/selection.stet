@@ -27,7 +27,7 @@ pub type Selection {
 
   // The steps that were asked for during a sweep, which follow it. Those that go back are negative.
   queued_steps: Int = 0,
-  has_stepped: Bool = false,  // This stays true if the steps cancel out.
+  pub readonly has_stepped: Bool = false,  // This stays true if the steps cancel out.
   lap: Lap? = none,
   pub readonly wrap: Wrap?,
 }
@@ -180,29 +180,16 @@ pub fn Selection.landmark(
   if @has_stepped { sweep.landmark(removed, document, pattern, edit allowance) } else { none }
 }
 
-// Says that there's a lap, and that no match touches a span. A lap outlasts an edit if that's true
-// both of the text that it removes and of the text that it writes.
-pub fn Selection.can_keep_lap(
-  self,
-  span: Span,
-  document: Document,
-  pattern: Pattern,
-  edit allowance: Int,
-) -> Bool {
-  proved require document.has(span.start) and document.has(span.end)
+// Says whether waiting steps are measuring a lap, which an edit that touches a match would spoil.
+pub fn Selection.is_on_lap(self) -> Bool { @lap is not none and @has_waiting_steps() }
 
-  if @lap is none or not @has_waiting_steps() { return false }
-  start = pattern.first_touching(span.start, document)
-  end = pattern.first_unaffected(span.end, document)
-  scan.count(document, pattern, Span(start, end), edit allowance) == 0
-}
+pub fn Selection.forget_lap(edit self) { @lap = none }
 
 // Call this after an edit. If that broke the current match, the reader goes on to the next one.
 pub fn Selection.follow(
   edit self,
   revision: Revision,
   landmark: Landmark?,
-  keeps_lap: Bool,
   document: Document,
   pattern: Pattern,
   edit allowance: Int,
@@ -217,7 +204,6 @@ pub fn Selection.follow(
   change = revision.change
   proof edits.match_survives_edit(revision.original, document, change, pattern, @current())
   @focus = @focus.after_edit(revision)
-  if not keeps_lap { @lap = none }
   if edit @lap is some(lap) { lap.start = change.follow(lap.start) }
   if edit @state is :seeking(sweep) {
     sweep.follow(revision, landmark, document, pattern, edit allowance)

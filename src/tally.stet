@@ -10,7 +10,8 @@ import ./document { Document, first_position }
 import ./pattern { Pattern, is_true_match }
 import ./places { Edit, Position, Span, beyond, ordinal }
 import ./proofs/edits
-import ./ranks { rank, total }
+import ./ranks { is_true_count, rank, total }
+import ./revision { Revision }
 import ./scan { is_spent_from }
 
 // A provisional count is of the matches that have been found so far, and there may be more.
@@ -33,6 +34,25 @@ pub spec fn Tally.is_sound(self, document: Document, pattern: Pattern) -> Bool {
     and document.has(@high.at)
     and @pivot.drift(document, pattern) == @low.drift(document, pattern)
     and @high.drift(document, pattern) == @low.drift(document, pattern)
+}
+
+spec fn Tally.is_outside(self, span: Span) -> Bool {
+  not span.start < @low.at < span.end
+    and not span.start < @pivot.at < span.end
+    and not span.start < @high.at < span.end
+}
+
+// Says that a count, if there is one, is of the matches that an edit of a span affects, and that no
+// marker is among them.
+pub spec fn Tally.is_ready_for(
+  self,
+  removed: Span,
+  count: Int?,
+  document: Document,
+  pattern: Pattern,
+) -> Bool {
+  affected = pattern.affected_by(removed, document)
+  is_true_count(document, pattern, affected, count) and (count is none or @is_outside(affected))
 }
 
 // A number that falls whenever the count spreads.
@@ -81,6 +101,7 @@ pub fn Tally.widen(edit self, document: Document, pattern: Pattern, edit allowan
     @way_left() < (old self).way_left()
   }
 
+  if @is_complete(document) { return }
   held_back = allowance / 2
   allowance -= held_back
   @high.walk_to(document.end(), document, pattern, edit allowance)
@@ -111,46 +132,58 @@ pub fn Tally.locate(
   @pivot.walk_to(target, document, pattern, edit allowance)
 }
 
-// Makes an edit to the document, and recounts just the text that it affects, both before and after.
-// If the allowance doesn't cover that, the count starts over. Returns true if the edit is known to
-// have touched no match, and to have made none.
-pub fn Tally.apply(
+// Call this before an edit, to walk the markers out of the text that it affects. Returns false if
+// the allowance runs out first.
+pub fn Tally.make_way(
   edit self,
-  change: Edit,
-  edit document: Document,
+  removed: Span,
+  document: Document,
   pattern: Pattern,
   edit allowance: Int,
 ) -> Bool {
-  proved require @is_sound(document, pattern) and document.can_replace(change.span)
-  claim document.is_result_of(change, old document) and @is_sound(document, pattern)
+  proved require @is_sound(document, pattern) and document.can_replace(removed)
+  claim @is_sound(document, pattern)
+  claim if result { @is_outside(pattern.affected_by(removed, document)) }
 
+  affected = pattern.affected_by(removed, document)
+  @low.make_way(affected, document, pattern, edit allowance)
+    and @pivot.make_way(affected, document, pattern, edit allowance)
+    and @high.make_way(affected, document, pattern, edit allowance)
+}
+
+// Call this after an edit, with how many matches the text that it affects had before, and has now.
+// If either is unknown, the count starts over.
+pub fn Tally.follow(
+  edit self,
+  revision: Revision,
+  before: Int?,
+  after: Int?,
+  document: ProofOnly<Document>,
+  pattern: Pattern,
+) {
+  proved require revision.results_in(document) and @is_sound(revision.original, pattern)
+  proved require @is_ready_for(revision.change.span, before, revision.original, pattern)
+  proved require is_true_count(
+    document,
+    pattern,
+    pattern.affected_by(revision.change.written(), document),
+    after,
+  )
+  claim @is_sound(document, pattern)
+
+  change = revision.change
   start = pattern.first_affected(change.span.start)
-  affected = Span(start, pattern.first_unaffected(change.span.end, document))
-  is_clear = @low.leave(affected, document, pattern, edit allowance)
-    and @pivot.leave(affected, document, pattern, edit allowance)
-    and @high.leave(affected, document, pattern, edit allowance)
-
-  near = pattern.first_touching(change.span.start, document)
-  apart = scan.count(document, pattern, Span(start, near), edit allowance)
-  touched = scan.count(document, pattern, Span(near, affected.end), edit allowance)
-  before = if apart is some(first) and touched is some(rest) { plus(first, rest) } else { none }
-  spec original = document
-  document.apply(change)
-  proof edits.across_edit(original, document, change, pattern, start)
-  proof edits.across_edit(original, document, change, pattern, @low.at)
-  proof edits.across_edit(original, document, change, pattern, @pivot.at)
-  proof edits.across_edit(original, document, change, pattern, @high.at)
-  end = pattern.first_unaffected(change.new_end(), document)
-  after = scan.count(document, pattern, Span(start, end), edit allowance)
-  if is_clear and before is some(lost) and after is some(gained) {
+  proof edits.across_edit(revision.original, document, change, pattern, start)
+  proof edits.across_edit(revision.original, document, change, pattern, @low.at)
+  proof edits.across_edit(revision.original, document, change, pattern, @pivot.at)
+  proof edits.across_edit(revision.original, document, change, pattern, @high.at)
+  if before is some(lost) and after is some(gained) {
     @low.follow(change, start, gained - lost)
     @pivot.follow(change, start, gained - lost)
     @high.follow(change, start, gained - lost)
   } else {
     self = Tally(change.follow(@pivot.at))
   }
-
-  touched == 0 and after is not none and after == before
 }
 
 // Returns a rough distance, in blocks and then bytes. It must never grow as a marker walks toward
@@ -208,7 +241,7 @@ fn Marker.walk_to(
 }
 
 // Walks back out of a span, and returns false if the allowance runs out first.
-fn Marker.leave(
+fn Marker.make_way(
   edit self,
   span: Span,
   document: Document,
