@@ -98,22 +98,14 @@ pub fn FindBar.new(take blocks: List<Text>, reading_position: Position = Positio
 pub fn FindBar.set_query(edit self, query: Str, allowance: Allowance = default_allowance) {
   claim @query() == query
 
-  // No pass begins here, and none is left for a query that this one is unrelated to.
-  claim every other: Text {
-    if @has_pass_for(other) { (old self).has_pass_for(other) and grows_from(query, other) }
-  }
-
-  // A query leaves those that it grows from as they are, and going back to one finds its match.
+  // Adding characters leaves each earlier query's search just as it was.
   claim every depth, earlier in old @trail {
     if earlier.query != query and grows_from(query, earlier.query) {
       depth < @trail.size and @trail[depth] == earlier
     }
   }
 
-  claim every earlier in old @trail {
-    if earlier.query == query and earlier.current() is not none { @current() == earlier.current() }
-  }
-
+  // So the reader can still erase back to any of those queries, or to the empty one.
   claim every earlier: FindBar {
     if (old self).can_erase_back_to(earlier)
         and earlier.query() != query
@@ -122,24 +114,22 @@ pub fn FindBar.set_query(edit self, query: Str, allowance: Allowance = default_a
     }
   }
 
-  // Erasing back to a query, whether or not it had a match, leaves no trace of the longer ones.
+  // Erasing back to a query leaves no trace of the longer ones. `erasing_returns_to_match`, in
+  // proved.stet, says what the reader then sees.
   claim every earlier: FindBar {
     if (old self).can_erase_back_to(earlier) and earlier.query() == query {
       identical(self, earlier.resumed(allowance))
     }
   }
 
-  claim every earlier: FindBar {
-    if (old self).can_erase_back_to(earlier)
-        and earlier.query() == query
-        and not earlier.is_busy() {
-      @current() == earlier.current() and @place() == earlier.place()
-    }
-  }
-
   // Erasing back to a query that was in a pass goes on with it, even if there have been edits.
   claim every byte: Position {
     if (old self).has_closed_for(query, byte) { has_closed(@pass(), byte) }
+  }
+
+  // The only passes afterward are those that were kept for this query, or one that it grows from.
+  claim every other: Text {
+    if @has_pass_for(other) { (old self).has_pass_for(other) and grows_from(query, other) }
   }
 
   var left: Int = allowance
@@ -525,6 +515,11 @@ internal spec fn FindBar.pass(self) -> pass.Pass? {
   if @trail.last() is some(search) { search.pass() } else { none }
 }
 
+// Says whether a query is the bar's or a remembered one, and is on a match.
+internal spec fn FindBar.has_match_for(self, query: Str, found: Span) -> Bool {
+  any search in @trail { search.query == query and search.current() == found }
+}
+
 // Says whether setting a query would put the reader in a pass.
 internal spec fn FindBar.has_pass_for(self, query: Str) -> Bool {
   any search in @trail { search.query == query and search.pass() is not none }
@@ -569,6 +564,11 @@ internal spec fn FindBar.can_erase_back_to(self, earlier: FindBar) -> Bool {
 
 // The bar as it would be after `resume`, for claims, which can't call that.
 internal fn FindBar.resumed(self, allowance: Allowance) -> FindBar {
+  claim if @current() is not none { result.current() == @current() }
+  claim if not @is_busy() {
+    result.current() == @current() and result.place() == @place()
+  }
+
   var later = copy self
   later.work(allowance)
   later

@@ -78,6 +78,24 @@ pub fn finish(edit bar: FindBar, allowance: Allowance) -> (Count, Int?) {
   (bar.count(), bar.match_number())
 }
 
+// Erasing back to a query returns to the match that it's on, even if there have been edits. If it
+// had no work left, the reader is also back at its place, whether or not it has a match.
+pub fn erasing_returns_to_match(edit bar: FindBar, query: Str, allowance: Allowance) {
+  claim every found: Span {
+    if (old bar).has_match_for(query, found) { bar.current() == found }
+  } by {
+    (old bar).can_erase_back_to_match(query, found)
+  }
+
+  claim every earlier: FindBar {
+    if (old bar).can_erase_back_to(earlier) and earlier.query() == query and not earlier.is_busy() {
+      bar.current() == earlier.current() and bar.place() == earlier.place()
+    }
+  }
+
+  bar.set_query(query, allowance)
+}
+
 // What a reader can do between typing a letter and erasing it.
 pub type FindAction = set_query(Text) | next | previous | resume
 
@@ -115,7 +133,7 @@ pub fn type_and_erase(
     }
   }
 
-  bar.set_query(query, allowance)
+  erasing_returns_to_match(edit bar, query, allowance)
 }
 
 // A place that follows an edit, as the starting place does, is still before the same text.
