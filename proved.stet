@@ -99,6 +99,15 @@ pub fn erasing_returns_to_match(edit bar: FindBar, query: Str, allowance: Allowa
 // What a reader can do between typing a letter and erasing it.
 pub type FindAction = set_query(Text) | next | previous | resume
 
+fn FindAction.carry_out(self, edit bar: FindBar, allowance: Allowance) {
+  match self {
+    :set_query(text) => bar.set_query(text, allowance)
+    :next => bar.next(allowance)
+    :previous => bar.previous(allowance)
+    :resume => bar.resume(allowance)
+  }
+}
+
 // With the document unchanged, erasing returns to the match that the reader was on. In between,
 // they may step, and type or erase any letters, as long as the query keeps those that it had.
 pub fn type_and_erase(
@@ -123,14 +132,8 @@ pub fn type_and_erase(
   for (action, slice) in actions {
     invariant bar.can_erase_back_to(old bar) and bar.query().size > query.size
 
-    match action {
-      :set_query(text) => if text != query and is_grown_from(text, query) {
-        bar.set_query(text, slice)
-      }
-      :next => bar.next(slice)
-      :previous => bar.previous(slice)
-      :resume => bar.resume(slice)
-    }
+    if action is :set_query(text) and (text == query or not is_grown_from(text, query)) { continue }
+    action.carry_out(edit bar, slice)
   }
 
   erasing_returns_to_match(edit bar, query, allowance)
@@ -202,33 +205,33 @@ pub proof fn matching_case_is_exact(bar: FindBar) {
 // What can happen while a replacement pass goes on.
 pub type PassAction = replace(Text) | skip | next | resume | apply(Edit)
 
-// Follows one byte that the pass is done with through any actions, and says whether it's ever part
+// Follows one byte that the pass is done with through any actions, and says that it's never part
 // of the current match.
-fn is_offered_again(
+fn is_never_offered(
   edit bar: FindBar,
   start: Position,
   actions: [(PassAction, Allowance)],
 ) -> Bool {
   proved require has_closed(bar.pass(), start)
-  claim not result
+  claim result
 
   var byte = start
   for (action, allowance) in actions {
     invariant has_closed(bar.pass(), byte)
 
-    if bar.current() is some(offer) and offer.has(byte) { return true }
-    change = act(edit bar, action, allowance) else continue
-    if change.span.has(byte) { return false }  // The caller has deleted it.
+    if bar.current() is some(offer) and offer.has(byte) { return false }
+    change = action.carry_out(edit bar, allowance) else continue
+    if change.span.has(byte) { return true }  // The caller has deleted it.
     byte = change.follow(byte)
   }
 
-  bar.current() is some(offer) and offer.has(byte)
+  not (bar.current() is some(offer) and offer.has(byte))
 }
 
 // Returns the edit, as it counts for the bar, if the action made one. It doesn't step on from a
 // pass that has finished, since that leaves the pass.
-fn act(edit bar: FindBar, action: PassAction, allowance: Allowance) -> Edit? {
-  match action {
+fn PassAction.carry_out(self, edit bar: FindBar, allowance: Allowance) -> Edit? {
+  match self {
     :replace(text) => return bar.replace(text, allowance)
     :skip => bar.skip(allowance)
     :next => if bar.pass_status()?.is_finished == false { bar.next(allowance) }
@@ -244,51 +247,52 @@ fn act(edit bar: FindBar, action: PassAction, allowance: Allowance) -> Edit? {
 }
 
 // A pass never matches text that it inserted.
-pub fn inserted_byte_is_offered(
+pub fn inserted_byte_is_never_offered(
   edit bar: FindBar,
   text: Str,
   allowance: Allowance,
   byte: Position,
   actions: [(PassAction, Allowance)],
 ) -> Bool {
-  claim not result
+  claim result
 
-  change = bar.replace(text, allowance) else return false
-  Span(change.span.start, change.new_end()).has(byte) and is_offered_again(edit bar, byte, actions)
+  change = bar.replace(text, allowance) else return true
+  inserted = Span(change.span.start, change.new_end())
+  not inserted.has(byte) or is_never_offered(edit bar, byte, actions)
 }
 
 // A pass never goes around twice: what the reader has stepped past in it is never offered again.
-pub fn passed_byte_is_offered(
+pub fn passed_byte_is_never_offered(
   edit bar: FindBar,
   allowance: Allowance,
   byte: Position,
   actions: [(PassAction, Allowance)],
 ) -> Bool {
-  claim not result
+  claim result
 
-  if bar.pass_status() is none { return false }
-  passed = bar.current() else return false
+  if bar.pass_status() is none { return true }
+  passed = bar.current() else return true
   bar.next(allowance)
-  passed.has(byte) and is_offered_again(edit bar, byte, actions)
+  not passed.has(byte) or is_never_offered(edit bar, byte, actions)
 }
 
 // Nor is a match that they skip, even if that's their first answer.
-pub fn skipped_byte_is_offered(
+pub fn skipped_byte_is_never_offered(
   edit bar: FindBar,
   allowance: Allowance,
   byte: Position,
   actions: [(PassAction, Allowance)],
 ) -> Bool {
-  claim not result
+  claim result
 
-  skipped = bar.current() else return false
+  skipped = bar.current() else return true
   bar.skip(allowance)
-  skipped.has(byte) and is_offered_again(edit bar, byte, actions)
+  not skipped.has(byte) or is_never_offered(edit bar, byte, actions)
 }
 
 // What a pass is done with stays so while the reader types a longer query and erases it again,
 // whatever edits arrive in between.
-pub fn byte_is_reopened_by_typing(
+pub fn typing_keeps_byte_closed(
   edit bar: FindBar,
   start: Position,
   longer: Str,
@@ -296,7 +300,7 @@ pub fn byte_is_reopened_by_typing(
   allowance: Allowance,
 ) -> Bool {
   proved require has_closed(bar.pass(), start) and grows_from(longer, bar.query())
-  claim not result
+  claim result
 
   query = copy bar.query()
   bar.set_query(longer, allowance)
@@ -304,68 +308,63 @@ pub fn byte_is_reopened_by_typing(
   for (sent, slice) in changes {
     invariant bar.has_closed_for(query, byte)
 
-    change = act(edit bar, :apply(sent), slice) else continue
-    if change.span.has(byte) { return false }
+    change = PassAction.apply(sent).carry_out(edit bar, slice) else continue
+    if change.span.has(byte) { return true }
     byte = change.follow(byte)
   }
 
   bar.set_query(query, allowance)
-  is_offered_again(edit bar, byte, [])
+  is_never_offered(edit bar, byte, [])
 }
 
-// Says whether a query is in a pass when the reader returns to it, with no answer in between.
-fn is_in_pass_on_return(
+// However the reader types and steps, they find no pass when they return to a query that had none.
+fn return_to_query(
   edit bar: FindBar,
   query: Str,
   actions: [(FindAction, Allowance)],
   allowance: Allowance,
-) -> Bool {
+) {
   proved require not bar.has_pass_for(query)
-  claim not result
+  claim bar.pass_status() is none
 
   for (action, slice) in actions {
     invariant not bar.has_pass_for(query)
 
-    match action {
-      :set_query(text) => bar.set_query(text, slice)
-      :next => bar.next(slice)
-      :previous => bar.previous(slice)
-      :resume => bar.resume(slice)
-    }
+    action.carry_out(edit bar, slice)
   }
 
   bar.set_query(query, allowance)
-  bar.pass_status() is not none
 }
 
 // A pass never comes back once the reader has searched for something unrelated.
-pub fn pass_outlasts_unrelated_query(
+pub fn unrelated_query_ends_pass(
   edit bar: FindBar,
   query: Str,
   unrelated: Str,
   actions: [(FindAction, Allowance)],
   allowance: Allowance,
-) -> Bool {
+) {
   proved require not grows_from(unrelated, query)
-  claim not result
+  claim bar.pass_status() is none
 
   bar.set_query(unrelated, allowance)
-  is_in_pass_on_return(edit bar, query, actions, allowance)
+  return_to_query(edit bar, query, actions, allowance)
 }
 
 // Nor does it once they've replaced under another query.
-pub fn pass_outlasts_other_replacement(
+pub fn replacement_ends_other_passes(
   edit bar: FindBar,
   query: Str,
   text: Str,
   actions: [(FindAction, Allowance)],
   allowance: Allowance,
-) -> Bool {
+) {
   require query != bar.query()
-  claim not result
+  claim if (old bar).current() is not none { bar.pass_status() is none }
 
-  bar.replace(text, allowance) is not none
-    and is_in_pass_on_return(edit bar, query, actions, allowance)
+  if bar.replace(text, allowance) is not none {
+    return_to_query(edit bar, query, actions, allowance)
+  }
 }
 
 // Returns how many offers the reader replaced or skipped. A pass comes to an end, whatever it
@@ -390,7 +389,7 @@ pub fn offers_answered(
 
     if action is :apply(_) { continue }  // The caller's own edits can add matches without end.
     if action is not :resume and bar.current() is not none { answered += 1 }
-    _ = act(edit bar, action, slice)
+    _ = action.carry_out(edit bar, slice)
   }
 
   answered
