@@ -20,7 +20,7 @@
 
 ## Other rules
 ### Matching
-- Overlapping matches count, so "aa" is in "aaaa" three times. Folded text is searched and counted too, and so is text that a pass inserted, which is also highlighted.
+- Folded text is searched and counted. So is text that a pass inserted, which is highlighted too. Overlapping matches all count, so "aa" is in "aaaa" three times.
 - The letters and marks that only Han and kana share aren't word characters, though Unicode gives them no script. They're U+3006, U+3031 to U+3035, U+303C, U+3099, U+309A, U+30FC, U+FF70, U+FF9E and U+FF9F.
 - An empty query has no matches, and its count is a final 0. An empty document has one empty block.
 
@@ -45,7 +45,7 @@
 - A pass doesn't go back for matches that edits make behind it. If an edit spans the point that it has reached, it passes over all of that edit's new text.
 - While a pass is still looking, `replace`, `skip` and `next` are ignored, and don't wait.
 - A pass shows its wrap notice from the first offer after the wrap until the reader answers. While it has no offer, the reader's place is after the text that they last replaced or skipped, or at an offer that an edit broke.
-- A pass is ended by `previous`, by `next` once it has finished, and by `move_to`, `cancel`, `accept` or a change of option or query. Going back to a remembered query goes back to its pass, even after edits, or skips under the longer one, but not after a replacement there. One pass can match what another inserted.
+- A pass is ended by `previous`, by `next` once it has finished, and by `move_to`, `cancel`, `accept` or a change of option or query. Going back to a remembered query goes back to its pass, even after edits, or skips under the longer one, but after a replacement there only its place is kept. One pass can match what another inserted.
 - Canceling doesn't undo replacements.
 
 ### Folded sections

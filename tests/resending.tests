@@ -40,6 +40,15 @@ test "a block that's sent whole can make a pass miss a match, and an exact span 
   expect bar.blocks() == ["dog", text, "dog"] and bar.pass_status()?.replaced == replaced
 }
 
+test "it can make a pass offer a word that it inserted, and an exact span doesn't" {
+  (change, text) = each((Edit(at(0, 0, 12), "cats"), "catss"), (Edit(at(0, 0, 8), ""), "cats"))
+  var bar = searching(["catalog cat"], "cat", offset: 8)
+  _ = bar.replace("cats")
+  bar.apply(change)
+  replace_all(edit bar, "cats")
+  expect bar.blocks() == [text]
+}
+
 test "text is compared by whole characters, and across blocks" {
   var bar = FindBar(["n\u{e9} cat", "cat"], Position(1, 0))
   bar.set_query("cat")
