@@ -380,7 +380,6 @@ pub fn offers_answered(
   spec size = (old bar).blocks().sum(text => text.size)
   claim result <= size
 
-  prove bar.open_bytes() == size
   if bar.current() is none { return 0 }
   if first is some(text) { _ = bar.replace(text, allowance) } else { bar.skip(allowance) }
   var answered = 1

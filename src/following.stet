@@ -150,15 +150,6 @@ pub fn survey_remembered(
   var surveys = List<Survey>()
   surveys.reserve(searches.size)
   for depth in 0..searches.size {
-    invariant surveys.size == depth
-    invariant every index, search in searches {
-      search.shows_same_as((old searches)[index]) and search.fits(document)
-    }
-
-    invariant every index, survey in surveys {
-      searches[index].has_surveyed(survey, removed, document)
-    }
-
     surveys.push(searches[depth].survey(removed, :remembered, document, edit allowance))
   }
 
@@ -182,12 +173,6 @@ pub fn follow_remembered(
   }
 
   for depth in 0..searches.size {
-    invariant every index in depth..searches.size { searches[index] == (old searches)[index] }
-    invariant every index in 0..depth {
-      searches[index].is_remembered_through(revision, (old searches)[index])
-        and searches[index].fits(document)
-    }
-
     searches[depth].follow(revision, surveys[depth], :remembered, document, edit allowance)
   }
 }

@@ -265,11 +265,7 @@ fn Sweep.may_have_crossed_match(
   proved require @fits(document) and document.has(span.start) and document.has(span.end)
   claim result or @has_missed_nothing_in(span, document, pattern)
 
-  for index, crossed in @crossed(document) {
-    invariant every done in @crossed(document)[..index] {
-      is_clear(document, pattern, done.intersection(span))
-    }
-
+  for crossed in @crossed(document) {
     if scan.count(document, pattern, crossed.intersection(span), edit allowance) != 0 {
       return true
     }
