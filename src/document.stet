@@ -64,7 +64,7 @@ pub fn Document.check_span(self, span: Span) fails BadPlace {
 
 // Makes an edit whose span has been checked.
 pub fn Document.apply(edit self, change: Edit) {
-  require @can_replace(change.span)
+  proved require @can_replace(change.span)
   claim @is_result_of(change, old self)
 
   Span { start, end } = change.span
