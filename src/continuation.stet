@@ -7,13 +7,12 @@ import ./quotes { straight_quote }
 import ./search { Search }
 import ./words { is_word_character }
 
-// Says whether a query can be searched from an earlier one's place, and still end on the match that
-// pasting it would. It has to start with that one, so that its matches are among that one's.
+// Says whether a query is searched from an earlier one's place. It has to start with that one, so
+// that it has no match in the text that the earlier search passed over.
 //
-// Even then, the earlier search has passed over any text that ran on into an accent, or into the
-// rest of a word. That matters if the query runs on in the same way. A typed accent always goes
-// back for such text, and another character does unless the reader chose the earlier search's
-// place.
+// The exception is text that ran on into an accent, or into the rest of a word, if the query runs
+// on in the same way. A typed accent always goes back for such text. Any other character does too,
+// unless the reader chose the earlier place by stepping, replacing or skipping.
 pub fn can_go_on_from(earlier: Search, query: Str, options: Options, seen: Seen) -> Bool {
   added = query.strip_prefix(earlier.query) else return false
   if is_accent_at(added.bytes, 0) { return false }
